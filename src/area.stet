@@ -1,0 +1,66 @@
+// Rectangles on the floor plan, which is a grid of squares. x grows to the east and y to the south.
+
+pub const square_cm = 10
+
+// The squares from `left` up to but not including `right`, and likewise from `top` to `bottom`. An
+// area with no width or no depth is a line between squares, such as the side of a tunnel.
+pub data Area { left: Int, top: Int, right: Int, bottom: Int }
+
+pub fn Area.square(x: Int, y: Int) -> Area { Area { left: x, top: y, right: x + 1, bottom: y + 1 } }
+
+pub fn Area.width(self) -> Int { @right - @left }
+pub fn Area.depth(self) -> Int { @bottom - @top }
+
+// Areas that only share an edge don't overlap.
+pub fn Area.overlaps(self, other: Area) -> Bool {
+  @left < other.right and other.left < @right and @top < other.bottom and other.top < @bottom
+}
+
+pub fn Area.contains(self, inner: Area) -> Bool {
+  @left <= inner.left and inner.right <= @right and @top <= inner.top and inner.bottom <= @bottom
+}
+
+// The smallest area that contains both.
+pub fn Area.joined(self, other: Area) -> Area {
+  Area {
+    left: min(@left, other.left),
+    top: min(@top, other.top),
+    right: max(@right, other.right),
+    bottom: max(@bottom, other.bottom),
+  }
+}
+
+pub table Side | dx: Int | dy: Int {
+  north        | 0       | -1
+  east         | 1       | 0
+  south        | 0       | 1
+  west         | -1      | 0
+}
+
+pub table Side.clockwise(self) -> Side {
+  :north => :east
+  :east  => :south
+  :south => :west
+  :west  => :north
+}
+
+pub fn Side.opposite(self) -> Side { @clockwise().clockwise() }
+
+// The strip that lies just outside one side of the area. With no thickness, it's the edge itself.
+pub fn Area.beside(self, side: Side, thickness: Int) -> Area {
+  match side {
+    :north => Area { ..self, top: @top - thickness, bottom: @top }
+    :east => Area { ..self, left: @right, right: @right + thickness }
+    :south => Area { ..self, top: @bottom, bottom: @bottom + thickness }
+    :west => Area { ..self, left: @left - thickness, right: @left }
+  }
+}
+
+expect not Area.square(0, 0).overlaps(Area.square(1, 0))
+expect Area.square(3, 1).joined(Area.square(0, 2)) == Area { left: 0, top: 1, right: 4, bottom: 3 }
+
+test "a line overlaps only what lies across it" {
+  line = Area.square(0, 0).beside(:east, 0)
+  expect not line.overlaps(Area.square(0, 0)) and not line.overlaps(Area.square(1, 0))
+  expect line.overlaps(Area.square(0, 0).joined(Area.square(1, 0)))
+}
