@@ -1,0 +1,126 @@
+// The plan as the rabbit meets it: a set of solid blocks, and a body that has to get between them.
+import ./area { Area, Side, square_cm }
+import ./plan { Cm, Piece, Plan, PositiveCm, Squares }
+
+// A block that fills `area` between two heights. `piece` is its position in the plan's list.
+pub data Solid { area: Area, low: Cm, high: Cm, can_stand_on: Bool, piece: Size }
+
+// The rabbit's body is a box that just fits through his smallest gap. It's `body_height` tall, and
+// as many squares wide and long as it takes to cover that gap.
+pub data World {
+  floor: Area,
+  ceiling: PositiveCm,
+  solids: List<Solid>,
+  body_width: Squares,
+  body_height: PositiveCm,
+  jump_height: Cm,
+  jump_length: Cm,
+}
+
+// The north-west square of his body, and the height of his feet. One square can have several
+// places, such as the floor under a sofa and its seat.
+pub data Place { x: Int, y: Int, z: Int }
+
+pub fn World.of(drawn: Plan) -> World {
+  var solids = List<Solid>()
+  for index, piece in drawn.pieces { solids.append(solids_of(piece, index, drawn.room.ceiling)) }
+  World {
+    floor: drawn.room.area(),
+    ceiling: drawn.room.ceiling,
+    solids,
+    body_width: drawn.rabbit.smallest_gap.ceil_div(square_cm),
+    body_height: drawn.rabbit.smallest_gap,
+    jump_height: drawn.rabbit.jump_height,
+    jump_length: drawn.rabbit.jump_length,
+  }
+}
+
+fn solids_of(piece: Piece, index: Size, ceiling: Cm) -> List<Solid> {
+  inside = piece.area()
+  block = Solid { area: inside, low: piece.low, high: piece.high, can_stand_on: true, piece: index }
+  barrier = Solid { ..block, low: 0, can_stand_on: false }
+  match piece.kind {
+    :furniture => [block]
+    :hideout | :tunnel =>
+      [block] + closed_sides(piece).map(side => Solid { ..barrier, area: inside.beside(side, 0) })
+    :pen => ring_around(inside).map(strip => Solid { ..barrier, area: strip })
+    :fence => [barrier]
+    :wall => [Solid { ..barrier, high: ceiling }]
+    :cable | :plant => []
+  }
+}
+
+// The sides of a hideout or a tunnel that he can't go through.
+pub fn closed_sides(piece: Piece) -> List<Side> {
+  Side.all.filter(side => {
+    side != piece.opening and not (piece.kind is :tunnel and side == piece.opening.opposite())
+  })
+}
+
+// The squares that a pen's fence stands on, including its corners.
+pub fn ring_around(inside: Area) -> List<Area> {
+  wide = Area { ..inside, left: inside.left - 1, right: inside.right + 1 }
+  [wide.beside(:north, 1), wide.beside(:south, 1), inside.beside(:west, 1), inside.beside(:east, 1)]
+}
+
+pub fn World.footprint(self, place: Place) -> Area {
+  Area { left: place.x, top: place.y, right: place.x + @body_width, bottom: place.y + @body_width }
+}
+
+// Whether his body meets nothing as his feet go straight up from `place` to the height `peak`.
+pub spec fn World.has_headroom(self, place: Place, peak: Int) -> Bool {
+  place.z <= peak and peak + @body_height <= @ceiling and every solid in @solids {
+    not (solid.area.overlaps(@footprint(place))
+      and solid.low < peak + @body_height
+      and place.z < solid.high)
+  }
+}
+
+// Whether he can be at rest there: in the room, with space for his body and something underfoot.
+pub spec fn World.is_place(self, place: Place) -> Bool {
+  @floor.contains(@footprint(place))
+    and @has_headroom(place, place.z)
+    and (place.z == 0 or any solid in @solids {
+      solid.can_stand_on and solid.high == place.z and solid.area.overlaps(@footprint(place))
+    })
+}
+
+pub fn World.can_rise(self, place: Place, peak: Int) -> Bool {
+  claim result == @has_headroom(place, peak)
+
+  body = @footprint(place)
+  top = peak + @body_height
+  if peak < place.z or top > @ceiling { return false }
+  not @solids.any(solid => solid.low < top and place.z < solid.high and solid.area.overlaps(body))
+}
+
+// Every place at one square, from the lowest up.
+pub fn World.places_at(self, x: Int, y: Int) -> List<Place> {
+  claim every place in result { place.x == x and place.y == y and @is_place(place) }
+  claim every place: Place {
+    if place.x == x and place.y == y and @is_place(place) { result.has(place) }
+  }
+
+  ground = Place { x, y, z: 0 }
+  body = @footprint(ground)
+  var places = List<Place>()
+  if not @floor.contains(body) { return places }
+  if @can_rise(ground, 0) { places.push(ground) }
+  for at, solid in @solids {
+    invariant if @is_place(ground) { places.has(ground) }
+    invariant every done in @solids[..at] {
+      if done.can_stand_on
+          and done.area.overlaps(body)
+          and @is_place(Place { x, y, z: done.high }) {
+        places.has(Place { x, y, z: done.high })
+      }
+    }
+
+    on_top = Place { x, y, z: solid.high }
+    if solid.can_stand_on and solid.area.overlaps(body) and @can_rise(on_top, on_top.z) {
+      places.push_unique(on_top)
+    }
+  }
+
+  places.sorted_by(place => place.z)
+}
