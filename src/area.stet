@@ -2,9 +2,12 @@
 
 pub const square_cm = 10
 
+// This leaves space for anything that sticks out of the largest room.
+pub type GridLine = Int where -1000 <= it <= 1000
+
 // The squares from `left` up to but not including `right`, and likewise from `top` to `bottom`. An
 // area with no width or no depth is a line between squares, such as the side of a tunnel.
-pub data Area { left: Int, top: Int, right: Int, bottom: Int }
+pub data Area { left: GridLine, top: GridLine, right: GridLine, bottom: GridLine }
 
 pub fn Area.square(x: Int, y: Int) -> Area { Area { left: x, top: y, right: x + 1, bottom: y + 1 } }
 

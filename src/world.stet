@@ -1,6 +1,6 @@
 // The plan as the rabbit meets it: a set of solid blocks, and a body that has to get between them.
 import ./area { Area, Side, square_cm }
-import ./plan { Cm, Piece, Plan, PositiveCm, Squares }
+import ./plan { Cm, Piece, Plan, Position, PositiveCm, Squares }
 
 // A block that fills `area` between two heights. `piece` is its position in the plan's list.
 pub data Solid { area: Area, low: Cm, high: Cm, can_stand_on: Bool, piece: Size }
@@ -19,7 +19,7 @@ pub data World {
 
 // The north-west square of his body, and the height of his feet. One square can have several
 // places, such as the floor under a sofa and its seat.
-pub data Place { x: Int, y: Int, z: Int }
+pub data Place { x: Position, y: Position, z: Cm }
 
 pub fn World.of(drawn: Plan) -> World {
   var solids = List<Solid>()
@@ -95,7 +95,7 @@ pub fn World.can_rise(self, place: Place, peak: Int) -> Bool {
 }
 
 // Every place at one square, from the lowest up.
-pub fn World.places_at(self, x: Int, y: Int) -> List<Place> {
+pub fn World.places_at(self, x: Position, y: Position) -> List<Place> {
   claim every place in result { place.x == x and place.y == y and @is_place(place) }
   claim every place: Place {
     if place.x == x and place.y == y and @is_place(place) { result.has(place) }

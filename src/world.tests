@@ -25,7 +25,7 @@ test "each shelf with enough room above it is a place" {
 
 test "he can't stand on a fence or a wall, or outside the room" {
   expect levels([piece(each(Kind.fence, Kind.wall), (3, 0, 1, 9), 0, 30)], 3, 3) == []
-  expect levels([], each(-1, 10), 3) == []
+  expect levels([], 10, 3) == [] and levels([], 3, 10) == []
 }
 
 test "a pen's fence stands around its inside" {
