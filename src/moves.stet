@@ -68,6 +68,7 @@ pub spec fn can_cross(space: World, from: Place, to: Place, height: Int) -> Bool
 }
 
 pub spec fn is_legal(space: World, move: Move) -> Bool {
+  opaque
   from = move.from
   to = move.to
   dx = to.x - from.x
