@@ -51,7 +51,7 @@ pub type Reach {
   pub readonly places: List<Place>,
   labels: Labels,
 }
-  claim lists_every_place(@space, @places)
+  claim @space.is_place(@start) and lists_every_place(@space, @places)
   claim are_sound(@space, @start, @places, @labels)
   claim every i in 0..@places.size { is_expanded(@space, @places, @labels.costs, i) }
 
@@ -289,6 +289,11 @@ pub fn Reach.path_to(self, index: Size) -> List<Move> {
   }
 
   path.reversed()
+}
+
+pub proof fn Reach.ends_at_a_place(self, path: [Move], end: Place) {
+  require is_path(@space, @start, path, end)
+  claim @places.has(end)
 }
 
 // The fewest jumps to each place that he can get to.

@@ -1,0 +1,155 @@
+// The rabbit's route to each hazard.
+part proofs/escapes
+
+import ./moves { Move, is_legal }
+import ./plan { Piece }
+import ./search { Cost, Reach, is_path, jumps_in }
+import ./world { Place, Solid, World }
+
+// He gets at a hazard by touching it where he stands, or by leaping straight up to it until his
+// feet are at `peak`.
+pub type Finish = touch | leap(peak: Int)
+
+// `path` leads from where he starts to `end`.
+pub data Route { path: List<Move>, end: Place, finish: Finish }
+
+// `piece` is the hazard's position in the plan's list. It has no route if it's safe.
+pub data Finding { piece: Size, route: Route? }
+
+pub fn Finish.jumps(self) -> Int {
+  if self is :touch { 0 } else { 1 }
+}
+
+pub fn Route.jumps(self) -> Int {
+  claim result == jumps_in(@path) + @finish.jumps()
+
+  @path.count(move => move.gait is not :step) + @finish.jumps()
+}
+
+pub spec fn gets_at(space: World, place: Place, finish: Finish, hazard: Piece) -> Bool {
+  space.footprint(place).overlaps(hazard.area()) and place.z <= hazard.high and match finish {
+    :touch => hazard.low < place.z + space.body_height
+    :leap(peak) => hazard.low < peak + space.body_height
+      and peak - place.z <= space.jump_height
+      and space.has_headroom(place, peak)
+  }
+}
+
+pub spec fn leads_to(space: World, start: Place, route: Route, hazard: Piece) -> Bool {
+  is_path(space, start, route.path, route.end) and gets_at(space, route.end, route.finish, hazard)
+}
+
+// An answer is a real route that no other beats for jumps, or else none because there's no route.
+pub spec fn is_best(space: World, start: Place, answer: Route?, hazard: Piece) -> Bool {
+  (if answer is some(route) { leads_to(space, start, route, hazard) }) and every other: Route {
+    if leads_to(space, start, other, hazard) {
+      answer is some(route)
+        and jumps_in(route.path) + route.finish.jumps()
+          <= jumps_in(other.path) + other.finish.jumps()
+    }
+  }
+}
+
+fn finish_from(space: World, place: Place, hazard: Piece) -> Finish? {
+  claim if result is some(finish) { gets_at(space, place, finish, hazard) }
+  claim every finish: Finish {
+    if gets_at(space, place, finish, hazard) {
+      result is some(found) and found.jumps() <= finish.jumps()
+    }
+  }
+
+  if place.z > hazard.high or not space.footprint(place).overlaps(hazard.area()) { return none }
+  peak = hazard.low - space.body_height + 1
+  if peak <= place.z { return :touch }
+  if peak - place.z <= space.jump_height and space.can_rise(place, peak) {
+    :leap(peak)
+  } else {
+    none
+  }
+}
+
+// A place from which he gets at a hazard. `cost` includes the finish.
+data Approach { place: Size, finish: Finish, cost: Cost }
+
+fn approach_from(reach: Reach, place: Size, hazard: Piece) -> Approach? {
+  proved require place < reach.places.size
+  claim if result is some(found) { is_approach(reach, found, hazard) }
+  claim beats_routes_to(reach, reach.places[place], result, hazard)
+
+  cost = try reach.cost(place)
+  finish = try finish_from(reach.space, reach.places[place], hazard)
+  Approach { place, finish, cost: Cost { ..cost, jumps: cost.jumps + finish.jumps() } }
+}
+
+fn route_to(reach: Reach, hazard: Piece) -> Route? {
+  claim is_best(reach.space, reach.start, result, hazard)
+
+  var best: Approach? = none
+  for place in 0..reach.places.size {
+    invariant if best is some(found) { is_approach(reach, found, hazard) }
+    invariant every done in 0..place { beats_routes_to(reach, reach.places[done], best, hazard) }
+
+    found = approach_from(reach, place, hazard) else continue
+    if best is not some(known) or found.cost.is_below(known.cost) { best = found }
+  }
+
+  prove every other: Route {
+    if leads_to(reach.space, reach.start, other, hazard) { reach.places.has(other.end) }
+  } by {
+    reach.ends_at_a_place(other.path, other.end)
+  }
+
+  chosen = try best
+  Route {
+    path: reach.path_to(chosen.place),
+    end: reach.places[chosen.place],
+    finish: chosen.finish,
+  }
+}
+
+// A finding for each hazard among `pieces`, in their order.
+pub fn find_escapes(reach: Reach, pieces: [Piece]) -> List<Finding> {
+  claim are_right(reach.space, reach.start, pieces, result)
+
+  var findings = List<Finding>()
+  for index, piece in pieces {
+    invariant are_right(reach.space, reach.start, pieces[..index], findings)
+
+    if piece.kind.is_hazard {
+      findings.push(Finding { piece: index, route: route_to(reach, piece) })
+    }
+  }
+
+  findings
+}
+
+// Each hazard is listed once, with the best answer, and nothing else is listed.
+pub spec fn are_right(space: World, start: Place, pieces: [Piece], findings: [Finding]) -> Bool {
+  (every i in 0..pieces.size {
+    findings.count(finding => finding.piece == i) == if pieces[i].kind.is_hazard { 1 } else { 0 }
+  })
+    and every finding in findings {
+      finding.piece < pieces.size and is_best(space, start, finding.route, pieces[finding.piece])
+    }
+}
+
+// Nothing that lies on a sofa is within reach from under it, even with a leap.
+pub proof fn cannot_reach_through(
+  space: World,
+  place: Place,
+  finish: Finish,
+  sofa: Solid,
+  hazard: Piece,
+) {
+  require space.is_place(place), space.solids.has(sofa), sofa.low < sofa.high
+  require sofa.area.overlaps(space.footprint(place)), place.z < sofa.high <= hazard.low
+  claim not gets_at(space, place, finish, hazard)
+}
+
+// No move goes between the space under a sofa and anywhere above it.
+pub proof fn cannot_move_through(space: World, move: Move, sofa: Solid) {
+  require is_legal(space, move), space.solids.has(sofa), sofa.low < sofa.high
+  require sofa.area.overlaps(space.footprint(move.from)),
+    sofa.area.overlaps(space.footprint(move.to))
+  claim (move.from.z < sofa.high) == (move.to.z < sofa.high)
+}
