@@ -1,4 +1,6 @@
 // Short ways to write plans in tests.
+import random
+import ./area { Side }
 import ./plan { Cm, Kind, Piece, Plan, Position, Rabbit, Room, Squares }
 
 // `at` is x, y, width and depth.
@@ -15,4 +17,32 @@ pub fn room_with(width: Squares, depth: Squares, pieces: [Piece]) -> Plan {
     panel_width: 60,
     pieces: copy pieces,
   }
+}
+
+// A small, crowded and valid plan, in which every height is a multiple of 5.
+pub fn random_plan(seed: u64) -> Plan {
+  var rng = random.new(seed), drawn = room_with(8, 6, [])
+  drawn.room.ceiling = 70 + 5 * rng.below(8)
+  drawn.rabbit = Rabbit {
+    x: rng.below(7),
+    y: rng.below(5),
+    jump_height: 5 * rng.below(8),
+    jump_length: 5 * rng.below(9),
+    smallest_gap: 5 + 5 * rng.below(3),
+  }
+
+  for _ in 0..4 + rng.below(10) {
+    kind = if rng.below(3) == 0 { Kind.furniture } else { Kind.all[rng.below(Kind.all.size)] }
+    (x, y) = (rng.below(8), rng.below(6))
+    width = 1 + rng.below(min(8 - x, 3))
+    depth = if kind is :fence and width > 1 { 1 } else { 1 + rng.below(6 - y) }
+    low = 5 * rng.below(7)
+    high = low + 5 * rng.below(6) + if kind.is_hazard { 0 } else { 5 }
+    drawn.pieces.push(Piece {
+      ..piece(kind, (x, y, width, depth), low, high),
+      opening: Side.all[rng.below(4)],
+    })
+  }
+
+  drawn
 }

@@ -1,0 +1,154 @@
+// A slow and obvious rabbit, written from the rules in README.md. It calls none of the program's
+// code. It tries only heights that are multiples of 5, so every measurement has to be one.
+import ./plan { Plan }
+
+// x and y are in squares, and z in centimetres.
+data Block { x: (Int, Int), y: (Int, Int), z: (Int, Int), is_surface: Bool }
+
+// x, y and z
+type Spot = (Int, Int, Int)
+
+pub type Model { drawn: Plan, blocks: List<Block>, size: Int, gap: Int }
+
+pub fn Model.new(drawn: Plan) -> Model {
+  var blocks = List<Block>()
+  for piece in drawn.pieces {
+    west: Int = piece.x
+    north: Int = piece.y
+    (east, south) = (west + piece.width, north + piece.depth)
+    body = Block {
+      x: (west, east),
+      y: (north, south),
+      z: (piece.low, piece.high),
+      is_surface: true,
+    }
+
+    upright = Block { ..body, z: (0, piece.high), is_surface: false }
+    match piece.kind {
+      :furniture => blocks.push(body)
+      :fence => blocks.push(upright)
+      :wall => blocks.push(Block { ..upright, z: (0, drawn.room.ceiling) })
+      :pen => for x in west - 1..=east {
+        for y in north - 1..=south {
+          if x < west or x == east or y < north or y == south {
+            blocks.push(Block { ..upright, x: (x, x + 1), y: (y, y + 1) })
+          }
+        }
+      }
+      :hideout | :tunnel => {
+        blocks.push(body)
+        open = match (piece.kind, piece.opening) {
+          (:tunnel, :north | :south) => "north south"
+          (:tunnel, _) => "east west"
+          else => piece.opening.name
+        }
+
+        if not open.contains("north") { blocks.push(Block { ..upright, y: (north, north) }) }
+        if not open.contains("south") { blocks.push(Block { ..upright, y: (south, south) }) }
+        if not open.contains("west") { blocks.push(Block { ..upright, x: (west, west) }) }
+        if not open.contains("east") { blocks.push(Block { ..upright, x: (east, east) }) }
+      }
+      :cable | :plant => {}
+    }
+  }
+
+  Model {
+    drawn,
+    blocks,
+    size: (drawn.rabbit.smallest_gap + 9) / 10,
+    gap: drawn.rabbit.smallest_gap,
+  }
+}
+
+// x and y are in `parts` of a square.
+fn Model.is_over(self, block: Block, x: Int, y: Int, parts: Int = 1) -> Bool {
+  (block.x.0 - @size) * parts < x < block.x.1 * parts
+    and (block.y.0 - @size) * parts < y < block.y.1 * parts
+}
+
+fn Model.fits(self, x: Int, y: Int, z: Int, parts: Int = 1) -> Bool {
+  z + @gap <= @drawn.room.ceiling
+    and not @blocks.any(block => block.z.0 - @gap < z < block.z.1 and @is_over(block, x, y, parts))
+}
+
+pub fn Model.spots(self) -> List<Spot> {
+  var spots = List<Spot>()
+  for x in 0..=@drawn.room.width - @size {
+    for y in 0..=@drawn.room.depth - @size {
+      for z in 0..@drawn.room.ceiling by 5 {
+        is_held =
+          @blocks.any(block => block.is_surface and block.z.1 == z and @is_over(block, x, y))
+        if (z == 0 or is_held) and @fits(x, y, z) { spots.push((x, y, z)) }
+      }
+    }
+  }
+
+  spots
+}
+
+fn Model.can_slide(self, from: Spot, to: Spot, z: Int) -> Bool {
+  (dx, dy) = (to.0 - from.0, to.1 - from.1)
+  parts = 2 * max(dx.abs(), 1) * max(dy.abs(), 1)
+  for at in 0..=parts {
+    if not @fits(from.0 * parts + dx * at, from.1 * parts + dy * at, z, parts) { return false }
+  }
+
+  true
+}
+
+// The jumps that the best single move takes.
+fn Model.move_cost(self, from: Spot, to: Spot) -> Int? {
+  squared = (to.0 - from.0).pow(2) + (to.1 - from.1).pow(2)
+  if squared <= 2 and from.2 == to.2 and @can_slide(from, to, from.2) { return 0 }
+  if squared * 100 > @drawn.rabbit.jump_length * @drawn.rabbit.jump_length { return none }
+  for z in min(from.2, to.2)..=from.2 + @drawn.rabbit.jump_height by 5 {
+    if z >= from.2 and not @fits(from.0, from.1, z) { return none }
+    if z >= to.2 and not @fits(to.0, to.1, z) { return none }
+    if z >= from.2 and z >= to.2 and @can_slide(from, to, z) { return 1 }
+  }
+
+  none
+}
+
+// The fewest jumps to each spot that he can get to. It's empty if he doesn't fit where he starts.
+pub fn Model.jumps(self) -> Map<Spot, Int> {
+  spots = @spots()
+  var jumps = Map<Spot, Int>(), changed = Deque<Spot>()
+  start = spots.first_where(spot => spot.0 == @drawn.rabbit.x and spot.1 == @drawn.rabbit.y)
+    else return jumps
+  jumps[start] = 0
+  changed.push_back(start)
+  while changed.pop_front() is some(from) {
+    so_far = jumps.get(from) else panic("it was reached")
+    for to in spots {
+      known = jumps.get(to) else 999
+      if known > so_far and @move_cost(from, to) is some(cost) and so_far + cost < known {
+        jumps[to] = so_far + cost
+        changed.push_back(to)
+      }
+    }
+  }
+
+  jumps
+}
+
+pub fn Model.jumps_to(self, hazard: plan.Piece, jumps: Map<Spot, Int>) -> Int? {
+  target = Block {
+    x: (hazard.x, hazard.x + hazard.width),
+    y: (hazard.y, hazard.y + hazard.depth),
+    z: (hazard.low, hazard.high),
+    is_surface: false,
+  }
+
+  var totals = List<Int>()
+  for (x, y, feet), count in jumps {
+    for z in feet..=feet + @drawn.rabbit.jump_height by 5 {
+      if not @is_over(target, x, y) or not @fits(x, y, z) { break }
+      if target.z.0 - @gap < z <= target.z.1 {
+        totals.push(if z == feet { count } else { count + 1 })
+      }
+    }
+  }
+
+  totals.min()
+}

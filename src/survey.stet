@@ -1,0 +1,35 @@
+// All that the program works out about the rabbit in a plan.
+import ./escapes { Finding, are_right, find_escapes }
+import ./plan { Plan }
+import ./search
+import ./world { Place, World }
+
+pub data Survey {
+  space: World,
+  start: Place,
+  findings: List<Finding>,
+  // The fewest jumps to each place that he can get to.
+  jumps: Map<Place, Size>,
+}
+
+// He starts at the lowest place on his square. This is none if there's no place for him there.
+pub fn Survey.of(drawn: Plan) -> Survey? {
+  spec x = drawn.rabbit.x
+  spec y = drawn.rabbit.y
+  claim (result is none) == World.of(drawn).places_at(x, y).is_empty()
+  claim if result is some(found) {
+    found.start.x == x
+      and found.start.y == y
+      and are_right(World.of(drawn), found.start, drawn.pieces, found.findings)
+  }
+
+  space = World.of(drawn)
+  start = try space.places_at(drawn.rabbit.x, drawn.rabbit.y).first()
+  reach = search.explore(space, start)
+  Survey {
+    space,
+    start,
+    findings: find_escapes(reach, drawn.pieces),
+    jumps: reach.jumps_by_place(),
+  }
+}

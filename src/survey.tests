@@ -1,0 +1,34 @@
+import ./helpers { piece, random_plan, room_with }
+import ./model { Model }
+
+test "he starts under a sofa if he fits there, or else on it, and never in a wall" {
+  expect Survey.of(room_with(5, 5, [piece(:furniture, (0, 0, 2, 2), 10, 45)]))?.start.z == 0
+  expect Survey.of(room_with(5, 5, [piece(:furniture, (0, 0, 2, 2), 9, 45)]))?.start.z == 45
+  expect Survey.of(room_with(5, 5, [piece(:wall, (0, 0, 2, 2), 0, 0)])) is none
+}
+
+test "random rooms get the same answers as from the slow model" {
+  var answers = Set<Int?>()
+  for seed in 0..600 {
+    drawn = random_plan(u64(seed))
+    drawn.check()
+    slow = Model.new(drawn)
+    expected = slow.jumps()
+    some(found) = Survey.of(drawn) else {
+      expect expected.is_empty()
+      continue
+    }
+
+    expect found.jumps.size == expected.size
+    for place, count in found.jumps { expect expected.get((place.x, place.y, place.z)) == count }
+
+    jumps = found.findings.map(finding => finding.route.map(route => route.jumps()))
+    expect jumps == drawn.pieces
+      .filter(part => part.kind.is_hazard)
+      .map(hazard => slow.jumps_to(hazard, expected))
+    answers.extend(jumps)
+  }
+
+  // The rooms have to be varied enough to mean something.
+  expect answers.has(none) and [0, 1, 2, 3, 4].all(count => answers.has(count))
+}
