@@ -152,3 +152,29 @@ pub fn Model.jumps_to(self, hazard: plan.Piece, jumps: Map<Spot, Int>) -> Int? {
 
   totals.min()
 }
+
+// Tries every pair of spots that took at most `max_jumps` to reach.
+pub fn Model.longest_run(self, jumps: Map<Spot, Int>, max_jumps: Int) -> Int {
+  var longest = 0
+  for from, count in jumps {
+    for to, _ in jumps {
+      (dx, dy) = (to.0 - from.0, to.1 - from.1)
+      if count > max_jumps or to.2 != from.2 or (dx != 0 and dy != 0 and dx.abs() != dy.abs()) {
+        continue
+      }
+
+      var is_held = true
+      for i in 0..max(dx.abs(), dy.abs()) {
+        if not jumps.has((from.0 + i * dx.sign(), from.1 + i * dy.sign(), from.2)) {
+          is_held = false
+        }
+      }
+
+      if is_held and @can_slide(from, to, from.2) {
+        longest = max(longest, (100 * (dx * dx + dy * dy)).isqrt() + 10 * @size)
+      }
+    }
+  }
+
+  longest
+}

@@ -107,6 +107,10 @@ fn obstacle_top(space: World, from: Place, to: Place, height: Int) -> Int? {
   none
 }
 
+pub fn can_step(space: World, from: Place, to: Place) -> Bool {
+  are_neighbours(from, to) and obstacle_top(space, from, to, from.z) is none
+}
+
 // The lowest height at which he can jump across. A higher one would only need more headroom.
 fn lowest_crossing(space: World, from: Place, to: Place) -> Int? {
   claim if result is some(peak) {
@@ -138,7 +142,7 @@ pub fn gait_between(space: World, from: Place, to: Place) -> Gait? {
     }
   }
 
-  if are_neighbours(from, to) and obstacle_top(space, from, to, from.z) is none { return :step }
+  if can_step(space, from, to) { return :step }
   east = (to.x - from.x) * square_cm
   south = (to.y - from.y) * square_cm
   if east * east + south * south > space.jump_length * space.jump_length { return none }

@@ -1,6 +1,7 @@
 // All that the program works out about the rabbit in a plan.
 import ./escapes { Finding, are_right, find_escapes }
 import ./plan { Plan }
+import ./runs { Run, longest_run }
 import ./search
 import ./world { Place, World }
 
@@ -10,6 +11,9 @@ pub data Survey {
   findings: List<Finding>,
   // The fewest jumps to each place that he can get to.
   jumps: Map<Place, Size>,
+  // His longest run where he can get without a jump, and his longest anywhere that he can get to.
+  home_run: Run,
+  longest_run: Run,
 }
 
 // He starts at the lowest place on his square. This is none if there's no place for him there.
@@ -26,10 +30,14 @@ pub fn Survey.of(drawn: Plan) -> Survey? {
   space = World.of(drawn)
   start = try space.places_at(drawn.rabbit.x, drawn.rabbit.y).first()
   reach = search.explore(space, start)
+  jumps = reach.jumps_by_place()
+  home = Set.of(jumps.filter_map((place, count) => if count == 0 { place } else { none }))
   Survey {
     space,
     start,
     findings: find_escapes(reach, drawn.pieces),
-    jumps: reach.jumps_by_place(),
+    jumps,
+    home_run: longest_run(space, start, home),
+    longest_run: longest_run(space, start, Set.of(jumps.keys())),
   }
 }

@@ -27,8 +27,28 @@ test "random rooms get the same answers as from the slow model" {
       .filter(part => part.kind.is_hazard)
       .map(hazard => slow.jumps_to(hazard, expected))
     answers.extend(jumps)
+
+    expect found.home_run.cm == slow.longest_run(expected, 0)
+    expect found.longest_run.cm == slow.longest_run(expected, 999)
   }
 
   // The rooms have to be varied enough to mean something.
   expect answers.has(none) and [0, 1, 2, 3, 4].all(count => answers.has(count))
+}
+
+// His longest run at home, and anywhere.
+fn runs_in(drawn: Plan) -> (Int, Int) {
+  found = Survey.of(drawn) else panic("he fits")
+  (found.home_run.cm, found.longest_run.cm)
+}
+
+test "his run is the length of his pen, until he can jump out of it" {
+  expect runs_in(room_with(40, 12, [piece(:pen, (0, 0, 18, 10), 0, 80)])) == (180, 180)
+  expect runs_in(room_with(40, 12, [piece(:pen, (0, 0, 18, 10), 0, 50)])) == (180, 400)
+}
+
+test "a run may be diagonal, or go under a sofa" {
+  expect runs_in(room_with(11, 11, [])) == (151, 151)
+  expect runs_in(room_with(30, 1, [piece(:furniture, (10, 0, 5, 1), 10, 40)])) == (300, 300)
+  expect runs_in(room_with(30, 1, [piece(:furniture, (10, 0, 5, 1), 9, 40)])) == (100, 150)
 }
