@@ -23,6 +23,16 @@ pub fn Area.contains(self, inner: Area) -> Bool {
   @left <= inner.left and inner.right <= @right and @top <= inner.top and inner.bottom <= @bottom
 }
 
+// Each square's x and y, row by row.
+pub fn Area.squares(self) -> List<(Int, Int)> {
+  var squares = List<(Int, Int)>()
+  for y in @top..@bottom {
+    for x in @left..@right { squares.push((x, y)) }
+  }
+
+  squares
+}
+
 // The smallest area that contains both.
 pub fn Area.joined(self, other: Area) -> Area {
   Area {
