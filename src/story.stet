@@ -1,0 +1,103 @@
+// Places and routes, in words.
+import ./area { square_cm }
+import ./escapes { Route }
+import ./moves { Move, sweeps_into }
+import ./plan { Piece }
+import ./world { Place, World }
+
+// One line of a route. Jumps are numbered from 1, and walks aren't.
+pub data Line { jump: Int?, text: Text }
+
+// What he's standing on.
+fn surface(space: World, pieces: [Piece], place: Place) -> Text {
+  body = space.footprint(place)
+  support = space.solids.first_where(solid => {
+    solid.can_stand_on and solid.high == place.z and solid.area.overlaps(body)
+  })
+
+  if support is some(solid) { pieces[solid.piece].name } else { "the floor" }
+}
+
+// The nearest thing over his head, as in "under Sofa".
+fn shelter(space: World, pieces: [Piece], place: Place) -> Text? {
+  body = space.footprint(place)
+  overhead = space.solids.filter(solid => solid.low > place.z and solid.area.overlaps(body))
+  roof = pieces[(try overhead.min_by(solid => solid.low)).piece]
+  if roof.kind is :furniture { "under {roof.name}" } else { "in {roof.name}" }
+}
+
+// Such as "Sofa" or "the floor under Sofa".
+pub fn place_name(space: World, pieces: [Piece], place: Place) -> Text {
+  ground = surface(space, pieces, place)
+  if shelter(space, pieces, place) is some(cover) { "{ground} {cover}" } else { ground }
+}
+
+fn length_cm(move: Move) -> F64 {
+  F64((move.to.x - move.from.x).pow(2) + (move.to.y - move.from.y).pow(2)).sqrt() * F64(square_cm)
+}
+
+fn walk_text(space: World, pieces: [Piece], steps: [Move]) -> Text {
+  var covers = List<Text>()
+  for step in steps {
+    if shelter(space, pieces, step.to) is some(cover) { covers.push_unique(cover) }
+  }
+
+  distance = "Walks {steps.sum(length_cm).to_fixed(0)} cm"
+  if covers.is_empty() { distance } else { "{distance}, going {covers.join(" and ")}" }
+}
+
+// The names of what he clears between taking off and landing.
+fn obstacles(space: World, pieces: [Piece], move: Move, peak: Int) -> List<Text> {
+  body = space.footprint(move.from)
+  landing = space.footprint(move.to)
+  at_ends = space.solids.filter(solid => solid.area.overlaps(body) or solid.area.overlaps(landing))
+  var names = List<Text>()
+  for solid in space.solids {
+    if min(move.from.z, move.to.z) < solid.high <= peak
+        and not at_ends.any(other => other.piece == solid.piece)
+        and sweeps_into(body, move.to.x - move.from.x, move.to.y - move.from.y, solid.area) {
+      names.push_unique(pieces[solid.piece].name)
+    }
+  }
+
+  names
+}
+
+fn jump_text(space: World, pieces: [Piece], move: Move, peak: Int) -> Text {
+  cleared = obstacles(space, pieces, move, peak)
+  var text = "Jumps ", sizes = List<Text>()
+  if not cleared.is_empty() { text.add("over {cleared.join(" and ")} ") }
+  if peak > move.from.z { sizes.push("{peak - move.from.z} cm up") }
+  sizes.push("{length_cm(move).to_fixed(0)} cm across")
+  if peak > move.to.z { sizes.push("{peak - move.to.z} cm down") }
+  "{text}onto {place_name(space, pieces, move.to)}: {sizes.join(", ")}"
+}
+
+pub fn tell(space: World, pieces: [Piece], route: Route, hazard: Piece) -> List<Line> {
+  start = route.path.first()?.from else route.end
+  var lines: List<Line> = [
+    Line { jump: none, text: "Starts on {place_name(space, pieces, start)}" },
+  ]
+  var jumps = 0
+  for moves in route.path.chunks_by(move => move.gait is :step) {
+    if moves[0].gait is :step {
+      lines.push(Line { jump: none, text: walk_text(space, pieces, moves) })
+    }
+
+    for move in moves {
+      :jump(peak) = move.gait else continue
+      jumps += 1
+      lines.push(Line { jump: jumps, text: jump_text(space, pieces, move, peak) })
+    }
+  }
+
+  lines.push(match route.finish {
+    :touch => Line { jump: none, text: "Chews {hazard.name}" }
+    :leap(peak) => Line {
+      jump: jumps + 1,
+      text: "Leaps {peak - route.end.z} cm up to {hazard.name}",
+    }
+  })
+
+  lines
+}
