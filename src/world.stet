@@ -124,3 +124,11 @@ pub fn World.places_at(self, x: Position, y: Position) -> List<Place> {
 
   places.sorted_by(place => place.z)
 }
+
+// Whether all of a hazard is inside solids, which is more likely a slip than a way to protect it.
+pub fn World.encloses(self, hazard: Piece) -> Bool {
+  around = @solids.filter(solid => solid.low <= hazard.low and hazard.high < solid.high)
+  hazard.area()
+    .squares()
+    .all(((x, y)) => around.any(solid => solid.area.contains(Area.square(x, y))))
+}

@@ -1,0 +1,125 @@
+// The findings in words: the hazards, the route to the chosen one, his run and the panels.
+import extra/term_ui as ui
+import extra/tui { Style }
+import ./app { App, Study }
+import ./escapes { Finding }
+import ./story
+import ./survey { Survey }
+
+const heading = Style { bold: true, color: :cyan }
+const danger = Style { bold: true, color: :red }
+const safe = Style { color: :green }
+const doubt = Style { color: :yellow }
+const muted = Style { dim: true }
+
+pub fn jumps_text(count: Int) -> Text {
+  if count == 0 { "no jumps" } else { count.with_noun("jump", "jumps") }
+}
+
+pub fn sidebar(edit state: App, rows: Size) {
+  study = state.study
+  if study.survey is some(found) {
+    hazard_list(edit state, study, found, max(rows / 4, 2))
+    if state.chosen_finding() is some(finding) {
+      route_steps(study, found, finding)
+    } else {
+      ui.spacer()
+    }
+
+    ui.separator()
+    ui.label("Longest run without a jump: {found.home_run.cm} cm")
+    ui.label("Longest run anywhere: {found.longest_run.cm} cm")
+  } else {
+    ui.text("The rabbit doesn't fit where he starts. Move the cursor and press r.", style: doubt)
+    ui.spacer()
+  }
+
+  ui.label("Fence panels: {study.orders.sum(order => order.panels())} (b lists them)")
+}
+
+fn hazard_list(edit state: App, study: Study, found: Survey, max_rows: Size) {
+  count = found.findings.size
+  if count == 0 {
+    return ui.text("There are no hazards yet. Press c to draw a cable, or l for a plant.")
+  }
+
+  reached = found.findings.count(finding => finding.route is not none)
+  ui.label("He reaches {reached} of {count.with_noun("hazard", "hazards")}", style: heading)
+  state.chosen = ui.list(
+    "hazards",
+    count,
+    state.chosen,
+    takes_focus: false,
+    height: :fixed(min(count, max_rows)),
+    i => {
+      finding = found.findings[i]
+      (verdict, style) = verdict_on(study, found, finding)
+      ui.row(gap: 1, () => {
+        ui.label(study.plan.pieces[finding.piece].name, width: :fill)
+        ui.label(verdict, style: style)
+      })
+    },
+  )
+}
+
+fn verdict_on(study: Study, found: Survey, finding: Finding) -> (Text, Style) {
+  if finding.route is some(route) { return (jumps_text(route.jumps()), danger) }
+  if found.space.encloses(study.plan.pieces[finding.piece]) {
+    ("buried?", doubt)
+  } else {
+    ("safe", safe)
+  }
+}
+
+fn route_steps(study: Study, found: Survey, finding: Finding) {
+  hazard = study.plan.pieces[finding.piece]
+  ui.label("Route to {hazard.name}", style: heading)
+  route = finding.route else {
+    ui.text(
+      if found.space.encloses(hazard) {
+        "None, but it's drawn inside something solid. Check its position and height."
+      } else {
+        "None. No chain of moves gets him there."
+      }
+    )
+    return ui.spacer()
+  }
+
+  lines = story.tell(found.space, study.plan.pieces, route, hazard)
+  ui.component(
+    "{finding.piece}",
+    () => ui.scroll_list("route", lines.size, takes_focus: false, i => {
+      line = lines[i]
+      ui.row(gap: 1, () => {
+        ui.label(
+          if line.jump is some(number) { "{number}" } else { "·" },
+          style: doubt,
+          align: :right,
+          width: :fixed(2),
+        )
+        ui.text(line.text, style: if line.jump is none { muted } else { Style {} }, width: :fill)
+      })
+    }),
+  )
+}
+
+pub fn panel_dialog(study: Study) {
+  ui.dialog("panels", "Fence panels", width: :fixed(60), () => {
+    if study.orders.is_empty() {
+      ui.text("None are needed. Press p to draw a pen, or n for a fence.")
+    }
+
+    for order in study.orders {
+      panels = order.panels().with_noun("panel", "panels")
+      ui.label(
+        "{panels}, {study.plan.panel_width} cm wide and {order.height} cm high",
+        style: heading,
+      )
+      for stretch in order.stretches {
+        spare = stretch.panels * study.plan.panel_width - stretch.cm
+        overlap = if spare > 0 { ", with {spare} cm to spare" } else { "" }
+        ui.label("  {stretch.panels} for a side of {stretch.cm} cm{overlap}")
+      }
+    }
+  })
+}
