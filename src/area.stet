@@ -43,6 +43,16 @@ pub fn Area.joined(self, other: Area) -> Area {
   }
 }
 
+// The part of this area that's in `other`, which it has to overlap.
+pub fn Area.within(self, other: Area) -> Area {
+  Area {
+    left: max(@left, other.left),
+    top: max(@top, other.top),
+    right: min(@right, other.right),
+    bottom: min(@bottom, other.bottom),
+  }
+}
+
 pub table Side | dx: Int | dy: Int {
   north        | 0       | -1
   east         | 1       | 0

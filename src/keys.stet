@@ -1,6 +1,18 @@
 // What each key does.
 import extra/tui { Key, Mods }
 import ./app { App }
+import ./area { Side }
+
+// How far an arrow goes with Shift.
+const long_stride = 5
+
+table side_of(key: Key) -> Side? {
+  :up    => :north
+  :right => :east
+  :down  => :south
+  :left  => :west
+  else   => none
+}
 
 pub type Outcome = handled | ignored | quit
 
@@ -18,7 +30,14 @@ pub fn press(edit state: App, key: Key, mods: Mods) -> Outcome {
 }
 
 fn browse(edit state: App, key: Key, mods: Mods) -> Outcome {
+  if side_of(key) is some(side) {
+    state.move_cursor(side, if mods.has_shift { long_stride } else { 1 })
+    return :handled
+  }
+
   match key {
+    :char('z') => state.is_zoomed = not state.is_zoomed
+    :char('g') => state.shows_floor = not state.shows_floor
     :tab => state.choose_next(if mods.has_shift { -1 } else { 1 })
     :char('b') => state.mode = :listing_panels
     :char('q') => return :quit

@@ -20,9 +20,7 @@ fn surface(space: World, pieces: [Piece], place: Place) -> Text {
 
 // The nearest thing over his head, as in "under Sofa".
 fn shelter(space: World, pieces: [Piece], place: Place) -> Text? {
-  body = space.footprint(place)
-  overhead = space.solids.filter(solid => solid.low > place.z and solid.area.overlaps(body))
-  roof = pieces[(try overhead.min_by(solid => solid.low)).piece]
+  roof = pieces[(try space.roof_over(place)).piece]
   if roof.kind is :furniture { "under {roof.name}" } else { "in {roof.name}" }
 }
 

@@ -1,6 +1,7 @@
 // All that the program works out about the rabbit in a plan.
+import ./area { Area }
 import ./escapes { Finding, are_right, find_escapes }
-import ./plan { Plan }
+import ./plan { Cm, Plan, Position }
 import ./runs { Run, longest_run }
 import ./search
 import ./world { Place, World }
@@ -40,4 +41,11 @@ pub fn Survey.of(drawn: Plan) -> Survey? {
     home_run: longest_run(space, start, home),
     longest_run: longest_run(space, start, Set.of(jumps.keys())),
   }
+}
+
+// The fewest jumps that put some part of him on a square, with his feet at height `z`.
+pub fn Survey.jumps_onto(self, x: Position, y: Position, z: Cm) -> Size? {
+  spread = @space.body_width - 1
+  corners = Area { left: max(x - spread, 0), top: max(y - spread, 0), right: x + 1, bottom: y + 1 }
+  corners.squares().filter_map(((left, top)) => @jumps.get(Place { x: left, y: top, z })).min()
 }

@@ -2,8 +2,11 @@
 import extra/term_ui as ui
 import extra/tui { Style }
 import ./app { App }
+import ./area { square_cm }
 import ./keys
+import ./map
 import ./report
+import ./story
 
 const sidebar_columns = 36
 
@@ -18,10 +21,11 @@ pub fn show(edit state: App) {
 
   title_bar(state)
   ui.with_size((_, rows) => ui.row(height: :fill, gap: 1, () => {
-    ui.spacer()
+    ui.canvas((edit frame) => frame.put_frame(0, 0, map.draw(state, frame.columns, frame.rows)))
     ui.column(width: :fixed(sidebar_columns), () => report.sidebar(edit state, rows))
   }))
 
+  ui.label(places_at_cursor(state))
   ui.label("Tab next hazard  q quit", style: Style { dim: true })
   if state.mode is :listing_panels { report.panel_dialog(state.study) }
 }
@@ -30,7 +34,25 @@ fn title_bar(state: App) {
   rabbit = state.study.plan.rabbit
   abilities = "jumps {rabbit.jump_height} cm high and {rabbit.jump_length} cm far, fits through {rabbit.smallest_gap} cm"
   ui.row(gap: 2, padding: (1, 0), style: Style { reverse: true }, () => {
-    ui.label("Rabbit-Proof", style: Style { reverse: true, bold: true })
-    ui.label("He {abilities}", style: Style { reverse: true }, align: :right, width: :fill)
+    ui.label("Rabbit-Proof", style: Style { bold: true })
+    ui.label("He {abilities}", align: :right, width: :fill)
   })
+}
+
+// Each place at the cursor's square, and whether he can get to it.
+fn places_at_cursor(state: App) -> Text {
+  position = "{state.x * square_cm}, {state.y * square_cm} cm"
+  some(found) = state.study.survey else return position
+  places = found.space.places_at(state.x, state.y).map(place => {
+    name = story.place_name(found.space, state.study.plan.pieces, place)
+    verdict = if found.jumps.get(place) is some(count) {
+      report.jumps_text(count)
+    } else {
+      "out of reach"
+    }
+
+    "{name}: {verdict}"
+  })
+
+  "{position}  {if places.is_empty() { "no place for him" } else { places.join(" | ") }}"
 }

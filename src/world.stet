@@ -125,6 +125,14 @@ pub fn World.places_at(self, x: Position, y: Position) -> List<Place> {
   places.sorted_by(place => place.z)
 }
 
+// The nearest thing over his head.
+pub fn World.roof_over(self, place: Place) -> Solid? {
+  body = @footprint(place)
+  @solids
+    .filter(solid => solid.low > place.z and solid.area.overlaps(body))
+    .min_by(solid => solid.low)
+}
+
 // Whether all of a hazard is inside solids, which is more likely a slip than a way to protect it.
 pub fn World.encloses(self, hazard: Piece) -> Bool {
   around = @solids.filter(solid => solid.low <= hazard.low and hazard.high < solid.high)

@@ -1,0 +1,211 @@
+// The room from above, with the chosen route on it.
+import extra/tui { Frame, Style }
+import ./app { App }
+import ./area { Area }
+import ./plan { Piece }
+import ./sheet { Cells, Look, Sheet, faint_color, look_of, piece_look, rabbit_color, route_color }
+import ./survey { Survey }
+import ./trail { trail_of }
+import ./world { ring_around }
+
+// A cell is twice as tall as it's wide. So close up a square is two cells side by side, and from
+// afar a cell holds two squares, one above the other. `left` and `top` are the room's corner.
+data Camera { is_close: Bool, left: Int = 0, top: Int = 0 }
+
+fn Camera.cells(self, part: Area) -> Cells {
+  (across, down) = if @is_close { (2, 1) } else { (1, 2) }
+  Cells {
+    left: @left + part.left * across,
+    top: @top + part.top.floor_div(down),
+    right: @left + part.right * across,
+    bottom: @top + part.bottom.ceil_div(down),
+  }
+}
+
+// The first square that a cell shows.
+fn Camera.square_at(self, column: Int, row: Int) -> (Int, Int) {
+  if @is_close { ((column - @left) / 2, row - @top) } else { (column - @left, (row - @top) * 2) }
+}
+
+// Where a room of `length` cells begins in `space` cells. It's centred if it fits with its walls,
+// and otherwise scrolled to keep `focus` near the middle.
+fn offset(length: Int, space: Int, focus: Int) -> Int {
+  if length + 2 <= space {
+    (space - length) / 2
+  } else {
+    (space / 2 - focus).clamp(space - length - 1, 1)
+  }
+}
+
+// The room is shown close up if all of it fits that way. The zoom key picks the other scale.
+fn camera_for(state: App, columns: Int, rows: Int) -> Camera {
+  room = state.study.plan.room
+  fits = 2 * room.width + 2 <= columns and room.depth + 2 <= rows
+  plain = Camera { is_close: fits != state.is_zoomed }
+  whole = plain.cells(room.area())
+  focus = plain.cells(state.cursor_square())
+  Camera {
+    ..plain,
+    left: offset(whole.right, columns, focus.left),
+    top: offset(whole.bottom, rows, focus.top),
+  }
+}
+
+pub fn draw(state: App, columns: Size, rows: Size) -> Frame {
+  camera = camera_for(state, columns, rows)
+  drawn = state.study.plan
+  var picture = Sheet.new(columns, rows)
+  draw_floor(edit picture, camera, state)
+
+  // Hazards come last, so that they show even under furniture.
+  stack = drawn.pieces.sorted_by(piece => (piece.kind.is_hazard, piece.high))
+  for piece in stack { draw_piece(edit picture, camera, state, piece) }
+  for piece in stack {
+    if piece.kind is :furniture | :hideout | :tunnel { draw_name(edit picture, camera, piece) }
+  }
+
+  for piece in stack {
+    if piece.kind.is_hazard {
+      picture.fill(camera.cells(piece.area()), look_of(piece.kind))
+    }
+  }
+
+  if state.study.survey is some(found) { draw_route(edit picture, camera, state, found) }
+
+  home = camera.cells(Area.square(drawn.rabbit.x, drawn.rabbit.y))
+  picture.mark(home.left, home.top, "R", Style { color: rabbit_color, bold: true })
+  draw_cursor(edit picture, camera, state)
+  picture.frame
+}
+
+// Ground is green where he can walk, amber where he can get by jumping, and dark elsewhere.
+fn ground_look(jumps: Size?) -> Look {
+  match jumps {
+    some(0) => Look { glyph: "·", color: :numbered(28), background: :numbered(22) }
+    some(_) => Look { glyph: ":", color: :numbered(94), background: :numbered(235) }
+    none => Look { glyph: " ", color: faint_color, background: :numbered(233) }
+  }
+}
+
+// Paints each cell of `part` that's in view, by the fewest jumps that get him there at height `z`.
+fn shade(
+  edit picture: Sheet,
+  camera: Camera,
+  state: App,
+  part: Area,
+  z: Int,
+  look: fn(Size?) -> Look,
+) {
+  shown = picture.visible(camera.cells(part))
+  for row in shown.top..shown.bottom {
+    for column in shown.left..shown.right {
+      (x, y) = camera.square_at(column, row)
+      jumps = if state.study.survey is some(found) {
+        found.jumps_onto(x, max(y, part.top), z)
+      } else {
+        none
+      }
+
+      picture.fill(
+        Cells { left: column, top: row, right: column + 1, bottom: row + 1 },
+        look(jumps),
+      )
+    }
+  }
+}
+
+fn draw_floor(edit picture: Sheet, camera: Camera, state: App) {
+  floor = state.study.plan.room.area()
+  inside = camera.cells(floor)
+  walls = Cells {
+    left: inside.left - 1,
+    top: inside.top - 1,
+    right: inside.right + 1,
+    bottom: inside.bottom + 1,
+  }
+
+  picture.fill(walls, look_of(:wall))
+  shade(edit picture, camera, state, floor, 0, ground_look)
+}
+
+fn draw_piece(edit picture: Sheet, camera: Camera, state: App, piece: Piece) {
+  look = piece_look(piece)
+  match piece.kind {
+    :pen => for strip in ring_around(piece.area()) {
+      if strip.overlaps(state.study.plan.room.area()) {
+        picture.fill(camera.cells(strip.within(state.study.plan.room.area())), look)
+      }
+    }
+    :fence | :wall => picture.fill(camera.cells(piece.area()), look)
+    :furniture | :hideout | :tunnel => if state.shows_floor and piece.low > 0 {
+      shade(edit picture, camera, state, piece.area(), 0, jumps => Look {
+        ..ground_look(jumps),
+        glyph: look.glyph,
+      })
+    } else {
+      shade(edit picture, camera, state, piece.area(), piece.high, jumps => {
+        if jumps is none {
+          Look { ..look, color: faint_color, background: :numbered(239) }
+        } else {
+          look
+        }
+      })
+    }
+    :cable | :plant => {}
+  }
+}
+
+// The name and the height, on the piece's middle row. A door is shown by an arrow that points in.
+fn draw_name(edit picture: Sheet, camera: Camera, piece: Piece) {
+  cells = camera.cells(piece.area())
+  width = cells.right - cells.left
+  row = (cells.top + cells.bottom - 1) / 2
+  style = Style { color: :numbered(254) }
+  full = "{piece.name} {piece.high}"
+  name = if tui.display_width(full) <= width { full } else { tui.truncate(piece.name, width) }
+  if width > 2 {
+    picture.mark(cells.left + (width - tui.display_width(name)) / 2, row, name, style)
+  }
+
+  if piece.kind is :hideout {
+    middle = (cells.left + cells.right) / 2
+    match piece.opening {
+      :north => picture.mark(middle, cells.top - 1, "▾", style)
+      :east => picture.mark(cells.right, row, "◂", style)
+      :south => picture.mark(middle, cells.bottom, "▴", style)
+      :west => picture.mark(cells.left - 1, row, "▸", style)
+    }
+  }
+}
+
+fn draw_route(edit picture: Sheet, camera: Camera, state: App, found: Survey) {
+  route = state.chosen_finding()?.route else return
+  points = trail_of(route)
+  style = Style { color: route_color, bold: true }
+  for point in points {
+    cells = camera.cells(Area.square(point.place.x, point.place.y))
+    glyph = if point.is_in_air {
+      "*"
+    } else if found.space.roof_over(point.place) is none {
+      "●"
+    } else {
+      "○"
+    }
+
+    picture.mark(cells.left, cells.top, glyph, style)
+  }
+
+  for point in points {
+    cells = camera.cells(Area.square(point.place.x, point.place.y))
+    if point.landing is some(number) {
+      picture.mark(cells.left, cells.top, "{number}", Style { ..style, reverse: true })
+    }
+  }
+}
+
+// From afar the cursor fills the half of its cell that it's in.
+fn draw_cursor(edit picture: Sheet, camera: Camera, state: App) {
+  cells = camera.cells(state.cursor_square())
+  glyph = if camera.is_close { "[]" } else if state.y % 2 == 0 { "▀" } else { "▄" }
+  picture.mark(cells.left, cells.top, glyph, Style { color: :numbered(51), bold: true })
+}

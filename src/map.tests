@@ -1,0 +1,43 @@
+import ./driver { Driver }
+import ./helpers { piece, room_with }
+import ./plan { Plan }
+
+fn sofa_behind_fence() -> Plan {
+  room_with(10, 2, [
+    piece(:fence, (3, 0, 1, 2), 0, 40),
+    piece(:furniture, (6, 1, 4, 1), 12, 55),
+    piece(:cable, (9, 1, 1, 1), 0, 0),
+  ])
+}
+
+fn picture(state: App, columns: Size, rows: Size) -> List<Text> {
+  draw(state, columns, rows).text().lines().map(line => copy line)
+}
+
+test "the map shows where he walks, where he jumps and what he goes under" {
+  expect picture(App { ..App.new(sofa_behind_fence()), x: 0, y: 1 }, 22, 4) == [
+    "██████████████████████",
+    "█R·●·*·*#1:●:●:●:●:::█",
+    "█[]····##::::Furnit○~█",
+    "██████████████████████",
+  ]
+}
+
+test "a room that doesn't fit close up is shown from afar" {
+  expect picture(App { ..App.new(sofa_behind_fence()), x: 1, y: 1 }, 12, 3)
+    == ["████████████", "█R▄**1●●●●○█", "████████████"]
+}
+
+test "the map scrolls to keep the cursor in view" {
+  for (x, y) in [(0, 0), (99, 0), (50, 50), (99, 99)] {
+    state = App { ..App.new(room_with(100, 100, [])), x, y }
+    expect draw(state, 30, 10).text().contains(if y % 2 == 0 { "▀" } else { "▄" })
+    expect draw(App { ..state, is_zoomed: true }, 30, 10).text().contains("[]")
+  }
+}
+
+test "the cursor tells the floor under a sofa from its seat, and stops at the walls" {
+  var user = Driver(sofa_behind_fence())
+  expect user.press("→→→→→→↓↓")
+    .contains("90, 10 cm  the floor under Furniture: 1 jump | Furniture: out of reach")
+}

@@ -1,0 +1,73 @@
+// A picture that's painted in layers, where a mark keeps the background that's under it.
+import extra/tui { Color, Frame, Style }
+import ./plan { Kind, Piece }
+
+// The cells from `left` and `top` up to but not including `right` and `bottom`.
+pub data Cells { left: Int, top: Int, right: Int, bottom: Int }
+
+pub type Sheet { pub readonly frame: Frame, backgrounds: List<Color> }
+
+pub const route_color = Color.numbered(226)
+pub const rabbit_color = Color.numbered(231)
+pub const faint_color = Color.numbered(244)
+
+pub data Look { glyph: Str, color: Color, background: Color }
+
+// Each kind has a glyph of its own, for terminals without colour.
+pub fn look_of(kind: Kind) -> Look {
+  (glyph, color, background) = match kind {
+    :furniture => ("░", 103, 60)
+    :hideout => ("^", 137, 95)
+    :tunnel => ("=", 73, 30)
+    :pen | :fence => ("#", 252, 238)
+    :wall => ("█", 244, 244)
+    :cable => ("~", 231, 160)
+    :plant => ("♣", 231, 28)
+  }
+
+  Look { glyph, color: :numbered(u8(color)), background: :numbered(u8(background)) }
+}
+
+// Taller furniture is lighter, so that a backrest stands out from its seat.
+pub fn piece_look(piece: Piece) -> Look {
+  look = look_of(piece.kind)
+  if piece.kind is not :furniture { return look }
+  Look {
+    ..look,
+    background: :numbered(if piece.high < 60 { 60 } else if piece.high < 100 { 61 } else { 97 }),
+  }
+}
+
+pub fn Sheet.new(columns: Size, rows: Size) -> Sheet {
+  Sheet { frame: Frame.new((columns, rows)), backgrounds: List.filled(columns * rows, Color.usual) }
+}
+
+// The part of `cells` that's on the sheet.
+pub fn Sheet.visible(self, cells: Cells) -> Cells {
+  Cells {
+    left: max(cells.left, 0),
+    top: max(cells.top, 0),
+    right: min(cells.right, @frame.columns),
+    bottom: min(cells.bottom, @frame.rows),
+  }
+}
+
+pub fn Sheet.fill(edit self, cells: Cells, look: Look) {
+  shown = @visible(cells)
+  for row in shown.top..shown.bottom {
+    for column in shown.left..shown.right {
+      @backgrounds[row * @frame.columns + column] = look.background
+      @frame.put(column, row, look.glyph, Style { color: look.color, background: look.background })
+    }
+  }
+}
+
+// Writes on the background of the first cell, unless that's off the sheet.
+pub fn Sheet.mark(edit self, column: Int, row: Int, text: Str, style: Style) {
+  if 0 <= column < @frame.columns and 0 <= row < @frame.rows {
+    @frame.put(column, row, text, Style {
+      ..style,
+      background: @backgrounds[row * @frame.columns + column],
+    })
+  }
+}

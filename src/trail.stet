@@ -1,0 +1,50 @@
+// A route as a row of points, one for each square that he walks on or flies over.
+import ./escapes { Route }
+import ./moves
+import ./world { Place }
+
+// `landing` is the number of the jump that ends at this point.
+pub data Point { place: Place, is_in_air: Bool = false, landing: Int? = none }
+
+// The nearest whole number to `part / whole` of the way from one number to another.
+fn between(from: Int, to: Int, part: Int, whole: Int) -> Int {
+  from + (2 * (to - from) * part + whole).floor_div(2 * whole)
+}
+
+pub fn trail_of(route: Route) -> List<Point> {
+  var points: List<Point> = [Point { place: route.path.first()?.from else route.end }], jumps = 0
+  for move in route.path {
+    :jump(peak) = move.gait else {
+      points.push(Point { place: move.to })
+      continue
+    }
+
+    squares = max(max((move.to.x - move.from.x).abs(), (move.to.y - move.from.y).abs()), 1)
+    for at in 0..=squares {
+      x = between(move.from.x, move.to.x, at, squares)
+      y = between(move.from.y, move.to.y, at, squares)
+      points.push(Point { place: Place { x, y, z: peak }, is_in_air: true })
+    }
+
+    jumps += 1
+    points.push(Point { place: move.to, landing: jumps })
+  }
+
+  if route.finish is :leap(peak) {
+    points.push(Point {
+      place: Place { ..route.end, z: peak },
+      is_in_air: true,
+      landing: jumps + 1,
+    })
+  }
+
+  points
+}
+
+test "a jump goes up, across and down" {
+  (from, to) = (Place { x: 4, y: 0, z: 0 }, Place { x: 1, y: 1, z: 20 })
+  route = Route { path: [moves.Move { from, to, gait: :jump(30) }], end: to, finish: :leap(45) }
+  expect trail_of(route).map(point => "{point.place.x},{point.place.y},{point.place.z}").join(" ")
+    == "4,0,0 4,0,30 3,0,30 2,1,30 1,1,30 1,1,20 1,1,45"
+  expect trail_of(route).filter_map(point => point.landing) == [1, 2]
+}
