@@ -1,8 +1,9 @@
 // The state of the interface, and what the user can do to it. It knows nothing about the screen.
 import ./area { Area, Side }
 import ./escapes { Finding }
+import ./form { Form }
 import ./panels { Order, panels_needed }
-import ./plan { Plan, Position }
+import ./plan { Invalid, Plan, Position }
 import ./survey { Survey }
 
 // A plan with all that's worked out from it. They're only made together, so what's shown is never
@@ -17,7 +18,7 @@ fn study_of(drawn: Plan) -> Frozen<Study> {
   Frozen.of(Study { plan: drawn, survey: Survey.of(drawn), orders: panels_needed(drawn) })
 }
 
-pub type Mode = browsing | listing_panels
+pub type Mode = browsing | filling(Form) | listing_panels
 
 pub data App {
   // This is shared, since the whole App is copied for each key.
@@ -28,6 +29,10 @@ pub data App {
   // The cursor's square.
   x: Position,
   y: Position,
+  // The plans that undo goes back through, with the latest last.
+  history: List<Frozen<Plan>> = [],
+  // Why the last key did nothing.
+  notice: Text = "",
   is_zoomed: Bool = false,
   // Whether the map shows the floor under things, or else their tops.
   shows_floor: Bool = false,
@@ -55,4 +60,35 @@ pub fn App.move_cursor(edit self, side: Side, squares: Size) {
   room = @study.plan.room
   @x = (@x + side.dx * squares).clamp(0, room.width - 1)
   @y = (@y + side.dy * squares).clamp(0, room.depth - 1)
+}
+
+fn App.show_plan(edit self, drawn: Plan) {
+  @study = study_of(drawn)
+  @chosen = min(@chosen, max(@findings().size - 1, 0))
+  @x = min(@x, drawn.room.width - 1)
+  @y = min(@y, drawn.room.depth - 1)
+}
+
+// Makes a change that can be undone, or else fails with `Invalid` and changes nothing.
+fn App.change_to(edit self, drawn: Plan) {
+  drawn.check()
+  if drawn == @study.plan { return }
+  @history.push(Frozen.of(@study.plan))
+  @show_plan(drawn)
+}
+
+pub fn App.undo(edit self) {
+  earlier = @history.pop() else fail Invalid { message: "There's nothing to undo." }
+  @show_plan(earlier.value)
+}
+
+pub fn App.submit(edit self, answers: Form) {
+  @change_to(answers.filled_in())
+  @mode = :browsing
+}
+
+pub fn App.place_rabbit(edit self) {
+  var drawn = copy @study.plan
+  (drawn.rabbit.x, drawn.rabbit.y) = (@x, @y)
+  @change_to(drawn)
 }

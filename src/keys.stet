@@ -2,6 +2,7 @@
 import extra/tui { Key, Mods }
 import ./app { App }
 import ./area { Side }
+import ./form { Form }
 
 // How far an arrow goes with Shift.
 const long_stride = 5
@@ -17,16 +18,42 @@ table side_of(key: Key) -> Side? {
 pub type Outcome = handled | ignored | quit
 
 pub fn press(edit state: App, key: Key, mods: Mods) -> Outcome {
-  if mods is not :plain | :shift { return :ignored }
+  // Ctrl-C and Ctrl-Z are left to the event loop, and the page keys to whatever scrolls.
+  if mods is not :plain | :shift or key is :page_up | :page_down { return :ignored }
+  state.notice.clear()
+  dispatch(edit state, key, mods) catch refusal {
+    state.notice = refusal.message
+    :handled
+  }
+}
+
+fn dispatch(edit state: App, key: Key, mods: Mods) -> Outcome {
   match state.mode {
     :browsing => return browse(edit state, key, mods)
-    :listing_panels => {
-      if key is :page_up | :page_down { return :ignored }
-      state.mode = :browsing
-    }
+    :filling(answers) => fill_in(edit state, answers, key, mods)
+    :listing_panels => state.mode = :browsing
   }
 
   :handled
+}
+
+fn fill_in(edit state: App, take before: Form, key: Key, mods: Mods) {
+  var answers = before
+  match key {
+    :enter => return state.submit(answers)
+    :escape => {
+      state.mode = :browsing
+      return
+    }
+    :up => answers.go_to_next(-1)
+    :down => answers.go_to_next(1)
+    :tab => answers.go_to_next(if mods.has_shift { -1 } else { 1 })
+    :backspace => answers.erase_char()
+    :char(char) => answers.type_char(char)
+    else => {}
+  }
+
+  state.mode = :filling(answers)
 }
 
 fn browse(edit state: App, key: Key, mods: Mods) -> Outcome {
@@ -40,6 +67,10 @@ fn browse(edit state: App, key: Key, mods: Mods) -> Outcome {
     :char('g') => state.shows_floor = not state.shows_floor
     :tab => state.choose_next(if mods.has_shift { -1 } else { 1 })
     :char('b') => state.mode = :listing_panels
+    :char('a') => state.mode = :filling(Form.for_rabbit(state.study.plan))
+    :char('s') => state.mode = :filling(Form.for_room(state.study.plan))
+    :char('r') => state.place_rabbit()
+    :char('u') => state.undo()
     :char('q') => return :quit
     else => return :ignored
   }

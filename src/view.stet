@@ -3,12 +3,15 @@ import extra/term_ui as ui
 import extra/tui { Style }
 import ./app { App }
 import ./area { square_cm }
+import ./form { Form }
 import ./keys
 import ./map
 import ./report
 import ./story
 
 const sidebar_columns = 36
+const muted = Style { dim: true }
+const warning = Style { color: :red, bold: true }
 
 // This runs again after every key or timer, so it changes the state only inside a handler.
 pub fn show(edit state: App) {
@@ -25,9 +28,39 @@ pub fn show(edit state: App) {
     ui.column(width: :fixed(sidebar_columns), () => report.sidebar(edit state, rows))
   }))
 
-  ui.label(places_at_cursor(state))
-  ui.label("Tab next hazard  q quit", style: Style { dim: true })
-  if state.mode is :listing_panels { report.panel_dialog(state.study) }
+  if state.notice.is_empty() or state.mode is :filling(_) {
+    ui.label(places_at_cursor(state))
+  } else {
+    ui.label(state.notice, style: warning)
+  }
+
+  ui.label("Tab next hazard  q quit", style: muted)
+  match state.mode {
+    :filling(answers) => form_dialog(answers, state.notice)
+    :listing_panels => report.panel_dialog(state.study)
+    else => {}
+  }
+}
+
+fn form_dialog(answers: Form, problem: Str) {
+  ui.dialog("form", answers.title, () => {
+    for index, field in answers.fields {
+      is_current = index == answers.current
+      caret = if is_current and not answers.is_fresh { "▏" } else { "" }
+      ui.row(gap: 1, () => {
+        ui.label(
+          "{if is_current { "▸" } else { " " }} {field.label}",
+          style: Style { bold: is_current },
+          width: :fixed(25),
+        )
+        ui.label("{field.text}{caret}", style: Style { reverse: is_current and answers.is_fresh })
+        if field.is_measurement() { ui.label("cm", style: muted) }
+      })
+    }
+
+    ui.text(problem, style: warning)
+    ui.label("↑↓ field  Enter done  Esc cancel", style: muted)
+  })
 }
 
 fn title_bar(state: App) {

@@ -1,0 +1,46 @@
+import ./driver { Driver, has_row }
+import ./example
+
+test "new abilities change the findings at once, and undo brings back the old ones" {
+  var user = Driver(example.living_room())
+  expect user.press("a51\r").contains("He reaches 0 of 5")
+  expect user.press("a60↓90\t7\r").contains("He reaches 4 of 5")
+  expect user.press("u").contains("He reaches 0 of 5")
+    and user.press("u").contains("He reaches 3 of 5")
+  expect user.press("u").contains("nothing to undo")
+}
+
+test "a measurement that's out of range is refused, and the form stays open" {
+  var user = Driver(example.living_room())
+  screen = user.press("a↑{each("0", "501", "-1", "7.5", "q", "\x7f", "99999999999999999999")}\r")
+  expect screen.contains(`"Smallest gap he fits" has to be`) and user.state.mode is :filling(_)
+  _ = user.press("⎋")
+  expect user.state.study.plan == example.living_room() and user.state.mode is :browsing
+}
+
+test "the room is sized in whole squares, and can't shrink past what's in it" {
+  var user = Driver(example.living_room())
+  expect user.press("s405\r").contains("a multiple")
+  expect user.press("⎋s390\r").contains("Sofa would stick out of the room.")
+  expect has_row(user.press("⎋s500↓400↓260↓90\r"), "Fence panels", "4")
+  expect user.state.study.plan.room == plan.Room { width: 50, depth: 40, ceiling: 260 }
+}
+
+test "the cursor stays in a room that shrinks, and r puts the rabbit there" {
+  var user = Driver(Plan.new())
+  _ = user.press("s100↓50\rr")
+  expect user.state.study.plan.rabbit.x == 9 and user.state.study.plan.rabbit.y == 4
+  expect user.press("s90\r").contains("The rabbit would be outside the room.")
+}
+
+test "each answer goes to its own measurement" {
+  var answers = Form.for_piece(example.living_room(), 3)
+  for text in ["Öhr ", "11", "44", "150", "70"] {
+    for char in text.chars { answers.type_char(char) }
+    answers.go_to_next(1)
+  }
+
+  sofa = example.living_room().pieces[3]
+  expect answers.filled_in().pieces[3]
+    == plan.Piece { ..sofa, name: "Öhr", low: 11, high: 44, width: 15, depth: 7 }
+}
