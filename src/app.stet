@@ -3,7 +3,8 @@ import ./area { Area, Side }
 import ./escapes { Finding }
 import ./form { Form }
 import ./panels { Order, panels_needed }
-import ./plan { Invalid, Plan, Position }
+import ./plan { Invalid, Kind, Plan, Position }
+import ./sketch
 import ./survey { Survey }
 
 // A plan with all that's worked out from it. They're only made together, so what's shown is never
@@ -18,7 +19,7 @@ fn study_of(drawn: Plan) -> Frozen<Study> {
   Frozen.of(Study { plan: drawn, survey: Survey.of(drawn), orders: panels_needed(drawn) })
 }
 
-pub type Mode = browsing | filling(Form) | listing_panels
+pub type Mode = browsing | drawing(Kind, anchor: Area) | filling(Form) | listing_panels
 
 pub data App {
   // This is shared, since the whole App is copied for each key.
@@ -91,4 +92,12 @@ pub fn App.place_rabbit(edit self) {
   var drawn = copy @study.plan
   (drawn.rabbit.x, drawn.rabbit.y) = (@x, @y)
   @change_to(drawn)
+}
+
+// Nothing is added until the form that this opens is submitted.
+pub fn App.finish_drawing(edit self, kind: Kind, anchor: Area) {
+  var draft = copy @study.plan
+  part = sketch.span(kind, anchor, @cursor_square())
+  draft.pieces.push(sketch.new_piece(draft, kind, part, @shows_floor))
+  @mode = :filling(Form.for_piece(draft, draft.pieces.size - 1))
 }

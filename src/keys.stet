@@ -1,8 +1,9 @@
 // What each key does.
 import extra/tui { Key, Mods }
 import ./app { App }
-import ./area { Side }
+import ./area { Area, Side }
 import ./form { Form }
+import ./plan { Kind }
 
 // How far an arrow goes with Shift.
 const long_stride = 5
@@ -17,6 +18,18 @@ table side_of(key: Key) -> Side? {
 
 pub type Outcome = handled | ignored | quit
 
+table kind_drawn_by(key: Key) -> Kind? {
+  :char('f') => :furniture
+  :char('h') => :hideout
+  :char('t') => :tunnel
+  :char('p') => :pen
+  :char('n') => :fence
+  :char('w') => :wall
+  :char('c') => :cable
+  :char('l') => :plant
+  else       => none
+}
+
 pub fn press(edit state: App, key: Key, mods: Mods) -> Outcome {
   // Ctrl-C and Ctrl-Z are left to the event loop, and the page keys to whatever scrolls.
   if mods is not :plain | :shift or key is :page_up | :page_down { return :ignored }
@@ -30,11 +43,22 @@ pub fn press(edit state: App, key: Key, mods: Mods) -> Outcome {
 fn dispatch(edit state: App, key: Key, mods: Mods) -> Outcome {
   match state.mode {
     :browsing => return browse(edit state, key, mods)
+    :drawing(kind, anchor) => draw(edit state, kind, anchor, key, mods)
     :filling(answers) => fill_in(edit state, answers, key, mods)
     :listing_panels => state.mode = :browsing
   }
 
   :handled
+}
+
+fn stride(mods: Mods) -> Size {
+  if mods.has_shift { long_stride } else { 1 }
+}
+
+fn draw(edit state: App, kind: Kind, anchor: Area, key: Key, mods: Mods) {
+  if side_of(key) is some(side) { state.move_cursor(side, stride(mods)) }
+  if key is :enter { state.finish_drawing(kind, anchor) }
+  if key is :escape { state.mode = :browsing }
 }
 
 fn fill_in(edit state: App, take before: Form, key: Key, mods: Mods) {
@@ -58,7 +82,12 @@ fn fill_in(edit state: App, take before: Form, key: Key, mods: Mods) {
 
 fn browse(edit state: App, key: Key, mods: Mods) -> Outcome {
   if side_of(key) is some(side) {
-    state.move_cursor(side, if mods.has_shift { long_stride } else { 1 })
+    state.move_cursor(side, stride(mods))
+    return :handled
+  }
+
+  if kind_drawn_by(key) is some(kind) {
+    state.mode = :drawing(kind, state.cursor_square())
     return :handled
   }
 

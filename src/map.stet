@@ -4,9 +4,12 @@ import ./app { App }
 import ./area { Area }
 import ./plan { Piece }
 import ./sheet { Cells, Look, Sheet, faint_color, look_of, piece_look, rabbit_color, route_color }
+import ./sketch
 import ./survey { Survey }
 import ./trail { trail_of }
 import ./world { ring_around }
+
+const sketch_look = Look { glyph: "+", color: :numbered(51), background: :numbered(24) }
 
 // A cell is twice as tall as it's wide. So close up a square is two cells side by side, and from
 // afar a cell holds two squares, one above the other. `left` and `top` are the room's corner.
@@ -74,6 +77,10 @@ pub fn draw(state: App, columns: Size, rows: Size) -> Frame {
 
   home = camera.cells(Area.square(drawn.rabbit.x, drawn.rabbit.y))
   picture.mark(home.left, home.top, "R", Style { color: rabbit_color, bold: true })
+  if state.mode is :drawing(kind, anchor) {
+    picture.fill(camera.cells(sketch.span(kind, anchor, state.cursor_square())), sketch_look)
+  }
+
   draw_cursor(edit picture, camera, state)
   picture.frame
 }

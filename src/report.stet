@@ -2,6 +2,7 @@
 import extra/term_ui as ui
 import extra/tui { Style }
 import ./app { App, Study }
+import ./area { Area, square_cm }
 import ./escapes { Finding }
 import ./story
 import ./survey { Survey }
@@ -14,6 +15,10 @@ const muted = Style { dim: true }
 
 pub fn jumps_text(count: Int) -> Text {
   if count == 0 { "no jumps" } else { count.with_noun("jump", "jumps") }
+}
+
+pub fn size_text(part: Area) -> Text {
+  "{part.width() * square_cm} × {part.depth() * square_cm} cm"
 }
 
 pub fn sidebar(edit state: App, rows: Size) {

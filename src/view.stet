@@ -7,9 +7,11 @@ import ./form { Form }
 import ./keys
 import ./map
 import ./report
+import ./sketch
 import ./story
 
 const sidebar_columns = 36
+const bold = Style { bold: true }
 const muted = Style { dim: true }
 const warning = Style { color: :red, bold: true }
 
@@ -34,11 +36,30 @@ pub fn show(edit state: App) {
     ui.label(state.notice, style: warning)
   }
 
-  ui.label("Tab next hazard  q quit", style: muted)
+  key_hints(state)
   match state.mode {
     :filling(answers) => form_dialog(answers, state.notice)
     :listing_panels => report.panel_dialog(state.study)
     else => {}
+  }
+}
+
+fn key_hints(state: App) {
+  match state.mode {
+    :drawing(kind, anchor) => {
+      ui.label(
+        "{kind.title}: {report.size_text(sketch.span(kind, anchor, state.cursor_square()))}",
+        style: bold,
+      )
+      ui.label("Arrows to the other corner  Enter done  Esc cancel", style: muted)
+    }
+    else => {
+      ui.label(
+        "Draw: f furniture  h hideout  t tunnel  p pen  n fence  w wall  c cable  l plant",
+        style: muted,
+      )
+      ui.label("Tab next hazard  a abilities  s room  u undo  q quit", style: muted)
+    }
   }
 }
 
@@ -67,7 +88,7 @@ fn title_bar(state: App) {
   rabbit = state.study.plan.rabbit
   abilities = "jumps {rabbit.jump_height} cm high and {rabbit.jump_length} cm far, fits through {rabbit.smallest_gap} cm"
   ui.row(gap: 2, padding: (1, 0), style: Style { reverse: true }, () => {
-    ui.label("Rabbit-Proof", style: Style { bold: true })
+    ui.label("Rabbit-Proof", style: bold)
     ui.label("He {abilities}", align: :right, width: :fill)
   })
 }

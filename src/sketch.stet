@@ -1,0 +1,59 @@
+// New pieces, with likely measurements for the user to correct.
+import ./area { Area }
+import ./plan { Cm, Kind, Piece, Plan }
+
+// The area between two corner squares. A fence keeps to the longer of its two directions.
+pub fn span(kind: Kind, anchor: Area, cursor: Area) -> Area {
+  whole = anchor.joined(cursor)
+  if kind is not :fence { return whole }
+  if whole.width() >= whole.depth() {
+    Area { ..whole, top: anchor.top, bottom: anchor.bottom }
+  } else {
+    Area { ..whole, left: anchor.left, right: anchor.right }
+  }
+}
+
+// A hazard's are measured from whatever it lies on.
+table usual_heights(kind: Kind) -> (Int, Int) {
+  :furniture      => (0, 45)
+  :hideout        => (25, 28)
+  :tunnel         => (18, 20)
+  :pen or :fence  => (0, 80)
+  :wall or :cable => (0, 0)
+  :plant          => (0, 30)
+}
+
+// The highest top that all of `part` lies on, or else the floor.
+fn surface_under(drawn: Plan, part: Area) -> Cm {
+  supports = drawn.pieces.filter(
+    piece => piece.kind is :furniture | :hideout | :tunnel and piece.area().contains(part)
+  )
+  supports.map(piece => piece.high).max() else 0
+}
+
+fn unused_name(drawn: Plan, kind: Kind) -> Text {
+  var name: Text = kind.title, number = 1
+  while drawn.pieces.any(piece => piece.name == name) {
+    number += 1
+    name = "{kind.title} {number}"
+  }
+
+  name
+}
+
+// A hazard goes on top of the furniture that it's drawn over, unless `is_on_floor`.
+pub fn new_piece(drawn: Plan, kind: Kind, part: Area, is_on_floor: Bool) -> Piece {
+  base = if kind.is_hazard and not is_on_floor { surface_under(drawn, part) } else { 0 }
+  (low, high) = usual_heights(kind)
+  Piece {
+    name: unused_name(drawn, kind),
+    kind,
+    x: part.left,
+    y: part.top,
+    width: part.width(),
+    depth: part.depth(),
+    low: base + low,
+    high: min(base + high, drawn.room.ceiling),
+    opening: if kind is :tunnel and part.width() > part.depth() { :east } else { :south },
+  }
+}

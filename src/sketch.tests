@@ -1,0 +1,34 @@
+import ./driver { Driver, has_row }
+import ./helpers { room_with }
+
+// The cursor starts at square (5, 5).
+fn in_empty_room() -> Driver { Driver(room_with(10, 10, [])) }
+
+test "a piece is drawn from corner to corner, and then measured" {
+  var user = in_empty_room()
+  expect user.press("f←←↑").contains("Furniture: 30 × 20 cm")
+  _ = user.press("\rSofa↓12↓40\r")
+  expect user.state.study.plan.pieces
+    == [Piece { name: "Sofa", kind: :furniture, x: 3, y: 4, width: 3, depth: 2, low: 12, high: 40 }]
+}
+
+test "every kind can be added as it's offered, and canceling adds nothing" {
+  var user = in_empty_room()
+  _ = user.press("f→⎋c\r⎋")
+  expect user.state.study.plan.pieces.is_empty() and user.state.history.is_empty()
+  for key in "fhtpnwcl".chars { _ = user.press("{key}\r\r") }
+  expect user.state.study.plan.pieces.map(piece => piece.kind) == Kind.all
+}
+
+test "a cable lies on the furniture that it's drawn over, unless the map shows the floor" {
+  var user = in_empty_room()
+  screen = user.press("f→→\r\rc\r\rgc\r\r")
+  expect has_row(screen, "Cable ", "1 jump") and has_row(screen, "Cable 2", "buried?")
+}
+
+test "a fence is straight, and a tunnel is open at the ends of its length" {
+  var user = in_empty_room()
+  _ = user.press("n→↑↑↑\r\rt←←\r\r")
+  [fence, tunnel] = user.state.study.plan.pieces else panic("two pieces")
+  expect fence.area() == Area { left: 5, top: 2, right: 6, bottom: 6 } and tunnel.opening is :east
+}
