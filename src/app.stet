@@ -3,9 +3,10 @@ import ./area { Area, Side }
 import ./escapes { Finding }
 import ./form { Form }
 import ./panels { Order, panels_needed }
-import ./plan { Invalid, Kind, Plan, Position }
+import ./plan { Invalid, Kind, Piece, Plan, Position }
 import ./sketch
 import ./survey { Survey }
+import ./world { ring_around }
 
 // A plan with all that's worked out from it. They're only made together, so what's shown is never
 // about an earlier plan.
@@ -19,7 +20,12 @@ fn study_of(drawn: Plan) -> Frozen<Study> {
   Frozen.of(Study { plan: drawn, survey: Survey.of(drawn), orders: panels_needed(drawn) })
 }
 
-pub type Mode = browsing | drawing(Kind, anchor: Area) | filling(Form) | listing_panels
+pub type Mode =
+  | browsing
+  | drawing(Kind, anchor: Area)
+  | moving(piece: Size, before: Plan)
+  | filling(Form)
+  | listing_panels
 
 pub data App {
   // This is shared, since the whole App is copied for each key.
@@ -30,6 +36,8 @@ pub data App {
   // The cursor's square.
   x: Position,
   y: Position,
+  // How many times the user has asked for the next piece at the cursor.
+  layer: Size = 0,
   // The plans that undo goes back through, with the latest last.
   history: List<Frozen<Plan>> = [],
   // Why the last key did nothing.
@@ -59,6 +67,7 @@ pub fn App.cursor_square(self) -> Area { Area.square(@x, @y) }
 // The cursor stops at the walls.
 pub fn App.move_cursor(edit self, side: Side, squares: Size) {
   room = @study.plan.room
+  @layer = 0
   @x = (@x + side.dx * squares).clamp(0, room.width - 1)
   @y = (@y + side.dy * squares).clamp(0, room.depth - 1)
 }
@@ -100,4 +109,86 @@ pub fn App.finish_drawing(edit self, kind: Kind, anchor: Area) {
   part = sketch.span(kind, anchor, @cursor_square())
   draft.pieces.push(sketch.new_piece(draft, kind, part, @shows_floor))
   @mode = :filling(Form.for_piece(draft, draft.pieces.size - 1))
+}
+
+// The positions of the pieces at the cursor. The smallest is first, since it's the hardest to hit.
+pub fn App.pieces_at_cursor(self) -> List<Size> {
+  pieces = @study.plan.pieces
+  var found = List<Size>()
+  for index, piece in pieces {
+    is_on_fence = piece.kind is :pen
+      and ring_around(piece.area()).any(strip => strip.contains(@cursor_square()))
+    if is_on_fence or piece.area().contains(@cursor_square()) { found.push(index) }
+  }
+
+  found.sorted_by(index => pieces[index].width * pieces[index].depth)
+}
+
+pub fn App.selected(self) -> Size? {
+  if @mode is :moving(piece, _) { return piece }
+  stack = @pieces_at_cursor()
+  if stack.is_empty() { none } else { stack[@layer % stack.size] }
+}
+
+fn App.selected_or_refuse(self) -> Size {
+  @selected() else fail Invalid { message: "There's no piece at the cursor." }
+}
+
+pub fn App.edit_selected(edit self) {
+  @mode = :filling(Form.for_piece(@study.plan, @selected_or_refuse()))
+}
+
+pub fn App.remove_selected(edit self) {
+  var drawn = copy @study.plan
+  _ = drawn.pieces.remove(@selected_or_refuse())
+  @change_to(drawn)
+}
+
+// A quarter turn about the cursor, so that the cursor stays on the piece.
+pub fn App.turn_selected(edit self) {
+  var drawn = copy @study.plan
+  edit piece = drawn.pieces[@selected_or_refuse()]
+  x = @x + @y - (piece.y + piece.depth - 1)
+  y = @y - @x + piece.x
+  turned = Piece {
+    ..piece,
+    width: piece.depth,
+    depth: piece.width,
+    opening: piece.opening.clockwise(),
+  }
+
+  piece = put_at(turned, x, y)
+  @change_to(drawn)
+}
+
+fn put_at(piece: Piece, x: Int, y: Int) -> Piece {
+  (some(left), some(top)) = (Position.of(x), Position.of(y))
+    else fail Invalid { message: "{piece.name} would stick out of the room." }
+
+  Piece { ..piece, x: left, y: top }
+}
+
+pub fn App.pick_up(edit self) { @mode = :moving(@selected_or_refuse(), @study.plan) }
+
+// The findings follow the piece as it moves. It stops at the walls.
+pub fn App.slide(edit self, index: Size, side: Side, squares: Size) {
+  var drawn = copy @study.plan
+  piece = drawn.pieces[index]
+  x = (piece.x + side.dx * squares).clamp(0, drawn.room.width - piece.width)
+  y = (piece.y + side.dy * squares).clamp(0, drawn.room.depth - piece.depth)
+  @move_cursor(side, (x - piece.x).abs() + (y - piece.y).abs())
+  drawn.pieces[index] = Piece { ..piece, x, y }
+  @show_plan(drawn)
+}
+
+// However far a piece was moved, one undo takes it back.
+pub fn App.put_down(edit self, index: Size, before: Plan) {
+  if before != @study.plan { @history.push(Frozen.of(before)) }
+  @mode = :browsing
+  if @pieces_at_cursor().find(index) is some(layer) { @layer = layer }
+}
+
+pub fn App.put_back(edit self, before: Plan) {
+  @show_plan(before)
+  @mode = :browsing
 }

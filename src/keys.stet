@@ -3,7 +3,7 @@ import extra/tui { Key, Mods }
 import ./app { App }
 import ./area { Area, Side }
 import ./form { Form }
-import ./plan { Kind }
+import ./plan { Kind, Plan }
 
 // How far an arrow goes with Shift.
 const long_stride = 5
@@ -44,6 +44,7 @@ fn dispatch(edit state: App, key: Key, mods: Mods) -> Outcome {
   match state.mode {
     :browsing => return browse(edit state, key, mods)
     :drawing(kind, anchor) => draw(edit state, kind, anchor, key, mods)
+    :moving(piece, before) => move(edit state, piece, before, key, mods)
     :filling(answers) => fill_in(edit state, answers, key, mods)
     :listing_panels => state.mode = :browsing
   }
@@ -59,6 +60,12 @@ fn draw(edit state: App, kind: Kind, anchor: Area, key: Key, mods: Mods) {
   if side_of(key) is some(side) { state.move_cursor(side, stride(mods)) }
   if key is :enter { state.finish_drawing(kind, anchor) }
   if key is :escape { state.mode = :browsing }
+}
+
+fn move(edit state: App, piece: Size, before: Plan, key: Key, mods: Mods) {
+  if side_of(key) is some(side) { state.slide(piece, side, stride(mods)) }
+  if key is :enter | :char('m') { state.put_down(piece, before) }
+  if key is :escape { state.put_back(before) }
 }
 
 fn fill_in(edit state: App, take before: Form, key: Key, mods: Mods) {
@@ -98,6 +105,11 @@ fn browse(edit state: App, key: Key, mods: Mods) -> Outcome {
     :char('b') => state.mode = :listing_panels
     :char('a') => state.mode = :filling(Form.for_rabbit(state.study.plan))
     :char('s') => state.mode = :filling(Form.for_room(state.study.plan))
+    :char(' ') => state.layer += 1
+    :enter | :char('e') => state.edit_selected()
+    :char('m') => state.pick_up()
+    :char('o') => state.turn_selected()
+    :delete | :char('x') => state.remove_selected()
     :char('r') => state.place_rabbit()
     :char('u') => state.undo()
     :char('q') => return :quit

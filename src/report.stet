@@ -4,6 +4,7 @@ import extra/tui { Style }
 import ./app { App, Study }
 import ./area { Area, square_cm }
 import ./escapes { Finding }
+import ./plan { Piece }
 import ./story
 import ./survey { Survey }
 
@@ -19,6 +20,19 @@ pub fn jumps_text(count: Int) -> Text {
 
 pub fn size_text(part: Area) -> Text {
   "{part.width() * square_cm} × {part.depth() * square_cm} cm"
+}
+
+pub fn piece_text(piece: Piece) -> Text {
+  heights = match piece.kind {
+    :furniture => "top {piece.high} cm, gap beneath {piece.low} cm"
+    :hideout | :tunnel => "roof {piece.high} cm, {piece.low} cm inside"
+    :pen | :fence => "{piece.high} cm high"
+    :wall => "up to the ceiling"
+    :cable | :plant if piece.low == piece.high => "at {piece.low} cm"
+    :cable | :plant => "from {piece.low} up to {piece.high} cm"
+  }
+
+  "{piece.name}: {size_text(piece.area())}, {heights}"
 }
 
 pub fn sidebar(edit state: App, rows: Size) {

@@ -53,7 +53,19 @@ fn key_hints(state: App) {
       )
       ui.label("Arrows to the other corner  Enter done  Esc cancel", style: muted)
     }
-    else => {
+    :moving(index, _) => {
+      ui.label("Moving {state.study.plan.pieces[index].name}", style: bold)
+      ui.label("Arrows move it  Enter done  Esc put it back", style: muted)
+    }
+    else => if state.selected() is some(index) {
+      count = state.pieces_at_cursor().size
+      others = if count > 1 { "  (Space: next of {count} here)" } else { "" }
+      ui.label("{report.piece_text(state.study.plan.pieces[index])}{others}", style: bold)
+      ui.label(
+        "e edit  m move  o turn  x delete  u undo  Tab next hazard  ? all keys  q quit",
+        style: muted,
+      )
+    } else {
       ui.label(
         "Draw: f furniture  h hideout  t tunnel  p pen  n fence  w wall  c cable  l plant",
         style: muted,
