@@ -42,6 +42,8 @@ pub data App {
   history: List<Frozen<Plan>> = [],
   // Why the last key did nothing.
   notice: Text = "",
+  // Why the plan isn't in its file.
+  save_problem: Text? = none,
   is_zoomed: Bool = false,
   // Whether the map shows the floor under things, or else their tops.
   shows_floor: Bool = false,

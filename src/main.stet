@@ -1,6 +1,6 @@
-// rabbitproof
+// rabbitproof FILE [--example]
 //
-// Shows a screen on the terminal until the user quits.
+// Plans a room on the terminal. The plan is saved in FILE as it changes.
 import cli
 import io
 import screen_io { ScreenIo }
@@ -8,35 +8,90 @@ import terminal
 import extra/term_ui as ui
 import ./app { App }
 import ./example
+import ./plan { Plan }
+import ./plan_file { PlanFile }
 import ./view
 
-// Shows how a rabbit could reach the cables and plants in a room.
-data Options is cli.Cli {}
+// Shows how a rabbit could reach the cables and plants in a room. The plan is kept in FILE.
+data Options {
+  file: cli.File,
+  example: Bool,  // start a new FILE with an example room
+}
+
+Options is cli.Cli { file as "FILE" }
 
 // How long the program has to finish after a signal such as SIGTERM.
 const time_to_stop = 5s
+const save_interval = 500ms
 
-// Takes over the terminal, runs the view until it ends, and then puts the terminal back.
-fn run_on_screen(edit app: App) -> ui.Ending {
+type Failure { message: LogLine }
+
+type State { app: App, file: PlanFile }
+
+fn load(path: Path, wants_example: Bool) -> State {
+  file = PlanFile.open(path) catch e {
+    fail Failure {
+      message: match e {
+        io.Error(problem) => "can't read the plan: {problem}"
+        plan.Invalid(problem) => "that file doesn't hold a valid plan: {problem.message}"
+      },
+    }
+  }
+
+  if wants_example and file.saved is not none {
+    fail Failure { message: "that file already has a plan, so give --example a new name" }
+  }
+
+  drawn = file.saved else if wants_example { example.living_room() } else { Plan.new() }
+  State { app: App.new(drawn), file }
+}
+
+// After a failure the user can go on drawing, and the save is tried again.
+fn autosave(path: Path, edit state: State) {
+  if state.file.saved == state.app.study.plan {
+    state.app.save_problem = none
+  } else if ui.every("save", save_interval) {
+    state.file.save(path, state.app.study.plan) catch e { state.app.save_problem = "{e}" }
+  }
+}
+
+fn run(path: Path, wants_example: Bool) -> ui.Ending {
+  var state = load(path, wants_example)
+  opened = copy state.app.study.plan
   (ending, received) = terminal.full_screen(time_to_stop, screen => with ScreenIo = screen.io() {
-    ui.run(edit app, (edit draft, edit provider) => with ui.View = edit provider {
-      view.show(edit draft)
-    })
-  })
+    ui.run(
+      edit state,
+      ui.Options { uses_mouse: false, uses_alt: false },
+      (edit draft, edit provider) => with ui.View = edit provider {
+        view.show(edit draft.app)
+        autosave(path, edit draft)
+      },
+    )
+  }) catch e {
+    // The terminal may have gone away just after a change.
+    if state.app.study.plan != opened { save_at_exit(path, edit state) }
+    fail Failure { message: "can't use the terminal: {e}" }
+  }
 
-  // If a signal stopped the program, it exits by that signal once main has returned.
+  // This takes effect when main returns.
   if received is some(signal) { Signals.exit_with_signal(signal) }
+  save_at_exit(path, edit state)
   ending
 }
 
+fn save_at_exit(path: Path, edit state: State) {
+  state.file.save(path, state.app.study.plan) catch e {
+    Console.print(state.app.study.plan.to_json())
+    fail Failure { message: "can't save the plan, so it's printed above: {e}" }
+  }
+}
+
 fn main() -> u8 {
-  _ = cli.read<Options>("rabbitproof") catch e { return cli.report(e) }
-  var app = App.new(example.living_room())
-  ending = run_on_screen(edit app) catch e {
-    return io.report(1, "rabbitproof: can't use the terminal: {e}")
+  options = cli.read<Options>("rabbitproof") catch e { return cli.report(e) }
+  ending = run(options.file.path(), options.example) catch failure {
+    return io.report(1, "rabbitproof: {failure.message}")
   }
 
-  // Save the user's work however it ended, but act on what they chose only after a quit.
   match ending {
     :quit => 0
     :interrupted => 130  // as a shell reports Ctrl-C

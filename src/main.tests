@@ -1,38 +1,85 @@
 // These tests run the real main on a fake terminal. Time is simulated, so waiting takes no time.
 import sockets { FakeSignals }
-import system { FakeEnv, FakeLog, FakeStdin, FakeStdout }
+import system { FakeDisk, FakeEnv, FakeLog, FakeStdin, FakeStdout }
+import tasks
 import unix { FakeTerminal }
 
-with Env = FakeEnv.new(),
+with Env = FakeEnv { vars: Map(), arguments: ["room.json"] },
+  Fs, Disk = FakeDisk.new(),
   Log = FakeLog.new(),
   Signals = FakeSignals.new(),
   Stdin = FakeStdin { input: [], stays_open: true },
   Stdout, Console = FakeStdout.new(),
   Terminal = FakeTerminal.new()
 
-test "q quits, and the terminal is put back" {
-  // If the q were lost, the program would rightly keep running.
-  run_as_written()
-  Stdin.after(1s, "\t")
-  Stdin.after(2s, "q")
+fn saved_names() -> List<Text> {
+  saved = PlanFile.open("room.json").saved else panic("nothing was saved")
+  saved.pieces.map(piece => piece.name)
+}
+
+test "q quits, the terminal is put back, and the next run carries on from the file" {
+  run_as_written()  // If the q were lost, the program would rightly keep running.
+  Stdin.after(1s, "c\rRouter\rq")
   expect main() == 0 and Terminal.mode is :normal
-  expect Stdout.out.contains("Charger")
+  Stdin.after(1s, "f\rSofa\rq")
+  expect main() == 0 and saved_names() == ["Router", "Sofa"]
 }
 
-test "Ctrl-C isn't a success" {
+test "Ctrl-C isn't a success, but the plan is saved" {
   run_as_written()
-  Stdin.after(1s, "\x03")
-  expect main() == 130
+  Stdin.after(1100ms, "c\r\r\x03")
+  expect main() == 130 and saved_names() == ["Cable"]
 }
 
-test "the terminal is put back after SIGTERM" {
+test "after SIGTERM the terminal is put back and the plan is saved" {
   run_as_written()  // If the signal were lost, the program would rightly keep running.
-  Signals.after(1s, :term)
+  Stdin.after(1100ms, "c\r\r")
+  Signals.after(1200ms, :term)
   _ = main()
-  expect Terminal.mode is :normal and Signals.exit_signal == :term
+  expect Terminal.mode is :normal and Signals.exit_signal == :term and saved_names() == ["Cable"]
 }
 
-test "it says so if there's no terminal" {
+test "it says so if there's no terminal, and makes no file" {
   Terminal.attached = false
   expect main() == 1 and Log.lines.any(line => line.contains("can't use the terminal"))
+  expect Fs.files.is_empty()
+}
+
+test "--example only starts a new file" {
+  run_as_written()
+  Env.arguments.push("--example")
+  Stdin.after(1s, "c\rMine\rq")
+  expect main() == 0 and saved_names().has("Monstera")
+  expect main() == 1 and saved_names().has("Mine")
+}
+
+test "a file that isn't a plan is left alone" {
+  run_as_written()
+  Fs.files["room.json"] = copy "shopping list".bytes
+  expect main() == 1 and Fs.files["room.json"] == "shopping list"
+}
+
+test "a plan that can't be saved is printed at the end" {
+  run_as_written()
+  Fs.free_bytes = 0
+  Stdin.after(1s, "c\rRouter\r")
+  Stdin.after(3s, "q")
+  expect main() == 1
+  expect Stdout.out.contains("Not saved") and Stdout.out.contains(`"name": "Router"`)
+}
+
+test "changes are saved as it runs, and what someone else saves meanwhile isn't overwritten" {
+  run_as_written()
+  Stdin.after(1s, "c\rFirst\r")
+  Stdin.after(3s, "c\rSecond\rq")
+  (code, _) = tasks.all(
+    () => main(),
+    () => {
+      _ = tasks.sleep(2s)
+      expect saved_names() == ["First"]
+      var other = PlanFile.open("room.json")
+      other.save("room.json", example.living_room())
+    },
+  )
+  expect code == 1 and saved_names().has("Monstera") and Stdout.out.contains(`"name": "Second"`)
 }

@@ -97,6 +97,7 @@ fn form_dialog(answers: Form, problem: Str) {
 }
 
 fn title_bar(state: App) {
+  if state.save_problem is some(problem) { return ui.label("Not saved: {problem}", style: warning) }
   rabbit = state.study.plan.rabbit
   abilities = "jumps {rabbit.jump_height} cm high and {rabbit.jump_length} cm far, fits through {rabbit.smallest_gap} cm"
   ui.row(gap: 2, padding: (1, 0), style: Style { reverse: true }, () => {

@@ -25,13 +25,12 @@ fn main() {
     input_permit: exec.any_input(),
   }
 
-  // To pass arguments, write "{program} ARG" in place of `program`.
-  :started(child) = exec.start(program, options) else panic("it didn't start")
+  :started(child) = exec.start("{program} room.json", options) else panic("it didn't start")
   terminal = Exec.stream(child, :input) else panic("it has no terminal")
   var screen = tui.Pane.new(80, 24, 0)
-  wait_for(terminal, edit screen, "Route to Lamp cable")
-  terminal.add("\t".bytes)
-  wait_for(terminal, edit screen, "Route to Charger")
+  wait_for(terminal, edit screen, "no hazards yet")
+  terminal.add("c\rRouter\r".bytes)
+  wait_for(terminal, edit screen, "Chews Router")
   terminal.add("q".bytes)
 
   // Read to the end, since it can't end while the terminal's buffer is full.
