@@ -6,6 +6,7 @@ import ./panels { Order, panels_needed }
 import ./plan { Invalid, Kind, Piece, Plan, Position }
 import ./sketch
 import ./survey { Survey }
+import ./trail { Point, trail_of }
 import ./world { ring_around }
 
 // A plan with all that's worked out from it. They're only made together, so what's shown is never
@@ -44,6 +45,9 @@ pub data App {
   notice: Text = "",
   // Why the plan isn't in its file.
   save_problem: Text? = none,
+  // The point of the trail that the rabbit has got to, while he's acting it out.
+  replay: Size? = none,
+  shows_side: Bool = false,
   is_zoomed: Bool = false,
   // Whether the map shows the floor under things, or else their tops.
   shows_floor: Bool = false,
@@ -58,6 +62,21 @@ pub fn App.findings(self) -> [Finding] {
 }
 
 pub fn App.chosen_finding(self) -> read Finding? { @findings().get(@chosen) }
+
+// This is empty if no route is shown.
+pub fn App.chosen_trail(self) -> List<Point> {
+  if @chosen_finding()?.route is some(route) { trail_of(route) } else { [] }
+}
+
+pub fn App.start_replay(edit self) {
+  if @chosen_trail().is_empty() { fail Invalid { message: "There's no route to follow." } }
+  @replay = 0
+}
+
+pub fn App.advance_replay(edit self) {
+  at = @replay else return
+  @replay = if at + 1 < @chosen_trail().size { at + 1 } else { none }
+}
 
 pub fn App.choose_next(edit self, direction: Int) {
   count = @findings().size

@@ -34,6 +34,7 @@ pub fn press(edit state: App, key: Key, mods: Mods) -> Outcome {
   // Ctrl-C and Ctrl-Z are left to the event loop, and the page keys to whatever scrolls.
   if mods is not :plain | :shift or key is :page_up | :page_down { return :ignored }
   state.notice.clear()
+  state.replay = none
   dispatch(edit state, key, mods) catch refusal {
     state.notice = refusal.message
     :handled
@@ -100,6 +101,8 @@ fn browse(edit state: App, key: Key, mods: Mods) -> Outcome {
 
   match key {
     :char('z') => state.is_zoomed = not state.is_zoomed
+    :char('v') => state.shows_side = not state.shows_side
+    :char('j') => state.start_replay()
     :char('g') => state.shows_floor = not state.shows_floor
     :tab => state.choose_next(if mods.has_shift { -1 } else { 1 })
     :char('b') => state.mode = :listing_panels

@@ -6,7 +6,6 @@ import ./plan { Piece }
 import ./sheet { Cells, Look, Sheet, faint_color, look_of, piece_look, rabbit_color, route_color }
 import ./sketch
 import ./survey { Survey }
-import ./trail { trail_of }
 import ./world { ring_around }
 
 const sketch_look = Look { glyph: "+", color: :numbered(51), background: :numbered(24) }
@@ -40,13 +39,20 @@ fn offset(length: Int, space: Int, focus: Int) -> Int {
   }
 }
 
+fn rabbit_square(state: App) -> Area {
+  at = state.replay else return Area.square(state.study.plan.rabbit.x, state.study.plan.rabbit.y)
+  place = state.chosen_trail()[at].place
+  Area.square(place.x, place.y)
+}
+
 // The room is shown close up if all of it fits that way. The zoom key picks the other scale.
 fn camera_for(state: App, columns: Int, rows: Int) -> Camera {
   room = state.study.plan.room
   fits = 2 * room.width + 2 <= columns and room.depth + 2 <= rows
   plain = Camera { is_close: fits != state.is_zoomed }
   whole = plain.cells(room.area())
-  focus = plain.cells(state.cursor_square())
+  focus =
+    plain.cells(if state.replay is none { state.cursor_square() } else { rabbit_square(state) })
   Camera {
     ..plain,
     left: offset(whole.right, columns, focus.left),
@@ -75,7 +81,7 @@ pub fn draw(state: App, columns: Size, rows: Size) -> Frame {
 
   if state.study.survey is some(found) { draw_route(edit picture, camera, state, found) }
 
-  home = camera.cells(Area.square(drawn.rabbit.x, drawn.rabbit.y))
+  home = camera.cells(rabbit_square(state))
   picture.mark(home.left, home.top, "R", Style { color: rabbit_color, bold: true })
   if state.mode is :drawing(kind, anchor) {
     picture.fill(camera.cells(sketch.span(kind, anchor, state.cursor_square())), sketch_look)
@@ -186,8 +192,7 @@ fn draw_name(edit picture: Sheet, camera: Camera, piece: Piece) {
 }
 
 fn draw_route(edit picture: Sheet, camera: Camera, state: App, found: Survey) {
-  route = state.chosen_finding()?.route else return
-  points = trail_of(route)
+  points = state.chosen_trail()
   style = Style { color: route_color, bold: true }
   for point in points {
     cells = camera.cells(Area.square(point.place.x, point.place.y))

@@ -1,16 +1,18 @@
 // The layout of the screen.
 import extra/term_ui as ui
-import extra/tui { Style }
+import extra/tui { Frame, Style }
 import ./app { App }
 import ./area { square_cm }
 import ./form { Form }
 import ./keys
 import ./map
 import ./report
+import ./side_view
 import ./sketch
 import ./story
 
 const sidebar_columns = 36
+const replay_interval = 90ms
 const bold = Style { bold: true }
 const muted = Style { dim: true }
 const warning = Style { color: :red, bold: true }
@@ -24,9 +26,11 @@ pub fn show(edit state: App) {
     outcome is not :ignored
   })
 
+  if state.replay is not none and ui.every("replay", replay_interval) { state.advance_replay() }
+
   title_bar(state)
   ui.with_size((_, rows) => ui.row(height: :fill, gap: 1, () => {
-    ui.canvas((edit frame) => frame.put_frame(0, 0, map.draw(state, frame.columns, frame.rows)))
+    ui.canvas((edit frame) => frame.put_frame(0, 0, picture(state, frame.columns, frame.rows)))
     ui.column(width: :fixed(sidebar_columns), () => report.sidebar(edit state, rows))
   }))
 
@@ -42,6 +46,29 @@ pub fn show(edit state: App) {
     :listing_panels => report.panel_dialog(state.study)
     else => {}
   }
+}
+
+// The map comes back while a piece is drawn or moved, and when there's no route to see from the
+// side.
+fn picture(state: App, columns: Size, rows: Size) -> Frame {
+  if state.shows_side
+      and state.mode is not :drawing(_, _) | :moving(_, _)
+      and state.study.survey is some(found)
+      and state.chosen_finding() is some(finding)
+      and finding.route is not none {
+    pieces = state.study.plan.pieces
+    return side_view.draw(
+      found.space,
+      pieces,
+      pieces[finding.piece],
+      state.chosen_trail(),
+      state.replay else 0,
+      columns,
+      rows,
+    )
+  }
+
+  map.draw(state, columns, rows)
 }
 
 fn key_hints(state: App) {

@@ -1,0 +1,128 @@
+// The chosen route from the side, unrolled into a straight line, with all that he passes over and
+// under.
+import extra/tui { Frame, Style }
+import ./plan { Piece }
+import ./sheet { Cells, Look, Sheet, faint_color, look_of, piece_look, rabbit_color, route_color }
+import ./trail { Point }
+import ./world { Solid, World }
+
+const axis_columns = 4
+const max_columns_per_point = 5
+
+// How `count` points and `cm` of height are spread over `columns` and `rows`. The floor is below
+// those rows.
+data Scale { count: Int, columns: Int, cm: Int, rows: Int }
+
+fn Scale.column(self, point: Int) -> Int { axis_columns + point * @columns / @count }
+
+// The row of something that rests at height `z`. Whatever it rests on ends in the row below.
+fn Scale.row(self, z: Int) -> Int { @rows - 1 - (z * @rows).ceil_div(@cm) }
+
+// The cells at a point between two heights. Even the thinnest thing gets one.
+fn Scale.cells(self, point: Int, low: Int, high: Int) -> Cells {
+  top = @row(high) + 1
+  left = @column(point)
+  Cells { left, top, right: max(@column(point + 1), left + 1), bottom: max(@row(low), top) + 1 }
+}
+
+fn solids_at(space: World, point: Point) -> List<Solid> {
+  space.solids.filter(solid => solid.area.overlaps(space.footprint(point.place)))
+}
+
+// `rabbit` is the point that he's at.
+pub fn draw(
+  space: World,
+  pieces: [Piece],
+  hazard: Piece,
+  points: [Point],
+  rabbit: Size,
+  columns: Size,
+  rows: Size,
+) -> Frame {
+  var picture = Sheet.new(columns, rows)
+  if columns <= axis_columns or rows < 4 { return picture.frame }
+  highest = points.map(point => point.place.z).max() else panic("a trail has a start")
+  scale = Scale {
+    count: points.size,
+    columns: min(columns - axis_columns, points.size * max_columns_per_point),
+    cm: max(highest, 60) * 5 / 4,
+    rows: rows - 2,
+  }
+
+  draw_axes(edit picture, scale, points)
+  draw_solids(edit picture, scale, space, pieces, points)
+  draw_trail(edit picture, scale, points)
+  last = points.size - 1
+  end = scale.cells(last, 0, 0)
+  row = scale.row(points[last].place.z)
+  picture.fill(
+    Cells { left: end.right - 1, top: row, right: end.right, bottom: row + 1 },
+    look_of(hazard.kind),
+  )
+  picture.mark(scale.column(rabbit), scale.row(points[rabbit].place.z), "R", Style {
+    color: rabbit_color,
+    bold: true,
+  })
+
+  picture.frame
+}
+
+// The sky, the floor, and each height that he stands at or jumps to.
+fn draw_axes(edit picture: Sheet, scale: Scale, points: [Point]) {
+  whole = Cells { left: axis_columns, top: 0, right: scale.column(points.size), bottom: scale.rows }
+  picture.fill(whole, Look { glyph: " ", color: faint_color, background: :numbered(233) })
+  picture.fill(Cells { ..whole, top: scale.rows, bottom: scale.rows + 1 }, look_of(:wall))
+  for point in points {
+    picture.mark(0, scale.row(point.place.z), "{point.place.z}".pad_start(axis_columns - 1), Style {
+      dim: true,
+    })
+  }
+}
+
+// Each piece is named below the floor where it first appears, if there's room.
+fn draw_solids(edit picture: Sheet, scale: Scale, space: World, pieces: [Piece], points: [Point]) {
+  var named = Set<Size>(), free_column = 0
+  for index, point in points {
+    for solid in solids_at(space, point) {
+      piece = pieces[solid.piece]
+      cells = scale.cells(index, solid.low, solid.high)
+      picture.fill(Cells { ..cells, bottom: min(cells.bottom, scale.rows) }, piece_look(piece))
+      width = tui.display_width(piece.name)
+      column = min(cells.left, picture.frame.columns - width)
+      if not named.has(solid.piece) and column >= free_column {
+        named.add(solid.piece)
+        picture.mark(column, scale.rows + 1, piece.name, Style {})
+        free_column = column + width + 1
+      }
+    }
+  }
+}
+
+fn draw_trail(edit picture: Sheet, scale: Scale, points: [Point]) {
+  style = Style { color: route_color, bold: true }
+  for index, point in points {
+    (column, row) = (scale.column(index), scale.row(point.place.z))
+    before = scale.row(points[max(index - 1, 0)].place.z)
+    for between in min(row, before) + 1..max(row, before) {
+      picture.mark(
+        if row < before { scale.column(index - 1) } else { column },
+        between,
+        if row < before { "↑" } else { "↓" },
+        style,
+      )
+    }
+
+    for at in column..scale.cells(index, 0, 0).right {
+      picture.mark(at, row, if point.is_in_air { "*" } else { "•" }, style)
+    }
+  }
+
+  for index, point in points {
+    if point.landing is some(number) {
+      picture.mark(scale.column(index), scale.row(point.place.z), "{number}", Style {
+        ..style,
+        reverse: true,
+      })
+    }
+  }
+}
