@@ -27,6 +27,7 @@ pub type Mode =
   | moving(piece: Size, before: Plan)
   | filling(Form)
   | listing_panels
+  | helping
 
 pub data App {
   // This is shared, since the whole App is copied for each key.
@@ -47,6 +48,8 @@ pub data App {
   save_problem: Text? = none,
   // The point of the trail that the rabbit has got to, while he's acting it out.
   replay: Size? = none,
+  // Whether the map shows his longest runs in place of a route.
+  shows_runs: Bool = false,
   shows_side: Bool = false,
   is_zoomed: Bool = false,
   // Whether the map shows the floor under things, or else their tops.
@@ -70,6 +73,7 @@ pub fn App.chosen_trail(self) -> List<Point> {
 
 pub fn App.start_replay(edit self) {
   if @chosen_trail().is_empty() { fail Invalid { message: "There's no route to follow." } }
+  @shows_runs = false
   @replay = 0
 }
 
@@ -79,6 +83,7 @@ pub fn App.advance_replay(edit self) {
 }
 
 pub fn App.choose_next(edit self, direction: Int) {
+  @shows_runs = false
   count = @findings().size
   if count > 0 { @chosen = (@chosen + direction).floor_mod(count) }
 }

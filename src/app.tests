@@ -53,7 +53,7 @@ test "after any keys, the plan is valid, the findings are about it, and it can a
 ) {
   first = helpers.random_plan(seed)
   var user = Driver(first, (columns % 120, rows % 40)), rng = random.new(seed)
-  alphabet = "←↑→↓←↑→↓\r\r\r\r\r⎋\t\x7f fhtpnwclemoxurasbzgvj012".char_list()
+  alphabet = "←↑→↓←↑→↓\r\r\r\r\r⎋\t\x7f fhtpnwclemoxurasbzgvjd?012".char_list()
   for _ in 0..60 {
     _ = user.press("{alphabet[rng.below(alphabet.size)]}")
     drawn = user.state.study.plan

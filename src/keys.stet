@@ -47,7 +47,7 @@ fn dispatch(edit state: App, key: Key, mods: Mods) -> Outcome {
     :drawing(kind, anchor) => draw(edit state, kind, anchor, key, mods)
     :moving(piece, before) => move(edit state, piece, before, key, mods)
     :filling(answers) => fill_in(edit state, answers, key, mods)
-    :listing_panels => state.mode = :browsing
+    :listing_panels | :helping => state.mode = :browsing
   }
 
   :handled
@@ -102,6 +102,8 @@ fn browse(edit state: App, key: Key, mods: Mods) -> Outcome {
   match key {
     :char('z') => state.is_zoomed = not state.is_zoomed
     :char('v') => state.shows_side = not state.shows_side
+    :char('d') => state.shows_runs = not state.shows_runs
+    :char('?') => state.mode = :helping
     :char('j') => state.start_replay()
     :char('g') => state.shows_floor = not state.shows_floor
     :tab => state.choose_next(if mods.has_shift { -1 } else { 1 })

@@ -3,6 +3,7 @@ import extra/tui { Frame, Style }
 import ./app { App }
 import ./area { Area }
 import ./plan { Piece }
+import ./runs { Run }
 import ./sheet { Cells, Look, Sheet, faint_color, look_of, piece_look, rabbit_color, route_color }
 import ./sketch
 import ./survey { Survey }
@@ -79,7 +80,14 @@ pub fn draw(state: App, columns: Size, rows: Size) -> Frame {
     }
   }
 
-  if state.study.survey is some(found) { draw_route(edit picture, camera, state, found) }
+  if state.study.survey is some(found) {
+    if state.shows_runs {
+      draw_run(edit picture, camera, found.longest_run)
+      draw_run(edit picture, camera, found.home_run)
+    } else {
+      draw_route(edit picture, camera, state, found)
+    }
+  }
 
   home = camera.cells(rabbit_square(state))
   picture.mark(home.left, home.top, "R", Style { color: rabbit_color, bold: true })
@@ -213,6 +221,19 @@ fn draw_route(edit picture: Sheet, camera: Camera, state: App, found: Survey) {
       picture.mark(cells.left, cells.top, "{number}", Style { ..style, reverse: true })
     }
   }
+}
+
+fn draw_run(edit picture: Sheet, camera: Camera, run: Run) {
+  (dx, dy) = (run.to.x - run.from.x, run.to.y - run.from.y)
+  steps = max(dx.abs(), dy.abs())
+  style = Style { color: route_color, bold: true }
+  for at in 0..=steps {
+    cells = camera.cells(Area.square(run.from.x + at * dx.sign(), run.from.y + at * dy.sign()))
+    picture.mark(cells.left, cells.top, "»", style)
+  }
+
+  middle = camera.cells(Area.square(run.from.x + dx / 2, run.from.y + dy / 2))
+  picture.mark(middle.left, middle.top, "{run.cm}", Style { ..style, reverse: true })
 }
 
 // From afar the cursor fills the half of its cell that it's in.

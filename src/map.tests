@@ -41,3 +41,8 @@ test "the cursor tells the floor under a sofa from its seat, and stops at the wa
   expect user.press("→→→→→→↓↓")
     .contains("90, 10 cm  the floor under Furniture: 1 jump | Furniture: out of reach")
 }
+
+test "d shows his longest runs, at home and beyond" {
+  state = App { ..App.new(sofa_behind_fence()), x: 0, y: 1, shows_runs: true }
+  expect picture(state, 22, 4)[1] == "█R·30»·##»:»:60»:»:»:█"
+}

@@ -4,6 +4,7 @@ import extra/tui { Frame, Style }
 import ./app { App }
 import ./area { square_cm }
 import ./form { Form }
+import ./help
 import ./keys
 import ./map
 import ./report
@@ -43,6 +44,7 @@ pub fn show(edit state: App) {
   key_hints(state)
   match state.mode {
     :filling(answers) => form_dialog(answers, state.notice)
+    :helping => help.dialog()
     :listing_panels => report.panel_dialog(state.study)
     else => {}
   }
@@ -52,6 +54,7 @@ pub fn show(edit state: App) {
 // side.
 fn picture(state: App, columns: Size, rows: Size) -> Frame {
   if state.shows_side
+      and not state.shows_runs
       and state.mode is not :drawing(_, _) | :moving(_, _)
       and state.study.survey is some(found)
       and state.chosen_finding() is some(finding)
@@ -97,7 +100,10 @@ fn key_hints(state: App) {
         "Draw: f furniture  h hideout  t tunnel  p pen  n fence  w wall  c cable  l plant",
         style: muted,
       )
-      ui.label("Tab next hazard  a abilities  s room  u undo  q quit", style: muted)
+      ui.label(
+        "Tab next hazard  v side view  j watch  a abilities  s room  ? all keys  q quit",
+        style: muted,
+      )
     }
   }
 }

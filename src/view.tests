@@ -41,3 +41,12 @@ test "nothing is called safe if the rabbit or the hazard is inside something" {
   var buried = Driver(room_with(9, 9, [piece(:furniture, (4, 4, 3, 3), 0, 40), cable]))
   expect buried.press("").contains("buried?") and not buried.press("").contains("safe")
 }
+
+test "all of the help fits on a small terminal, and any key closes it" {
+  var user = Driver(example.living_room())
+  screen = user.press("?")
+  expect screen.contains("move the cursor")
+    and screen.contains("can't get on), fence")
+    and screen.contains("cable, plant")
+  expect not user.press("q").contains("move the cursor") and not user.session.has_quit()
+}
