@@ -1,0 +1,65 @@
+#!/usr/bin/env python3
+"""Opens the largest room in the built program, $PROGRAM, on a pseudo-terminal, and edits it."""
+import fcntl
+import json
+import os
+import pty
+import select
+import struct
+import subprocess
+import sys
+import termios
+import time
+
+# The rabbit's jump, in centimetres, can be given as an argument.
+jump = int(sys.argv[1]) if len(sys.argv) > 1 else 100
+
+
+def piece(name, kind, x, y, width, depth, low=0, high=0):
+    return dict(name=name, kind=kind, x=x, y=y, width=width, depth=depth, low=low, high=high)
+
+
+# A 30 m square hall with 100 tables. A wall shuts off its east end, and the plant that's there.
+pieces = [
+    piece("Cable", "cable", 275, 275, 1, 1, 74, 74),
+    piece("Plant", "plant", 299, 150, 1, 1),
+    piece("Wall", "wall", 290, 0, 1, 300),
+    piece("Pen", "pen", 0, 0, 5, 5, 0, 80),
+]
+for n in range(100):
+    pieces.append(piece(f"Table {n}", "furniture", 10 + n % 10 * 29, 10 + n // 10 * 29, 12, 8, 70, 74))
+with open("hall.json", "w") as file:
+    room = dict(width=300, depth=300, ceiling=500)
+    rabbit = dict(x=0, y=0, jump_height=jump, jump_length=jump, smallest_gap=9)
+    json.dump(dict(room=room, rabbit=rabbit, panel_width=60, pieces=pieces), file)
+
+keyboard, terminal = pty.openpty()
+fcntl.ioctl(terminal, termios.TIOCSWINSZ, struct.pack("4H", 50, 160, 0, 0))
+program = subprocess.Popen([os.environ["PROGRAM"], "hall.json"], stdin=terminal, stdout=terminal)
+os.close(terminal)
+
+
+def wait_for(*texts):
+    started, output = time.monotonic(), b""
+    while not all(text.encode() in output for text in texts):
+        assert select.select([keyboard], [], [], 120)[0], f"it didn't show {texts}"
+        output += os.read(keyboard, 65536)
+    print(f"{texts[0]}: {time.monotonic() - started:.2f} s")
+
+
+try:
+    wait_for("He reaches 1 of 2 hazards", "2 jumps", "safe")
+    os.write(keyboard, b"vc\rRouter\r")
+    wait_for("1 jump")
+    os.write(keyboard, b"q")
+    try:
+        while os.read(keyboard, 65536):
+            pass
+    except OSError:
+        pass  # On Linux, this is how a read says that the program has closed the terminal.
+    assert program.wait() == 0
+finally:
+    program.kill()
+
+with open("hall.json") as file:
+    assert json.load(file)["pieces"][-1]["name"] == "Router"
