@@ -16,3 +16,25 @@
    in the other, or within reach of what lies there.
 5. The panels on my list are enough to build every fence that I drew.
 6. The room that I drew is never lost, and a file that isn't my plan is never overwritten.
+
+## Other rules
+- A room is up to 30 m on a side. Heights, jumps, gaps and panel widths are up to 500 cm.
+- He starts at the lowest place on his square. If he doesn't fit there, no hazard gets a verdict.
+- If he's wider than a square, his position is his north-west square, and any part of him on a top
+  holds him up.
+- Among routes with equally few jumps, he prefers short walks and short jumps.
+- A hazard is no obstacle, and he doesn't reach one by flying past it. One that's wholly inside
+  something solid is marked "buried?" in place of "safe".
+- A new hazard lies on the highest top that all of it is drawn over, or on the floor while `g` is
+  on. It stays where it is when that furniture is moved.
+- Furniture has no legs. Pieces may overlap, which is how to draw a backrest or shelves.
+- A fence or a wall fills its squares, and a fence reaches the floor. A pen is drawn by its inside,
+  and its fence stands on the squares around that. The sides of hideouts and tunnels take no space.
+- A hideout is open along one whole side, and a tunnel at both ends. `o` turns them.
+- A run is level, goes along the grid or its diagonals, and includes his own length.
+- Each straight length of fence takes whole panels, of one width for the whole plan. A pen's side is
+  as long as its inside. None is needed along a wall, and a shared line is bought once, at its
+  greater height.
+- Undo goes back to the start of the session.
+- If a save fails, or someone else has changed the file, the top line says so and the save is tried
+  again. If it still fails at the end, the plan is printed and the exit code is 1.
