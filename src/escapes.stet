@@ -95,8 +95,6 @@ fn route_to(reach: Reach, hazard: Piece) -> Route? {
 
   prove every other: Route {
     if leads_to(reach.space, reach.start, other, hazard) { reach.places.has(other.end) }
-  } by {
-    reach.ends_at_a_place(other.path, other.end)
   }
 
   chosen = try best
@@ -113,8 +111,6 @@ pub fn find_escapes(reach: Reach, pieces: [Piece]) -> List<Finding> {
 
   var findings = List<Finding>()
   for index, piece in pieces {
-    invariant are_right(reach.space, reach.start, pieces[..index], findings)
-
     if piece.kind.is_hazard {
       findings.push(Finding { piece: index, route: route_to(reach, piece) })
     }

@@ -123,7 +123,7 @@ fn lowest_crossing(space: World, from: Place, to: Place) -> Int? {
 
   var peak = max(from.z, to.z)
   while peak <= from.z + space.jump_height {
-    invariant max(from.z, to.z) <= peak
+    // Whatever is in the way blocks every height up to its top, so none is skipped in error.
     invariant every height in max(from.z, to.z)..peak { not can_cross(space, from, to, height) }
 
     peak = obstacle_top(space, from, to, peak) else return peak

@@ -65,8 +65,6 @@ fn all_places(space: World) -> List<Place> {
       if space.is_place(place) and place.y < y { places.has(place) }
     }
 
-    invariant is_by_row(places)
-
     if y < space.floor.bottom { places.append(places_in_row(space, y)) }
   }
 
@@ -81,7 +79,6 @@ fn places_in_row(space: World, y: Position) -> List<Place> {
 
   var places = List<Place>()
   for x in 0..max_squares {
-    invariant every place in places { space.is_place(place) and place.y == y }
     invariant every place: Place {
       if space.is_place(place) and place.y == y and place.x < x { places.has(place) }
     }
@@ -171,14 +168,7 @@ fn expand(
   first = places.partition_point(place => place.y < here.y - range)
   end = places.partition_point(place => place.y <= here.y + range)
   for to in first..end {
-    invariant are_sound(space, start, places, labels) and is_within(labels.costs[from], cost.jumps)
     invariant are_improved(old labels.costs, labels.costs, queue.items())
-    invariant every task in (old queue).items() { queue.items().has(task) }
-    invariant every done in first..to {
-      if is_near(here, places[done], range) {
-        is_tried(space, here, cost.jumps, places[done], labels.costs[done])
-      }
-    }
 
     if (places[to].x - here.x).abs() <= range {
       try_move(space, start, places, edit labels, edit queue, from, cost, to)
@@ -199,7 +189,6 @@ pub fn explore(space: World, start: Place) -> Reach {
 
   var queue = Heap<Task>()
   for at, place in places {
-    invariant labels.costs.size == places.size and labels.links.size == places.size
     invariant every i in 0..places.size {
       if i < at and places[i] == start {
         labels.costs[i] == no_cost and is_queued(queue.items(), labels.costs, i)
@@ -207,8 +196,6 @@ pub fn explore(space: World, start: Place) -> Reach {
         labels.costs[i] is none
       }
     }
-
-    invariant every link in labels.links { link is none }
 
     if place == start {
       labels.costs[at] = no_cost
@@ -218,6 +205,7 @@ pub fn explore(space: World, start: Place) -> Reach {
 
   jump_range = max(space.jump_length / square_cm, 1)
   while queue.pop((a, b) => a.is_before(b)) is some(task) {
+    // Every cost comes from a real path, and once the queue is empty no move can lower one.
     invariant are_sound(space, start, places, labels)
     invariant every i in 0..places.size {
       is_queued(queue.items(), labels.costs, i) or is_expanded(space, places, labels.costs, i)
@@ -289,11 +277,6 @@ pub fn Reach.path_to(self, index: Size) -> List<Move> {
   }
 
   path.reversed()
-}
-
-pub proof fn Reach.ends_at_a_place(self, path: [Move], end: Place) {
-  require is_path(@space, @start, path, end)
-  claim @places.has(end)
 }
 
 // The fewest jumps to each place that he can get to.

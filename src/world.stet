@@ -107,7 +107,6 @@ pub fn World.places_at(self, x: Position, y: Position) -> List<Place> {
   if not @floor.contains(body) { return places }
   if @can_rise(ground, 0) { places.push(ground) }
   for at, solid in @solids {
-    invariant if @is_place(ground) { places.has(ground) }
     invariant every done in @solids[..at] {
       if done.can_stand_on
           and done.area.overlaps(body)

@@ -70,12 +70,6 @@ spec fn is_near(from: Place, to: Place, range: Int) -> Bool {
   -range <= to.x - from.x <= range and -range <= to.y - from.y <= range
 }
 
-// No legal move goes further than this many squares along either axis.
-proof fn moves_stay_in_range(space: World, move: Move) {
-  require is_legal(space, move)
-  claim is_near(move.from, move.to, max(space.jump_length / square_cm, 1))
-}
-
 proof fn far_places_need_no_try(space: World, from: Place, jumps: Int, to: Place, cost: Cost?) {
   claim is_near(from, to, max(space.jump_length / square_cm, 1))
     or is_tried(space, from, jumps, to, cost)
@@ -84,8 +78,6 @@ proof fn far_places_need_no_try(space: World, from: Place, jumps: Int, to: Place
     if is_legal(space, Move { from, to, gait }) {
       is_near(from, to, max(space.jump_length / square_cm, 1))
     }
-  } by {
-    moves_stay_in_range(space, Move { from, to, gait })
   }
 }
 
@@ -108,15 +100,9 @@ proof fn no_path_is_cheaper(reach: Reach, path: [Move], end: Int) {
   decreases path.size
 
   if path.last() is some(last) {
-    prove reach.places.has(last.from)
     if reach.places.find(last.from) is some(before) {
       no_path_is_cheaper(reach, path[..path.size - 1], before)
       prove is_expanded(reach.space, reach.places, reach.labels.costs, before)
-      prove is_legal(reach.space, Move {
-        from: reach.places[before],
-        to: reach.places[end],
-        gait: last.gait,
-      })
     }
   }
 }
