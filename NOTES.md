@@ -30,7 +30,8 @@
 - Furniture has no legs. Pieces may overlap, which is how to draw a backrest or shelves.
 - A fence or a wall fills its squares, and a fence reaches the floor. A pen is drawn by its inside,
   and its fence stands on the squares around that. The sides of hideouts and tunnels take no space.
-- A hideout is open along one whole side, and a tunnel at both ends. `o` turns them.
+- A hideout is open along one whole side, and a tunnel at both ends. `o` turns them. A fence
+  that's drawn across a tunnel blocks it.
 - A run is level, goes along the grid or its diagonals, and includes his own length.
 - Each straight length of fence takes whole panels, of one width for the whole plan. A pen's side is
   as long as its inside. None is needed along a wall, and a shared line is bought once, at its

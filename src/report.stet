@@ -8,6 +8,8 @@ import ./plan { Piece }
 import ./story
 import ./survey { Survey }
 
+const page_rows = 6
+
 const heading = Style { bold: true, color: :cyan }
 const danger = Style { bold: true, color: :red }
 const safe = Style { color: :green }
@@ -38,6 +40,12 @@ pub fn piece_text(piece: Piece) -> Text {
 pub fn sidebar(edit state: App, rows: Size) {
   study = state.study
   if study.survey is some(found) {
+    // These come before the list of hazards, which would otherwise take the page keys.
+    if state.chosen_finding() is some(finding) {
+      if ui.is_pressed(:page_down) { ui.scroll_by(route_name(finding), page_rows) }
+      if ui.is_pressed(:page_up) { ui.scroll_by(route_name(finding), -page_rows) }
+    }
+
     hazard_list(edit state, study, found, max(rows / 4, 2))
     if state.chosen_finding() is some(finding) {
       route_steps(study, found, finding)
@@ -105,22 +113,18 @@ fn route_steps(study: Study, found: Survey, finding: Finding) {
   }
 
   lines = story.tell(found.space, study.plan.pieces, route, hazard)
-  ui.component(
-    "{finding.piece}",
-    () => ui.scroll_list("route", lines.size, takes_focus: false, i => {
-      line = lines[i]
-      ui.row(gap: 1, () => {
-        ui.label(
-          if line.jump is some(number) { "{number}" } else { "·" },
-          style: doubt,
-          align: :right,
-          width: :fixed(2),
-        )
-        ui.text(line.text, style: if line.jump is none { muted } else { Style {} }, width: :fill)
-      })
-    }),
-  )
+  ui.scroll_list(route_name(finding), lines.size, takes_focus: false, i => {
+    line = lines[i]
+    ui.row(gap: 1, () => {
+      number = if line.jump is some(jump) { "{jump}" } else { "·" }
+      ui.label(number, style: doubt, align: :right, width: :fixed(2))
+      ui.text(line.text, style: if line.jump is none { muted } else { Style {} }, width: :fill)
+    })
+  })
 }
+
+// Each hazard's route has a list of its own, so that it starts at the top.
+fn route_name(finding: Finding) -> Text { "route {finding.piece}" }
 
 pub fn panel_dialog(study: Study) {
   ui.dialog("panels", "Fence panels", width: :fixed(60), () => {

@@ -50,3 +50,14 @@ test "all of the help fits on a small terminal, and any key closes it" {
     and screen.contains("cable, plant")
   expect not user.press("q").contains("move the cursor") and not user.session.has_quit()
 }
+
+test "Page Down scrolls a long route, and Shift-Tab goes back a hazard" {
+  var user = Driver(example.living_room())
+  expect not user.press("\t\t").contains("Chews Monstera")
+  user.session.send_keys("\x1b[6~\x1b[6~\x1b[6~")
+  expect user.press("").contains("Chews Monstera")
+  user.session.send_keys("\x1b[5~\x1b[5~\x1b[5~")
+  expect user.press("").contains("Starts on")
+  user.session.send_keys("\x1b[Z")
+  expect user.press("").contains("Route to Charger")
+}
