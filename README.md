@@ -10,7 +10,7 @@ cable or houseplant. It also measures his longest straight run and lists the fen
 █··R●●●············#:::::░░░░Sofa 45░░░░░█  Monstera                    5 jumps
 █······●●··········#:::::░░░░░░░░░░░░░░░░█  TV cable                       safe
 █········●●········#:::::░░░░░░░░~~~~~~~~█  Ivy                            safe
-█·········▸*1●●e…··#:::::::::::::::::::::█  Route to Monstera
+█··········*1●●e…··#:::::::::::::::::::::█  Route to Monstera
 █·Tunnel=···^^^●****2::::::::::::::::::::█   · Starts on the floor
 █··················#●●:::::::::::::::::::█   · Walks 105 cm
 █###################::●●:::::::::::::::::█   1 Jumps onto Hideout: 28 cm up, 10
