@@ -46,3 +46,21 @@ pub fn random_plan(seed: u64) -> Plan {
 
   drawn
 }
+
+// Such a plan with its heights multiplied by `scale`, which is at most 4. Each measurement is then
+// moved by a centimetre or two, so that many things just fit or just don't.
+pub fn uneven_plan(seed: u64, scale: Int = 1) -> Plan {
+  var rng = random.new(~seed), drawn = random_plan(seed)
+  drawn.room.ceiling = drawn.room.ceiling * scale + rng.below(5)
+  edit rabbit = drawn.rabbit
+  rabbit.jump_height = max(rabbit.jump_height * scale + rng.below(5) - 2, 0)
+  rabbit.jump_length += rng.below(5)
+  rabbit.smallest_gap += rng.below(5) - 2
+  for edit part in drawn.pieces {
+    part.low = max(part.low * scale + rng.below(5) - 2, 0)
+    part.high =
+      max(part.high * scale + rng.below(5) - 2, part.low + if part.kind.is_hazard { 0 } else { 1 })
+  }
+
+  drawn
+}

@@ -1,5 +1,5 @@
 // A slow and obvious rabbit, written from the rules in README.md. It calls none of the program's
-// code. It tries only heights that are multiples of 5, so every measurement has to be one.
+// code, and tries every height to the centimetre.
 import ./plan { Plan }
 
 // x and y are in squares, and z in centimetres.
@@ -75,7 +75,7 @@ pub fn Model.spots(self) -> List<Spot> {
   var spots = List<Spot>()
   for x in 0..=@drawn.room.width - @size {
     for y in 0..=@drawn.room.depth - @size {
-      for z in 0..@drawn.room.ceiling by 5 {
+      for z in 0..@drawn.room.ceiling {
         is_held =
           @blocks.any(block => block.is_surface and block.z.1 == z and @is_over(block, x, y))
         if (z == 0 or is_held) and @fits(x, y, z) { spots.push((x, y, z)) }
@@ -101,7 +101,7 @@ fn Model.move_cost(self, from: Spot, to: Spot) -> Int? {
   squared = (to.0 - from.0).pow(2) + (to.1 - from.1).pow(2)
   if squared <= 2 and from.2 == to.2 and @can_slide(from, to, from.2) { return 0 }
   if squared * 100 > @drawn.rabbit.jump_length * @drawn.rabbit.jump_length { return none }
-  for z in min(from.2, to.2)..=from.2 + @drawn.rabbit.jump_height by 5 {
+  for z in min(from.2, to.2)..=from.2 + @drawn.rabbit.jump_height {
     if z >= from.2 and not @fits(from.0, from.1, z) { return none }
     if z >= to.2 and not @fits(to.0, to.1, z) { return none }
     if z >= from.2 and z >= to.2 and @can_slide(from, to, z) { return 1 }
@@ -142,7 +142,7 @@ pub fn Model.jumps_to(self, hazard: plan.Piece, jumps: Map<Spot, Int>) -> Int? {
 
   var totals = List<Int>()
   for (x, y, feet), count in jumps {
-    for z in feet..=feet + @drawn.rabbit.jump_height by 5 {
+    for z in feet..=feet + @drawn.rabbit.jump_height {
       if not @is_over(target, x, y) or not @fits(x, y, z) { break }
       if target.z.0 - @gap < z <= target.z.1 {
         totals.push(if z == feet { count } else { count + 1 })

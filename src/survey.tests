@@ -1,4 +1,4 @@
-import ./helpers { piece, random_plan, room_with }
+import ./helpers { piece, random_plan, room_with, uneven_plan }
 import ./model { Model }
 
 test "he starts under a sofa if he fits there, or else on it, and never in a wall" {
@@ -7,10 +7,12 @@ test "he starts under a sofa if he fits there, or else on it, and never in a wal
   expect Survey.of(room_with(5, 5, [piece(:wall, (0, 0, 2, 2), 0, 0)])) is none
 }
 
-test "random rooms get the same answers as from the slow model" {
+// Compares the survey of each of `count` plans with the slow model's. Some hazard among them has to
+// take each number of jumps up to `most_jumps`.
+fn expect_same_as_model(count: Size, most_jumps: Size, plan_from: fn(u64) -> Plan) {
   var answers = Set<Int?>()
-  for seed in 0..600 {
-    drawn = random_plan(u64(seed))
+  for seed in 0..count {
+    drawn = plan_from(u64(seed))
     drawn.check()
     slow = Model.new(drawn)
     expected = slow.jumps()
@@ -20,7 +22,7 @@ test "random rooms get the same answers as from the slow model" {
     }
 
     expect found.jumps.size == expected.size
-    for place, count in found.jumps { expect expected.get((place.x, place.y, place.z)) == count }
+    for place, least in found.jumps { expect expected.get((place.x, place.y, place.z)) == least }
 
     jumps = found.findings.map(finding => finding.route.map(route => route.jumps()))
     expect jumps == drawn.pieces
@@ -33,7 +35,23 @@ test "random rooms get the same answers as from the slow model" {
   }
 
   // The rooms have to be varied enough to mean something.
-  expect answers.has(none) and [0, 1, 2, 3, 4].all(count => answers.has(count))
+  expect answers.has(none)
+  for jumps in 0..=most_jumps { expect answers.has(jumps) }
+}
+
+test "random rooms get the same answers as from the slow model" {
+  set_time_limit(120s)
+  expect_same_as_model(600, 4, random_plan)
+}
+
+test "so do rooms that are measured to the centimetre" {
+  set_time_limit(120s)
+  expect_same_as_model(2000, 4, seed => uneven_plan(seed))
+}
+
+test "so do tall rooms, with a rabbit who jumps up to 142 cm" {
+  set_time_limit(120s)
+  expect_same_as_model(600, 3, seed => uneven_plan(seed, scale: 4))
 }
 
 // His longest run at home, and anywhere.
