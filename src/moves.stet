@@ -30,6 +30,11 @@ spec fn overlaps_midway(
     and obstacle.top * whole < body.bottom * whole + dy * part
 }
 
+// `part / whole` of the way through a slide.
+pub spec data Instant { part: Int, whole: Int }
+
+pub spec fn Instant.is_in_slide(self) -> Bool { 0 <= @part <= @whole and 0 < @whole }
+
 // Whether `body` overlaps `obstacle` at any moment as it slides by (dx, dy). If it doesn't, a line
 // separates them, and that runs along the x axis, the y axis or the slide.
 pub fn sweeps_into(body: Area, dx: Int, dy: Int, obstacle: Area) -> Bool {
@@ -37,6 +42,19 @@ pub fn sweeps_into(body: Area, dx: Int, dy: Int, obstacle: Area) -> Bool {
     if 0 <= part <= whole and overlaps_midway(body, dx, dy, obstacle, part, whole) { result }
   } by {
     overlap_is_never_separated(body, dx, dy, obstacle, part, whole)
+  }
+
+  // Nothing that it misses counts as a hit. The obstacle may be a line, but the body can't be.
+  claim if result
+      and body.width() > 0
+      and body.depth() > 0
+      and obstacle.width() >= 0
+      and obstacle.depth() >= 0 {
+    any at: Instant {
+      at.is_in_slide() and overlaps_midway(body, dx, dy, obstacle, at.part, at.whole)
+    }
+  } by {
+    unseparated_areas_meet(body, dx, dy, obstacle)
   }
 
   if obstacle.right <= body.left + min(dx, 0) or body.right + max(dx, 0) <= obstacle.left {
