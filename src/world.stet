@@ -1,6 +1,7 @@
 // The plan as the rabbit meets it: a set of solid blocks, and a body that has to get between them.
 import ./area { Area, Side, square_cm }
 import ./plan { Cm, Piece, Plan, Position, PositiveCm, Squares }
+import ./shapes { Body, rabbit_squares }
 
 // A block that fills `area` between two heights. `piece` is its position in the plan's list.
 pub data Solid { area: Area, low: Cm, high: Cm, can_stand_on: Bool, piece: Size }
@@ -21,9 +22,54 @@ pub data World {
 // places, such as the floor under a sofa and its seat.
 pub data Place { x: Position, y: Position, z: Cm }
 
+pub spec fn Solid.is_hit_by(self, body: Body) -> Bool {
+  body.is_over(@area.left, @area.top, @area.right, @area.bottom) and body.is_level_with(@low, @high)
+}
+
+pub spec fn Solid.holds_up(self, body: Body) -> Bool {
+  @can_stand_on
+    and body.feet == @high
+    and body.is_over(@area.left, @area.top, @area.right, @area.bottom)
+}
+
+// The solids are in the way of just what the pieces are, and hold up just what they do.
+pub spec fn have_same_shape(solids: [Solid], pieces: [Piece], ceiling: Int) -> Bool {
+  (every solid in solids {
+    solid.area.left <= solid.area.right and solid.area.top <= solid.area.bottom
+  })
+    and (every body: Body {
+      if body.has_size() {
+        (any solid in solids { solid.is_hit_by(body) })
+          == (any piece in pieces { body.hits(piece, ceiling) })
+      }
+    })
+    and (every body: Body {
+      (any solid in solids { solid.holds_up(body) })
+        == (any piece in pieces { body.stands_on(piece) })
+    })
+}
+
+// Whether this is the room that was drawn, with the abilities that were entered.
+pub spec fn World.is_of(self, drawn: Plan) -> Bool {
+  @floor == Area { left: 0, top: 0, right: drawn.room.width, bottom: drawn.room.depth }
+    and @ceiling == drawn.room.ceiling
+    and @jump_height == drawn.rabbit.jump_height
+    and @jump_length == drawn.rabbit.jump_length
+    and @body_height == drawn.rabbit.smallest_gap
+    and @body_width == rabbit_squares(drawn)
+    and have_same_shape(@solids, drawn.pieces, drawn.room.ceiling)
+}
+
 pub fn World.of(drawn: Plan) -> World {
+  claim result.is_of(drawn)
+
   var solids = List<Solid>()
-  for index, piece in drawn.pieces { solids.append(solids_of(piece, index, drawn.room.ceiling)) }
+  for index, piece in drawn.pieces {
+    invariant have_same_shape(solids, drawn.pieces[..index], drawn.room.ceiling)
+
+    solids.append(solids_of(piece, index, drawn.room.ceiling))
+  }
+
   World {
     floor: drawn.room.area(),
     ceiling: drawn.room.ceiling,
@@ -36,6 +82,8 @@ pub fn World.of(drawn: Plan) -> World {
 }
 
 fn solids_of(piece: Piece, index: Size, ceiling: Cm) -> List<Solid> {
+  claim have_same_shape(result, [piece], ceiling)
+
   inside = piece.area()
   block = Solid { area: inside, low: piece.low, high: piece.high, can_stand_on: true, piece: index }
   barrier = Solid { ..block, low: 0, can_stand_on: false }
