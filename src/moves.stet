@@ -16,7 +16,7 @@ pub fn Gait.jumps(self) -> Int {
 }
 
 // Whether `body` overlaps `obstacle` once it has gone `part / whole` of the way along (dx, dy).
-spec fn overlaps_midway(
+pub spec fn overlaps_midway(
   body: Area,
   dx: Int,
   dy: Int,
@@ -38,10 +38,10 @@ pub spec fn Instant.is_in_slide(self) -> Bool { 0 <= @part <= @whole and 0 < @wh
 // Whether `body` overlaps `obstacle` at any moment as it slides by (dx, dy). If it doesn't, a line
 // separates them, and that runs along the x axis, the y axis or the slide.
 pub fn sweeps_into(body: Area, dx: Int, dy: Int, obstacle: Area) -> Bool {
-  claim every part: Int, whole: Int {
-    if 0 <= part <= whole and overlaps_midway(body, dx, dy, obstacle, part, whole) { result }
+  claim every at: Instant {
+    if at.is_in_slide() and overlaps_midway(body, dx, dy, obstacle, at.part, at.whole) { result }
   } by {
-    overlap_is_never_separated(body, dx, dy, obstacle, part, whole)
+    overlap_is_never_separated(body, dx, dy, obstacle, at.part, at.whole)
   }
 
   // Nothing that it misses counts as a hit. The obstacle may be a line, but the body can't be.
