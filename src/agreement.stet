@@ -1,7 +1,12 @@
 // Proofs that the rules which the search follows among solids are those of rules.stet.
+import ./escapes { Finding, Route, are_right, gets_at, is_best, leads_to }
 import ./moves { Instant, Move, can_cross, is_in_the_way, is_legal, overlaps_midway }
-import ./plan { Plan }
-import ./rules { crossing, hits_nothing, may_cross, may_move, may_rest, may_rise, rising }
+import ./plan { Piece, Plan }
+import ./rules {
+  are_right_findings, crossing, hits_nothing, is_escape, is_right_answer, jumps_on, may_chew,
+  may_cross, may_move, may_rest, may_rise, may_take, rising,
+}
+import ./search { is_path, jumps_in }
 import ./world { Place, Solid, World }
 
 proof fn headroom_agrees(space: World, drawn: Plan, place: Place, peak: Int) {
@@ -87,5 +92,50 @@ pub proof fn moves_agree(space: World, drawn: Plan, move: Move) {
       crossings_agree(space, drawn, move.from, move.to, peak)
       headroom_agrees(space, drawn, move.to, peak)
     }
+  }
+}
+
+pub proof fn paths_agree(space: World, drawn: Plan, start: Place, path: [Move], end: Place) {
+  require space.is_of(drawn)
+  claim is_path(space, start, path, end) == may_take(drawn, start, path, end)
+
+  prove every move in path { is_legal(space, move) == may_move(drawn, move) } by {
+    moves_agree(space, drawn, move)
+  }
+}
+
+proof fn routes_agree(space: World, drawn: Plan, start: Place, route: Route, hazard: Piece) {
+  require space.is_of(drawn)
+  claim leads_to(space, start, route, hazard) == is_escape(drawn, start, route, hazard)
+  claim jumps_in(route.path) + route.finish.jumps() == jumps_on(route)
+
+  paths_agree(space, drawn, start, route.path, route.end)
+  if route.finish is :leap(peak) { headroom_agrees(space, drawn, route.end, peak) }
+  prove gets_at(space, route.end, route.finish, hazard)
+    == may_chew(drawn, route.end, route.finish, hazard)
+}
+
+proof fn answers_agree(space: World, drawn: Plan, start: Place, answer: Route?, hazard: Piece) {
+  require space.is_of(drawn), is_best(space, start, answer, hazard)
+  claim is_right_answer(drawn, start, answer, hazard)
+
+  if answer is some(route) { routes_agree(space, drawn, start, route, hazard) }
+  prove every other: Route {
+    if is_escape(drawn, start, other, hazard) {
+      answer is some(route) and jumps_on(route) <= jumps_on(other)
+    }
+  } by {
+    routes_agree(space, drawn, start, other, hazard)
+  }
+}
+
+pub proof fn findings_agree(space: World, drawn: Plan, start: Place, findings: [Finding]) {
+  require space.is_of(drawn), are_right(space, start, drawn.pieces, findings)
+  claim are_right_findings(drawn, start, findings)
+
+  prove every finding in findings {
+    is_right_answer(drawn, start, finding.route, drawn.pieces[finding.piece])
+  } by {
+    answers_agree(space, drawn, start, finding.route, drawn.pieces[finding.piece])
   }
 }

@@ -5,7 +5,7 @@ import ./form { Form }
 import ./panels { Order, panels_needed }
 import ./plan { Invalid, Kind, Piece, Plan, Position }
 import ./sketch
-import ./survey { Survey }
+import ./survey { Survey, is_survey_of }
 import ./trail { Point, trail_of }
 import ./world { ring_around }
 
@@ -16,6 +16,7 @@ pub type Study {
   pub readonly survey: Survey?,
   pub readonly orders: List<Order>,
 }
+  claim is_survey_of(@survey, @plan)
 
 fn study_of(drawn: Plan) -> Frozen<Study> {
   Frozen.of(Study { plan: drawn, survey: Survey.of(drawn), orders: panels_needed(drawn) })

@@ -1,8 +1,9 @@
 // How the rabbit moves in the plan as it was drawn, for claims. It's written from README.md and
 // NOTES.md, and must use none of the program's code. So a slip in something that the search shares
 // with its own claims, such as `Area.overlaps`, makes the two disagree and fails a proof.
+import ./escapes { Finding, Finish, Route }
 import ./moves { Instant, Move }
-import ./plan { Plan }
+import ./plan { Piece, Plan }
 import ./shapes { Body, rabbit_squares }
 import ./world { Place }
 
@@ -73,4 +74,59 @@ pub spec fn may_move(drawn: Plan, move: Move) -> Bool {
       and may_cross(drawn, from, to, peak)
       and may_rise(drawn, to, peak)
   }
+}
+
+// Whether he can take `path` from `start` to `end`, one move after another.
+pub spec fn may_take(drawn: Plan, start: Place, path: [Move], end: Place) -> Bool {
+  if path.size == 0 { return start == end }
+  path[0].from == start
+    and path[path.size - 1].to == end
+    and (every move in path { may_move(drawn, move) })
+    and (every i in 1..path.size { path[i - 1].to == path[i].from })
+}
+
+// A hazard's heights are both part of it, so he touches a cable that lies at his feet.
+pub spec fn may_chew(drawn: Plan, place: Place, finish: Finish, hazard: Piece) -> Bool {
+  peak = if finish is :leap(height) { height } else { place.z }
+  body = rising(drawn, place, peak)
+  body.is_over_piece(hazard)
+    and body.is_level_with(hazard.low, hazard.high + 1)
+    and (finish is :touch
+      or (peak <= place.z + drawn.rabbit.jump_height and may_rise(drawn, place, peak)))
+}
+
+pub spec fn is_escape(drawn: Plan, start: Place, route: Route, hazard: Piece) -> Bool {
+  opaque
+  may_take(drawn, start, route.path, route.end) and may_chew(drawn, route.end, route.finish, hazard)
+}
+
+// A last leap is a jump too.
+pub spec fn jumps_on(route: Route) -> Int {
+  route.path.count(move => move.gait is :jump(_)) + if route.finish is :leap(_) { 1 } else { 0 }
+}
+
+// Rules 1 to 3 of NOTES.md, for one hazard. None means that it's safe.
+pub spec fn is_right_answer(drawn: Plan, start: Place, answer: Route?, hazard: Piece) -> Bool {
+  (if answer is some(route) { is_escape(drawn, start, route, hazard) }) and every other: Route {
+    if is_escape(drawn, start, other, hazard) {
+      answer is some(route) and jumps_on(route) <= jumps_on(other)
+    }
+  }
+}
+
+// Each cable and plant is listed once, with the right answer, and nothing else is listed.
+pub spec fn are_right_findings(drawn: Plan, start: Place, findings: [Finding]) -> Bool {
+  (every i, piece in drawn.pieces {
+    findings.count(finding => finding.piece == i)
+      == if piece.kind is :cable | :plant { 1 } else { 0 }
+  })
+    and every finding in findings {
+      finding.piece < drawn.pieces.size
+        and is_right_answer(drawn, start, finding.route, drawn.pieces[finding.piece])
+    }
+}
+
+// Whether this is one of the places on the square where he was put.
+pub spec fn may_start(drawn: Plan, place: Place) -> Bool {
+  place.x == drawn.rabbit.x and place.y == drawn.rabbit.y and may_rest(drawn, place)
 }

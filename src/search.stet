@@ -281,8 +281,22 @@ pub fn Reach.path_to(self, index: Size) -> List<Move> {
 
 // The fewest jumps to each place that he can get to.
 pub fn Reach.jumps_by_place(self) -> Map<Place, Size> {
+  claim every path: List<Move>, end: Place {
+    if is_path(@space, @start, path, end) {
+      result.get(end) is some(count) and count <= jumps_in(path)
+    }
+  }
+
   var jumps = Map<Place, Size>()
   for index, place in @places {
+    invariant every done in @places[..index] {
+      every path: List<Move> {
+        if is_path(@space, @start, path, done) {
+          jumps.get(done) is some(count) and count <= jumps_in(path)
+        }
+      }
+    }
+
     if @cost(index) is some(cost) { jumps[place] = cost.jumps }
   }
 

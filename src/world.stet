@@ -144,6 +144,7 @@ pub fn World.can_rise(self, place: Place, peak: Int) -> Bool {
 
 // Every place at one square, from the lowest up.
 pub fn World.places_at(self, x: Position, y: Position) -> List<Place> {
+  claim every place in result { result[0].z <= place.z }
   claim every place in result { place.x == x and place.y == y and @is_place(place) }
   claim every place: Place {
     if place.x == x and place.y == y and @is_place(place) { result.has(place) }
