@@ -130,3 +130,43 @@ pub spec fn are_right_findings(drawn: Plan, start: Place, findings: [Finding]) -
 pub spec fn may_start(drawn: Plan, place: Place) -> Bool {
   place.x == drawn.rabbit.x and place.y == drawn.rabbit.y and may_rest(drawn, place)
 }
+
+// The rest is about what must never happen, in case a rule above is wrong.
+
+spec fn is_at(drawn: Plan, place: Place, piece: Piece) -> Bool {
+  rising(drawn, place, place.z).is_over_piece(piece)
+}
+
+// No single move goes between the space under a sofa and its seat, or anywhere above that.
+pub proof fn no_move_through_sofa(drawn: Plan, move: Move, sofa: Piece) {
+  require drawn.pieces.has(sofa), sofa.kind is :furniture | :hideout | :tunnel, sofa.low < sofa.high
+  require may_move(drawn, move), is_at(drawn, move.from, sofa), is_at(drawn, move.to, sofa)
+  claim (move.from.z < sofa.high) == (move.to.z < sofa.high)
+}
+
+// From under a sofa he can't get at what's on it, nor from its seat at what's under it.
+pub proof fn no_chewing_through_sofa(
+  drawn: Plan,
+  place: Place,
+  finish: Finish,
+  sofa: Piece,
+  hazard: Piece,
+) {
+  require drawn.pieces.has(sofa), sofa.kind is :furniture | :hideout | :tunnel, sofa.low < sofa.high
+  require may_rest(drawn, place), is_at(drawn, place, sofa)
+  require place.z < sofa.high <= hazard.low or hazard.high < sofa.high <= place.z
+  claim not may_chew(drawn, place, finish, hazard)
+}
+
+// No move leaves him higher than he jumps from where he was.
+pub proof fn no_move_is_too_high(drawn: Plan, move: Move) {
+  require may_move(drawn, move)
+  claim move.to.z - move.from.z <= drawn.rabbit.jump_height
+}
+
+// He never rests under anything with less room than his smallest gap.
+pub proof fn no_gap_is_too_small(drawn: Plan, place: Place, roof: Piece) {
+  require drawn.pieces.has(roof), roof.kind is :furniture | :hideout | :tunnel
+  require may_rest(drawn, place), is_at(drawn, place, roof), place.z < roof.high
+  claim roof.low - place.z >= drawn.rabbit.smallest_gap
+}
