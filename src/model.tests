@@ -153,6 +153,20 @@ pub fn Model.jumps_to(self, hazard: plan.Piece, jumps: Map<Spot, Int>) -> Int? {
   totals.min()
 }
 
+// Whether each square of a hazard is in some one block, from its lowest point to its highest.
+pub fn Model.is_buried(self, hazard: plan.Piece) -> Bool {
+  for x in hazard.x..hazard.x + hazard.width {
+    for y in hazard.y..hazard.y + hazard.depth {
+      around = @blocks.filter(block => block.x.0 <= x < block.x.1 and block.y.0 <= y < block.y.1)
+      if not around.any(block => block.z.0 <= hazard.low and hazard.high < block.z.1) {
+        return false
+      }
+    }
+  }
+
+  true
+}
+
 // Tries every pair of spots that took at most `max_jumps` to reach.
 pub fn Model.longest_run(self, jumps: Map<Spot, Int>, max_jumps: Int) -> Int {
   var longest = 0

@@ -5,6 +5,7 @@ import ./app { App, Study }
 import ./area { Area, square_cm }
 import ./escapes { Finding }
 import ./plan { Piece }
+import ./rules { jumps_on }
 import ./story
 import ./survey { Survey }
 
@@ -16,7 +17,14 @@ const safe = Style { color: :green }
 const doubt = Style { color: :yellow }
 const muted = Style { dim: true }
 
+spec fn says_jumps(text: [u8], count: Int) -> Bool {
+  if count == 0 { return text == "no jumps" }
+  text == decimal_with_commas(count) + if count == 1 { " jump" } else { " jumps" }
+}
+
 pub fn jumps_text(count: Int) -> Text {
+  claim if count >= 0 { says_jumps(result, count) }
+
   if count == 0 { "no jumps" } else { count.with_noun("jump", "jumps") }
 }
 
@@ -90,6 +98,13 @@ fn hazard_list(edit state: App, study: Study, found: Survey, max_rows: Size) {
 }
 
 fn verdict_on(study: Study, found: Survey, finding: Finding) -> (Text, Style) {
+  // A hazard with a route has that route's jumps beside it, and only one with none can be safe.
+  claim if finding.route is some(route) {
+    says_jumps(result.0, jumps_on(route))
+  } else {
+    result.0 == "safe" or result.0 == "buried?"
+  }
+
   if finding.route is some(route) { return (jumps_text(route.jumps()), danger) }
   if found.space.encloses(study.plan.pieces[finding.piece]) {
     ("buried?", doubt)

@@ -1,6 +1,7 @@
 import ./driver { Driver, has_row }
 import ./example
-import ./helpers { piece, room_with }
+import ./helpers { piece, room_with, uneven_plan }
+import ./model { Model }
 
 test "each hazard is listed with its jumps, and Tab shows the next one's route" {
   var user = Driver(example.living_room())
@@ -60,4 +61,102 @@ test "Page Down scrolls a long route, and Shift-Tab goes back a hazard" {
   expect user.press("").contains("Starts on")
   user.session.send_keys("\x1b[Z")
   expect user.press("").contains("Route to Charger")
+}
+
+test "a last leap counts as a jump, in the list and in the route" {
+  hanging = piece(:cable, (8, 0, 1, 1), 30, 90)
+  var user = Driver(room_with(9, 1, [piece(:fence, (4, 0, 1, 1), 0, 40), hanging]))
+  expect has_row(user.press(""), "Cable", "2 jumps") and user.press("").contains("2 Leaps 21 cm")
+}
+
+fn jumps_in_words(jumps: Int) -> Text {
+  match jumps {
+    0 => "no jumps"
+    1 => "1 jump"
+    else => "{jumps} jumps"
+  }
+}
+
+// The rows beside the map.
+fn sidebar_rows(screen: Str, columns: Int) -> List<Text> {
+  screen.lines().map(line => {
+    var row = ""
+    for at, char in line.char_list() {
+      if at >= columns - sidebar_columns { row.push_char(char) }
+    }
+
+    row.words().list().join(" ")
+  })
+}
+
+test "in random rooms, the screen says of each hazard what the slow model does" {
+  set_time_limit(120s)
+  var said = Set<Text>()
+  for seed in 0..150 {
+    var drawn = uneven_plan(u64(seed))
+    for index in 0..drawn.pieces.size { drawn.pieces[index].name = "P{index}" }
+    slow = Model.new(drawn)
+    reached = slow.jumps()
+    if reached.is_empty() { continue }
+
+    var user = Driver(drawn, (80, 40))
+    hazards = drawn.pieces.filter(part => part.kind.is_hazard)
+    count = hazards.count(hazard => slow.jumps_to(hazard, reached) is not none)
+    for hazard in hazards {
+      rows = sidebar_rows(user.press(""), 80)
+      jumps = slow.jumps_to(hazard, reached)
+      verdict = if jumps is some(least) {
+        jumps_in_words(least)
+      } else if slow.is_buried(hazard) {
+        "buried?"
+      } else {
+        "safe"
+      }
+
+      said.add(verdict)
+      expect rows[1].starts_with("He reaches {count} of {hazards.size} ")
+      expect rows[2..2 + hazards.size].count(row => row == "{hazard.name} {verdict}") == 1
+      expect rows[2 + hazards.size] == "Route to {hazard.name}"
+
+      // The route's jumps are numbered from 1, and the map's numbers come from its trail.
+      numbers = List.filled_by(jumps else 0, at => at + 1)
+      expect rows.filter_map(row => {
+        (number, rest) = row.cut(' ')
+        words = try rest
+        if words.starts_with("Jumps") or words.starts_with("Leaps") {
+          number.to_int()
+        } else {
+          none
+        }
+      }) == numbers
+
+      expect user.state.chosen_trail().filter_map(point => point.landing) == numbers
+      _ = user.press("\t")
+    }
+  }
+
+  expect ["safe", "buried?", "no jumps", "1 jump", "2 jumps"].all(verdict => said.has(verdict))
+}
+
+test "the line below the map gives the fewest jumps to each place at the cursor" {
+  set_time_limit(120s)
+  for seed in 0..60 {
+    drawn = uneven_plan(u64(seed))
+    slow = Model.new(drawn)
+    (spots, reached) = (slow.spots(), slow.jumps())
+    if reached.is_empty() { continue }
+
+    var state = App.new(drawn)
+    for (x, y) in drawn.room.area().squares() {
+      (state.x, state.y) = (x, y)
+      verdicts = places_at_cursor(state).split('|').filter_map(place => {
+        (_, verdict) = place.cut(':')
+        "{(try verdict).trim()}"
+      })
+
+      expect verdicts == spots
+        .filter(spot => spot.0 == x and spot.1 == y)
+        .map(spot => { reached.get(spot).map(jumps_in_words) else "out of reach" })
+    }
+  }
 }
