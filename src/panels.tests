@@ -1,4 +1,6 @@
+import random
 import ./helpers { piece, room_with }
+import ./plan { Kind }
 
 // Each height, and how many 60 cm panels it takes.
 fn counts(pieces: [Piece]) -> List<(Int, Int)> {
@@ -27,6 +29,106 @@ test "fences that continue each other share panels, and ones that cross don't" {
     == [(80, 1)]
   expect counts([piece(:fence, (0, 5, 6, 1), 0, 80), piece(:fence, (3, 2, 1, 6), 0, 80)])
     == [(80, 2)]
+}
+
+test "a wall saves only the squares that it stands on, and nothing else saves any" {
+  fence = each(piece(:fence, (2, 5, 12, 1), 0, 80), piece(:fence, (5, 2, 1, 12), 0, 80))
+  beside = each((0, 4, 20, 1), (0, 6, 20, 1), (4, 0, 1, 20), (6, 0, 1, 20))
+  if not piece(:wall, beside, 0, 0).area().overlaps(fence.area()) {
+    expect counts([fence, piece(:wall, beside, 0, 0)]) == [(80, 2)]
+  }
+
+  cover = each(Kind.furniture, Kind.hideout, Kind.tunnel, Kind.cable, Kind.plant)
+  expect counts([fence, piece(cover, (0, 0, 20, 20), 0, 90)]) == [(80, 2)]
+  expect counts([fence, piece(:wall, (0, 0, 20, 20), 0, 0)]) == []
+}
+
+// A small room that's crowded with pens, fences, walls and other things.
+fn fenced_plan(seed: u64) -> Plan {
+  var rng = random.new(seed), drawn = room_with(9, 7, [])
+  drawn.panel_width = 1 + rng.below(70)
+  for _ in 0..rng.below(9) {
+    kinds = if rng.below(3) == 0 {
+      Kind.all.filter(_ => true)
+    } else {
+      [Kind.pen, :fence, :fence, :wall]
+    }
+
+    kind = kinds[rng.below(kinds.size)]
+    (x, y) = (rng.below(9), rng.below(7))
+    var width = 1 + rng.below(9 - x), depth = 1 + rng.below(7 - y)
+    if kind is :fence | :wall and not (kind is :wall and rng.below(4) == 0) {
+      if rng.below(2) == 0 { width = 1 } else { depth = 1 }
+    }
+
+    drawn.pieces.push(piece(kind, (x, y, width, depth), 0, 79 + rng.below(3)))
+  }
+
+  drawn
+}
+
+// The height of the fence that a square needs in one direction, or 0. This and `slow_list` are
+// written from NOTES.md, and call none of the program's code.
+fn slow_height(drawn: Plan, x: Int, y: Int, runs_east: Bool) -> Int {
+  var height = 0
+  for part in drawn.pieces {
+    is_in_columns = part.x <= x < part.x + part.width
+    is_in_rows = part.y <= y < part.y + part.depth
+    if part.kind is :wall and is_in_columns and is_in_rows { return 0 }
+    is_there = match part.kind {
+      :fence => is_in_columns and is_in_rows and runs_east == (part.depth == 1)
+      :pen if runs_east => is_in_columns and (y == part.y - 1 or y == part.y + part.depth)
+      :pen => is_in_rows and (x == part.x - 1 or x == part.x + part.width)
+      else => false
+    }
+
+    if is_there { height = max(height, part.high) }
+  }
+
+  height
+}
+
+// The height, length and panels of each stretch, found by reading along every row and column.
+fn slow_list(drawn: Plan) -> List<(Int, Int, Int)> {
+  (width, depth) = (drawn.room.width, drawn.room.depth)
+  rows = List.filled_by(depth, y => List.filled_by(width, x => slow_height(drawn, x, y, true)))
+  columns = List.filled_by(width, x => List.filled_by(depth, y => slow_height(drawn, x, y, false)))
+  var stretches = List<(Int, Int, Int)>()
+  for line in rows + columns {
+    for same in line.chunks_by(height => height) {
+      var panels = 0
+      while panels * drawn.panel_width < 10 * same.size { panels += 1 }
+      if same[0] > 0 { stretches.push((same[0], 10 * same.size, panels)) }
+    }
+  }
+
+  stretches.sorted()
+}
+
+test "random pens, fences and walls need just what reading along each row and column finds" {
+  for seed in 0..3000 {
+    drawn = fenced_plan(u64(seed))
+    drawn.check()
+    orders = panels_needed(drawn)
+    expected = slow_list(drawn)
+    expect orders
+        .flat_map(order => {
+          order.stretches.map(stretch => (Int(order.height), Int(stretch.cm), Int(stretch.panels)))
+        })
+        .sorted()
+      == expected
+
+    // There's one order for each height, from the tallest down.
+    expect orders.map(order => (Int(order.height), order.panels()))
+      == [81, 80, 79]
+        .map(
+          height => (
+            height,
+            expected.sum(stretch => if stretch.0 == height { stretch.2 } else { 0 }),
+          )
+        )
+        .filter(order => order.1 > 0)
+  }
 }
 
 type Small = Int where 1 <= it <= 12

@@ -2,6 +2,7 @@ import ./driver { Driver, has_row }
 import ./example
 import ./helpers { piece, room_with, uneven_plan }
 import ./model { Model }
+import ./plan { Plan }
 
 test "each hazard is listed with its jumps, and Tab shows the next one's route" {
   var user = Driver(example.living_room())
@@ -159,4 +160,17 @@ test "the line below the map gives the fewest jumps to each place at the cursor"
         .map(spot => { reached.get(spot).map(jumps_in_words) else "out of reach" })
     }
   }
+}
+
+test "the count of panels covers every height, and the page keys reach the end of a long list" {
+  pens = List.filled_by(6, at => piece(:pen, (2 + 9 * at, 2, 7, 4), 0, 50 + at))
+  var user = Driver(Plan { ..room_with(60, 10, pens), panel_width: 35 })
+  expect user.press("").contains("Fence panels: 48 ")
+  screen = user.press("b")
+  expect screen.contains("8 panels, 35 cm wide and 55 cm high")
+    and not screen.contains("50 cm high")
+  expect has_row(screen, "2 for a side of 40 cm", "with 30 cm to spare")
+  expect screen.contains("2 for a side of 70 cm  ")
+  user.session.send_keys("\x1b[6~")
+  expect user.press("").contains("8 panels, 35 cm wide and 50 cm high")
 }
