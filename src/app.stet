@@ -2,7 +2,7 @@
 import ./area { Area, Side }
 import ./escapes { Finding }
 import ./form { Form }
-import ./panels { Order, panels_needed }
+import ./panels { Order, are_enough, panels_needed }
 import ./plan { Invalid, Kind, Piece, Plan, Position }
 import ./sketch
 import ./survey { Survey, is_survey_of }
@@ -17,6 +17,7 @@ pub type Study {
   pub readonly orders: List<Order>,
 }
   claim is_survey_of(@survey, @plan)
+  claim are_enough(@orders, @plan)
 
 fn study_of(drawn: Plan) -> Frozen<Study> {
   Frozen.of(Study { plan: drawn, survey: Survey.of(drawn), orders: panels_needed(drawn) })

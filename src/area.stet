@@ -25,9 +25,24 @@ pub fn Area.contains(self, inner: Area) -> Bool {
 
 // Each square's x and y, row by row.
 pub fn Area.squares(self) -> List<(Int, Int)> {
+  claim every x: Int, y: Int {
+    result.has((x, y)) == (@left <= x < @right and @top <= y < @bottom)
+  }
+
   var squares = List<(Int, Int)>()
   for y in @top..@bottom {
-    for x in @left..@right { squares.push((x, y)) }
+    invariant every column: Int, row: Int {
+      squares.has((column, row)) == (@left <= column < @right and @top <= row < y)
+    }
+
+    for x in @left..@right {
+      invariant every column: Int, row: Int {
+        squares.has((column, row))
+          == (@left <= column < @right and (@top <= row < y or (row == y and column < x)))
+      }
+
+      squares.push((x, y))
+    }
   }
 
   squares

@@ -1,9 +1,11 @@
 // The fence panels that a plan needs.
+part proofs/panels
+
 import ./area { Area, Side, square_cm }
 import ./plan { Cm, Piece, Plan, PositiveCm }
 
 // A straight length of fence, which is built from whole panels.
-pub data Stretch { cm: Size, panels: Size }
+pub data Stretch { first: Post, cm: Size, panels: Size }
 
 // All the stretches of one height.
 pub data Order { height: Cm, stretches: List<Stretch> }
@@ -11,7 +13,86 @@ pub data Order { height: Cm, stretches: List<Stretch> }
 pub fn Order.panels(self) -> Int { @stretches.sum(stretch => stretch.panels) }
 
 // One square of fence, on a line that runs east along the row `line`, or south down that column.
-data Post { runs_east: Bool, line: Int, along: Int }
+pub data Post { runs_east: Bool, line: Int, along: Int }
+
+fn Post.at(x: Int, y: Int, runs_east: Bool) -> Post {
+  if runs_east {
+    Post { runs_east, line: y, along: x }
+  } else {
+    Post { runs_east, line: x, along: y }
+  }
+}
+
+spec fn Post.x(self) -> Int {
+  if @runs_east { @along } else { @line }
+}
+
+spec fn Post.y(self) -> Int {
+  if @runs_east { @line } else { @along }
+}
+
+spec fn Stretch.covers(self, post: Post) -> Bool {
+  post.runs_east == @first.runs_east
+    and post.line == @first.line
+    and @first.along <= post.along
+    and 10 * (post.along + 1 - @first.along) <= @cm
+}
+
+// Whether a pen or a fence was drawn with this post. A fence of one square is taken to run east.
+spec fn has_post(piece: Piece, post: Post) -> Bool {
+  is_in_columns = piece.x <= post.x() < piece.x + piece.width
+  is_in_rows = piece.y <= post.y() < piece.y + piece.depth
+  match piece.kind {
+    :fence => is_in_columns and is_in_rows and post.runs_east == (piece.depth == 1)
+    :pen if post.runs_east =>
+      is_in_columns and (post.y() == piece.y - 1 or post.y() == piece.y + piece.depth)
+    :pen => is_in_rows and (post.x() == piece.x - 1 or post.x() == piece.x + piece.width)
+    else => false
+  }
+}
+
+// Whether a square is in the room, with no wall on it.
+spec fn is_bare(drawn: Plan, x: Int, y: Int) -> Bool {
+  0 <= x < drawn.room.width and 0 <= y < drawn.room.depth and not any wall in drawn.pieces {
+    wall.kind is :wall and wall.x <= x < wall.x + wall.width and wall.y <= y < wall.y + wall.depth
+  }
+}
+
+spec fn needs(drawn: Plan, piece: Piece, post: Post) -> Bool {
+  has_post(piece, post) and is_bare(drawn, post.x(), post.y())
+}
+
+// Rule 5 of NOTES.md. Each square of fence is in a stretch that's tall enough, and each stretch has
+// the fewest panels that cover it.
+pub spec fn are_enough(orders: [Order], drawn: Plan) -> Bool {
+  (every piece in drawn.pieces {
+    every post: Post {
+      if needs(drawn, piece, post) {
+        any order in orders {
+          order.height >= piece.high and any stretch in order.stretches { stretch.covers(post) }
+        }
+      }
+    }
+  })
+    and every order in orders {
+      every stretch in order.stretches {
+        (stretch.panels - 1) * drawn.panel_width < stretch.cm <= stretch.panels * drawn.panel_width
+      }
+    }
+}
+
+// No stretch goes where no fence of its height was drawn, or through a wall.
+spec fn are_all_drawn(orders: [Order], drawn: Plan) -> Bool {
+  every order in orders {
+    every stretch in order.stretches {
+      every post: Post {
+        if stretch.covers(post) {
+          any piece in drawn.pieces { needs(drawn, piece, post) and piece.high == order.height }
+        }
+      }
+    }
+  }
+}
 
 fn panels_for(cm: Size, panel_width: PositiveCm) -> Size {
   // They cover the length, and one fewer wouldn't.
@@ -23,6 +104,10 @@ fn panels_for(cm: Size, panel_width: PositiveCm) -> Size {
 // The straight lines of a pen or a fence, and whether each runs east. A pen's sides meet at its
 // corners, so they're as long as its inside.
 fn lines_of(piece: Piece) -> List<(Area, Bool)> {
+  claim every post: Post {
+    has_post(piece, post) == any line in result { is_on(line, post) }
+  }
+
   match piece.kind {
     :pen => Side.all.map(side => (piece.area().beside(side, 1), side is :north | :south))
     :fence => [(piece.area(), piece.depth == 1)]
@@ -30,28 +115,56 @@ fn lines_of(piece: Piece) -> List<(Area, Bool)> {
   }
 }
 
-// The height of each square of fence. Where fences share a line the tallest does for all, and where
-// there's a wall no fence is needed.
+fn posts_on(strip: Area, runs_east: Bool) -> List<Post> {
+  claim every post: Post { result.has(post) == is_on((strip, runs_east), post) }
+
+  squares = strip.squares()
+  posts = squares.map(((x, y)) => Post.at(x, y, runs_east))
+  prove every post: Post {
+    posts.has(post) == (post.runs_east == runs_east and squares.has((post.x(), post.y())))
+  }
+
+  posts
+}
+
+// Where there's a wall, no fence is needed.
+fn posts_of(drawn: Plan, walls: [Area], piece: Piece) -> List<Post> {
+  proved require are_walls_of(walls, drawn)
+  claim every post: Post { result.has(post) == needs(drawn, piece, post) }
+
+  posts = lines_of(piece).flat_map(((strip, runs_east)) => posts_on(strip, runs_east))
+  posts.filter(post => {
+    square = if post.runs_east {
+      Area.square(post.along, post.line)
+    } else {
+      Area.square(post.line, post.along)
+    }
+
+    drawn.room.area().contains(square) and not walls.any(wall => wall.contains(square))
+  })
+}
+
+// The height of each square of fence. Where fences share a line the tallest does for all.
 fn post_heights(drawn: Plan) -> Map<Post, Cm> {
+  claim every piece in drawn.pieces { has_posts_of(result, drawn, piece) }
+  claim are_all_needed(result, drawn)
+
   walls = drawn.pieces.filter(piece => piece.kind is :wall).map(wall => wall.area())
   var heights = Map<Post, Cm>()
-  for piece in drawn.pieces {
-    for (strip, runs_east) in lines_of(piece) {
-      for (x, y) in strip.squares() {
-        square = Area.square(x, y)
-        if not drawn.room.area().contains(square) or walls.any(wall => wall.contains(square)) {
-          continue
-        }
+  for at, piece in drawn.pieces {
+    invariant are_all_needed(heights, drawn)
+    invariant every done in drawn.pieces[..at] { has_posts_of(heights, drawn, done) }
 
-        post = if runs_east {
-          Post { runs_east, line: y, along: x }
-        } else {
-          Post { runs_east, line: x, along: y }
-        }
-
-        edit height = heights.get_or_insert(post, 0)
-        height = max(height, piece.high)
+    posts = posts_of(drawn, walls, piece)
+    for count, post in posts {
+      invariant are_all_needed(heights, drawn)
+      invariant every done in drawn.pieces[..at] { has_posts_of(heights, drawn, done) }
+      invariant every done in posts[..count] {
+        heights.get(done) is some(tall) and tall >= piece.high
       }
+
+      edit height = heights.get_or_insert(post, 0)
+      height = max(height, piece.high)
     }
   }
 
@@ -60,18 +173,48 @@ fn post_heights(drawn: Plan) -> Map<Post, Cm> {
 
 // One order for each height of fence, from the tallest down.
 pub fn panels_needed(drawn: Plan) -> List<Order> {
+  claim are_enough(result, drawn)
+  claim are_all_drawn(result, drawn)
+
   heights = post_heights(drawn)
   var by_height = Map<Cm, List<Stretch>>()
   for post, height in heights {
+    invariant every tall, stretches in by_height {
+      every stretch in stretches { is_whole(stretch, tall, heights, drawn.panel_width) }
+    }
+
+    invariant every first, tall in heights {
+      if not _rest.has(first) and begins_stretch(first, heights) {
+        by_height.get(tall) is some(stretches)
+          and any stretch in stretches { stretch.first == first }
+      }
+    }
+
     if heights.get(Post { ..post, along: post.along - 1 }) == height { continue }
     var squares = 1
-    while heights.get(Post { ..post, along: post.along + squares }) == height { squares += 1 }
+    while heights.get(Post { ..post, along: post.along + squares }) == height {
+      invariant every along in post.along..post.along + squares {
+        heights.get(Post { ..post, along }) == height
+      }
+
+      squares += 1
+    }
+
     cm = squares * square_cm
     by_height.get_or_insert(height, [])
-      .push(Stretch { cm, panels: panels_for(cm, drawn.panel_width) })
+      .push(Stretch { first: post, cm, panels: panels_for(cm, drawn.panel_width) })
   }
 
-  by_height
+  orders = by_height
     .map((height, stretches) => Order { height, stretches })
     .sorted_by(order => -order.height)
+  prove every post, height in heights {
+    any order in orders {
+      order.height == height and any stretch in order.stretches { stretch.covers(post) }
+    }
+  } by {
+    is_in_a_stretch(heights, orders, drawn.panel_width, post)
+  }
+
+  orders
 }

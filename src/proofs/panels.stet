@@ -1,0 +1,76 @@
+part of panels
+
+// `heights` has each post that `piece` needs, and at least as tall.
+spec fn has_posts_of(heights: Map<Post, Cm>, drawn: Plan, piece: Piece) -> Bool {
+  every post: Post {
+    if needs(drawn, piece, post) { heights.get(post) is some(height) and height >= piece.high }
+  }
+}
+
+// Each post is there for a piece of just its height.
+spec fn are_all_needed(heights: Map<Post, Cm>, drawn: Plan) -> Bool {
+  every post, height in heights {
+    any piece in drawn.pieces { needs(drawn, piece, post) and piece.high == height }
+  }
+}
+
+spec fn is_in(part: Area, x: Int, y: Int) -> Bool {
+  part.left <= x < part.right and part.top <= y < part.bottom
+}
+
+spec fn are_walls_of(walls: [Area], drawn: Plan) -> Bool {
+  every x: Int, y: Int {
+    (any wall in walls { is_in(wall, x, y) }) == any wall in drawn.pieces {
+      wall.kind is :wall and wall.x <= x < wall.x + wall.width and wall.y <= y < wall.y + wall.depth
+    }
+  }
+}
+
+spec fn is_on(line: (Area, Bool), post: Post) -> Bool {
+  line.1 == post.runs_east and is_in(line.0, post.x(), post.y())
+}
+
+// A stretch of at least one square, which stops where the fence of its height does.
+spec fn is_whole(stretch: Stretch, height: Int, heights: Map<Post, Cm>, panel_width: Int) -> Bool {
+  stretch.cm >= 10
+    and stretch.cm % 10 == 0
+    and (stretch.panels - 1) * panel_width < stretch.cm <= stretch.panels * panel_width
+    and every post: Post {
+      if post.runs_east == stretch.first.runs_east and post.line == stretch.first.line {
+        (if stretch.covers(post) { heights.get(post) == height })
+          and if 10 * (post.along - stretch.first.along) == stretch.cm {
+            heights.get(post) != height
+          }
+      }
+    }
+}
+
+spec fn begins_stretch(post: Post, heights: Map<Post, Cm>) -> Bool {
+  post.along <= 0 or heights.get(Post { ..post, along: post.along - 1 }) != heights.get(post)
+}
+
+// Each post is in the stretch that begins at it, or else in that of the post before it.
+proof fn is_in_a_stretch(heights: Map<Post, Cm>, orders: [Order], panel_width: Int, post: Post) {
+  require every order in orders {
+    every stretch in order.stretches { is_whole(stretch, order.height, heights, panel_width) }
+  }
+
+  require every first, height in heights {
+    if begins_stretch(first, heights) {
+      any order in orders {
+        order.height == height and any stretch in order.stretches { stretch.first == first }
+      }
+    }
+  }
+
+  require heights.has(post)
+  claim any order in orders {
+    heights.get(post) == order.height and any stretch in order.stretches { stretch.covers(post) }
+  }
+
+  decreases max(post.along, 0)
+
+  if not begins_stretch(post, heights) {
+    is_in_a_stretch(heights, orders, panel_width, Post { ..post, along: post.along - 1 })
+  }
+}
