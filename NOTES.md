@@ -38,4 +38,5 @@
   greater height.
 - Undo goes back to the start of the session.
 - If a save fails, or someone else has changed the file, the top line says so and the save is tried
-  again. If it still fails at the end, the plan is printed and the exit code is 1.
+  again. If it still fails at the end, the plan is printed and the exit code is 1. Someone else's
+  change is only noticed when there's something to save.

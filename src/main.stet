@@ -48,7 +48,7 @@ fn load(path: Path, wants_example: Bool) -> State {
 
 // After a failure the user can go on drawing, and the save is tried again.
 fn autosave(path: Path, edit state: State) {
-  if state.file.saved == state.app.study.plan {
+  if state.file.has_saved(state.app.study.plan) {
     state.app.save_problem = none
   } else if ui.every("save", save_interval) {
     state.file.save(path, state.app.study.plan) catch e { state.app.save_problem = "{e}" }

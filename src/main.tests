@@ -83,3 +83,19 @@ test "changes are saved as it runs, and what someone else saves meanwhile isn't 
   )
   expect code == 1 and saved_names().has("Monstera") and Stdout.out.contains(`"name": "Second"`)
 }
+
+test "after a save fails at any step, the next change is saved" {
+  run_as_written()
+  Fs.files["room.json"] = Plan.new().to_json().into_bytes()
+  Fs.failing_changes = [each(0..8)]
+  Stdin.after(1s, "c\rFirst\r")
+  Stdin.after(3s, each("c\rSecond\rq", "uc\rSecond\rq"))
+  (code, _) = tasks.all(
+    () => main(),
+    () => {
+      _ = tasks.sleep(2900ms)
+      Fs.failing_changes = []  // The first save may have had fewer steps.
+    },
+  )
+  expect code == 0 and saved_names().last() == "Second"
+}

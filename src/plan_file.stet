@@ -3,9 +3,12 @@ import file_changes { Snapshot }
 import ./plan { Plan }
 
 pub type PlanFile {
-  // What the file holds, which is none if it isn't there yet.
+  // The plan that was read or last saved. It's none if there's no file yet, or if a save that
+  // failed has replaced it.
   pub readonly saved: Plan?,
   snapshot: Snapshot,
+  // What a save that failed was writing. It may have reached the file all the same.
+  attempt: List<u8>? = none,
 }
 
 // A file that's missing isn't a failure, but one that isn't a valid plan is.
@@ -15,11 +18,28 @@ pub fn PlanFile.open(path: Path) -> PlanFile {
   PlanFile { saved, snapshot }
 }
 
+pub fn PlanFile.has_saved(self, drawn: Plan) -> Bool { @attempt is none and @saved == drawn }
+
+// Looks at what a failed save left, so that our own writing isn't taken for someone else's.
+fn PlanFile.settle_attempt(edit self, path: Path) {
+  if @attempt is none { return }
+  now = file_changes.snapshot(path)
+  if now.bytes == @attempt {
+    @snapshot = now
+    @saved = none
+  }
+
+  if now.bytes == @snapshot.bytes { @attempt = none }
+}
+
 // This fails with :changed if anyone else has written the file since, so their work is never lost.
 pub fn PlanFile.save(edit self, path: Path, drawn: Plan) {
-  if @saved == drawn { return }
+  @settle_attempt(path)
+  if @has_saved(drawn) { return }
   bytes = drawn.to_json().into_bytes()
+  @attempt = bytes
   @snapshot.replace_if_unchanged(path, bytes)
   @snapshot = Snapshot { bytes }
   @saved = drawn
+  @attempt = none
 }
