@@ -20,6 +20,9 @@ data Options {
 
 Options is cli.Cli { file as "FILE" }
 
+// Nothing but a PlanFile touches a file.
+claim never uses files except [PlanFile.open, PlanFile.save]
+
 // How long the program has to finish after a signal such as SIGTERM.
 const time_to_stop = 5s
 const save_interval = 500ms
@@ -56,6 +59,8 @@ fn autosave(path: Path, edit state: State) {
 }
 
 fn run(path: Path, wants_example: Bool) -> ui.Ending {
+  claim if succeeds { save_at_exit returned _ }
+
   var state = load(path, wants_example)
   opened = copy state.app.study.plan
   (ending, received) = terminal.full_screen(time_to_stop, screen => with ScreenIo = screen.io() {
@@ -80,6 +85,10 @@ fn run(path: Path, wants_example: Bool) -> ui.Ending {
 }
 
 fn save_at_exit(path: Path, edit state: State) {
+  // The plan is either saved or printed.
+  claim if succeeds { state.file.has_saved(state.app.study.plan) }
+  claim if fails { Console.print called }
+
   state.file.save(path, state.app.study.plan) catch e {
     Console.print(state.app.study.plan.to_json())
     fail Failure { message: "can't save the plan, so it's printed above: {e}" }

@@ -99,3 +99,26 @@ test "after a save fails at any step, the next change is saved" {
   )
   expect code == 0 and saved_names().last() == "Second"
 }
+
+test "a file that can't be read is left alone, and isn't taken for a missing one" {
+  run_as_written()
+  Fs.files["room.json"] = example.living_room().to_json().into_bytes()
+  Fs.denied = ["room.json"]
+  expect main() == 1 and Log.lines.any(line => line.contains("can't read the plan"))
+  expect Fs.files["room.json"] == example.living_room().to_json()
+}
+
+test "the last change is saved if the terminal goes away" {
+  run_as_written()
+  Stdin.after(1100ms, "c\rRouter\r")
+  _ = tasks.all(
+    () => main(),
+    () => {
+      _ = tasks.sleep(1200ms)
+      Terminal.attached = false
+      Stdout.lost = true
+      Signals.after(1ms, :hup)
+    },
+  )
+  expect saved_names() == ["Router"]
+}

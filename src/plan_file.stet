@@ -10,9 +10,18 @@ pub type PlanFile {
   // What a save that failed was writing. It may have reached the file all the same.
   attempt: List<u8>? = none,
 }
+  claim is_plan_or_nothing(@snapshot.bytes) and is_plan_or_nothing(@attempt)
+
+// Whether a file is missing, reads as a valid plan, or is a plan as this program writes one.
+pub spec fn is_plan_or_nothing(contents: List<u8>?) -> Bool {
+  bytes = contents else return true
+  (Plan.from_json(bytes) returns _) or any drawn: Plan { drawn.to_json().bytes == bytes }
+}
 
 // A file that's missing isn't a failure, but one that isn't a valid plan is.
 pub fn PlanFile.open(path: Path) -> PlanFile {
+  claim never uses files except [file_changes.snapshot]
+
   snapshot = file_changes.snapshot(path)
   saved = if snapshot.bytes is some(bytes) { Plan.from_json(bytes) } else { none }
   PlanFile { saved, snapshot }
@@ -34,6 +43,14 @@ fn PlanFile.settle_attempt(edit self, path: Path) {
 
 // This fails with :changed if anyone else has written the file since, so their work is never lost.
 pub fn PlanFile.save(edit self, path: Path, drawn: Plan) {
+  claim never uses files except [file_changes.snapshot, Snapshot.replace_if_unchanged]
+  claim before Snapshot.replace_if_unchanged(seen, target, bytes, _) {
+    target == path and is_plan_or_nothing(seen.bytes) and bytes == drawn.to_json().bytes
+  }
+
+  claim if succeeds { @has_saved(drawn) }
+  claim if succeeds and (old self).saved != drawn { Snapshot.replace_if_unchanged returned _ }
+
   @settle_attempt(path)
   if @has_saved(drawn) { return }
   bytes = drawn.to_json().into_bytes()
