@@ -1,5 +1,7 @@
 import ./driver { Driver, has_row }
 import ./example
+import ./helpers { room_with }
+import ./plan { Cm, PositiveCm }
 
 test "new abilities change the findings at once, and undo brings back the old ones" {
   var user = Driver(example.living_room())
@@ -43,4 +45,44 @@ test "each answer goes to its own measurement" {
   sofa = example.living_room().pieces[3]
   expect answers.filled_in().pieces[3]
     == plan.Piece { ..sofa, name: "Öhr", low: 11, high: 44, width: 15, depth: 7 }
+}
+
+test "whatever abilities are typed in are the ones that are searched with and shown" (
+  high: Cm,
+  far: Cm,
+  gap: PositiveCm,
+) {
+  var user = Driver(room_with(3, 3, []))
+  screen = user.press("a{high}↓{far}↓{gap}\r")
+  expect screen.contains("He jumps {high} cm high and {far} cm far, fits through {gap} cm")
+  expect user.state.study.plan.rabbit
+    == plan.Rabbit { x: 0, y: 0, jump_height: high, jump_length: far, smallest_gap: gap }
+}
+
+// The plan after these answers are typed into the first fields of a form.
+fn answered(take blank: Form, texts: [Text]) -> Plan {
+  var answers = blank
+  for text in texts {
+    for char in text.chars { answers.type_char(char) }
+    answers.go_to_next(1)
+  }
+
+  answers.filled_in()
+}
+
+test "every height and length is kept to the centimetre, and isn't changed by opening its form" {
+  for cm in 1..=max_cm {
+    other = max_cm - cm
+    var drawn = example.living_room()
+    drawn = answered(Form.for_rabbit(drawn), ["{other}", "{cm}", "{cm}"])
+    drawn = answered(Form.for_room(drawn), ["400", "320", "{cm}", "{other + 1}"])
+    drawn = answered(Form.for_piece(drawn, 3), ["Sofa", "{other}", "{cm}"])
+    expect (drawn.rabbit.jump_height, drawn.rabbit.jump_length, drawn.rabbit.smallest_gap)
+      == (other, cm, cm)
+    expect (drawn.room.ceiling, drawn.panel_width) == (cm, other + 1)
+    expect (drawn.pieces[3].low, drawn.pieces[3].high) == (other, cm)
+    for untouched in [Form.for_rabbit(drawn), Form.for_room(drawn), Form.for_piece(drawn, 3)] {
+      expect untouched.filled_in() == drawn
+    }
+  }
 }

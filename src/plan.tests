@@ -1,4 +1,4 @@
-import ./helpers { piece, room_with }
+import ./helpers { piece, room_with, uneven_plan }
 
 fn problem_with(added: Piece) -> Text {
   room_with(10, 10, [added]).check() catch e { return e.message }
@@ -32,6 +32,16 @@ test "a plan reads back as it was saved, unless it's invalid" (pieces: List<Piec
     return
   }
 
+  expect Plan.from_json(saved.to_json()) == saved
+}
+
+test "every part of a valid plan reads back, whatever its pieces are called" (
+  seed: u64,
+  name: Text,
+  panel_width: PositiveCm,
+) {
+  var saved = Plan { ..uneven_plan(seed, scale: 4), panel_width }
+  saved.pieces[0].name = "Öhr \"{name}\""
   expect Plan.from_json(saved.to_json()) == saved
 }
 
