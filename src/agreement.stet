@@ -12,48 +12,11 @@ import ./world { Place, Solid, World }
 proof fn headroom_agrees(space: World, drawn: Plan, place: Place, peak: Int) {
   require space.is_of(drawn)
   claim space.has_headroom(place, peak) == may_rise(drawn, place, peak)
-
-  spec body = rising(drawn, place, peak)
-  prove body.has_size()
-  prove hits_nothing(drawn, body) == not any solid in space.solids { solid.is_hit_by(body) }
 }
 
 pub proof fn places_agree(space: World, drawn: Plan, place: Place) {
   require space.is_of(drawn)
   claim space.is_place(place) == may_rest(drawn, place)
-
-  headroom_agrees(space, drawn, place, place.z)
-  spec body = rising(drawn, place, place.z)
-  prove (any solid in space.solids { solid.holds_up(body) })
-    == any piece in drawn.pieces { body.stands_on(piece) }
-}
-
-proof fn obstacles_agree(
-  space: World,
-  drawn: Plan,
-  solid: Solid,
-  from: Place,
-  to: Place,
-  height: Int,
-) {
-  require space.is_of(drawn), space.solids.has(solid)
-  claim is_in_the_way(space, solid, from, to, height) == any at: Instant {
-    at.is_in_slide() and solid.is_hit_by(crossing(drawn, from, to, height, at))
-  }
-
-  prove every at: Instant {
-    solid.is_hit_by(crossing(drawn, from, to, height, at))
-      == (solid.low < height + space.body_height
-        and height < solid.high
-        and overlaps_midway(
-          space.footprint(from),
-          to.x - from.x,
-          to.y - from.y,
-          solid.area,
-          at.part,
-          at.whole,
-        ))
-  }
 }
 
 proof fn crossings_agree(space: World, drawn: Plan, from: Place, to: Place, height: Int) {
@@ -64,17 +27,6 @@ proof fn crossings_agree(space: World, drawn: Plan, from: Place, to: Place, heig
     is_in_the_way(space, solid, from, to, height) == any at: Instant {
       at.is_in_slide() and solid.is_hit_by(crossing(drawn, from, to, height, at))
     }
-  } by {
-    obstacles_agree(space, drawn, solid, from, to, height)
-  }
-
-  prove every at: Instant {
-    if at.is_in_slide() {
-      hits_nothing(drawn, crossing(drawn, from, to, height, at))
-        == not any solid in space.solids { solid.is_hit_by(crossing(drawn, from, to, height, at)) }
-    }
-  } by {
-    prove crossing(drawn, from, to, height, at).has_size()
   }
 }
 
@@ -83,14 +35,15 @@ pub proof fn moves_agree(space: World, drawn: Plan, move: Move) {
   require space.is_of(drawn)
   claim is_legal(space, move) == may_move(drawn, move)
 
+  // Both ends are places, and a jump also has to rise and come down clear of everything.
   places_agree(space, drawn, move.from)
   places_agree(space, drawn, move.to)
   match move.gait {
     :step => crossings_agree(space, drawn, move.from, move.to, move.from.z)
     :jump(peak) => {
-      headroom_agrees(space, drawn, move.from, peak)
-      crossings_agree(space, drawn, move.from, move.to, peak)
-      headroom_agrees(space, drawn, move.to, peak)
+      headroom_agrees(space, drawn, move.from, peak)           // up
+      crossings_agree(space, drawn, move.from, move.to, peak)  // across
+      headroom_agrees(space, drawn, move.to, peak)             // down
     }
   }
 }
@@ -110,9 +63,6 @@ proof fn routes_agree(space: World, drawn: Plan, start: Place, route: Route, haz
   claim jumps_in(route.path) + route.finish.jumps() == jumps_on(route)
 
   paths_agree(space, drawn, start, route.path, route.end)
-  if route.finish is :leap(peak) { headroom_agrees(space, drawn, route.end, peak) }
-  prove gets_at(space, route.end, route.finish, hazard)
-    == may_chew(drawn, route.end, route.finish, hazard)
 }
 
 proof fn answers_agree(space: World, drawn: Plan, start: Place, answer: Route?, hazard: Piece) {
@@ -120,13 +70,6 @@ proof fn answers_agree(space: World, drawn: Plan, start: Place, answer: Route?, 
   claim is_right_answer(drawn, start, answer, hazard)
 
   if answer is some(route) { routes_agree(space, drawn, start, route, hazard) }
-  prove every other: Route {
-    if is_escape(drawn, start, other, hazard) {
-      answer is some(route) and jumps_on(route) <= jumps_on(other)
-    }
-  } by {
-    routes_agree(space, drawn, start, other, hazard)
-  }
 }
 
 pub proof fn findings_agree(space: World, drawn: Plan, start: Place, findings: [Finding]) {

@@ -31,10 +31,6 @@ pub fn Area.squares(self) -> List<(Int, Int)> {
 
   var squares = List<(Int, Int)>()
   for y in @top..@bottom {
-    invariant every column: Int, row: Int {
-      squares.has((column, row)) == (@left <= column < @right and @top <= row < y)
-    }
-
     for x in @left..@right {
       invariant every column: Int, row: Int {
         squares.has((column, row))

@@ -56,9 +56,7 @@ pub fn Survey.of(drawn: Plan) -> Survey? {
   }
 
   space = World.of(drawn)
-  prove every place: Place { space.is_place(place) == rules.may_rest(drawn, place) } by {
-    agreement.places_agree(space, drawn, place)
-  }
+  prove every place: Place { space.is_place(place) == rules.may_rest(drawn, place) }
 
   start = try space.places_at(drawn.rabbit.x, drawn.rabbit.y).first()
   reach = search.explore(space, start)

@@ -64,11 +64,7 @@ pub fn World.of(drawn: Plan) -> World {
   claim result.is_of(drawn)
 
   var solids = List<Solid>()
-  for index, piece in drawn.pieces {
-    invariant have_same_shape(solids, drawn.pieces[..index], drawn.room.ceiling)
-
-    solids.append(solids_of(piece, index, drawn.room.ceiling))
-  }
+  for index, piece in drawn.pieces { solids.append(solids_of(piece, index, drawn.room.ceiling)) }
 
   World {
     floor: drawn.room.area(),

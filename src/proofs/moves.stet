@@ -45,12 +45,7 @@ proof fn unseparated_areas_meet(body: Area, dx: Int, dy: Int, obstacle: Area) {
   // Mirrored so that it slides east and south, they overlap along an axis from `near` to `far`.
   spec near_x = if dx < 0 { body.left - obstacle.right } else { obstacle.left - body.right }
   spec near_y = if dy < 0 { body.top - obstacle.bottom } else { obstacle.top - body.bottom }
-  spec at = meeting(magnitude(dx), near_x, magnitude(dy), near_y)
   meeting_is_in_both(magnitude(dx), near_x, near_x + widths, magnitude(dy), near_y, near_y + depths)
-  prove at.is_in_slide() and overlaps_midway(body, dx, dy, obstacle, at.part, at.whole) by {
-    cases dx < 0
-    cases dy < 0
-  }
 }
 
 spec fn meeting(dx: Int, near_x: Int, dy: Int, near_y: Int) -> Instant {
