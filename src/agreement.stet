@@ -1,13 +1,13 @@
 // Proofs that the rules which the search follows among solids are those of rules.stet.
-import ./escapes { Finding, Route, are_right, gets_at, is_best, leads_to }
-import ./moves { Instant, Move, can_cross, is_in_the_way, is_legal, overlaps_midway }
+import ./escapes { Finding, Route, are_right, is_best, leads_to }
+import ./moves { Instant, Move, can_cross, is_in_the_way, is_legal }
 import ./plan { Piece, Plan }
 import ./rules {
-  are_right_findings, crossing, hits_nothing, is_escape, is_right_answer, jumps_on, may_chew,
-  may_cross, may_move, may_rest, may_rise, may_take, rising,
+  are_right_findings, crossing, is_escape, is_right_answer, jumps_on, may_cross, may_move, may_rest,
+  may_rise, may_take,
 }
 import ./search { is_path, jumps_in }
-import ./world { Place, Solid, World }
+import ./world { Place, World }
 
 proof fn headroom_agrees(space: World, drawn: Plan, place: Place, peak: Int) {
   require space.is_of(drawn)

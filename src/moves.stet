@@ -16,7 +16,7 @@ pub fn Gait.jumps(self) -> Int {
 }
 
 // Whether `body` overlaps `obstacle` once it has gone `part / whole` of the way along (dx, dy).
-pub spec fn overlaps_midway(
+spec fn overlaps_midway(
   body: Area,
   dx: Int,
   dy: Int,
