@@ -47,19 +47,44 @@ cursor on the hideout, press `m`, and move it away from the fence until everythi
 "Safe" means safe from those moves. He doesn't dig, climb, push things or chew through bars here.
 
 ## What's proved and what's tested
-Proved, for every room, of the solid blocks that the pieces are turned into:
-- Every route is an unbroken chain of the moves above, within his abilities, from his square to the
-  hazard. No part of it passes through a block.
-- Each hazard is listed exactly once. No route to it has fewer jumps than the one that's found, and
-  if none is found, there is none.
-- From under a sofa he can't touch or leap to what's on it, and no single move takes him between
-  the space beneath it and its seat.
-- The panels counted for one straight length of fence cover it, and one fewer wouldn't.
+Proved for every plan, in terms of the pieces and abilities that it holds. The rules are written out
+in src/shapes.stet and src/rules.stet, which use none of the program's code.
+- Every route is an unbroken chain of the moves above, within his abilities, from the lowest place on
+  his square to the hazard. At no instant is any part of him inside a piece.
+- Each cable and plant is listed exactly once. No route to it has fewer jumps than the one that's
+  found, and if none is found, there is none. There are no findings only if he doesn't fit where he
+  starts.
+- The words that are made for a hazard give its route's jumps, counting a last leap. They're "safe"
+  or "buried?" only if it has no route.
+- The search misses no place that he can get to, and never counts more jumps to one than it takes.
+- From under a sofa he can't get at what's on it, nor from its seat at what's under it. No single
+  move takes him between the two.
+- Every square of fence that's in the room and not on a wall is in a listed length that's tall
+  enough, and no length goes where no fence of its height was drawn. Each length's panels cover it,
+  and one fewer wouldn't.
+- The findings and the panels that the screen is drawn from are right for the current plan, and
+  never left over from an earlier one.
+- Files are only written by saving the plan. A save asks to replace only a missing file, a valid plan
+  or what this program wrote. When you quit, the program reports a failure unless the last plan
+  was saved, or is the one that it read from the file.
+
+The proofs cover the calls that finish, and don't rule out a panic.
+
+Checked as it runs:
+- A plan that's loaded or typed in has to fit its room and have measurements that make sense.
+- Just before each save, the file has to be as the program last saw it. An editor that writes in the
+  instant after that check can still lose its change.
 
 Only tested:
-- Turning the pieces into blocks, and that a slanting move is never blocked by something that it
-  misses. "Safe" and "fewest" rest on both. The answers, and the longest runs, are compared with a
-  separate slow model on 600 random rooms.
-- Finding the straight lengths of fence, the words and pictures on the screen, editing, undo and saving.
+- The longest runs, and that a place isn't said to take fewer jumps than it does. These and all the
+  findings are compared with a separate slow model on 3,200 random rooms, most of them measured to
+  the centimetre.
+- The screen: putting each verdict beside its hazard, choosing between "safe" and "buried?", the
+  route's words and numbers, and the pictures. The verdicts and numbers are compared with the model.
+- That no square of fence is bought twice, that lengths which continue each other share panels, and
+  the totals. The list is compared with a slow model on 3,000 random plans.
+- That what's typed goes into the plan, editing, undo, and that a saved plan reads back.
+- Saving through a power cut or a failure at each step, with several copies at once, and when the
+  program is stopped.
 - That the search ends, and its speed. After a change, the largest room (30 by 30 m) takes about a
   second, or ten if he jumps 5 m.
