@@ -52,8 +52,8 @@ in src/shapes.stet and src/rules.stet, which use none of the program's code.
 - Every route is an unbroken chain of the moves above, within his abilities, from the lowest place on
   his square to the hazard. At no instant is any part of him inside a piece.
 - Each cable and plant is listed exactly once. No route to it has fewer jumps than the one that's
-  found, and if none is found, there is none. There are no findings only if he doesn't fit where he
-  starts.
+  found, and if none is found, there is none. Hazards go without a verdict only if he doesn't fit
+  where he starts.
 - The words that are made for a hazard give its route's jumps, counting a last leap. They're "safe"
   or "buried?" only if it has no route.
 - The search misses no place that he can get to, and never counts more jumps to one than it takes.
@@ -61,7 +61,7 @@ in src/shapes.stet and src/rules.stet, which use none of the program's code.
   move takes him between the two.
 - Every square of fence that's in the room and not on a wall is in a listed length that's tall
   enough, and no length goes where no fence of its height was drawn. Each length's panels cover it,
-  and one fewer wouldn't.
+  and one fewer wouldn't. A pen's sides are taken to meet, so its corner squares aren't counted.
 - The findings and the panels that the screen is drawn from are right for the current plan, and
   never left over from an earlier one.
 - Files are only written by saving the plan. A save asks to replace only a missing file, a valid plan
