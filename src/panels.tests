@@ -31,6 +31,13 @@ test "fences that continue each other share panels, and ones that cross don't" {
     == [(80, 2)]
 }
 
+test "a pen's side and the fence that carries on from it reach from wall to wall" {
+  pieces = [piece(:pen, (0, 0, 18, 12), 0, 80), piece(:fence, (19, 12, 18, 1), 0, 80)]
+  stretches = panels_needed(room_with(37, 20, pieces)).flat_map(order => order.stretches)
+  expect stretches.map(stretch => (Int(stretch.cm), Int(stretch.panels))).sorted()
+    == [(120, 2), (370, 7)]
+}
+
 test "a wall saves only the squares that it stands on, and nothing else saves any" {
   fence = each(piece(:fence, (2, 5, 12, 1), 0, 80), piece(:fence, (5, 2, 1, 12), 0, 80))
   beside = each((0, 4, 20, 1), (0, 6, 20, 1), (4, 0, 1, 20), (6, 0, 1, 20))
