@@ -81,6 +81,39 @@ pub spec fn are_enough(orders: [Order], drawn: Plan) -> Bool {
     }
 }
 
+// Whether a pen or a fence stands on a square that's bare. A pen stands on its corners too.
+spec fn fences_square(drawn: Plan, piece: Piece, x: Int, y: Int) -> Bool {
+  (east, south) = (piece.x + piece.width, piece.y + piece.depth)
+  is_inside = piece.x <= x < east and piece.y <= y < south
+  is_bare(drawn, x, y) and match piece.kind {
+    :fence => is_inside
+    :pen => piece.x - 1 <= x <= east and piece.y - 1 <= y <= south and not is_inside
+    else => false
+  }
+}
+
+spec fn is_fenced(drawn: Plan, x: Int, y: Int) -> Bool {
+  any piece in drawn.pieces { fences_square(drawn, piece, x, y) }
+}
+
+// A line of fence that's drawn unbroken is listed with no hole in it, whichever pieces make it up.
+pub spec fn leave_no_hole(orders: [Order], drawn: Plan) -> Bool {
+  every piece in drawn.pieces {
+    every x: Int, y: Int {
+      if fences_square(drawn, piece, x, y)
+          and ((is_fenced(drawn, x - 1, y) and is_fenced(drawn, x + 1, y))
+            or (is_fenced(drawn, x, y - 1) and is_fenced(drawn, x, y + 1))) {
+        any order in orders {
+          order.height >= piece.high and any stretch in order.stretches {
+            stretch.covers(Post { runs_east: true, line: y, along: x })
+              or stretch.covers(Post { runs_east: false, line: x, along: y })
+          }
+        }
+      }
+    }
+  }
+}
+
 // No stretch goes where no fence of its height was drawn, or through a wall.
 spec fn are_all_drawn(orders: [Order], drawn: Plan) -> Bool {
   every order in orders {
@@ -175,6 +208,7 @@ fn post_heights(drawn: Plan) -> Map<Post, Cm> {
 pub fn panels_needed(drawn: Plan) -> List<Order> {
   claim are_enough(result, drawn)
   claim are_all_drawn(result, drawn)
+  claim leave_no_hole(result, drawn)
 
   heights = post_heights(drawn)
   var by_height = Map<Cm, List<Stretch>>()
