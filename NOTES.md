@@ -34,8 +34,9 @@
   that's drawn across a tunnel blocks it.
 - A run is level, goes along the grid or its diagonals, and includes his own length.
 - Each straight length of fence takes whole panels, of one width for the whole plan. A pen's side is
-  as long as its inside. None is needed along a wall, and a shared line is bought once, at its
-  greater height. A fence of one square is taken to run east.
+  as long as its inside, and takes in a corner too if there's more fence straight beyond it. None is
+  needed where a wall stands, and a shared line is bought once, at its greater height. A fence of
+  one square is taken to run east.
 - Undo goes back to the start of the session.
 - If a save fails, or someone else has changed the file, the top line says so and the save is tried
   again. If it still fails at the end, the plan is printed and the exit code is 1. Someone else's

@@ -61,7 +61,8 @@ in src/shapes.stet and src/rules.stet, which use none of the program's code.
   move takes him between the two.
 - Every square of fence that's in the room and not on a wall is in a listed length that's tall
   enough, and no length goes where no fence of its height was drawn. Each length's panels cover it,
-  and one fewer wouldn't. A pen's sides are taken to meet, so its corner squares aren't counted.
+  and one fewer wouldn't. A pen's corners are left out where its sides just meet, but a line of
+  fence that's drawn unbroken is never listed with a hole in it.
 - The findings and the panels that the screen is drawn from are right for the current plan, and
   never left over from an earlier one.
 - Files are only written by saving the plan. A save asks to replace only a missing file, a valid plan

@@ -1,8 +1,9 @@
 // The fence panels that a plan needs.
 part proofs/panels
 
-import ./area { Area, Side, square_cm }
+import ./area { Area, square_cm }
 import ./plan { Cm, Piece, Plan, PositiveCm }
+import ./world { ring_around }
 
 // A straight length of fence, which is built from whole panels.
 pub data Stretch { first: Post, cm: Size, panels: Size }
@@ -40,13 +41,12 @@ spec fn Stretch.covers(self, post: Post) -> Bool {
 
 // Whether a pen or a fence was drawn with this post. A fence of one square is taken to run east.
 spec fn has_post(piece: Piece, post: Post) -> Bool {
-  is_in_columns = piece.x <= post.x() < piece.x + piece.width
-  is_in_rows = piece.y <= post.y() < piece.y + piece.depth
+  (x, y) = (post.x(), post.y())
+  (east, south) = (piece.x + piece.width, piece.y + piece.depth)
   match piece.kind {
-    :fence => is_in_columns and is_in_rows and post.runs_east == (piece.depth == 1)
-    :pen if post.runs_east =>
-      is_in_columns and (post.y() == piece.y - 1 or post.y() == piece.y + piece.depth)
-    :pen => is_in_rows and (post.x() == piece.x - 1 or post.x() == piece.x + piece.width)
+    :fence => piece.x <= x < east and piece.y <= y < south and post.runs_east == (piece.depth == 1)
+    :pen if post.runs_east => piece.x - 1 <= x <= east and (y == piece.y - 1 or y == south)
+    :pen => piece.y - 1 <= y <= south and (x == piece.x - 1 or x == east)
     else => false
   }
 }
@@ -58,8 +58,33 @@ spec fn is_bare(drawn: Plan, x: Int, y: Int) -> Bool {
   }
 }
 
+// Whether a pen or a fence stands on a square that's bare. A pen stands on its corners too.
+spec fn fences_square(drawn: Plan, piece: Piece, x: Int, y: Int) -> Bool {
+  (east, south) = (piece.x + piece.width, piece.y + piece.depth)
+  is_inside = piece.x <= x < east and piece.y <= y < south
+  is_bare(drawn, x, y) and match piece.kind {
+    :fence => is_inside
+    :pen => piece.x - 1 <= x <= east and piece.y - 1 <= y <= south and not is_inside
+    else => false
+  }
+}
+
+spec fn is_fenced(drawn: Plan, x: Int, y: Int) -> Bool {
+  any piece in drawn.pieces { fences_square(drawn, piece, x, y) }
+}
+
+// A pen's sides meet at its corners, so a side only needs one if there's more fence beyond it.
 spec fn needs(drawn: Plan, piece: Piece, post: Post) -> Bool {
-  has_post(piece, post) and is_bare(drawn, post.x(), post.y())
+  (x, y) = (post.x(), post.y())
+  has_post(piece, post)
+    and is_bare(drawn, x, y)
+    and if post.runs_east {
+      (if x < piece.x { is_fenced(drawn, x - 1, y) })
+        and if x >= piece.x + piece.width { is_fenced(drawn, x + 1, y) }
+    } else {
+      (if y < piece.y { is_fenced(drawn, x, y - 1) })
+        and if y >= piece.y + piece.depth { is_fenced(drawn, x, y + 1) }
+    }
 }
 
 // Rule 5 of NOTES.md. Each square of fence is in a stretch that's tall enough, and each stretch has
@@ -79,21 +104,6 @@ pub spec fn are_enough(orders: [Order], drawn: Plan) -> Bool {
         (stretch.panels - 1) * drawn.panel_width < stretch.cm <= stretch.panels * drawn.panel_width
       }
     }
-}
-
-// Whether a pen or a fence stands on a square that's bare. A pen stands on its corners too.
-spec fn fences_square(drawn: Plan, piece: Piece, x: Int, y: Int) -> Bool {
-  (east, south) = (piece.x + piece.width, piece.y + piece.depth)
-  is_inside = piece.x <= x < east and piece.y <= y < south
-  is_bare(drawn, x, y) and match piece.kind {
-    :fence => is_inside
-    :pen => piece.x - 1 <= x <= east and piece.y - 1 <= y <= south and not is_inside
-    else => false
-  }
-}
-
-spec fn is_fenced(drawn: Plan, x: Int, y: Int) -> Bool {
-  any piece in drawn.pieces { fences_square(drawn, piece, x, y) }
 }
 
 // A line of fence that's drawn unbroken is listed with no hole in it, whichever pieces make it up.
@@ -134,16 +144,24 @@ fn panels_for(cm: Size, panel_width: PositiveCm) -> Size {
   cm.ceil_div(panel_width)
 }
 
-// The straight lines of a pen or a fence, and whether each runs east. A pen's sides meet at its
-// corners, so they're as long as its inside.
+// The straight lines of a pen or a fence, and whether each runs east. Each corner of a pen is on
+// two of them.
 fn lines_of(piece: Piece) -> List<(Area, Bool)> {
   claim every post: Post {
     has_post(piece, post) == any line in result { is_on(line, post) }
   }
 
+  inside = piece.area()
+  wide = Area { ..inside, left: inside.left - 1, right: inside.right + 1 }
+  deep = Area { ..inside, top: inside.top - 1, bottom: inside.bottom + 1 }
   match piece.kind {
-    :pen => Side.all.map(side => (piece.area().beside(side, 1), side is :north | :south))
-    :fence => [(piece.area(), piece.depth == 1)]
+    :pen => [
+      (wide.beside(:north, 1), true),
+      (deep.beside(:east, 1), false),
+      (wide.beside(:south, 1), true),
+      (deep.beside(:west, 1), false),
+    ]
+    :fence => [(inside, piece.depth == 1)]
     else => []
   }
 }
@@ -160,21 +178,59 @@ fn posts_on(strip: Area, runs_east: Bool) -> List<Post> {
   posts
 }
 
+fn Post.square(self) -> Area {
+  if @runs_east { Area.square(@along, @line) } else { Area.square(@line, @along) }
+}
+
 // Where there's a wall, no fence is needed.
+fn is_clear(drawn: Plan, walls: [Area], post: Post) -> Bool {
+  proved require are_walls_of(walls, drawn)
+  claim result == is_bare(drawn, post.x(), post.y())
+
+  square = post.square()
+  prove every wall in walls { wall.contains(square) == is_in(wall, post.x(), post.y()) }
+
+  drawn.room.area().contains(square) and not walls.any(wall => wall.contains(square))
+}
+
+// Whether some pen or fence stands on a post's square, whichever way it runs.
+fn meets_fence(drawn: Plan, walls: [Area], post: Post) -> Bool {
+  proved require are_walls_of(walls, drawn)
+  claim result == is_fenced(drawn, post.x(), post.y())
+
+  square = post.square()
+  is_clear(drawn, walls, post) and drawn.pieces.any(piece => match piece.kind {
+    :pen => ring_around(piece.area()).any(strip => strip.contains(square))
+    :fence => piece.area().contains(square)
+    else => false
+  })
+}
+
+// If a post is on a corner of a pen, this is the next one along, outside the pen.
+fn beyond_corner(piece: Piece, post: Post) -> Post? {
+  (first, length) = if post.runs_east { (piece.x, piece.width) } else { (piece.y, piece.depth) }
+  if post.along < first { return Post { ..post, along: post.along - 1 } }
+  if post.along >= first + length { Post { ..post, along: post.along + 1 } } else { none }
+}
+
 fn posts_of(drawn: Plan, walls: [Area], piece: Piece) -> List<Post> {
   proved require are_walls_of(walls, drawn)
   claim every post: Post { result.has(post) == needs(drawn, piece, post) }
 
   posts = lines_of(piece).flat_map(((strip, runs_east)) => posts_on(strip, runs_east))
-  posts.filter(post => {
-    square = if post.runs_east {
-      Area.square(post.along, post.line)
-    } else {
-      Area.square(post.line, post.along)
+  prove every post: Post { posts.has(post) == has_post(piece, post) }
+
+  var needed = List<Post>()
+  for at, post in posts {
+    invariant every other: Post {
+      needed.has(other) == (posts[..at].has(other) and needs(drawn, piece, other))
     }
 
-    drawn.room.area().contains(square) and not walls.any(wall => wall.contains(square))
-  })
+    if beyond_corner(piece, post) is some(next) and not meets_fence(drawn, walls, next) { continue }
+    if is_clear(drawn, walls, post) { needed.push(post) }
+  }
+
+  needed
 }
 
 // The height of each square of fence. Where fences share a line the tallest does for all.

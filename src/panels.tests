@@ -21,7 +21,9 @@ test "a side against a wall needs no panels" {
 
 test "a shared side is bought once, at the greater height" {
   pens = [piece(:pen, (0, 0, 6, 12), 0, 60), piece(:pen, (7, 0, 6, 12), 0, 90)]
-  expect counts(each(pens, pens.reversed())) == [(90, 5), (60, 1)]
+
+  // The taller pen's south side is 70 cm, since it takes in the corner between them.
+  expect counts(each(pens, pens.reversed())) == [(90, 6), (60, 1)]
 }
 
 test "fences that continue each other share panels, and ones that cross don't" {
@@ -36,6 +38,12 @@ test "a pen's side and the fence that carries on from it reach from wall to wall
   stretches = panels_needed(room_with(37, 20, pieces)).flat_map(order => order.stretches)
   expect stretches.map(stretch => (Int(stretch.cm), Int(stretch.panels))).sorted()
     == [(120, 2), (370, 7)]
+}
+
+test "pens need the corners where they touch, and no others" {
+  first = piece(:pen, (2, 2, 6, 6), 0, 80)
+  expect counts([first, piece(:pen, (10, 2, 6, 6), 0, 70)]) == [(80, 6), (70, 6)]
+  expect counts([first, piece(:pen, (11, 2, 6, 6), 0, 70)]) == [(80, 4), (70, 4)]
 }
 
 test "a wall saves only the squares that it stands on, and nothing else saves any" {
@@ -74,8 +82,23 @@ fn fenced_plan(seed: u64) -> Plan {
   drawn
 }
 
-// The height of the fence that a square needs in one direction, or 0. This and `slow_list` are
-// written from NOTES.md, and call none of the program's code.
+// Whether the map shows fence on a square. This, `slow_height` and `slow_list` are written from
+// NOTES.md, and call none of the program's code.
+fn shows_fence(drawn: Plan, x: Int, y: Int) -> Bool {
+  if not (0 <= x < drawn.room.width and 0 <= y < drawn.room.depth) { return false }
+  var is_shown = false
+  for part in drawn.pieces {
+    across = max(part.x - x, x + 1 - part.x - part.width)
+    squares_away = max(across, max(part.y - y, y + 1 - part.y - part.depth))
+    if part.kind is :wall and squares_away <= 0 { return false }
+    if part.kind is :fence and squares_away <= 0 { is_shown = true }
+    if part.kind is :pen and squares_away == 1 { is_shown = true }
+  }
+
+  is_shown
+}
+
+// The height of the fence that a square needs in one direction, or 0.
 fn slow_height(drawn: Plan, x: Int, y: Int, runs_east: Bool) -> Int {
   var height = 0
   for part in drawn.pieces {
@@ -84,8 +107,14 @@ fn slow_height(drawn: Plan, x: Int, y: Int, runs_east: Bool) -> Int {
     if part.kind is :wall and is_in_columns and is_in_rows { return 0 }
     is_there = match part.kind {
       :fence => is_in_columns and is_in_rows and runs_east == (part.depth == 1)
-      :pen if runs_east => is_in_columns and (y == part.y - 1 or y == part.y + part.depth)
-      :pen => is_in_rows and (x == part.x - 1 or x == part.x + part.width)
+      :pen if runs_east => (y == part.y - 1 or y == part.y + part.depth)
+        and (is_in_columns
+          or (x == part.x - 1 and shows_fence(drawn, x - 1, y))
+          or (x == part.x + part.width and shows_fence(drawn, x + 1, y)))
+      :pen => (x == part.x - 1 or x == part.x + part.width)
+        and (is_in_rows
+          or (y == part.y - 1 and shows_fence(drawn, x, y - 1))
+          or (y == part.y + part.depth and shows_fence(drawn, x, y + 1)))
       else => false
     }
 

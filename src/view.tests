@@ -163,7 +163,7 @@ test "the line below the map gives the fewest jumps to each place at the cursor"
 }
 
 test "the count of panels covers every height, and the page keys reach the end of a long list" {
-  pens = List.filled_by(6, at => piece(:pen, (2 + 9 * at, 2, 7, 4), 0, 50 + at))
+  pens = List.filled_by(6, at => piece(:pen, (2 + 10 * at, 2, 7, 4), 0, 50 + at))
   var user = Driver(Plan { ..room_with(60, 10, pens), panel_width: 35 })
   expect user.press("").contains("Fence panels: 48 ")
   screen = user.press("b")
