@@ -1,5 +1,5 @@
 import ./driver { Driver, has_row }
-import ./helpers { room_with }
+import ./helpers { piece, room_with }
 
 // The cursor starts at square (5, 5).
 fn in_empty_room() -> Driver { Driver(room_with(10, 10, [])) }
@@ -17,7 +17,7 @@ test "every kind can be added as it's offered, and canceling adds nothing" {
   _ = user.press("f→⎋c\r⎋")
   expect user.state.study.plan.pieces.is_empty() and user.state.history.is_empty()
   for key in "fhtpnwcl".chars { _ = user.press("{key}\r\r") }
-  expect user.state.study.plan.pieces.map(piece => piece.kind) == Kind.all
+  expect user.state.study.plan.pieces.map(part => part.kind) == Kind.all
 }
 
 test "a cable lies on the furniture that it's drawn over, unless the map shows the floor" {
@@ -31,4 +31,17 @@ test "a fence is straight, and a tunnel is open at the ends of its length" {
   _ = user.press("n→↑↑↑\r\rt←←\r\r")
   [fence, tunnel] = user.state.study.plan.pieces else panic("two pieces")
   expect fence.area() == Area { left: 5, top: 2, right: 6, bottom: 6 } and tunnel.opening is :east
+}
+
+test "he gets through a tunnel whose length was typed in" {
+  // The tunnel fills the only way between two cupboards, and he can't jump onto it.
+  var drawn = room_with(20, 10, [
+    piece(:furniture, (10, 0, 6, 5), 0, 200),
+    piece(:furniture, (10, 7, 6, 3), 0, 200),
+    piece(:cable, (19, 5, 1, 1), 0, 0),
+  ])
+  drawn.rabbit.jump_height = 15
+  var user = Driver(drawn)
+  screen = user.press("t\r↓↓↓60↓20\r")
+  expect has_row(screen, "Cable", "no jumps") and screen.contains("going in Tunnel")
 }
