@@ -1,5 +1,9 @@
+import random
+import ./area { Side }
 import ./driver { Driver, has_row }
 import ./helpers { piece, room_with }
+import ./moves
+import ./world { Place, World }
 
 // The cursor starts at square (5, 5).
 fn in_empty_room() -> Driver { Driver(room_with(10, 10, [])) }
@@ -44,4 +48,37 @@ test "he gets through a tunnel whose length was typed in" {
   var user = Driver(drawn)
   screen = user.press("t\r↓↓↓60↓20\r")
   expect has_row(screen, "Cable", "no jumps") and screen.contains("going in Tunnel")
+}
+
+// Whether he can walk in at the middle of one side of a tunnel that stands on its own.
+fn can_enter(drawn: Plan, side: Side) -> Bool {
+  tunnel = drawn.pieces[0].area()
+  outside = tunnel.beside(side, 1)
+  from = Place {
+    x: (outside.left + outside.right) / 2,
+    y: (outside.top + outside.bottom) / 2,
+    z: 0,
+  }
+
+  moves.can_step(World.of(drawn), from, Place { ..from, x: from.x - side.dx, y: from.y - side.dy })
+}
+
+test "however a tunnel is drawn, resized and turned, it's open at its two ends and nowhere else" (
+  seed: u64,
+) {
+  var user = Driver(room_with(40, 40, [])), rng = random.new(seed)
+  (west, north) = (rng.below(4), rng.below(4))
+  _ = user.press("t" + "←".repeat(west) + "↑".repeat(north) + "\r")
+  for step in 0..6 {
+    size = "↓↓↓{10 + 10 * rng.below(4)}↓{10 + 10 * rng.below(4)}\r"
+    choices: List<Text> = if step == 0 { ["\r", size] } else { ["o", "e" + size] }
+    _ = user.press(choices[rng.below(2)])
+    drawn = user.state.study.plan
+    tunnel = drawn.pieces[0]
+    (user.state.x, user.state.y) = (tunnel.x, tunnel.y)
+
+    open = Side.all.filter(side => can_enter(drawn, side))
+    expect (open == [:east, :west] and tunnel.width >= tunnel.depth)
+      or (open == [:north, :south] and tunnel.depth >= tunnel.width)
+  }
 }
