@@ -32,6 +32,8 @@
   and its fence stands on the squares around that. The sides of hideouts and tunnels take no space.
 - A hideout is open along one whole side, and a tunnel at both ends. `o` turns them. A fence
   that's drawn across a tunnel blocks it.
+- A tunnel runs the longer way of the size that's drawn or typed, and a square one keeps its
+  direction. One that's read from a file opens as the file says, until it's next edited.
 - A run is level, goes along the grid or its diagonals, and includes his own length.
 - Each straight length of fence takes whole panels, of one width for the whole plan. A pen's side is
   as long as its inside, and takes in a corner too if there's more fence straight beyond it. None is

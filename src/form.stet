@@ -1,6 +1,7 @@
 // Forms for typing in measurements. Everything is typed in centimetres.
 import ./area { square_cm }
 import ./plan { Invalid, Kind, Plan, max_cm, max_squares }
+import ./sketch
 
 // What a field sets. A measurement is a multiple of `unit`, from `least` to `most` of those.
 table Slot     | unit: Int | least: Int | most: Int {
@@ -125,6 +126,10 @@ pub fn Form.filled_in(self) -> Plan {
       :ceiling => drawn.room.ceiling = value
       :panel_width => drawn.panel_width = value
     }
+  }
+
+  if @fields.any(entry => entry.slot == :width) {
+    drawn.pieces[@piece] = sketch.open_lengthwise(drawn.pieces[@piece])
   }
 
   drawn

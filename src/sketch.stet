@@ -41,11 +41,20 @@ fn unused_name(drawn: Plan, kind: Kind) -> Text {
   name
 }
 
+// A tunnel is open at the ends of its length. A square one keeps the direction that it had.
+pub fn open_lengthwise(take piece: Piece) -> Piece {
+  match (piece.kind, piece.opening) {
+    (:tunnel, :north | :south) if piece.width > piece.depth => Piece { ..piece, opening: :east }
+    (:tunnel, :east | :west) if piece.depth > piece.width => Piece { ..piece, opening: :south }
+    else => piece
+  }
+}
+
 // A hazard goes on top of the furniture that it's drawn over, unless `is_on_floor`.
 pub fn new_piece(drawn: Plan, kind: Kind, part: Area, is_on_floor: Bool) -> Piece {
   base = if kind.is_hazard and not is_on_floor { surface_under(drawn, part) } else { 0 }
   (low, high) = usual_heights(kind)
-  Piece {
+  open_lengthwise(Piece {
     name: unused_name(drawn, kind),
     kind,
     x: part.left,
@@ -54,6 +63,5 @@ pub fn new_piece(drawn: Plan, kind: Kind, part: Area, is_on_floor: Bool) -> Piec
     depth: part.depth(),
     low: base + low,
     high: min(base + high, drawn.room.ceiling),
-    opening: if kind is :tunnel and part.width() > part.depth() { :east } else { :south },
-  }
+  })
 }
