@@ -7,6 +7,17 @@ test "he starts under a sofa if he fits there, or else on it, and never in a wal
   expect Survey.of(room_with(5, 5, [piece(:wall, (0, 0, 2, 2), 0, 0)])) is none
 }
 
+test "a wide rabbit who's put on the floor beside a bookcase doesn't start on top of it" {
+  var drawn = room_with(9, 9, [piece(:furniture, (1, 0, 4, 8), 0, 200)])
+  expect Survey.of(drawn)?.start.z == 0
+  drawn.rabbit.smallest_gap = 11
+  expect Survey.of(drawn)?.start.z is none
+
+  // On its edge, he does.
+  drawn.rabbit.x = 4
+  expect Survey.of(drawn)?.start.z == 200
+}
+
 // Compares the survey of each of `count` plans with the slow model's. Some hazard among them has to
 // take each number of jumps up to `most_jumps`.
 fn expect_same_as_model(count: Size, most_jumps: Size, plan_from: fn(u64) -> Plan) {
