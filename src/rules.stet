@@ -131,6 +131,12 @@ pub spec fn may_start(drawn: Plan, place: Place) -> Bool {
   place.x == drawn.rabbit.x and place.y == drawn.rabbit.y and may_rest(drawn, place)
 }
 
+// Whether the floor or a top is right under the square that the map shows him on.
+pub spec fn is_grounded(drawn: Plan, place: Place) -> Bool {
+  square = Body { ..rising(drawn, place, place.z), east: place.x + 1, south: place.y + 1 }
+  place.z == 0 or any piece in drawn.pieces { square.stands_on(piece) }
+}
+
 // The rest is about what must never happen, in case a rule above is wrong.
 
 spec fn is_at(drawn: Plan, place: Place, piece: Piece) -> Bool {

@@ -45,6 +45,7 @@ pub spec fn misses_no_place(drawn: Plan, start: Place, jumps: Map<Place, Size>) 
 // He starts at the lowest place on his square. This is none if there's no place for him there.
 pub fn Survey.of(drawn: Plan) -> Survey? {
   claim is_survey_of(result, drawn)
+  claim if result is some(found) { rules.is_grounded(drawn, found.start) }
 
   spec x = drawn.rabbit.x
   spec y = drawn.rabbit.y
