@@ -19,9 +19,10 @@
 
 ## Other rules
 - A room is up to 30 m on a side. Heights, jumps, gaps and panel widths are up to 500 cm.
-- He starts at the lowest place on his square. If he doesn't fit there, no hazard gets a verdict.
-- If he's wider than a square, his position is his north-west square, and any part of him on a top
-  holds him up.
+- He starts at the lowest place on his square, on the floor or a top that's under that very square.
+  If he doesn't fit on any of them, no hazard gets a verdict.
+- If he's wider than a square, his position is his north-west square. Once he has started, any part
+  of him on a top holds him up.
 - Among routes with equally few jumps, he prefers short walks and short jumps.
 - A hazard is no obstacle, and he doesn't reach one by flying past it. One that's wholly inside
   something solid is marked "buried?" in place of "safe".

@@ -114,8 +114,15 @@ fn Model.move_cost(self, from: Spot, to: Spot) -> Int? {
 pub fn Model.jumps(self) -> Map<Spot, Int> {
   spots = @spots()
   var jumps = Map<Spot, Int>(), changed = Deque<Spot>()
-  start = spots.first_where(spot => spot.0 == @drawn.rabbit.x and spot.1 == @drawn.rabbit.y)
-    else return jumps
+  (x, y) = (@drawn.rabbit.x, @drawn.rabbit.y)
+  tops = @blocks.filter(block => {
+    block.is_surface and block.x.0 <= x < block.x.1 and block.y.0 <= y < block.y.1
+  })
+
+  start = spots.first_where(spot => {
+    spot.0 == x and spot.1 == y and (spot.2 == 0 or tops.any(top => top.z.1 == spot.2))
+  }) else return jumps
+
   jumps[start] = 0
   changed.push_back(start)
   while changed.pop_front() is some(from) {

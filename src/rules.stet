@@ -126,9 +126,13 @@ pub spec fn are_right_findings(drawn: Plan, start: Place, findings: [Finding]) -
     }
 }
 
-// Whether this is one of the places on the square where he was put.
+// Whether this is one of the places on the square where he was put. If he's wider than that square,
+// something that's only beside it doesn't count.
 pub spec fn may_start(drawn: Plan, place: Place) -> Bool {
-  place.x == drawn.rabbit.x and place.y == drawn.rabbit.y and may_rest(drawn, place)
+  place.x == drawn.rabbit.x
+    and place.y == drawn.rabbit.y
+    and may_rest(drawn, place)
+    and is_grounded(drawn, place)
 }
 
 // Whether the floor or a top is right under the square that the map shows him on.

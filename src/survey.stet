@@ -42,24 +42,23 @@ pub spec fn misses_no_place(drawn: Plan, start: Place, jumps: Map<Place, Size>) 
   }
 }
 
-// He starts at the lowest place on his square. This is none if there's no place for him there.
+// This is none if there's no place for him where he was put.
 pub fn Survey.of(drawn: Plan) -> Survey? {
   claim is_survey_of(result, drawn)
   claim if result is some(found) { rules.is_grounded(drawn, found.start) }
-
-  spec x = drawn.rabbit.x
-  spec y = drawn.rabbit.y
-  claim (result is none) == World.of(drawn).places_at(x, y).is_empty()
   claim if result is some(found) {
-    found.start.x == x
-      and found.start.y == y
+    found.start.x == drawn.rabbit.x
+      and found.start.y == drawn.rabbit.y
       and are_right(World.of(drawn), found.start, drawn.pieces, found.findings)
   }
 
   space = World.of(drawn)
   prove every place: Place { space.is_place(place) == rules.may_rest(drawn, place) }
+  prove every place: Place { space.is_grounded(place) == rules.is_grounded(drawn, place) } by {
+    agreement.grounds_agree(space, drawn, place)
+  }
 
-  start = try space.places_at(drawn.rabbit.x, drawn.rabbit.y).first()
+  start = try space.start_at(drawn.rabbit.x, drawn.rabbit.y)
   reach = search.explore(space, start)
   jumps = reach.jumps_by_place()
   prove every path: List<Move>, end: Place {

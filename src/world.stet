@@ -169,6 +169,29 @@ pub fn World.places_at(self, x: Position, y: Position) -> List<Place> {
   places.sorted_by(place => place.z)
 }
 
+// Whether the floor or a top is under his north-west square, and not just under the rest of him.
+pub fn World.is_grounded(self, place: Place) -> Bool {
+  square = Area.square(place.x, place.y)
+  place.z == 0 or @solids.any(solid => {
+    solid.can_stand_on and solid.high == place.z and solid.area.overlaps(square)
+  })
+}
+
+// Where he is when he's put on a square: the lowest place that's on that square's floor or tops.
+pub fn World.start_at(self, x: Position, y: Position) -> Place? {
+  claim if result is some(start) {
+    start.x == x and start.y == y and @is_place(start) and @is_grounded(start)
+  }
+
+  claim every place: Place {
+    if place.x == x and place.y == y and @is_place(place) and @is_grounded(place) {
+      result is some(start) and start.z <= place.z
+    }
+  }
+
+  @places_at(x, y).filter(place => @is_grounded(place)).min_by(place => place.z)
+}
+
 // The nearest thing over his head.
 pub fn World.roof_over(self, place: Place) -> Solid? {
   body = @footprint(place)
