@@ -44,6 +44,19 @@ test "nothing is called safe if the rabbit or the hazard is inside something" {
   expect buried.press("").contains("buried?") and not buried.press("").contains("safe")
 }
 
+test "a cable that runs up inside a sofa and its backrest, or inside a wall, isn't called safe" {
+  sofa = [piece(:furniture, (4, 4, 3, 3), 0, 45), piece(:furniture, (4, 5, 3, 1), 45, 85)]
+  var in_sofa = Driver(room_with(9, 9, sofa + [piece(:cable, (5, 5, 1, 1), 0, 60)]))
+  expect has_row(in_sofa.press(""), "Cable", "buried?")
+
+  wall = piece(:wall, (5, 0, 1, 9), 0, 0)
+  var in_wall = Driver(room_with(9, 9, [wall, piece(:cable, (5, 5, 1, 1), 0, 250)]))
+  expect has_row(in_wall.press(""), "Cable", "buried?")
+
+  var overhead = Driver(room_with(9, 9, [piece(:cable, (5, 5, 1, 1), 250, 250)]))
+  expect has_row(overhead.press(""), "Cable", "safe")
+}
+
 test "all of the help fits on a small terminal, and any key closes it" {
   var user = Driver(example.living_room())
   screen = user.press("?")
