@@ -160,13 +160,15 @@ pub fn Model.jumps_to(self, hazard: plan.Piece, jumps: Map<Spot, Int>) -> Int? {
   totals.min()
 }
 
-// Whether each square of a hazard is in some one block, from its lowest point to its highest.
+// Whether each centimetre of each square of a hazard is in a block. What's at the ceiling goes by
+// the centimetre below it.
 pub fn Model.is_buried(self, hazard: plan.Piece) -> Bool {
   for x in hazard.x..hazard.x + hazard.width {
     for y in hazard.y..hazard.y + hazard.depth {
       around = @blocks.filter(block => block.x.0 <= x < block.x.1 and block.y.0 <= y < block.y.1)
-      if not around.any(block => block.z.0 <= hazard.low and hazard.high < block.z.1) {
-        return false
+      for height in hazard.low..=hazard.high {
+        z = if height == @drawn.room.ceiling { height - 1 } else { height }
+        if not around.any(block => block.z.0 <= z < block.z.1) { return false }
       }
     }
   }

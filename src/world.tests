@@ -1,4 +1,5 @@
-import ./helpers { piece, room_with }
+import ./helpers { piece, room_with, uneven_plan }
+import ./model { Model }
 import ./plan { Kind }
 
 // The heights at which a rabbit who fits through `gap` can rest at a square.
@@ -46,4 +47,22 @@ test "a large rabbit doesn't fit in a narrow slot or a narrow tunnel" {
   tunnel = piece(:tunnel, (2, 2, 1, 6), 20, 22)
   expect levels([tunnel], 2, 4, gap: 10) == [0, 22]
   expect levels([tunnel], each(1, 2), 4, gap: 11) == [22]
+}
+
+test "in random rooms, a hazard is enclosed just when no centimetre of it is in the open" {
+  for seed in 0..200 {
+    drawn = uneven_plan(u64(seed))
+    (space, slow) = (World.of(drawn), Model.new(drawn))
+
+    // Whatever matters happens at the ends of a piece, or at the ceiling.
+    heights = drawn.pieces.flat_map(part => [part.low, part.high]) + [drawn.room.ceiling]
+    for part in drawn.pieces {
+      for high in heights.filter(height => height >= part.low) {
+        hazard = piece(:cable, (part.x, part.y, min(part.width, 2), 1), part.low, high)
+        for tried in [hazard, Piece { ..hazard, low: high }] {
+          expect space.encloses(tried) == slow.is_buried(tried)
+        }
+      }
+    }
+  }
 }
