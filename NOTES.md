@@ -25,7 +25,7 @@
   of him on a top holds him up.
 - Among routes with equally few jumps, he prefers short walks and short jumps.
 - A hazard is no obstacle, and he doesn't reach one by flying past it. One that's wholly inside
-  something solid is marked "buried?" in place of "safe".
+  solid pieces, be it one or several, is marked "buried?" in place of "safe".
 - A new hazard lies on the highest top that all of it is drawn over, or on the floor while `g` is
   on. It stays where it is when that furniture is moved.
 - Furniture has no legs. Pieces may overlap, which is how to draw a backrest or shelves.

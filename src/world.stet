@@ -200,10 +200,22 @@ pub fn World.roof_over(self, place: Place) -> Solid? {
     .min_by(solid => solid.low)
 }
 
+// Whether the solids leave no gap on a square, from the height `low` up to and including `high`.
+fn are_unbroken(solids: [Solid], square: Area, low: Int, high: Int) -> Bool {
+  var z = low
+  while z <= high {
+    around = solids.first_where(
+      solid => solid.low <= z < solid.high and solid.area.contains(square)
+    ) else return false
+    z = around.high
+  }
+
+  true
+}
+
 // Whether all of a hazard is inside solids, which is more likely a slip than a way to protect it.
 pub fn World.encloses(self, hazard: Piece) -> Bool {
-  around = @solids.filter(solid => solid.low <= hazard.low and hazard.high < solid.high)
-  hazard.area()
-    .squares()
-    .all(((x, y)) => around.any(solid => solid.area.contains(Area.square(x, y))))
+  // What reaches the ceiling has no open top for a hazard to lie on.
+  (low, high) = (min(hazard.low, @ceiling - 1), min(hazard.high, @ceiling - 1))
+  hazard.area().squares().all(((x, y)) => are_unbroken(@solids, Area.square(x, y), low, high))
 }
