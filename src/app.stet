@@ -2,7 +2,7 @@
 import ./area { Area, Side }
 import ./escapes { Finding }
 import ./form { Form }
-import ./panels { Order, are_enough, panels_needed }
+import ./panels { Order, are_all_drawn, are_enough, leave_no_hole, panels_needed }
 import ./plan { Invalid, Kind, Piece, Plan, Position }
 import ./sketch
 import ./survey { Survey, is_survey_of }
@@ -18,6 +18,8 @@ pub type Study {
 }
   claim is_survey_of(@survey, @plan)
   claim are_enough(@orders, @plan)
+  claim are_all_drawn(@orders, @plan)
+  claim leave_no_hole(@orders, @plan)
 
 fn study_of(drawn: Plan) -> Frozen<Study> {
   Frozen.of(Study { plan: drawn, survey: Survey.of(drawn), orders: panels_needed(drawn) })

@@ -125,7 +125,7 @@ pub spec fn leave_no_hole(orders: [Order], drawn: Plan) -> Bool {
 }
 
 // No stretch goes where no fence of its height was drawn, or through a wall.
-spec fn are_all_drawn(orders: [Order], drawn: Plan) -> Bool {
+pub spec fn are_all_drawn(orders: [Order], drawn: Plan) -> Bool {
   every order in orders {
     every stretch in order.stretches {
       every post: Post {
