@@ -8,7 +8,6 @@ import ./rules {
 }
 import ./search { is_path, jumps_in }
 import ./world { Place, World }
-import ./shapes { Body }
 
 proof fn headroom_agrees(space: World, drawn: Plan, place: Place, peak: Int) {
   require space.is_of(drawn)
@@ -18,16 +17,6 @@ proof fn headroom_agrees(space: World, drawn: Plan, place: Place, peak: Int) {
 pub proof fn places_agree(space: World, drawn: Plan, place: Place) {
   require space.is_of(drawn)
   claim space.is_place(place) == may_rest(drawn, place)
-}
-
-pub proof fn grounds_agree(space: World, drawn: Plan, place: Place) {
-  require space.is_of(drawn)
-  claim space.is_grounded(place) == rules.is_grounded(drawn, place)
-
-  square = Body { ..rules.rising(drawn, place, place.z), east: place.x + 1, south: place.y + 1 }
-
-  prove space.is_grounded(place)
-    == (place.z == 0 or any solid in space.solids { solid.holds_up(square) })
 }
 
 proof fn crossings_agree(space: World, drawn: Plan, from: Place, to: Place, height: Int) {

@@ -106,13 +106,16 @@ pub spec fn are_enough(orders: [Order], drawn: Plan) -> Bool {
     }
 }
 
+spec fn is_between_fences(drawn: Plan, x: Int, y: Int) -> Bool {
+  (is_fenced(drawn, x - 1, y) and is_fenced(drawn, x + 1, y))
+    or (is_fenced(drawn, x, y - 1) and is_fenced(drawn, x, y + 1))
+}
+
 // A line of fence that's drawn unbroken is listed with no hole in it, whichever pieces make it up.
 pub spec fn leave_no_hole(orders: [Order], drawn: Plan) -> Bool {
   every piece in drawn.pieces {
     every x: Int, y: Int {
-      if fences_square(drawn, piece, x, y)
-          and ((is_fenced(drawn, x - 1, y) and is_fenced(drawn, x + 1, y))
-            or (is_fenced(drawn, x, y - 1) and is_fenced(drawn, x, y + 1))) {
+      if fences_square(drawn, piece, x, y) and is_between_fences(drawn, x, y) {
         any order in orders {
           order.height >= piece.high and any stretch in order.stretches {
             stretch.covers(Post { runs_east: true, line: y, along: x })
@@ -305,6 +308,9 @@ pub fn panels_needed(drawn: Plan) -> List<Order> {
   } by {
     is_in_a_stretch(heights, orders, drawn.panel_width, post)
   }
+
+  // This follows from `are_enough` alone, and is much quicker to prove apart from the loop.
+  proof enough_leave_no_hole(orders, drawn)
 
   orders
 }

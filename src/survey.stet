@@ -54,9 +54,7 @@ pub fn Survey.of(drawn: Plan) -> Survey? {
 
   space = World.of(drawn)
   prove every place: Place { space.is_place(place) == rules.may_rest(drawn, place) }
-  prove every place: Place { space.is_grounded(place) == rules.is_grounded(drawn, place) } by {
-    agreement.grounds_agree(space, drawn, place)
-  }
+  prove every place: Place { space.is_grounded(place) == rules.is_grounded(drawn, place) }
 
   start = try space.start_at(drawn.rabbit.x, drawn.rabbit.y)
   reach = search.explore(space, start)

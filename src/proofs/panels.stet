@@ -74,3 +74,18 @@ proof fn is_in_a_stretch(heights: Map<Post, Cm>, orders: [Order], panel_width: I
     is_in_a_stretch(heights, orders, panel_width, Post { ..post, along: post.along - 1 })
   }
 }
+
+proof fn enough_leave_no_hole(orders: [Order], drawn: Plan) {
+  require are_enough(orders, drawn)
+  claim leave_no_hole(orders, drawn)
+
+  // A square between two others is needed in one direction or the other, even if it's a corner.
+  prove every piece in drawn.pieces {
+    every x: Int, y: Int {
+      if fences_square(drawn, piece, x, y) and is_between_fences(drawn, x, y) {
+        needs(drawn, piece, Post { runs_east: true, line: y, along: x })
+          or needs(drawn, piece, Post { runs_east: false, line: x, along: y })
+      }
+    }
+  }
+}
