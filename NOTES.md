@@ -6,6 +6,24 @@
   counts as a jump.
 - **Where is the longest run measured?** The brief doesn't say, so both are shown: where he can walk
   from his starting place, and anywhere that he can get to.
+- **Should a run go at any angle?** It keeps to the grid and its diagonals, so an empty room of 400
+  by 320 cm gives 448 cm, where corner to corner is about 510.
+- **Should a hazard in mid-air be queried?** It keeps its height when it or its furniture is moved.
+  A charger that's moved off a 74 cm desk looks as if it's on the floor, and is called safe. It
+  could drop to what's below, but then nothing could hang, or it could be marked like a buried one.
+- **Should a tunnel go through a fence?** The fence blocks it, so what's beyond is called safe. A
+  real tunnel that's pushed through has to be drawn with a fence on either side.
+- **Is a square body close enough?** It errs towards "safe" in three ways. If he fits 12 cm, he's 20
+  cm wide, and is stopped by a diagonal gap of 14 cm. If he's one square wide and jumps 90 cm, he
+  doesn't cross a gap of 90 cm, since it's measured from square to square. And he doesn't reach a
+  cable that he flies through. A margin, or a verdict such as "only just", would warn of these.
+- **How thick is a fence?** It fills its 10 cm squares, but real panels are thin. A pen with an
+  inside of 180 cm shuts off a room of 190 cm, while its listed panels leave 10 cm beside the wall.
+  The same can happen where it touches furniture, or where a fence butts against another's side.
+  Fences could instead be lines between squares, as a tunnel's sides are.
+- **Should a plan be rescued to a second file?** Only the named file is ever written, which leaves
+  two ways to break rule 6. If someone deletes or replaces it after the last save, quitting says
+  nothing. And if saving fails and the terminal is then closed, the printed plan goes nowhere.
 
 ## Rules that must always hold
 1. Every escape that I'm shown is a chain of moves that he can really make: none is higher or

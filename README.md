@@ -49,8 +49,8 @@ cursor on the hideout, press `m`, and move it away from the fence until everythi
 ## What's proved and what's tested
 Proved for every plan, in terms of the pieces and abilities that it holds. The rules are written out
 in src/shapes.stet and src/rules.stet, which use none of the program's code.
-- Every route is an unbroken chain of the moves above, within his abilities, from the lowest place on
-  his square to the hazard. At no instant is any part of him inside a piece.
+- Every route is an unbroken chain of the moves above, within his abilities, from the lowest place
+  on his square to the hazard. At no instant is any part of him inside a piece.
 - Each cable and plant is listed exactly once. No route to it has fewer jumps than the one that's
   found, and if none is found, there is none. Hazards go without a verdict only if he doesn't fit
   where he starts.
@@ -61,13 +61,15 @@ in src/shapes.stet and src/rules.stet, which use none of the program's code.
   move takes him between the two.
 - Every square of fence that's in the room and not on a wall is in a listed length that's tall
   enough, and no length goes where no fence of its height was drawn. Each length's panels cover it,
-  and one fewer wouldn't. A pen's corners are left out where its sides just meet, but a line of
-  fence that's drawn unbroken is never listed with a hole in it.
+  and one fewer wouldn't. A pen's corner is only counted if there's more fence straight beyond it,
+  so no square between two squares of fence is left out. A fence is taken to be 10 cm thick, so
+  check where thin panels have to meet something from the side.
 - The findings and the panels that the screen is drawn from are right for the current plan, and
   never left over from an earlier one.
-- Files are only written by saving the plan. A save asks to replace only a missing file, a valid plan
-  or what this program wrote. When you quit, the program reports a failure unless the last plan
-  was saved, or is the one that it read from the file.
+- Files are only written by saving the plan. A save asks to replace only a missing file, a valid
+  plan or what this program wrote. When you quit, the program reports a failure unless the last plan
+  was saved, or is the one that it read from the file. It doesn't check that the file still holds
+  it.
 
 The proofs cover the calls that finish, and don't rule out a panic.
 
@@ -82,9 +84,10 @@ Only tested:
   the centimetre.
 - The screen: putting each verdict beside its hazard, choosing between "safe" and "buried?", the
   route's words and numbers, and the pictures. The verdicts and numbers are compared with the model.
-- That no square of fence is bought twice, that lengths which continue each other share panels, and
+- That no length of fence is bought twice, that lengths which continue each other share panels, and
   the totals. The list is compared with a slow model on 3,000 random plans.
-- That what's typed goes into the plan, editing, undo, and that a saved plan reads back.
+- That what's typed goes into the plan, that a tunnel opens at its ends, editing, undo, and that a
+  saved plan reads back.
 - Saving through a power cut or a failure at each step, with several copies at once, and when the
   program is stopped.
 - That the search ends, and its speed. After a change, the largest room (30 by 30 m) takes about a
