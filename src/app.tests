@@ -1,7 +1,7 @@
 import random
-import ./driver { Driver }
+import ./driver { Driver, has_row }
 import ./example
-import ./helpers
+import ./helpers { piece, room_with }
 
 // The cursor is put on the example's hideout, which is inside the pen.
 fn at_hideout() -> Driver {
@@ -64,4 +64,88 @@ test "after any keys, the plan is valid, the findings are about it, and it can a
 
   _ = user.press("⎋" + "u".repeat(user.state.history.size))
   expect user.state.study.plan == first
+}
+
+// A room of 300 by 200 cm. Its first piece is a desk, with the cursor on its north-west corner.
+fn at_desk(others: [Piece]) -> Driver {
+  var drawn = room_with(30, 20, [piece(:furniture, (10, 6, 12, 6), 70, 74)] + others)
+  drawn.rabbit = plan.Rabbit { x: 1, y: 1, jump_height: 60, jump_length: 90, smallest_gap: 9 }
+  var user = Driver(drawn)
+  (user.state.x, user.state.y) = (10, 6)
+  user
+}
+
+fn charger(x: Position, y: Position, height: plan.Cm) -> Piece {
+  piece(:cable, (x, y, 2, 1), height, height)
+}
+
+fn at_charger() -> Driver {
+  var user = at_desk([charger(15, 10, 74)])
+  (user.state.x, user.state.y) = (15, 10)
+  user
+}
+
+fn Driver.last_piece(self) -> Piece { @state.study.plan.pieces.last() else panic("it has one") }
+
+test "a charger that's moved off its desk falls to the floor, and one undo puts it back" {
+  var user = at_charger()
+  expect has_row(user.press(""), "Cable", "safe") and not user.press("").contains("mid-air")
+  expect has_row(user.press("m↓↓↓↓↓"), "Cable", "no jumps")
+  expect has_row(user.press("\r"), "Cable", "no jumps") and user.last_piece() == charger(15, 15, 0)
+  _ = user.press("u")
+  expect user.last_piece() == charger(15, 10, 74) and user.state.history.is_empty()
+}
+
+test "it stays up if it's brought back before Enter, or if one square is still on the desk" {
+  var user = at_charger()
+  _ = user.press("m↓↓↓↓↓↑↑↑↑↑\r")
+  expect user.last_piece() == charger(15, 10, 74)
+  _ = user.press("m→→→→→→\r")
+  expect user.last_piece() == charger(21, 10, 74)
+}
+
+test "it falls where it is if the desk is deleted or moved away" {
+  var user = at_desk([charger(15, 10, 74)])
+  expect has_row(user.press(each("x", "m↓↓↓↓↓↓↓\r")), "Cable", "no jumps")
+  expect user.last_piece() == charger(15, 10, 0)
+}
+
+test "it sinks with the desk's top, but never rises" {
+  var user = at_desk([charger(15, 10, 74)])
+  _ = user.press("e↓↓72\r")
+  expect user.last_piece() == charger(15, 10, 72)
+  expect has_row(user.press("ue↓↓76\r"), "Cable", "buried?")
+  expect user.last_piece() == charger(15, 10, 74)
+}
+
+test "a plant falls onto the stool under the desk, and a basket goes on hanging" {
+  stool = piece(:furniture, (14, 7, 4, 4), 0, 40)
+  plant = piece(:plant, (15, 8, 2, 2), 74, 104)
+  basket = Piece { ..piece(:plant, (19, 8, 2, 2), 150, 180), name: "Basket" }
+  var user = at_desk([stool, plant, basket])
+  screen = user.press("x\t")
+  expect user.state.study.plan.pieces == [stool, Piece { ..plant, low: 40, high: 70 }, basket]
+  expect has_row(screen, "Plant", "1 jump") and has_row(screen, "Basket", "safe")
+  expect screen.contains("It hangs in mid-air at 150 cm.")
+}
+
+test "heights that are typed in a hazard's own form are kept" {
+  var user = at_charger()
+  expect user.press("e↓90↓95\r").contains("It hangs in mid-air at 90 cm.")
+  expect user.last_piece() == Piece { ..charger(15, 10, 90), high: 95 }
+}
+
+test "a charger that's shortened off its desk falls, unless its height is typed as well" {
+  var user = at_desk([charger(9, 6, 74)])
+  _ = user.press("e↓↓↓10\r")
+  expect user.last_piece() == Piece { ..charger(9, 6, 0), width: 1 }
+  _ = user.press("ue↓74↓↓10\r")
+  expect user.last_piece() == Piece { ..charger(9, 6, 74), width: 1 }
+}
+
+test "a charger that hangs when the plan is opened stays there, and its route text says so" {
+  var user = at_desk([charger(15, 15, 74)])
+  expect user.press("").contains("It hangs in mid-air at 74 cm.")
+  _ = user.press("x")
+  expect user.last_piece() == charger(15, 15, 74)
 }
