@@ -2,6 +2,7 @@ import random
 import ./driver { Driver, has_row }
 import ./example
 import ./helpers { piece, room_with }
+import ./model { Model }
 
 // The cursor is put on the example's hideout, which is inside the pen.
 fn at_hideout() -> Driver {
@@ -148,4 +149,79 @@ test "a charger that hangs when the plan is opened stays there, and its route te
   expect user.press("").contains("It hangs in mid-air at 74 cm.")
   _ = user.press("x")
   expect user.last_piece() == charger(15, 15, 74)
+}
+
+// A random room with unique names, and a plant over each piece. Most of the plants rest.
+fn planted_room(seed: u64) -> Plan {
+  var drawn = helpers.uneven_plan(seed), rng = random.new(seed)
+  slow = Model.new(drawn)
+  for part in copy drawn.pieces {
+    plant = piece(:plant, (part.x, part.y, min(part.width, 2), 1), 60, 65)
+    drawn.pieces.insert(
+      rng.below(drawn.pieces.size),
+      if rng.below(4) == 0 { plant } else { slow.dropped(plant) },
+    )
+  }
+
+  for index in 0..drawn.pieces.size { drawn.pieces[index].name = "P{index}" }
+  drawn
+}
+
+// The keys for some change at the cursor, and whether they type the selected piece's heights.
+fn random_change(edit rng: random.Rng) -> (Text, Bool) {
+  var arrows = ""
+  for _ in 0..rng.below(6) { arrows.push_char("←↑→↓".char_list()[rng.below(4)]) }
+  match rng.below(8) {
+    0 | 1 => ("m{arrows}\r", false)
+    2 => ("x", false)
+    3 => ("o", false)
+    4 => ("e↑{10 + 10 * rng.below(3)}↑{10 + 10 * rng.below(3)}\r", false)
+    5 => ("e↓{1 + rng.below(30)}↓{30 + 10 * rng.below(3)}\r", true)
+    6 => ("{"fhtpnw".char_list()[rng.below(6)]}{arrows}\r\r", false)
+    else => ("s↓↓{70 + rng.below(40)}\r", false)
+  }
+}
+
+test "after any change, what rested has fallen until it rests, and no other hazard has moved" {
+  set_time_limit(120s)
+  var falls = 0
+  for seed in 0..100 {
+    var user = Driver(planted_room(u64(seed))), rng = random.new(u64(seed))
+    for _ in 0..12 {
+      before = copy user.state.study.plan
+      target = before.pieces[rng.below(before.pieces.size)]
+      (user.state.x, user.state.y, user.state.layer) = (target.x, target.y, rng.below(3))
+      selected = before.pieces[user.state.selected() else panic("the target is there")].name
+      (keys, types_heights) = random_change(edit rng)
+      _ = user.press(keys + "⎋")
+      after = copy user.state.study.plan
+      (earlier, later) = (Model.new(before), Model.new(after))
+      for was in before.pieces.filter(part => part.kind.is_hazard) {
+        now = after.pieces.first_where(part => part.name == was.name) else continue
+        if was.name == selected and types_heights {
+          expect after == before or keys == "e↓{now.low}↓{now.high}\r"
+          continue
+        }
+
+        held = Piece {
+          ..if was.name == selected { now } else { was },
+          low: was.low,
+          high: was.high,
+        }
+
+        expect now == if earlier.rests(was) { later.dropped(held) } else { held }
+        if now != held { falls += 1 }
+      }
+
+      if after != before and rng.below(2) == 0 {
+        _ = user.press("u")
+        expect user.state.study.plan == before
+      }
+
+      if user.state.study.plan.pieces.is_empty() { break }
+    }
+  }
+
+  // The changes have to be varied enough to mean something.
+  expect falls >= 100
 }

@@ -176,6 +176,28 @@ pub fn Model.is_buried(self, hazard: plan.Piece) -> Bool {
   true
 }
 
+// Whether the floor or a block fills the centimetre below a hazard, on one of its squares.
+pub fn Model.rests(self, hazard: plan.Piece) -> Bool {
+  for x in hazard.x..hazard.x + hazard.width {
+    for y in hazard.y..hazard.y + hazard.depth {
+      around = @blocks.filter(block => block.x.0 <= x < block.x.1 and block.y.0 <= y < block.y.1)
+      if around.any(block => block.z.0 <= hazard.low - 1 < block.z.1) { return true }
+    }
+  }
+
+  hazard.low == 0
+}
+
+// Lowers a hazard a centimetre at a time until it rests.
+pub fn Model.dropped(self, take hazard: plan.Piece) -> plan.Piece {
+  var falling = hazard
+  while not @rests(falling) {
+    (falling.low, falling.high) = (falling.low - 1, falling.high - 1)
+  }
+
+  falling
+}
+
 // Tries every pair of spots that took at most `max_jumps` to reach.
 pub fn Model.longest_run(self, jumps: Map<Spot, Int>, max_jumps: Int) -> Int {
   var longest = 0

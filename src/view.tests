@@ -131,6 +131,9 @@ test "in random rooms, the screen says of each hazard what the slow model does" 
       expect rows[1].starts_with("He reaches {count} of {hazards.size} ")
       expect rows[2..2 + hazards.size].count(row => row == "{hazard.name} {verdict}") == 1
       expect rows[2 + hazards.size] == "Route to {hazard.name}"
+      hangs = verdict == "safe" and not slow.rests(hazard)
+      expect rows.filter(row => row.contains("mid-air"))
+        == if hangs { ["It hangs in mid-air at {hazard.low} cm."] } else { [] }
 
       // The route's jumps are numbered from 1, and the map's numbers come from its trail.
       numbers = List.filled_by(jumps else 0, at => at + 1)
