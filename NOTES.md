@@ -8,9 +8,8 @@
   from his starting place, and anywhere that he can get to.
 - **Should a run go at any angle?** It keeps to the grid and its diagonals, so an empty room of 400
   by 320 cm gives 448 cm, where corner to corner is about 510.
-- **Should a hazard in mid-air be queried?** It keeps its height when it or its furniture is moved.
-  A charger that's moved off a 74 cm desk looks as if it's on the floor, and is called safe. It
-  could drop to what's below, but then nothing could hang, or it could be marked like a buried one.
+- **Should a move that's never finished be kept?** The plan is saved as it's shown, even during a
+  move. So if the program ends before Enter or Esc, the move is kept, and so is any fall it caused.
 - **Should a tunnel go through a fence?** The fence blocks it, so what's beyond is called safe. A
   real tunnel that's pushed through has to be drawn with a fence on either side.
 - **Is a square body close enough?** It errs towards "safe" in three ways. If he fits 12 cm, he's 20
@@ -34,6 +33,8 @@
    in the other, or within reach of what lies there.
 5. The panels on my list are enough to build every fence that I drew.
 6. The room that I drew is never lost, and a file that isn't my plan is never overwritten.
+7. No change to the room leaves a resting cable or plant hanging in the air, unless I typed that in
+   its own form.
 
 ## Other rules
 - A room is up to 30 m on a side. Heights, jumps, gaps and panel widths are up to 500 cm.
@@ -45,7 +46,11 @@
 - A hazard is no obstacle, and he doesn't reach one by flying past it. One that's wholly inside
   solid pieces, be it one or several, is marked "buried?" in place of "safe".
 - A new hazard lies on the highest top that all of it is drawn over, or on the floor while `g` is
-  on. It stays where it is when that furniture is moved.
+  on.
+- A hazard can rest on a fence or a wall, or inside something solid, but not on another hazard or
+  on the side of a hideout or a tunnel.
+- Typing either height in a hazard's form keeps both, even if it's the number that was there. If
+  only its size is typed, it falls as after any other change.
 - Furniture has no legs. Pieces may overlap, which is how to draw a backrest or shelves.
 - A fence or a wall fills its squares, and a fence reaches the floor. A pen is drawn by its inside,
   and its fence stands on the squares around that. The sides of hideouts and tunnels take no space.

@@ -46,6 +46,15 @@ cursor on the hideout, press `m`, and move it away from the fence until everythi
 
 "Safe" means safe from those moves. He doesn't dig, climb, push things or chew through bars here.
 
+## Cables and plants fall
+One *rests* if the floor or something solid is right under its lowest point, on any of its squares.
+If it rested before a change and doesn't after it, it falls straight down until it rests, and keeps
+its own height. It never rises, and doesn't travel with its furniture. A move is judged from where
+the piece was picked up, and one undo takes back the change and the fall.
+
+Heights that you type in a hazard's own form are kept, so a basket can hang, and opening a plan makes
+nothing fall. If a "safe" hazard doesn't rest, its route text says "It hangs in mid-air".
+
 ## What's proved and what's tested
 Proved for every plan, in terms of the pieces and abilities that it holds. The rules are written out
 in src/shapes.stet and src/rules.stet, which use none of the program's code.
@@ -64,6 +73,9 @@ in src/shapes.stet and src/rules.stet, which use none of the program's code.
   and one fewer wouldn't. A pen's corner is only counted if there's more fence straight beyond it,
   so no square between two squares of fence is left out. A fence is taken to be 10 cm thick, so
   check where thin panels have to meet something from the side.
+- Which hazards rest is worked out rightly. One that's let fall goes straight down to the first
+  height where it rests, and nothing else changes. That each edit lets the right ones fall is only
+  tested.
 - The findings and the panels that the screen is drawn from are right for the current plan, and
   never left over from an earlier one.
 - Files are only written by saving the plan. A save asks to replace only a missing file, a valid
@@ -86,6 +98,8 @@ Only tested:
   route's words and numbers, and the pictures. The verdicts and numbers are compared with the model.
 - That no length of fence is bought twice, that lengths which continue each other share panels, and
   the totals. The list is compared with a slow model on 3,000 random plans.
+- Which hazards fall after each kind of edit, and the words about mid-air. Both are compared with
+  the model, the first on 1,200 random changes.
 - That what's typed goes into the plan, that a tunnel opens at its ends, editing, undo, and that a
   saved plan reads back.
 - Saving through a power cut or a failure at each step, with several copies at once, and when the

@@ -1,6 +1,7 @@
 // The state of the interface, and what the user can do to it. It knows nothing about the screen.
 import ./area { Area, Side }
 import ./escapes { Finding }
+import ./falling { let_fall, resting }
 import ./form { Form }
 import ./panels { Order, are_all_drawn, are_enough, leave_no_hole, panels_needed }
 import ./plan { Invalid, Kind, Piece, Plan, Position }
@@ -109,9 +110,11 @@ fn App.show_plan(edit self, drawn: Plan) {
   @y = min(@y, drawn.room.depth - 1)
 }
 
-// Makes a change that can be undone, or else fails with `Invalid` and changes nothing.
-fn App.change_to(edit self, drawn: Plan) {
-  drawn.check()
+// Makes a change that can be undone, or else fails with `Invalid` and changes nothing. `rested`
+// says which of the changed plan's pieces fall if they no longer rest.
+fn App.change_to(edit self, changed: Plan, rested: [Bool]) {
+  changed.check()
+  drawn = let_fall(changed, rested)
   if drawn == @study.plan { return }
   @history.push(Frozen.of(@study.plan))
   @show_plan(drawn)
@@ -123,14 +126,19 @@ pub fn App.undo(edit self) {
 }
 
 pub fn App.submit(edit self, answers: Form) {
-  @change_to(answers.filled_in())
+  var rested = resting(@study.plan)
+  for index in 0..rested.size {
+    if answers.has_typed_height_of(index) { rested[index] = false }
+  }
+
+  @change_to(answers.filled_in(), rested)
   @mode = :browsing
 }
 
 pub fn App.place_rabbit(edit self) {
   var drawn = copy @study.plan
   (drawn.rabbit.x, drawn.rabbit.y) = (@x, @y)
-  @change_to(drawn)
+  @change_to(drawn, resting(@study.plan))
 }
 
 // Nothing is added until the form that this opens is submitted.
@@ -169,9 +177,11 @@ pub fn App.edit_selected(edit self) {
 }
 
 pub fn App.remove_selected(edit self) {
-  var drawn = copy @study.plan
-  _ = drawn.pieces.remove(@selected_or_refuse())
-  @change_to(drawn)
+  index = @selected_or_refuse()
+  var drawn = copy @study.plan, rested = resting(@study.plan)
+  _ = drawn.pieces.remove(index)
+  _ = rested.remove(index)
+  @change_to(drawn, rested)
 }
 
 // A quarter turn about the cursor, so that the cursor stays on the piece.
@@ -188,7 +198,7 @@ pub fn App.turn_selected(edit self) {
   }
 
   piece = put_at(turned, x, y)
-  @change_to(drawn)
+  @change_to(drawn, resting(@study.plan))
 }
 
 fn put_at(piece: Piece, x: Int, y: Int) -> Piece {
@@ -200,15 +210,16 @@ fn put_at(piece: Piece, x: Int, y: Int) -> Piece {
 
 pub fn App.pick_up(edit self) { @mode = :moving(@selected_or_refuse(), @study.plan) }
 
-// The findings follow the piece as it moves. It stops at the walls.
-pub fn App.slide(edit self, index: Size, side: Side, squares: Size) {
-  var drawn = copy @study.plan
-  piece = drawn.pieces[index]
+// The findings follow the piece as it moves. It stops at the walls. Each step starts again from the
+// plan `before` it was picked up, so what fell on the way comes back.
+pub fn App.slide(edit self, index: Size, before: Plan, side: Side, squares: Size) {
+  var drawn = copy before
+  piece = @study.plan.pieces[index]
   x = (piece.x + side.dx * squares).clamp(0, drawn.room.width - piece.width)
   y = (piece.y + side.dy * squares).clamp(0, drawn.room.depth - piece.depth)
   @move_cursor(side, (x - piece.x).abs() + (y - piece.y).abs())
-  drawn.pieces[index] = Piece { ..piece, x, y }
-  @show_plan(drawn)
+  drawn.pieces[index] = Piece { ..before.pieces[index], x, y }
+  @show_plan(let_fall(drawn, resting(before)))
 }
 
 // However far a piece was moved, one undo takes it back.

@@ -19,7 +19,12 @@ table Slot     | unit: Int | least: Int | most: Int {
 }
 
 // The field with no slot is a piece's name.
-pub type Field { slot: Slot?, pub readonly label: Text, pub readonly text: Text }
+pub type Field {
+  slot: Slot?,
+  pub readonly label: Text,
+  pub readonly text: Text,
+  is_typed: Bool = false,
+}
 
 pub fn Field.is_measurement(self) -> Bool { @slot is not none }
 
@@ -85,12 +90,19 @@ pub fn Form.type_char(edit self, char: Char) {
   if char.is_unsafe_to_print() { return }
   if @is_fresh { @fields[@current].text.clear() }
   @fields[@current].text.push_char(char)
+  @fields[@current].is_typed = true
   @is_fresh = false
 }
 
 pub fn Form.erase_char(edit self) {
   _ = @fields[@current].text.pop()
+  @fields[@current].is_typed = true
   @is_fresh = false
+}
+
+// Whether a height of the piece at `index` was typed, even if it's the one that was offered.
+pub fn Form.has_typed_height_of(self, index: Size) -> Bool {
+  index == @piece and @fields.any(entry => entry.is_typed and entry.slot is some(:low | :high))
 }
 
 fn measurement(entry: Field, slot: Slot) -> Int {

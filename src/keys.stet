@@ -64,7 +64,7 @@ fn draw(edit state: App, kind: Kind, anchor: Area, key: Key, mods: Mods) {
 }
 
 fn move(edit state: App, piece: Size, before: Plan, key: Key, mods: Mods) {
-  if side_of(key) is some(side) { state.slide(piece, side, stride(mods)) }
+  if side_of(key) is some(side) { state.slide(piece, before, side, stride(mods)) }
   if key is :enter | :char('m') { state.put_down(piece, before) }
   if key is :escape { state.put_back(before) }
 }

@@ -4,6 +4,7 @@ import extra/tui { Style }
 import ./app { App, Study }
 import ./area { Area, square_cm }
 import ./escapes { Finding }
+import ./falling
 import ./plan { Piece }
 import ./rules { jumps_on }
 import ./story
@@ -117,13 +118,15 @@ fn route_steps(study: Study, found: Survey, finding: Finding) {
   hazard = study.plan.pieces[finding.piece]
   ui.label("Route to {hazard.name}", style: heading)
   route = finding.route else {
-    ui.text(
-      if found.space.encloses(hazard) {
-        "None, but it's drawn inside something solid. Check its position and height."
-      } else {
-        "None. No chain of moves gets him there."
+    if found.space.encloses(hazard) {
+      ui.text("None, but it's drawn inside something solid. Check its position and height.")
+    } else {
+      ui.text("None. No chain of moves gets him there.")
+      if not falling.rests(found.space, hazard) {
+        ui.text("It hangs in mid-air at {hazard.low} cm.", style: doubt)
       }
-    )
+    }
+
     return ui.spacer()
   }
 

@@ -141,6 +141,27 @@ pub spec fn is_grounded(drawn: Plan, place: Place) -> Bool {
   place.z == 0 or any piece in drawn.pieces { square.stands_on(piece) }
 }
 
+// The centimetre of one square that's right under the height `z`.
+pub spec fn sliver_under(x: Int, y: Int, z: Int) -> Body {
+  Body { parts: 1, west: x, north: y, east: x + 1, south: y + 1, feet: z - 1, head: z }
+}
+
+// Whether a hazard would rest with its lowest point at the height `z`.
+pub spec fn rests_at(drawn: Plan, hazard: Piece, z: Int) -> Bool {
+  z == 0 or any x in hazard.x..hazard.x + hazard.width {
+    any y in hazard.y..hazard.y + hazard.depth { not hits_nothing(drawn, sliver_under(x, y, z)) }
+  }
+}
+
+// Whether it has gone straight down, keeping its own height, to the first height where it rests.
+pub spec fn has_fallen(drawn: Plan, from: Piece, to: Piece) -> Bool {
+  to == Piece { ..from, low: to.low, high: to.high }
+    and to.low <= from.low
+    and to.high - to.low == from.high - from.low
+    and rests_at(drawn, from, to.low)
+    and every z in to.low + 1..=from.low { not rests_at(drawn, from, z) }
+}
+
 // The rest is about what must never happen, in case a rule above is wrong.
 
 spec fn is_at(drawn: Plan, place: Place, piece: Piece) -> Bool {
