@@ -41,3 +41,24 @@ test "j acts out the route to its end, and any key stops it" {
   expect user.press("j\t\t\tj").contains("There's no route to follow.")
     and user.state.replay is none
 }
+
+test "the side view shows a fence standing on the roof of a tunnel that goes through it" {
+  pieces = [
+    Piece { ..piece(:tunnel, (2, 0, 3, 1), 15, 30), opening: :east },
+    piece(:fence, (3, 0, 1, 1), 0, 100),
+    piece(:cable, (7, 0, 1, 1), 0, 0),
+  ]
+  var user = Driver(room_with(8, 1, pieces))
+  expect not user.state.chosen_trail().is_empty()
+  space = World.of(user.state.study.plan)
+  frame = draw(space, pieces, pieces[2], user.state.chosen_trail(), 0, 28, 7)
+  expect frame.text().lines().map(line => copy line.trim_end()) == [
+    "             ###",
+    "             ###",
+    "             ###",
+    "          =========",
+    "  0 R••••••••••••••••••••••~",
+    "    ████████████████████████",
+    "          Tunnel",
+  ]
+}

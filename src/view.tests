@@ -190,3 +190,39 @@ test "the count of panels covers every height, and the page keys reach the end o
   user.session.send_keys("\x1b[6~")
   expect user.press("").contains("8 panels, 35 cm wide and 50 cm high")
 }
+
+fn fence_at_100() -> plan.Piece { piece(:fence, (10, 0, 1, 10), 0, 100) }
+
+fn tunnel_at(x: plan.Position) -> plan.Piece {
+  plan.Piece { ..piece(:tunnel, (x, 4, 7, 2), 18, 20), opening: :east }
+}
+
+// A room of 200 by 100 cm, with a cable at its east end.
+fn divided_room(pieces: [plan.Piece], smallest_gap: plan.PositiveCm = 9) -> Driver {
+  var drawn = room_with(20, 10, pieces + [piece(:cable, (18, 1, 1, 1), 0, 0)])
+  drawn.rabbit = plan.Rabbit { x: 1, y: 1, jump_height: 60, jump_length: 90, smallest_gap }
+  Driver(drawn)
+}
+
+test "he walks through a tunnel that's drawn through a fence or a pen, in either order" {
+  barrier = each(fence_at_100(), piece(:pen, (0, 0, 10, 10), 0, 100))
+  var user = divided_room(each([barrier, tunnel_at(7)], [tunnel_at(7), barrier]))
+  screen = user.press("")
+  expect has_row(screen, "Cable", "no jumps") and screen.contains("going in Tunnel")
+  expect has_row(screen, "without a jump", "200 cm") and has_row(screen, "anywhere", "200 cm")
+  expect screen.contains("Fence panels: 2 ")
+}
+
+test "a tunnel has to reach through the fence and fit him, and opens no wall" {
+  hideout = plan.Piece { ..tunnel_at(4), kind: :hideout, opening: :west }
+  var shut = each(
+    divided_room([fence_at_100(), tunnel_at(7)], smallest_gap: 19),
+    divided_room([plan.Piece { ..fence_at_100(), kind: :wall }, tunnel_at(7)]),
+    divided_room([fence_at_100(), tunnel_at(3)]),
+    divided_room([fence_at_100(), hideout]),
+  )
+  expect has_row(shut.press(""), "Cable", "safe")
+
+  var just_through = divided_room([fence_at_100(), tunnel_at(4)])
+  expect has_row(just_through.press(""), "Cable", "no jumps")
+}
