@@ -10,6 +10,18 @@ type Spot = (Int, Int, Int)
 
 pub type Model { drawn: Plan, blocks: List<Block>, size: Int, gap: Int }
 
+// What stands of a fence on one square. It's open up to the roof of any tunnel that's there.
+fn fence_on(drawn: Plan, x: Int, y: Int, height: Int) -> List<Block> {
+  var bottom = 0
+  for piece in drawn.pieces {
+    is_there = piece.x <= x < piece.x + piece.width and piece.y <= y < piece.y + piece.depth
+    if piece.kind is :tunnel and is_there { bottom = max(bottom, piece.high) }
+  }
+
+  if bottom >= height { return [] }
+  [Block { x: (x, x + 1), y: (y, y + 1), z: (bottom, height), is_surface: false }]
+}
+
 pub fn Model.new(drawn: Plan) -> Model {
   var blocks = List<Block>()
   for piece in drawn.pieces {
@@ -26,12 +38,14 @@ pub fn Model.new(drawn: Plan) -> Model {
     upright = Block { ..body, z: (0, piece.high), is_surface: false }
     match piece.kind {
       :furniture => blocks.push(body)
-      :fence => blocks.push(upright)
+      :fence => for x in west..east {
+        for y in north..south { blocks.append(fence_on(drawn, x, y, piece.high)) }
+      }
       :wall => blocks.push(Block { ..upright, z: (0, drawn.room.ceiling) })
       :pen => for x in west - 1..=east {
         for y in north - 1..=south {
           if x < west or x == east or y < north or y == south {
-            blocks.push(Block { ..upright, x: (x, x + 1), y: (y, y + 1) })
+            blocks.append(fence_on(drawn, x, y, piece.high))
           }
         }
       }

@@ -4,7 +4,7 @@
 import ./escapes { Finding, Finish, Route }
 import ./moves { Instant, Move }
 import ./plan { Piece, Plan }
-import ./shapes { Body, rabbit_squares }
+import ./shapes { Body, covers, has_fence_on, rabbit_squares }
 import ./world { Place }
 
 // All the space that he takes up as his feet go straight up from `place` to the height `peak`.
@@ -36,7 +36,7 @@ pub spec fn crossing(drawn: Plan, from: Place, to: Place, height: Int, at: Insta
 }
 
 pub spec fn hits_nothing(drawn: Plan, body: Body) -> Bool {
-  not any piece in drawn.pieces { body.hits(piece, drawn.room.ceiling) }
+  not any piece in drawn.pieces { body.hits(piece, drawn) }
 }
 
 pub spec fn may_rise(drawn: Plan, place: Place, peak: Int) -> Bool {
@@ -200,4 +200,26 @@ pub proof fn no_gap_is_too_small(drawn: Plan, place: Place, roof: Piece) {
   require drawn.pieces.has(roof), roof.kind is :furniture | :hideout | :tunnel
   require may_rest(drawn, place), is_at(drawn, place, roof), place.z < roof.high
   claim roof.low - place.z >= drawn.rabbit.smallest_gap
+}
+
+// A fence stops him on each of its squares, unless a tunnel covers that very square and he's no
+// higher than its roof, or the fence is no higher.
+pub proof fn no_hole_but_a_tunnel(drawn: Plan, body: Body, fence: Piece, x: Int, y: Int) {
+  require drawn.pieces.has(fence), has_fence_on(fence, x, y)
+  require body.is_over_square(x, y), body.is_level_with(0, fence.high), hits_nothing(drawn, body)
+  claim any tunnel in drawn.pieces {
+    tunnel.kind is :tunnel and covers(tunnel, x, y) and min(body.head, fence.high) <= tunnel.high
+  }
+}
+
+// No fence is in his way while all of him is inside a tunnel.
+pub proof fn no_fence_in_a_tunnel(drawn: Plan, place: Place, tunnel: Piece, fence: Piece) {
+  require drawn.pieces.has(tunnel), tunnel.kind is :tunnel, fence.kind is :fence | :pen
+
+  spec body = rising(drawn, place, place.z)
+
+  require covers(tunnel, body.west, body.north), covers(tunnel, body.east - 1, body.south - 1)
+  require body.head <= tunnel.high
+
+  claim not body.hits(fence, drawn)
 }

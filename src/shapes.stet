@@ -31,14 +31,28 @@ pub spec fn Body.is_over_piece(self, piece: Piece) -> Bool {
 
 pub spec fn Body.is_level_with(self, low: Int, high: Int) -> Bool { low < @head and @feet < high }
 
+pub spec fn Body.is_over_square(self, x: Int, y: Int) -> Bool { @is_over(x, y, x + 1, y + 1) }
+
+pub spec fn covers(piece: Piece, x: Int, y: Int) -> Bool {
+  piece.x <= x < piece.x + piece.width and piece.y <= y < piece.y + piece.depth
+}
+
 // A pen's fence is what's within a square of its inside, and isn't its inside.
-spec fn Body.is_over_fence_of(self, pen: Piece) -> Bool {
-  (east, south) = (pen.x + pen.width, pen.y + pen.depth)
-  is_inside = pen.x * @parts <= @west
-    and @east <= east * @parts
-    and pen.y * @parts <= @north
-    and @south <= south * @parts
-  @is_over(pen.x - 1, pen.y - 1, east + 1, south + 1) and not is_inside
+pub spec fn has_fence_on(piece: Piece, x: Int, y: Int) -> Bool {
+  match piece.kind {
+    :fence => covers(piece, x, y)
+    :pen => piece.x - 1 <= x <= piece.x + piece.width
+      and piece.y - 1 <= y <= piece.y + piece.depth
+      and not covers(piece, x, y)
+    else => false
+  }
+}
+
+// Whether the height `z` is above the roof of each tunnel that covers a square.
+pub spec fn is_above_tunnels(pieces: [Piece], x: Int, y: Int, z: Int) -> Bool {
+  every piece in pieces {
+    if piece.kind is :tunnel and covers(piece, x, y) { piece.high < z }
+  }
 }
 
 spec fn is_open(shelter: Piece, side: Side) -> Bool {
@@ -55,15 +69,18 @@ spec fn Body.is_across_side_of(self, shelter: Piece) -> Bool {
     or (not is_open(shelter, :west) and @is_over(west, north, west, south))
 }
 
-pub spec fn Body.hits(self, piece: Piece, ceiling: Int) -> Bool {
+pub spec fn Body.hits(self, piece: Piece, drawn: Plan) -> Bool {
   opaque
   match piece.kind {
     :furniture => @is_over_piece(piece) and @is_level_with(piece.low, piece.high)
     :hideout | :tunnel => (@is_over_piece(piece) and @is_level_with(piece.low, piece.high))
       or (@is_across_side_of(piece) and @is_level_with(0, piece.high))
-    :pen => @is_over_fence_of(piece) and @is_level_with(0, piece.high)
-    :fence => @is_over_piece(piece) and @is_level_with(0, piece.high)
-    :wall => @is_over_piece(piece) and @is_level_with(0, ceiling)
+    :pen | :fence => @is_level_with(0, piece.high) and any x: Int, y: Int {
+      has_fence_on(piece, x, y)
+        and @is_over_square(x, y)
+        and is_above_tunnels(drawn.pieces, x, y, min(@head, piece.high))
+    }
+    :wall => @is_over_piece(piece) and @is_level_with(0, drawn.room.ceiling)
     :cable | :plant => false
   }
 }

@@ -65,6 +65,21 @@ test "so do tall rooms, with a rabbit who jumps up to 142 cm" {
   expect_same_as_model(600, 3, seed => uneven_plan(seed, scale: 4))
 }
 
+test "so do rooms in which most pieces are tunnels, fences and pens" {
+  set_time_limit(120s)
+  kinds = [plan.Kind.tunnel, :fence, :pen, :tunnel]
+  expect_same_as_model(800, 3, seed => {
+    var drawn = uneven_plan(seed)
+    for index, edit part in drawn.pieces {
+      if part.kind.is_hazard or index >= 5 { continue }
+      part.kind = kinds[(index + Int(seed)) % kinds.size]
+      if part.kind is :fence { part.width = 1 }
+    }
+
+    drawn
+  })
+}
+
 // His longest run at home, and anywhere.
 fn runs_in(drawn: Plan) -> (Int, Int) {
   found = Survey.of(drawn) else panic("he fits")

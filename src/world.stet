@@ -33,14 +33,14 @@ pub spec fn Solid.holds_up(self, body: Body) -> Bool {
 }
 
 // The solids are in the way of just what the pieces are, and hold up just what they do.
-pub spec fn have_same_shape(solids: [Solid], pieces: [Piece], ceiling: Int) -> Bool {
+pub spec fn have_same_shape(solids: [Solid], pieces: [Piece], drawn: Plan) -> Bool {
   (every solid in solids {
     solid.area.left <= solid.area.right and solid.area.top <= solid.area.bottom
   })
     and (every body: Body {
       if body.has_size() {
         (any solid in solids { solid.is_hit_by(body) })
-          == (any piece in pieces { body.hits(piece, ceiling) })
+          == (any piece in pieces { body.hits(piece, drawn) })
       }
     })
     and (every body: Body {
@@ -57,14 +57,14 @@ pub spec fn World.is_of(self, drawn: Plan) -> Bool {
     and @jump_length == drawn.rabbit.jump_length
     and @body_height == drawn.rabbit.smallest_gap
     and @body_width == rabbit_squares(drawn)
-    and have_same_shape(@solids, drawn.pieces, drawn.room.ceiling)
+    and have_same_shape(@solids, drawn.pieces, drawn)
 }
 
 pub fn World.of(drawn: Plan) -> World {
   claim result.is_of(drawn)
 
   var solids = List<Solid>()
-  for index, piece in drawn.pieces { solids.append(solids_of(piece, index, drawn.room.ceiling)) }
+  for index, piece in drawn.pieces { solids.append(solids_of(piece, index, drawn)) }
 
   World {
     floor: drawn.room.area(),
@@ -77,8 +77,8 @@ pub fn World.of(drawn: Plan) -> World {
   }
 }
 
-fn solids_of(piece: Piece, index: Size, ceiling: Cm) -> List<Solid> {
-  claim have_same_shape(result, [piece], ceiling)
+fn solids_of(piece: Piece, index: Size, drawn: Plan) -> List<Solid> {
+  claim have_same_shape(result, [piece], drawn)
 
   inside = piece.area()
   block = Solid { area: inside, low: piece.low, high: piece.high, can_stand_on: true, piece: index }
@@ -89,7 +89,7 @@ fn solids_of(piece: Piece, index: Size, ceiling: Cm) -> List<Solid> {
       [block] + closed_sides(piece).map(side => Solid { ..barrier, area: inside.beside(side, 0) })
     :pen => ring_around(inside).map(strip => Solid { ..barrier, area: strip })
     :fence => [barrier]
-    :wall => [Solid { ..barrier, high: ceiling }]
+    :wall => [Solid { ..barrier, high: drawn.room.ceiling }]
     :cable | :plant => []
   }
 }
