@@ -10,8 +10,6 @@
   by 320 cm gives 448 cm, where corner to corner is about 510.
 - **Should a move that's never finished be kept?** The plan is saved as it's shown, even during a
   move. So if the program ends before Enter or Esc, the move is kept, and so is any fall it caused.
-- **Should a tunnel go through a fence?** The fence blocks it, so what's beyond is called safe. A
-  real tunnel that's pushed through has to be drawn with a fence on either side.
 - **Is a square body close enough?** It errs towards "safe" in three ways. If he fits 12 cm, he's 20
   cm wide, and is stopped by a diagonal gap of 14 cm. If he's one square wide and jumps 90 cm, he
   doesn't cross a gap of 90 cm, since it's measured from square to square. And he doesn't reach a
@@ -35,6 +33,7 @@
 6. The room that I drew is never lost, and a file that isn't my plan is never overwritten.
 7. No change to the room leaves a resting cable or plant hanging in the air, unless I typed that in
    its own form.
+8. A tunnel opens a fence only where the tunnel is.
 
 ## Other rules
 - A room is up to 30 m on a side. Heights, jumps, gaps and panel widths are up to 500 cm.
@@ -52,10 +51,11 @@
 - Typing either height in a hazard's form keeps both, even if it's the number that was there. If
   only its size is typed, it falls as after any other change.
 - Furniture has no legs. Pieces may overlap, which is how to draw a backrest or shelves.
-- A fence or a wall fills its squares, and a fence reaches the floor. A pen is drawn by its inside,
-  and its fence stands on the squares around that. The sides of hideouts and tunnels take no space.
-- A hideout is open along one whole side, and a tunnel at both ends. `o` turns them. A fence
-  that's drawn across a tunnel blocks it.
+- A fence or a wall fills its squares, from the floor up. A pen is drawn by its inside, and its
+  fence stands on the squares around that. The sides of hideouts and tunnels take no space.
+- A hideout is open along one whole side, and a tunnel at both ends. `o` turns them.
+- Where tunnels overlap on a fence, it's open up to the highest of their roofs. The map shows the
+  fence unbroken, as it is from above.
 - A tunnel runs the longer way of the size that's drawn or typed, and a square one keeps its
   direction. One that's read from a file opens as the file says, until it's next edited.
 - A run is level, goes along the grid or its diagonals, and includes his own length.

@@ -42,6 +42,8 @@ cursor on the hideout, press `m`, and move it away from the fence until everythi
 - He walks to any of the eight neighbouring squares at the same height. Anything else is a jump.
 - A jump goes straight up, across in any direction, and straight down, and his body has to clear
   everything on the way. He can use his full height and length at once, and drop from any height.
+- On the squares that a tunnel covers, a fence or a pen's side is open from the floor up to the
+  tunnel's roof. It needs the same panels. A wall blocks a tunnel, and a hideout opens nothing.
 - He reaches a hazard by touching it where he stands, or by leaping straight up, which is one jump.
 
 "Safe" means safe from those moves. He doesn't dig, climb, push things or chew through bars here.
@@ -68,6 +70,8 @@ in src/shapes.stet and src/rules.stet, which use none of the program's code.
 - The search misses no place that he can get to, and never counts more jumps to one than it takes.
 - From under a sofa he can't get at what's on it, nor from its seat at what's under it. No single
   move takes him between the two.
+- No fence is in his way inside a tunnel, and a fence stops him everywhere else: beside the tunnel,
+  and above its roof.
 - Every square of fence that's in the room and not on a wall is in a listed length that's tall
   enough, and no length goes where no fence of its height was drawn. Each length's panels cover it,
   and one fewer wouldn't. A pen's corner is only counted if there's more fence straight beyond it,
@@ -92,7 +96,7 @@ Checked as it runs:
 
 Only tested:
 - The longest runs, and that a place isn't said to take fewer jumps than it does. These and all the
-  findings are compared with a separate slow model on 3,200 random rooms, most of them measured to
+  findings are compared with a separate slow model on 4,000 random rooms, most of them measured to
   the centimetre.
 - The screen: putting each verdict beside its hazard, choosing between "safe" and "buried?", the
   route's words and numbers, and the pictures. The verdicts and numbers are compared with the model.

@@ -14,6 +14,12 @@ pub fn Area.square(x: Int, y: Int) -> Area { Area { left: x, top: y, right: x + 
 pub fn Area.width(self) -> Int { @right - @left }
 pub fn Area.depth(self) -> Int { @bottom - @top }
 
+pub fn Area.has_size(self) -> Bool { @left < @right and @top < @bottom }
+
+pub spec fn Area.has_square(self, x: Int, y: Int) -> Bool {
+  @left <= x < @right and @top <= y < @bottom
+}
+
 // Areas that only share an edge don't overlap.
 pub fn Area.overlaps(self, other: Area) -> Bool {
   @left < other.right and other.left < @right and @top < other.bottom and other.top < @bottom
@@ -68,6 +74,25 @@ pub fn Area.within(self, other: Area) -> Area {
     right: min(@right, other.right),
     bottom: min(@bottom, other.bottom),
   }
+}
+
+// The rest of this area, in up to four parts, once a hole that it contains is cut out.
+pub fn Area.around(self, hole: Area) -> List<Area> {
+  claim every part in result { part.has_size() }
+  claim every x: Int, y: Int {
+    if @contains(hole) and hole.has_size() {
+      (any part in result { part.has_square(x, y) })
+        == (@has_square(x, y) and not hole.has_square(x, y))
+    }
+  }
+
+  parts = [
+    Area { ..self, bottom: hole.top },
+    Area { ..self, top: hole.bottom },
+    Area { ..hole, left: @left, right: hole.left },
+    Area { ..hole, left: hole.right, right: @right },
+  ]
+  parts.filter(part => part.has_size())
 }
 
 pub table Side | dx: Int | dy: Int {

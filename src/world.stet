@@ -1,7 +1,9 @@
 // The plan as the rabbit meets it: a set of solid blocks, and a body that has to get between them.
+part proofs/world
+
 import ./area { Area, Side, square_cm }
 import ./plan { Cm, Piece, Plan, Position, PositiveCm, Squares }
-import ./shapes { Body, rabbit_squares }
+import ./shapes { Body, covers, has_fence_on, is_above_tunnels, rabbit_squares }
 
 // A block that fills `area` between two heights. `piece` is its position in the plan's list.
 pub data Solid { area: Area, low: Cm, high: Cm, can_stand_on: Bool, piece: Size }
@@ -87,11 +89,72 @@ fn solids_of(piece: Piece, index: Size, drawn: Plan) -> List<Solid> {
     :furniture => [block]
     :hideout | :tunnel =>
       [block] + closed_sides(piece).map(side => Solid { ..barrier, area: inside.beside(side, 0) })
-    :pen => ring_around(inside).map(strip => Solid { ..barrier, area: strip })
-    :fence => [barrier]
+    :pen | :fence => {
+      parts = fence_solids(piece, index, drawn.pieces)
+      proof fence_has_same_shape(parts, piece, drawn)
+      parts
+    }
     :wall => [Solid { ..barrier, high: drawn.room.ceiling }]
     :cable | :plant => []
   }
+}
+
+// What's left of a pen or a fence once each tunnel among `pieces` has gone through it.
+fn fence_solids(fence: Piece, index: Size, pieces: [Piece]) -> List<Solid> {
+  proved require fence.kind is :pen | :fence
+  claim are_left_of(result, fence, pieces)
+
+  strips = if fence.kind is :pen { ring_around(fence.area()) } else { [fence.area()] }
+  var parts =
+    strips.map(area => Solid { area, low: 0, high: fence.high, can_stand_on: false, piece: index })
+  for at, piece in pieces {
+    invariant are_left_of(parts, fence, pieces[..at])
+
+    if piece.kind is :tunnel { parts = all_opened_by(parts, piece) }
+  }
+
+  parts
+}
+
+fn all_opened_by(parts: [Solid], tunnel: Piece) -> List<Solid> {
+  proved require every part in parts { part.area.has_size() }
+  claim every part in result {
+    part.area.has_size() and any whole in parts {
+      part.high == whole.high and part.can_stand_on == whole.can_stand_on
+    }
+  }
+
+  claim every x: Int, y: Int, body: Body {
+    (any part in result { part.begins_below(x, y, body) }) == any whole in parts {
+      whole.begins_below(x, y, body)
+        and not (covers(tunnel, x, y) and min(body.head, whole.high) <= tunnel.high)
+    }
+  }
+
+  parts.flat_map(part => part.opened_by(tunnel))
+}
+
+// What's left of a part of a fence: all that's beside the tunnel, and what's above its roof.
+fn Solid.opened_by(self, tunnel: Piece) -> List<Solid> {
+  proved require @area.has_size()
+  claim every part in result {
+    part.area.has_size() and part.high == @high and part.can_stand_on == @can_stand_on
+  }
+
+  claim every x: Int, y: Int, body: Body {
+    (any part in result { part.begins_below(x, y, body) })
+      == (@begins_below(x, y, body)
+        and not (covers(tunnel, x, y) and min(body.head, @high) <= tunnel.high))
+  }
+
+  if not @area.overlaps(tunnel.area()) { return [self] }
+  hole = @area.within(tunnel.area())
+  var parts = @area.around(hole).map(area => Solid { ..self, area })
+  if tunnel.high < @high {
+    parts.push(Solid { ..self, area: hole, low: max(@low, tunnel.high) })
+  }
+
+  parts
 }
 
 // The sides of a hideout or a tunnel that he can't go through.
