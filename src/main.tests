@@ -12,8 +12,8 @@ with Env = FakeEnv { vars: Map(), arguments: ["room.json"] },
   Stdout, Console = FakeStdout.new(),
   Terminal = FakeTerminal.new()
 
-fn saved_names() -> List<Text> {
-  saved = PlanFile.open("room.json").saved else panic("nothing was saved")
+fn saved_names(path: Path = "room.json") -> List<Text> {
+  saved = PlanFile.open(path).saved else panic("nothing was saved")
   saved.pieces.map(piece => piece.name)
 }
 
@@ -115,10 +115,32 @@ test "the last change is saved if the terminal goes away" {
     () => main(),
     () => {
       _ = tasks.sleep(1200ms)
-      Terminal.attached = false
-      Stdout.lost = true
-      Signals.after(1ms, :hup)
+      close_terminal()
     },
   )
   expect saved_names() == ["Router"]
+}
+
+fn close_terminal() {
+  Terminal.attached = false
+  Stdout.lost = true
+  Signals.after(1ms, :hup)
+}
+
+test "if the file was replaced and the terminal is closed, the plan is rescued under a free name" {
+  run_as_written()
+  Fs.files["room.json"] = Plan.new().to_json().into_bytes()
+  Fs.files["room.json.rescued"] = copy "keep me".bytes
+  Stdin.after(2s, "c\r\r")
+  _ = tasks.all(
+    () => main(),
+    () => {
+      _ = tasks.sleep(1s)
+      io.save("room.json", "shopping")
+      _ = tasks.sleep(2s)
+      close_terminal()
+    },
+  )
+  expect Fs.files["room.json"] == "shopping" and Fs.files["room.json.rescued"] == "keep me"
+  expect saved_names("room.json.rescued-2") == ["Cable"] and Signals.exit_signal == :hup
 }
