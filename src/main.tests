@@ -144,3 +144,75 @@ test "if the file was replaced and the terminal is closed, the plan is rescued u
   expect Fs.files["room.json"] == "shopping" and Fs.files["room.json.rescued"] == "keep me"
   expect saved_names("room.json.rescued-2") == ["Cable"] and Signals.exit_signal == :hup
 }
+
+type Mishap = deleted | emptied | shopping_list | other_plan | folder
+type Exit = quit | ctrl_c | end_of_input | sigterm | sigint | closed_terminal
+
+fn befall(mishap: Mishap) {
+  io.remove("room.json")
+  match mishap {
+    :deleted => {}
+    :emptied => io.save("room.json", "")
+    :shopping_list => io.save("room.json", "shopping")
+    :other_plan => io.save("room.json", example.living_room().to_json())
+    :folder => io.make_folders("room.json")
+  }
+}
+
+// Opens an empty room, types `keys` after 2 s, and ends after 4 s. `meddle` runs at `time`, which
+// is before the end. This returns the exit code, and the files as `meddle` left them.
+fn session(
+  keys: Str,
+  exit: Exit,
+  time: Duration,
+  meddle: concurrent fn() fails io.Error,
+) -> (u8, Map<Text, List<u8>>) {
+  Fs.files["room.json"] = Plan.new().to_json().into_bytes()
+  Stdin.after(2s, keys)
+  match exit {
+    :quit => Stdin.after(4s, "q")
+    :ctrl_c => Stdin.after(4s, "\x03")
+    :end_of_input => {
+      Stdin.after(4s, "z")
+      Stdin.stays_open = false
+    }
+    :sigterm => Signals.after(4s, :term)
+    :sigint => Signals.after(4s, :int)
+    :closed_terminal => {}
+  }
+
+  tasks.all(
+    () => main(),
+    () => {
+      _ = tasks.sleep(time)
+      meddle()
+      left = copy Fs.files
+      _ = tasks.sleep(4s - time)
+      if exit is :closed_terminal { close_terminal() }
+      left
+    },
+  )
+}
+
+table signal_of(exit: Exit) -> unix.SignalKind? {
+  :sigterm         => :term
+  :sigint          => :int
+  :closed_terminal => :hup
+  else             => none
+}
+
+test "whatever befalls the file and however it ends, the plan is rescued and nothing else changes" {
+  run_as_written()
+  (mishap, exit) = (each(Mishap.all), each(Exit.all))
+  (taken, free) =
+    each((0, "room.json.rescued"), (1, "room.json.rescued-2"), (2, "room.json.rescued-3"))
+  if taken >= 1 { Fs.files["room.json.rescued"] = [] }
+  if taken >= 2 { io.make_folders("room.json.rescued-2") }
+
+  (code, left) = session("c\r\r", exit, 1s, () => befall(mishap))
+  expect code == 1 and Signals.exit_signal == signal_of(exit)
+  expect saved_names("./{free}") == ["Cable"]
+  expect Log.lines.any(line => line.contains("\"{free}\""))
+  _ = Fs.files.swap_remove(free)
+  expect Fs.files == left
+}
