@@ -65,5 +65,6 @@
   one square is taken to run east.
 - Undo goes back to the start of the session.
 - If a save fails, or someone else has changed the file, the top line says so and the save is tried
-  again. If it still fails at the end, the plan is printed and the exit code is 1. Someone else's
-  change is only noticed when there's something to save.
+  again. Someone else's change is only noticed when there's something to save.
+- A plan that's the same as the one I opened is never rescued. If a save of it is still due at the
+  end and fails, as after an undo or for a new file, it's printed and the exit code is 1.

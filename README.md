@@ -57,6 +57,12 @@ the piece was picked up, and one undo takes back the change and the fall.
 Heights that you type in a hazard's own form are kept, so a basket can hang, and opening a plan makes
 nothing fall. If a "safe" hazard doesn't rest, its route text says "It hangs in mid-air".
 
+## If the plan can't be saved
+However the program ends, a plan that you've changed and that can't be saved is written to a new
+file beside its own: room.json.rescued, or room.json.rescued-2 if that name is taken, and so on. It
+opens as any plan does. A message names it and the exit code is 1, though after a signal the program
+still ends by that signal. A file that was deleted or replaced is left that way.
+
 ## What's proved and what's tested
 Proved for every plan, in terms of the pieces and abilities that it holds. The rules are written out
 in src/shapes.stet and src/rules.stet, which use none of the program's code.

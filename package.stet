@@ -2,4 +2,7 @@ stet 55 sha384:26ddffcae810c9e652173bd82c143449b901fbec22662ef3d37be99e9c436ea6b
 
 // All that this program may access. If its code needs more, stet check says what to add.
 limits src/main.stet
-  may edit args
+  // A plan is rescued to a name beside its file, in any folder, and no narrower line allows that.
+  // The claims in src/main.stet and src/plan_file.stet say what is written.
+  may edit anything
+  only src/plan_file may use files

@@ -20,8 +20,8 @@ data Options {
 
 Options is cli.Cli { file as "FILE" }
 
-// Nothing but a PlanFile touches a file.
-claim never uses files except [PlanFile.open, PlanFile.save]
+// Files are only written to save the plan, or to rescue it, which replaces nothing.
+claim never uses files except [PlanFile.open, PlanFile.save, plan_file.rescue]
 
 // How long the program has to finish after a signal such as SIGTERM.
 const time_to_stop = 5s
@@ -74,25 +74,39 @@ fn run(path: Path, wants_example: Bool) -> ui.Ending {
     )
   }) catch e {
     // The terminal may have gone away just after a change.
-    if state.app.study.plan != opened { save_at_exit(path, edit state) }
+    if state.app.study.plan != opened { save_at_exit(path, edit state, opened) }
     fail Failure { message: "can't use the terminal: {e}" }
   }
 
   // This takes effect when main returns.
   if received is some(signal) { Signals.exit_with_signal(signal) }
-  save_at_exit(path, edit state)
+  save_at_exit(path, edit state, opened)
   ending
 }
 
-fn save_at_exit(path: Path, edit state: State) {
-  // The plan is either saved or printed.
+fn save_at_exit(path: Path, edit state: State, opened: Plan) {
+  // The plan is saved, rescued or printed. One that has changed is only printed as a last resort.
   claim if succeeds { state.file.has_saved(state.app.study.plan) }
-  claim if fails { Console.print called }
-
-  state.file.save(path, state.app.study.plan) catch e {
-    Console.print(state.app.study.plan.to_json())
-    fail Failure { message: "can't save the plan, so it's printed above: {e}" }
+  claim if fails {
+    Console.print called
+      or any plan_file.rescue(_, rescued) returned _ { rescued == state.app.study.plan }
   }
+
+  claim before Console.print(_) {
+    (old state).app.study.plan == opened or plan_file.rescue failed _
+  }
+
+  drawn = state.app.study.plan
+  state.file.save(path, drawn) catch e {
+    if drawn == opened { fail print_plan(drawn, e) }
+    rescued = plan_file.rescue(path, drawn) catch _ { fail print_plan(drawn, e) }
+    fail Failure { message: "can't save the plan ({e}), so it's been rescued to {rescued}" }
+  }
+}
+
+fn print_plan(drawn: Plan, problem: io.Error) -> Failure {
+  Console.print(drawn.to_json())
+  Failure { message: "can't save the plan, so it's printed above: {problem}" }
 }
 
 fn main() -> u8 {

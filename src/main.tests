@@ -59,7 +59,7 @@ test "a file that isn't a plan is left alone" {
   expect main() == 1 and Fs.files["room.json"] == "shopping list"
 }
 
-test "a plan that can't be saved is printed at the end" {
+test "a plan that can't be saved or rescued is printed at the end" {
   run_as_written()
   Fs.free_bytes = 0
   Stdin.after(1s, "c\rRouter\r")
@@ -81,7 +81,8 @@ test "changes are saved as it runs, and what someone else saves meanwhile isn't 
       other.save("room.json", example.living_room())
     },
   )
-  expect code == 1 and saved_names().has("Monstera") and Stdout.out.contains(`"name": "Second"`)
+  expect code == 1 and saved_names().has("Monstera")
+  expect saved_names("room.json.rescued") == ["First", "Second"]
 }
 
 test "after a save fails at any step, the next change is saved" {
@@ -212,7 +213,8 @@ test "whatever befalls the file and however it ends, the plan is rescued and not
   (code, left) = session("c\r\r", exit, 1s, () => befall(mishap))
   expect code == 1 and Signals.exit_signal == signal_of(exit)
   expect saved_names("./{free}") == ["Cable"]
-  expect Log.lines.any(line => line.contains("\"{free}\""))
+  shown: Text = if taken == 0 { free } else { "./{free}" }  // That's how a numbered Path prints.
+  expect Log.lines.any(line => line.ends_with(" rescued to {shown}"))
   _ = Fs.files.swap_remove(free)
   expect Fs.files == left
 }

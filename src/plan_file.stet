@@ -1,5 +1,6 @@
 // The file that a plan is kept in.
 import file_changes { Snapshot }
+import io
 import ./plan { Plan }
 
 pub type PlanFile {
@@ -59,4 +60,25 @@ pub fn PlanFile.save(edit self, path: Path, drawn: Plan) {
   @snapshot = Snapshot { bytes }
   @saved = drawn
   @attempt = none
+}
+
+// Writes the plan to a new file beside `path`, under the first name that's free, and returns that.
+pub fn rescue(path: Path, drawn: Plan) -> Path {
+  claim never uses files except [io.save_new]
+  claim if succeeds {
+    any io.save_new(target, bytes, _) returned _ {
+      target == result and bytes == drawn.to_json().bytes
+    }
+  }
+
+  var number = 1
+  loop {
+    target: Path = if number == 1 { "{path}.rescued" } else { "{path}.rescued-{number}" }
+    io.save_new(target, drawn.to_json()) catch io.Error { reason: :exists, .. } {
+      number += 1
+      continue
+    }
+
+    return target
+  }
 }
