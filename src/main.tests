@@ -218,3 +218,22 @@ test "whatever befalls the file and however it ends, the plan is rescued and not
   _ = Fs.files.swap_remove(free)
   expect Fs.files == left
 }
+
+test "if the file is deleted after the last save, quitting rescues the plan and says so" {
+  run_as_written()
+  (code, _) = session("c\r\r", :quit, 3s, () => {
+    expect saved_names() == ["Cable"]
+    befall(:deleted)
+  })
+
+  expect code == 1 and Fs.files.keys() == ["room.json.rescued"]
+  expect saved_names("room.json.rescued") == ["Cable"]
+  expect Log.lines.any(line => line.contains("room.json.rescued"))
+}
+
+test "a plan that's as it was opened isn't rescued, even if a change was made and undone" {
+  run_as_written()
+  mishap = each(Mishap.all)
+  (code, left) = session(each("z", "c\r\ru"), :quit, 3s, () => befall(mishap))
+  expect code == 0 and Fs.files == left
+}
