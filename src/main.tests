@@ -210,7 +210,8 @@ test "whatever befalls the file and however it ends, the plan is rescued and not
   if taken >= 1 { Fs.files["room.json.rescued"] = [] }
   if taken >= 2 { io.make_folders("room.json.rescued-2") }
 
-  (code, left) = session("c\r\r", exit, 1s, () => befall(mishap))
+  // That's before the cable is drawn, or after it's saved.
+  (code, left) = session("c\r\r", exit, each(1s, 3s), () => befall(mishap))
   expect code == 1 and Signals.exit_signal == signal_of(exit)
   expect saved_names("./{free}") == ["Cable"]
   shown: Text = if taken == 0 { free } else { "./{free}" }  // That's how a numbered Path prints.
@@ -235,5 +236,29 @@ test "a plan that's as it was opened isn't rescued, even if a change was made an
   run_as_written()
   mishap = each(Mishap.all)
   (code, left) = session(each("z", "c\r\ru"), :quit, 3s, () => befall(mishap))
+  expect code == 0 and Fs.files == left
+}
+
+test "the plan is rescued if its file goes back to how it was opened, or can no longer be read" {
+  run_as_written()
+  is_unreadable = each(false, true)
+  (code, left) = session("c\r\r", each(Exit.all), 3s, () => {
+    if is_unreadable {
+      Fs.denied = ["room.json"]
+    } else {
+      io.save("room.json", Plan.new().to_json())
+    }
+  })
+
+  expect code == 1 and saved_names("room.json.rescued") == ["Cable"]
+  expect Fs.files.get("room.json") == left.get("room.json")
+}
+
+test "nothing is rescued if the file holds the plan, even if someone else wrote it there" {
+  run_as_written()
+  var drawn = Plan.new()
+  drawn.rabbit.jump_height = 70
+  (code, left) =
+    session("a70\r", :quit, each(1s, 3s), () => io.save("room.json", " " + drawn.to_json()))
   expect code == 0 and Fs.files == left
 }
