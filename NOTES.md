@@ -18,9 +18,6 @@
   inside of 180 cm shuts off a room of 190 cm, while its listed panels leave 10 cm beside the wall.
   The same can happen where it touches furniture, or where a fence butts against another's side.
   Fences could instead be lines between squares, as a tunnel's sides are.
-- **Should a plan be rescued to a second file?** Only the named file is ever written, which leaves
-  two ways to break rule 6. If someone deletes or replaces it after the last save, quitting says
-  nothing. And if saving fails and the terminal is then closed, the printed plan goes nowhere.
 
 ## Rules that must always hold
 1. Every escape that I'm shown is a chain of moves that he can really make: none is higher or
@@ -30,7 +27,7 @@
 4. The space under the sofa and the seat above it are separate places. Being in one doesn't put him
    in the other, or within reach of what lies there.
 5. The panels on my list are enough to build every fence that I drew.
-6. The room that I drew is never lost, and a file that isn't my plan is never overwritten.
+6. The room that I drew is never lost, and no file but my plan is ever overwritten.
 7. No change to the room leaves a resting cable or plant hanging in the air, unless I typed that in
    its own form.
 8. A tunnel opens a fence only where the tunnel is.
@@ -65,6 +62,6 @@
   one square is taken to run east.
 - Undo goes back to the start of the session.
 - If a save fails, or someone else has changed the file, the top line says so and the save is tried
-  again. Someone else's change is only noticed when there's something to save.
+  again. Someone else's change is only noticed when there's something to save, and at the end.
 - A plan that's the same as the one I opened is never rescued. If a save of it is still due at the
   end and fails, as after an undo or for a new file, it's printed and the exit code is 1.

@@ -58,10 +58,11 @@ Heights that you type in a hazard's own form are kept, so a basket can hang, and
 nothing fall. If a "safe" hazard doesn't rest, its route text says "It hangs in mid-air".
 
 ## If the plan can't be saved
-However the program ends, a plan that you've changed and that can't be saved is written to a new
-file beside its own: room.json.rescued, or room.json.rescued-2 if that name is taken, and so on. It
-opens as any plan does. A message names it and the exit code is 1, though after a signal the program
-still ends by that signal. A file that was deleted or replaced is left that way.
+However the program ends, if you've changed the plan, and its file doesn't hold it and can't be made
+to by an ordinary save, it's written to a new file beside that one: room.json.rescued, or
+room.json.rescued-2 if that name is taken, and so on. It opens as any plan does. A message names it
+and the exit code is 1, though after a signal the program still ends by that signal. A file that was
+deleted or replaced is left that way.
 
 ## What's proved and what's tested
 Proved for every plan, in terms of the pieces and abilities that it holds. The rules are written out
@@ -88,10 +89,10 @@ in src/shapes.stet and src/rules.stet, which use none of the program's code.
   tested.
 - The findings and the panels that the screen is drawn from are right for the current plan, and
   never left over from an earlier one.
-- Files are only written by saving the plan. A save asks to replace only a missing file, a valid
-  plan or what this program wrote. When you quit, the program reports a failure unless the last plan
-  was saved, or is the one that it read from the file. It doesn't check that the file still holds
-  it.
+- Files are only written by saving or rescuing the plan. A save asks to replace only a missing file,
+  a valid plan or what this program wrote, and a rescue asks to replace nothing.
+- When you quit with a changed plan, it's read back from its file, or else rescued, and it's only
+  printed if the rescue fails. Which files are written, and the exit code, are only tested.
 
 The proofs cover the calls that finish, and don't rule out a panic.
 
@@ -113,6 +114,6 @@ Only tested:
 - That what's typed goes into the plan, that a tunnel opens at its ends, editing, undo, and that a
   saved plan reads back.
 - Saving through a power cut or a failure at each step, with several copies at once, and when the
-  program is stopped.
+  program is stopped. Rescuing, after each way of losing the file and each way of ending.
 - That the search ends, and its speed. After a change, the largest room (30 by 30 m) takes about a
   second, or ten if he jumps 5 m.

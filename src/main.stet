@@ -21,7 +21,12 @@ data Options {
 Options is cli.Cli { file as "FILE" }
 
 // Files are only written to save the plan, or to rescue it, which replaces nothing.
-claim never uses files except [PlanFile.open, PlanFile.save, plan_file.rescue]
+claim never uses files except [
+  PlanFile.open,
+  PlanFile.save,
+  PlanFile.save_and_check,
+  plan_file.rescue,
+]
 
 // How long the program has to finish after a signal such as SIGTERM.
 const time_to_stop = 5s
@@ -86,7 +91,16 @@ fn run(path: Path, wants_example: Bool) -> ui.Ending {
 
 fn save_at_exit(path: Path, edit state: State, opened: Plan) {
   // The plan is saved, rescued or printed. One that has changed is only printed as a last resort.
-  claim if succeeds { state.file.has_saved(state.app.study.plan) }
+  claim if succeeds {
+    if state.app.study.plan == opened {
+      state.file.has_saved(opened)
+    } else {
+      any PlanFile.save_and_check(_, target, checked) returned _ {
+        target == path and checked == state.app.study.plan
+      }
+    }
+  }
+
   claim if fails {
     Console.print called
       or any plan_file.rescue(_, rescued) returned _ { rescued == state.app.study.plan }
@@ -97,8 +111,12 @@ fn save_at_exit(path: Path, edit state: State, opened: Plan) {
   }
 
   drawn = state.app.study.plan
-  state.file.save(path, drawn) catch e {
-    if drawn == opened { fail print_plan(drawn, e) }
+  if drawn == opened {
+    state.file.save(path, drawn) catch e { fail print_plan(drawn, e) }
+    return
+  }
+
+  state.file.save_and_check(path, drawn) catch e {
     rescued = plan_file.rescue(path, drawn) catch _ { fail print_plan(drawn, e) }
     fail Failure { message: "can't save the plan ({e}), so it's been rescued to {rescued}" }
   }

@@ -179,7 +179,8 @@ fn session(
     }
     :sigterm => Signals.after(4s, :term)
     :sigint => Signals.after(4s, :int)
-    :closed_terminal => {}
+    // The fake doesn't wake an idle program for a signal that's scheduled while it waits.
+    :closed_terminal => Signals.after(4001ms, :hup)
   }
 
   tasks.all(
@@ -189,7 +190,7 @@ fn session(
       meddle()
       left = copy Fs.files
       _ = tasks.sleep(4s - time)
-      if exit is :closed_terminal { close_terminal() }
+      if exit is :closed_terminal { (Terminal.attached, Stdout.lost) = (false, true) }
       left
     },
   )

@@ -62,6 +62,27 @@ pub fn PlanFile.save(edit self, path: Path, drawn: Plan) {
   @attempt = none
 }
 
+// Whether a file with these contents opens as this plan.
+pub fn opens_as(contents: List<u8>?, drawn: Plan) -> Bool {
+  bytes = contents else return false
+  found = Plan.from_json(bytes) catch _ { return false }
+  found == drawn
+}
+
+// Like `save`, but then reads the file back, since it may have changed after an earlier save.
+pub fn PlanFile.save_and_check(edit self, path: Path, drawn: Plan) {
+  claim never uses files except [PlanFile.save, file_changes.snapshot]
+  claim if succeeds {
+    last file_changes.snapshot(source, _) returned now
+      and source == path
+      and opens_as(now.bytes, drawn)
+  }
+
+  // Whoever changed the file may have written this very plan.
+  @save(path, drawn) catch io.Error { reason: :changed, .. } {}
+  if not opens_as(file_changes.snapshot(path).bytes, drawn) { fail io.error(path, :changed) }
+}
+
 // Writes the plan to a new file beside `path`, under the first name that's free, and returns that.
 pub fn rescue(path: Path, drawn: Plan) -> Path {
   claim never uses files except [io.save_new]
