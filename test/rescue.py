@@ -69,3 +69,22 @@ for ending, expected in [("quit", 1), ("term", -signal.SIGTERM), ("close", -sign
     assert len(os.listdir(f"../{ending}")) == 5
     with open(path) as file:
         assert file.read() == "shopping"
+
+# In the largest room each change takes a while, and the terminal is closed with many still to do.
+with open("hall.json", "w") as file:
+    room = dict(width=300, depth=300, ceiling=500)
+    rabbit = dict(x=0, y=0, jump_height=100, jump_length=100, smallest_gap=9)
+    json.dump(dict(room=room, rabbit=rabbit, panel_width=60, pieces=[]), file)
+pid, keyboard = start("hall.json")
+wait_for(keyboard, "hazards")
+started = time.monotonic()
+os.write(keyboard, b"c\rRouter\r")
+wait_for(keyboard, "reaches")
+changes = int(10 / (time.monotonic() - started)) + 1  # about 10 s of work
+wait_until_saved("hall.json")
+os.remove("hall.json")
+os.write(keyboard, b"c\r\r" * changes)
+time.sleep(0.3)
+os.close(keyboard)
+assert os.waitstatus_to_exitcode(os.waitpid(pid, 0)[1]) == -signal.SIGHUP
+assert names_in("hall.json.rescued")[0] == "Router"
