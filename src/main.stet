@@ -28,8 +28,9 @@ claim never uses files except [
   plan_file.rescue,
 ]
 
-// How long the program has to finish after a signal such as SIGTERM.
-const time_to_stop = 5s
+// How long the program has to finish after a signal such as SIGTERM. It's killed after that, with
+// no rescue, so this has to outlast the searches for any keys that it has already read.
+const time_to_stop = 5m
 const save_interval = 500ms
 
 type Failure { message: LogLine }
