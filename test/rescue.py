@@ -24,7 +24,9 @@ def start(path):
 def wait_for(keyboard, text):
     output = b""
     while text.encode() not in output:
-        assert select.select([keyboard], [], [], 60)[0], f"it didn't show {text}"
+        if not select.select([keyboard], [], [], 60)[0]:
+            os.kill(pid, signal.SIGKILL)
+            raise AssertionError(f"it didn't show {text}")
         output += os.read(keyboard, 65536)
 
 
@@ -69,6 +71,22 @@ for ending, expected in [("quit", 1), ("term", -signal.SIGTERM), ("close", -sign
     assert len(os.listdir(f"../{ending}")) == 5
     with open(path) as file:
         assert file.read() == "shopping"
+
+# The file is replaced by a named pipe or a device, which a read would never get to the end of.
+for path, replace in [("pipe", os.mkfifo), ("device", lambda at: os.symlink("/dev/ptmx", at))]:
+    pid, keyboard = start(path)
+    wait_for(keyboard, "hazards")
+    os.write(keyboard, b"c\rRouter\r")
+    wait_until_saved(path)
+    os.remove(path)
+    replace(path)
+    os.write(keyboard, b"c\r\r")
+    wait_for(keyboard, "Not")
+    time.sleep(1)  # The save is tried again.
+    os.write(keyboard, b"q")
+    wait_for(keyboard, f"rescued to {path}.rescued")
+    assert os.waitstatus_to_exitcode(os.waitpid(pid, 0)[1]) == 1
+    assert names_in(f"{path}.rescued") == ["Router", "Cable"]
 
 # In the largest room each change takes a while, and the terminal is closed with many still to do.
 with open("hall.json", "w") as file:
