@@ -30,10 +30,16 @@ pub fn PlanFile.open(path: Path) -> PlanFile {
 
 pub fn PlanFile.has_saved(self, drawn: Plan) -> Bool { @attempt is none and @saved == drawn }
 
+// What's at the path now. A pipe or a device that has taken its place could be read forever.
+fn read_again(path: Path) -> Snapshot {
+  if io.stat(path) is some(found) and found.kind is not :file { fail io.error(path, :not_file) }
+  file_changes.snapshot(path)
+}
+
 // Looks at what a failed save left, so that our own writing isn't taken for someone else's.
 fn PlanFile.settle_attempt(edit self, path: Path) {
   if @attempt is none { return }
-  now = file_changes.snapshot(path)
+  now = read_again(path)
   if now.bytes == @attempt {
     @snapshot = now
     @saved = none
@@ -44,7 +50,7 @@ fn PlanFile.settle_attempt(edit self, path: Path) {
 
 // This fails with :changed if anyone else has written the file since, so their work is never lost.
 pub fn PlanFile.save(edit self, path: Path, drawn: Plan) {
-  claim never uses files except [file_changes.snapshot, Snapshot.replace_if_unchanged]
+  claim never uses files except [io.stat, file_changes.snapshot, Snapshot.replace_if_unchanged]
   claim before Snapshot.replace_if_unchanged(seen, target, bytes, _) {
     target == path and is_plan_or_nothing(seen.bytes) and bytes == drawn.to_json().bytes
   }
@@ -71,7 +77,7 @@ pub fn opens_as(contents: List<u8>?, drawn: Plan) -> Bool {
 
 // Like `save`, but then reads the file back, since it may have changed after an earlier save.
 pub fn PlanFile.save_and_check(edit self, path: Path, drawn: Plan) {
-  claim never uses files except [PlanFile.save, file_changes.snapshot]
+  claim never uses files except [PlanFile.save, io.stat, file_changes.snapshot]
   claim if succeeds {
     last file_changes.snapshot(source, _) returned now
       and source == path
@@ -80,7 +86,7 @@ pub fn PlanFile.save_and_check(edit self, path: Path, drawn: Plan) {
 
   // Whoever changed the file may have written this very plan.
   @save(path, drawn) catch io.Error { reason: :changed, .. } {}
-  if not opens_as(file_changes.snapshot(path).bytes, drawn) { fail io.error(path, :changed) }
+  if not opens_as(read_again(path).bytes, drawn) { fail io.error(path, :changed) }
 }
 
 // Writes the plan to a new file beside `path`, under the first name that's free, and returns that.
