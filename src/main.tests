@@ -263,3 +263,20 @@ test "nothing is rescued if the file holds the plan, even if someone else wrote 
     session("a70\r", :quit, each(1s, 3s), () => io.save("room.json", " " + drawn.to_json()))
   expect code == 0 and Fs.files == left
 }
+
+test "whichever step of a rescue fails, the plan is rescued or printed, and the message says which" {
+  run_as_written()
+  step = each(0..12)
+  (code, _) = session("c\r\r", :quit, 3s, () => {
+    befall(:shopping_list)
+    Fs.failing_changes = [step]
+  })
+
+  expect code == 1 and Fs.files["room.json"] == "shopping"
+  if Log.lines.any(line => line.contains("rescued to")) {
+    expect saved_names("room.json.rescued") == ["Cable"]
+  } else {
+    expect Stdout.out.contains(`"name": "Cable"`)
+      and Log.lines.any(line => line.contains("printed above"))
+  }
+}

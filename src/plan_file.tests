@@ -85,3 +85,16 @@ test "of three copies that save at once, just one succeeds, and the file has its
   expect results.count(succeeded => succeeded) == 1
   expect PlanFile.open(path).saved == with_panels(10 + (results.find(true) else panic("one did")))
 }
+
+test "three copies that rescue at once each get a file of their own" {
+  io.save("room.json.rescued", "keep me")
+  names = simulate(only: [], () => tasks.map_index(3, at => rescue(path, with_panels(10 + at))))
+  for at, name in names { expect PlanFile.open(name).saved == with_panels(10 + at) }
+  expect Fs.files.size == 4 and io.read("room.json.rescued") == "keep me"
+}
+
+test "a rescue that has succeeded survives a power cut" {
+  name = rescue(path, with_panels(1))
+  Disk.restart(each(0..10))
+  expect PlanFile.open(name).saved == with_panels(1)
+}
