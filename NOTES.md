@@ -1,23 +1,8 @@
 # Notes
 
 ## Open questions
-- **How far will he jump down?** The brief gives only how high and how far he jumps. He's taken to
-  drop from any height, since a limit would call hazards safe that a bold rabbit can reach. A drop
-  counts as a jump.
-- **Where is the longest run measured?** The brief doesn't say, so both are shown: where he can walk
-  from his starting place, and anywhere that he can get to.
-- **Should a run go at any angle?** It keeps to the grid and its diagonals, so an empty room of 400
-  by 320 cm gives 448 cm, where corner to corner is about 510.
 - **Should a move that's never finished be kept?** The plan is saved as it's shown, even during a
   move. So if the program ends before Enter or Esc, the move is kept, and so is any fall it caused.
-- **Is a square body close enough?** It errs towards "safe" in three ways. If he fits 12 cm, he's 20
-  cm wide, and is stopped by a diagonal gap of 14 cm. If he's one square wide and jumps 90 cm, he
-  doesn't cross a gap of 90 cm, since it's measured from square to square. And he doesn't reach a
-  cable that he flies through. A margin, or a verdict such as "only just", would warn of these.
-- **How thick is a fence?** It fills its 10 cm squares, but real panels are thin. A pen with an
-  inside of 180 cm shuts off a room of 190 cm, while its listed panels leave 10 cm beside the wall.
-  The same can happen where it touches furniture, or where a fence butts against another's side.
-  Fences could instead be lines between squares, as a tunnel's sides are.
 
 ## Rules that must always hold
 1. Every escape that I'm shown is a chain of moves that he can really make: none is higher or
@@ -39,10 +24,9 @@
 - If he's wider than a square, his position is his north-west square. Once he has started, any part
   of him on a top holds him up.
 - Among routes with equally few jumps, he prefers short walks and short jumps.
-- A hazard is no obstacle, and he doesn't reach one by flying past it. One that's wholly inside
-  solid pieces, be it one or several, is marked "buried?" in place of "safe".
-- A new hazard lies on the highest top that all of it is drawn over, or on the floor while `g` is
-  on.
+- A hazard is no obstacle. One that's wholly inside solid pieces, be it one or several, is marked
+  "buried?" in place of "safe".
+- A new hazard lies on the highest top that all of it is drawn over, or on the floor with `g` on.
 - A hazard can rest on a fence or a wall, or inside something solid, but not on another hazard or
   on the side of a hideout or a tunnel.
 - Typing either height in a hazard's form keeps both, even if it's the number that was there. If
@@ -55,7 +39,7 @@
   fence unbroken, as it is from above.
 - A tunnel runs the longer way of the size that's drawn or typed, and a square one keeps its
   direction. One that's read from a file opens as the file says, until it's next edited.
-- A run is level, goes along the grid or its diagonals, and includes his own length.
+- A run is level, and includes his own length.
 - Each straight length of fence takes whole panels, of one width for the whole plan. A pen's side is
   as long as its inside, and takes in a corner too if there's more fence straight beyond it. None is
   needed where a wall stands, and a shared line is bought once, at its greater height. A fence of

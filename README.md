@@ -64,6 +64,22 @@ room.json.rescued-2 if that name is taken, and so on. It opens as any plan does.
 and the exit code is 1, though after a signal the program still ends by that signal. A file that was
 deleted or replaced is left that way.
 
+## Limits
+- He drops from any height, and a drop counts as a jump.
+- Two longest runs are shown: where he can walk from his starting place, and anywhere that he can
+  get to. Both keep to eight directions, so an empty room of 400 by 320 cm gives 448 cm, where
+  corner to corner is about 510.
+- His body is square. If he fits 12 cm, he's 20 cm wide, and a diagonal gap of 14 cm stops him.
+- A jump's length is measured from take-off square to landing square. If he's one square wide and
+  jumps 90 cm, he doesn't cross a gap of 90 cm.
+- He gets nothing by flying past it, not even a cable that he flies through.
+- A fence is 10 cm thick. Real panels are thinner, so they can leave 10 cm where they meet a wall,
+  furniture or another fence from the side.
+- If the rescue file can't be written either, the plan is printed, and so it's lost if the terminal
+  has been closed.
+- Nothing is rescued if the program is killed outright, as by SIGKILL or a power cut. That includes
+  still being busy, or stuck on a frozen terminal, five minutes after a signal.
+
 ## What's proved and what's tested
 Proved for every plan, in terms of the pieces and abilities that it holds. The rules are written out
 in src/shapes.stet and src/rules.stet, which use none of the program's code.
@@ -82,8 +98,7 @@ in src/shapes.stet and src/rules.stet, which use none of the program's code.
 - Every square of fence that's in the room and not on a wall is in a listed length that's tall
   enough, and no length goes where no fence of its height was drawn. Each length's panels cover it,
   and one fewer wouldn't. A pen's corner is only counted if there's more fence straight beyond it,
-  so no square between two squares of fence is left out. A fence is taken to be 10 cm thick, so
-  check where thin panels have to meet something from the side.
+  so no square between two squares of fence is left out.
 - Which hazards rest is worked out rightly. One that's let fall goes straight down to the first
   height where it rests, and nothing else changes. That each edit lets the right ones fall is only
   tested.
@@ -92,7 +107,8 @@ in src/shapes.stet and src/rules.stet, which use none of the program's code.
 - Files are only written by saving or rescuing the plan. A save asks to replace only a missing file,
   a valid plan or what this program wrote, and a rescue asks to replace nothing.
 - When you quit with a changed plan, it's read back from its file, or else rescued, and it's only
-  printed if the rescue fails. Which files are written, and the exit code, are only tested.
+  printed if the rescue fails. Telling whether it has changed, the names of the files that are
+  written and the exit code are only tested.
 
 The proofs cover the calls that finish, and don't rule out a panic.
 
