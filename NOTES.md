@@ -1,13 +1,15 @@
 # Notes
 
 ## Open questions
-- **Should a move that's never finished be kept?** The plan is saved as it's shown, even during a
-  move. So if the program ends before Enter or Esc, the move is kept, and so is any fall it caused.
+- **Can a rabbit who fits through 1 or 2 cm stretch during a leap?** His body is then lower than
+  his nose. He can, for now: the nose only has to be between where he took off and the top of his
+  head at the peak. That reading calls fewer things safe.
 
 ## Rules that must always hold
 1. Every escape that I'm shown is a chain of moves that he can really make: none is higher or
    longer than he jumps, none passes through anything, and none takes a gap that's too small.
-2. If I'm told that a cable or a plant is safe, no chain of moves gets him to it.
+2. If I'm told that a cable or a plant is safe, no chain of moves gets him to it, even if he
+   then stands up, leaps or stretches.
 3. Each hazard is listed once, and no route to it has fewer jumps than the one I'm shown.
 4. The space under the sofa and the seat above it are separate places. Being in one doesn't put him
    in the other, or within reach of what lies there.
@@ -16,16 +18,24 @@
 7. No change to the room leaves a resting cable or plant hanging in the air, unless I typed that in
    its own form.
 8. A tunnel opens a fence only where the tunnel is.
+9. He never gets a cable or a plant through a wall, a solid fence, furniture, or the side or roof of
+   a hideout or a tunnel.
+10. Standing taller or stretching farther never makes a hazard safe, or adds a jump. With both at 0,
+    he only gets what he touches as he lies or leaps.
 
 ## Other rules
-- A room is up to 30 m on a side. Heights, jumps, gaps and panel widths are up to 500 cm.
+- A room is up to 30 m on a side. Heights, jumps, gaps and panel widths are up to 500 cm. He
+  stands up to 100 cm tall and stretches up to 50 cm.
 - He starts at the lowest place on his square, on the floor or a top that's under that very square.
   If he doesn't fit on any of them, no hazard gets a verdict.
 - If he's wider than a square, his position is his north-west square. Once he has started, any part
   of him on a top holds him up.
-- Among routes with equally few jumps, he prefers short walks and short jumps.
+- Among routes with equally few jumps, he prefers one with no standing up and no stretch, then one
+  with no stretch, then the shortest stretch, and then short walks and short jumps. He stands or
+  leaps no higher than he has to.
 - A hazard is no obstacle. One that's wholly inside solid pieces, be it one or several, is marked
-  "buried?" in place of "safe".
+  "buried?" in place of "safe". Bars count as solid for that, though his nose may get one that's
+  drawn among them.
 - A new hazard lies on the highest top that all of it is drawn over, or on the floor with `g` on.
 - A hazard can rest on a fence or a wall, or inside something solid, but not on another hazard or
   on the side of a hideout or a tunnel.
@@ -34,16 +44,23 @@
 - Furniture has no legs. Pieces may overlap, which is how to draw a backrest or shelves.
 - A fence or a wall fills its squares, from the floor up. A pen is drawn by its inside, and its
   fence stands on the squares around that. The sides of hideouts and tunnels take no space.
+- "Bars or solid" is the last question in the form of a fence or a pen. Either word answers it, or
+  just its first letters.
+- Where both kinds share a square, the map shows the taller, or the solid one if they're equally
+  tall or `g` is on. The side view shows the solid one in front.
 - A hideout is open along one whole side, and a tunnel at both ends. `o` turns them.
 - Where tunnels overlap on a fence, it's open up to the highest of their roofs. The map shows the
   fence unbroken, as it is from above.
 - A tunnel runs the longer way of the size that's drawn or typed, and a square one keeps its
   direction. One that's read from a file opens as the file says, until it's next edited.
 - A run is level, and includes his own length.
-- Each straight length of fence takes whole panels, of one width for the whole plan. A pen's side is
-  as long as its inside, and takes in a corner too if there's more fence straight beyond it. None is
-  needed where a wall stands, and a shared line is bought once, at its greater height. A fence of
-  one square is taken to run east.
+- Each straight length of fence takes whole panels, of one width for the whole plan. A length ends
+  where its height or its kind changes. A pen's side is as long as its inside, and takes in a corner
+  too if there's more fence of either kind straight beyond it. None is needed where a wall stands,
+  and a shared line is bought once for each kind, at that kind's greater height. A fence of one
+  square is taken to run east.
+- A plan from before he could stand or stretch opens with 40 and 20 cm, and with bars. Its file is
+  only rewritten once it's changed.
 - Undo goes back to the start of the session.
 - If a save fails, or someone else has changed the file, the top line says so and the save is tried
   again. Someone else's change is only noticed when there's something to save, and at the end.

@@ -75,6 +75,8 @@ deleted or replaced is left that way.
 - He gets nothing by flying past it, not even a cable that he flies through.
 - A fence is 10 cm thick. Real panels are thinner, so they can leave 10 cm where they meet a wall,
   furniture or another fence from the side.
+- The plan is saved as it's shown, even during a move. So if the program ends before Enter or Esc,
+  the move is kept, and so is any fall that it caused.
 - If the rescue file can't be written either, the plan is printed, and so it's lost if the terminal
   has been closed.
 - Nothing is rescued if the program is killed outright, as by SIGKILL or a power cut. That includes
