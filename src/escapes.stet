@@ -1,14 +1,11 @@
 // The rabbit's route to each hazard.
 part proofs/escapes
 
+import ./finishes { Finish, finish_from, gets_at }
 import ./moves { Move, is_legal }
 import ./plan { Piece }
 import ./search { Cost, Reach, is_path, jumps_in }
 import ./world { Place, Solid, World }
-
-// He gets at a hazard by touching it where he stands, or by leaping straight up to it until his
-// feet are at `peak`.
-pub type Finish = touch | leap(peak: Int)
 
 // `path` leads from where he starts to `end`.
 pub data Route { path: List<Move>, end: Place, finish: Finish }
@@ -16,23 +13,10 @@ pub data Route { path: List<Move>, end: Place, finish: Finish }
 // `piece` is the hazard's position in the plan's list. It has no route if it's safe.
 pub data Finding { piece: Size, route: Route? }
 
-pub fn Finish.jumps(self) -> Int {
-  if self is :touch { 0 } else { 1 }
-}
-
 pub fn Route.jumps(self) -> Int {
   claim result == jumps_in(@path) + @finish.jumps()
 
   @path.count(move => move.gait is not :step) + @finish.jumps()
-}
-
-pub spec fn gets_at(space: World, place: Place, finish: Finish, hazard: Piece) -> Bool {
-  space.footprint(place).overlaps(hazard.area()) and place.z <= hazard.high and match finish {
-    :touch => hazard.low < place.z + space.body_height
-    :leap(peak) => hazard.low < peak + space.body_height
-      and peak - place.z <= space.jump_height
-      and space.has_headroom(place, peak)
-  }
 }
 
 pub spec fn leads_to(space: World, start: Place, route: Route, hazard: Piece) -> Bool {
@@ -50,26 +34,17 @@ pub spec fn is_best(space: World, start: Place, answer: Route?, hazard: Piece) -
   }
 }
 
-fn finish_from(space: World, place: Place, hazard: Piece) -> Finish? {
-  claim if result is some(finish) { gets_at(space, place, finish, hazard) }
-  claim every finish: Finish {
-    if gets_at(space, place, finish, hazard) {
-      result is some(found) and found.jumps() <= finish.jumps()
-    }
-  }
-
-  if place.z > hazard.high or not space.footprint(place).overlaps(hazard.area()) { return none }
-  peak = hazard.low - space.body_height + 1
-  if peak <= place.z { return :touch }
-  if peak - place.z <= space.jump_height and space.can_rise(place, peak) {
-    :leap(peak)
-  } else {
-    none
-  }
-}
-
 // A place from which he gets at a hazard. `cost` includes the finish.
 data Approach { place: Size, finish: Finish, cost: Cost }
+
+// Fewer jumps always win. Then comes the easier finish, and then the easier way there.
+fn Approach.is_better_than(self, other: Approach) -> Bool {
+  if @cost.jumps == other.cost.jumps and @finish.strain() != other.finish.strain() {
+    return @finish.strain() < other.finish.strain()
+  }
+
+  @cost.is_below(other.cost)
+}
 
 fn approach_from(reach: Reach, place: Size, hazard: Piece) -> Approach? {
   proved require place < reach.places.size
@@ -90,7 +65,7 @@ fn route_to(reach: Reach, hazard: Piece) -> Route? {
     invariant every done in 0..place { beats_routes_to(reach, reach.places[done], best, hazard) }
 
     found = approach_from(reach, place, hazard) else continue
-    if best is not some(known) or found.cost.is_below(known.cost) { best = found }
+    if best is not some(known) or found.is_better_than(known) { best = found }
   }
 
   prove every other: Route {

@@ -1,21 +1,22 @@
 // Forms for typing in measurements. Everything is typed in centimetres.
 import ./area { square_cm }
-import ./plan { Invalid, Kind, Plan, max_cm, max_squares }
+import ./plan { Invalid, Kind, Plan, max_cm, max_squares, max_standing_cm }
 import ./sketch
 
 // What a field sets. A measurement is a multiple of `unit`, from `least` to `most` of those.
-table Slot     | unit: Int | least: Int | most: Int {
-  width        | square_cm | 1          | max_squares
-  depth        | square_cm | 1          | max_squares
-  low          | 1         | 0          | max_cm
-  high         | 1         | 0          | max_cm
-  jump_height  | 1         | 0          | max_cm
-  jump_length  | 1         | 0          | max_cm
-  smallest_gap | 1         | 1          | max_cm
-  room_width   | square_cm | 1          | max_squares
-  room_depth   | square_cm | 1          | max_squares
-  ceiling      | 1         | 1          | max_cm
-  panel_width  | 1         | 1          | max_cm
+table Slot        | unit: Int | least: Int | most: Int {
+  width           | square_cm | 1          | max_squares
+  depth           | square_cm | 1          | max_squares
+  low             | 1         | 0          | max_cm
+  high            | 1         | 0          | max_cm
+  jump_height     | 1         | 0          | max_cm
+  jump_length     | 1         | 0          | max_cm
+  smallest_gap    | 1         | 1          | max_cm
+  standing_height | 1         | 0          | max_standing_cm
+  room_width      | square_cm | 1          | max_squares
+  room_depth      | square_cm | 1          | max_squares
+  ceiling         | 1         | 1          | max_cm
+  panel_width     | 1         | 1          | max_cm
 }
 
 // The field with no slot is a piece's name.
@@ -67,6 +68,7 @@ pub fn Form.for_rabbit(draft: Plan) -> Form {
     field(:jump_height, "How high he jumps", draft.rabbit.jump_height),
     field(:jump_length, "How far he jumps", draft.rabbit.jump_length),
     field(:smallest_gap, "Smallest gap he fits", draft.rabbit.smallest_gap),
+    field(:standing_height, "How tall he stands", draft.rabbit.standing_height),
   ]
   Form { title: "Rabbit", fields, draft }
 }
@@ -133,6 +135,7 @@ pub fn Form.filled_in(self) -> Plan {
       :jump_height => drawn.rabbit.jump_height = value
       :jump_length => drawn.rabbit.jump_length = value
       :smallest_gap => drawn.rabbit.smallest_gap = value
+      :standing_height => drawn.rabbit.standing_height = value
       :room_width => drawn.room.width = value
       :room_depth => drawn.room.depth = value
       :ceiling => drawn.room.ceiling = value

@@ -14,7 +14,7 @@ test "new abilities change the findings at once, and undo brings back the old on
 
 test "a measurement that's out of range is refused, and the form stays open" {
   var user = Driver(example.living_room())
-  screen = user.press("a↑{each("0", "501", "-1", "7.5", "q", "\x7f", "99999999999999999999")}\r")
+  screen = user.press("a↓↓{each("0", "501", "-1", "7.5", "q", "\x7f", "99999999999999999999")}\r")
   expect screen.contains(`"Smallest gap he fits" has to be`) and user.state.mode is :filling(_)
   _ = user.press("⎋")
   expect user.state.study.plan == example.living_room() and user.state.mode is :browsing
@@ -51,12 +51,19 @@ test "whatever abilities are typed in are the ones that are searched with and sh
   high: Cm,
   far: Cm,
   gap: PositiveCm,
+  tall: plan.StandingCm,
 ) {
   var user = Driver(room_with(3, 3, []))
-  screen = user.press("a{high}↓{far}↓{gap}\r")
+  screen = user.press("a{high}↓{far}↓{gap}↓{tall}\r")
   expect screen.contains("He jumps {high} cm high and {far} cm far, fits through {gap} cm")
-  expect user.state.study.plan.rabbit
-    == plan.Rabbit { x: 0, y: 0, jump_height: high, jump_length: far, smallest_gap: gap }
+  expect user.state.study.plan.rabbit == plan.Rabbit {
+    x: 0,
+    y: 0,
+    jump_height: high,
+    jump_length: far,
+    smallest_gap: gap,
+    standing_height: tall,
+  }
 }
 
 // The plan after these answers are typed into the first fields of a form.

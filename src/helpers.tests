@@ -9,14 +9,32 @@ pub fn piece(kind: Kind, at: (Position, Position, Squares, Squares), low: Cm, hi
 }
 
 // The rabbit starts in the north-west corner. He jumps 50 cm high and 60 cm far, and fits through
-// 10 cm.
+// 10 cm. He doesn't stand up.
 pub fn room_with(width: Squares, depth: Squares, pieces: [Piece]) -> Plan {
   Plan {
     room: Room { width, depth, ceiling: 250 },
-    rabbit: Rabbit { x: 0, y: 0, jump_height: 50, jump_length: 60, smallest_gap: 10 },
+    rabbit: Rabbit {
+      x: 0,
+      y: 0,
+      jump_height: 50,
+      jump_length: 60,
+      smallest_gap: 10,
+      standing_height: 0,
+    },
     panel_width: 60,
     pieces: copy pieces,
   }
+}
+
+// A room of 200 by 100 cm. The rabbit starts at 10, 10, with the abilities that a new plan gives
+// him.
+pub fn usual_room(pieces: [Piece]) -> Plan {
+  Plan { ..room_with(20, 10, pieces), rabbit: Rabbit { ..Plan.new().rabbit, x: 1, y: 1 } }
+}
+
+// The plan with a rabbit who only gets what he touches as he lies or leaps.
+pub fn without_reach(drawn: Plan) -> Plan {
+  Plan { ..drawn, rabbit: Rabbit { ..drawn.rabbit, standing_height: 0 } }
 }
 
 // A small, crowded and valid plan, in which every height is a multiple of 5.
@@ -44,6 +62,7 @@ pub fn random_plan(seed: u64) -> Plan {
     })
   }
 
+  drawn.rabbit.standing_height = 5 * rng.below(8)
   drawn
 }
 
@@ -62,5 +81,6 @@ pub fn uneven_plan(seed: u64, scale: Int = 1) -> Plan {
       max(part.high * scale + rng.below(5) - 2, part.low + if part.kind.is_hazard { 0 } else { 1 })
   }
 
+  drawn.rabbit.standing_height = min(drawn.rabbit.standing_height * scale + rng.below(5), 100)
   drawn
 }

@@ -153,7 +153,26 @@ pub fn Model.jumps(self) -> Map<Spot, Int> {
   jumps
 }
 
-pub fn Model.jumps_to(self, hazard: plan.Piece, jumps: Map<Spot, Int>) -> Int? {
+// One way to get a hazard. They're ordered as he prefers them. Standing up needs reach.
+pub data Way { jumps: Int, needs_reach: Bool }
+
+pub Way is Ordered
+
+// Each height that the top of his head gets to at a spot, the jumps that it takes, and whether he
+// has to stand up.
+fn Model.heads(self, spot: Spot) -> List<(Int, Int, Bool)> {
+  (x, y, feet) = spot
+  var heads: List<(Int, Int, Bool)> = [(feet + @gap, 0, false)]
+  for head in feet + @gap + 1..=@drawn.room.ceiling {
+    if not @fits(x, y, head - @gap) { break }
+    if head - feet <= @drawn.rabbit.standing_height { heads.push((head, 0, true)) }
+    if head - @gap - feet <= @drawn.rabbit.jump_height { heads.push((head, 1, false)) }
+  }
+
+  heads
+}
+
+pub fn Model.best_way(self, hazard: plan.Piece, jumps: Map<Spot, Int>) -> Way? {
   target = Block {
     x: (hazard.x, hazard.x + hazard.width),
     y: (hazard.y, hazard.y + hazard.depth),
@@ -161,17 +180,21 @@ pub fn Model.jumps_to(self, hazard: plan.Piece, jumps: Map<Spot, Int>) -> Int? {
     is_surface: false,
   }
 
-  var totals = List<Int>()
+  var ways = List<Way>()
   for (x, y, feet), count in jumps {
-    for z in feet..=feet + @drawn.rabbit.jump_height {
-      if not @is_over(target, x, y) or not @fits(x, y, z) { break }
-      if target.z.0 - @gap < z <= target.z.1 {
-        totals.push(if z == feet { count } else { count + 1 })
+    if not @is_over(target, x, y) { continue }
+    for (head, leaps, stands) in @heads((x, y, feet)) {
+      if hazard.low < head and feet <= hazard.high {
+        ways.push(Way { jumps: count + leaps, needs_reach: stands })
       }
     }
   }
 
-  totals.min()
+  ways.min()
+}
+
+pub fn Model.jumps_to(self, hazard: plan.Piece, jumps: Map<Spot, Int>) -> Int? {
+  @best_way(hazard, jumps)?.jumps
 }
 
 // Whether each centimetre of each square of a hazard is in a block. What's at the ceiling goes by

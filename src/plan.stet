@@ -7,10 +7,13 @@ import ./area { Area, Side }
 pub const max_squares = 300
 pub const max_cm = 500
 
+pub const max_standing_cm = 100
+
 pub type Position = Int where 0 <= it < max_squares
 pub type Squares = Int where 1 <= it <= max_squares
 pub type Cm = Int where 0 <= it <= max_cm
 pub type PositiveCm = Int where 1 <= it <= max_cm
+pub type StandingCm = Int where 0 <= it <= max_standing_cm
 
 pub data Room { width: Squares, depth: Squares, ceiling: PositiveCm }
 
@@ -20,6 +23,7 @@ pub data Rabbit {
   jump_height: Cm,
   jump_length: Cm,
   smallest_gap: PositiveCm,
+  standing_height: StandingCm = 40,
 }
 
 pub table Kind | title: Str  | is_hazard: Bool {

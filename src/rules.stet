@@ -1,7 +1,8 @@
 // How the rabbit moves in the plan as it was drawn, for claims. It's written from README.md and
 // NOTES.md, and must use none of the program's code. So a slip in something that the search shares
 // with its own claims, such as `Area.overlaps`, makes the two disagree and fails a proof.
-import ./escapes { Finding, Finish, Route }
+import ./escapes { Finding, Route }
+import ./finishes { Finish, Pose }
 import ./moves { Instant, Move }
 import ./plan { Piece, Plan }
 import ./shapes { Body, covers, has_fence_on, rabbit_squares }
@@ -85,14 +86,31 @@ pub spec fn may_take(drawn: Plan, start: Place, path: [Move], end: Place) -> Boo
     and (every i in 1..path.size { path[i - 1].to == path[i].from })
 }
 
+// All the space that he takes up as he lies, stands up or leaps straight up.
+pub spec fn posing(drawn: Plan, place: Place, pose: Pose) -> Body {
+  match pose {
+    :lie => rising(drawn, place, place.z)
+    :stand(head) => Body { ..rising(drawn, place, place.z), head }
+    :leap(peak) => rising(drawn, place, peak)
+  }
+}
+
+pub spec fn may_pose(drawn: Plan, place: Place, pose: Pose) -> Bool {
+  match pose {
+    :lie => true
+    :stand(head) => drawn.rabbit.smallest_gap <= head - place.z <= drawn.rabbit.standing_height
+      and head <= drawn.room.ceiling
+      and hits_nothing(drawn, posing(drawn, place, pose))
+    :leap(peak) => peak <= place.z + drawn.rabbit.jump_height and may_rise(drawn, place, peak)
+  }
+}
+
 // A hazard's heights are both part of it, so he touches a cable that lies at his feet.
 pub spec fn may_chew(drawn: Plan, place: Place, finish: Finish, hazard: Piece) -> Bool {
-  peak = if finish is :leap(height) { height } else { place.z }
-  body = rising(drawn, place, peak)
-  body.is_over_piece(hazard)
+  body = posing(drawn, place, finish.pose)
+  may_pose(drawn, place, finish.pose)
+    and body.is_over_piece(hazard)
     and body.is_level_with(hazard.low, hazard.high + 1)
-    and (finish is :touch
-      or (peak <= place.z + drawn.rabbit.jump_height and may_rise(drawn, place, peak)))
 }
 
 pub spec fn is_escape(drawn: Plan, start: Place, route: Route, hazard: Piece) -> Bool {
@@ -102,7 +120,8 @@ pub spec fn is_escape(drawn: Plan, start: Place, route: Route, hazard: Piece) ->
 
 // A last leap is a jump too.
 pub spec fn jumps_on(route: Route) -> Int {
-  route.path.count(move => move.gait is :jump(_)) + if route.finish is :leap(_) { 1 } else { 0 }
+  route.path.count(move => move.gait is :jump(_))
+    + if route.finish.pose is :leap(_) { 1 } else { 0 }
 }
 
 // Rules 1 to 3 of NOTES.md, for one hazard. None means that it's safe.

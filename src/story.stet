@@ -89,8 +89,9 @@ pub fn tell(space: World, pieces: [Piece], route: Route, hazard: Piece) -> List<
     }
   }
 
-  lines.push(match route.finish {
-    :touch => Line { jump: none, text: "Chews {hazard.name}" }
+  lines.push(match route.finish.pose {
+    :lie => Line { jump: none, text: "Chews {hazard.name}" }
+    :stand(head) => Line { jump: none, text: "Stands up {head - route.end.z} cm to {hazard.name}" }
     :leap(peak) => Line {
       jump: jumps + 1,
       text: "Leaps {peak - route.end.z} cm up to {hazard.name}",

@@ -1,5 +1,6 @@
-import ./helpers { piece, random_plan, room_with, uneven_plan }
-import ./model { Model }
+import ./escapes
+import ./helpers { piece, random_plan, room_with, uneven_plan, without_reach }
+import ./model { Model, Way }
 
 test "he starts under a sofa if he fits there, or else on it, and never in a wall" {
   expect Survey.of(room_with(5, 5, [piece(:furniture, (0, 0, 2, 2), 10, 45)]))?.start.z == 0
@@ -18,8 +19,12 @@ test "a wide rabbit who's put on the floor beside a bookcase doesn't start on to
   expect Survey.of(drawn)?.start.z == 200
 }
 
-// Compares the survey of each of `count` plans with the slow model's. Some hazard among them has to
-// take each number of jumps up to `most_jumps`.
+fn way_of(route: escapes.Route) -> Way {
+  Way { jumps: route.jumps(), needs_reach: route.finish.pose is :stand(_) }
+}
+
+// Compares the survey of each of `count` plans with the slow model's, with his reach and without
+// it. Some hazard among them has to take each number of jumps up to `most_jumps`.
 fn expect_same_as_model(count: Size, most_jumps: Size, plan_from: fn(u64) -> Plan) {
   var answers = Set<Int?>()
   for seed in 0..count {
@@ -35,11 +40,21 @@ fn expect_same_as_model(count: Size, most_jumps: Size, plan_from: fn(u64) -> Pla
     expect found.jumps.size == expected.size
     for place, least in found.jumps { expect expected.get((place.x, place.y, place.z)) == least }
 
-    jumps = found.findings.map(finding => finding.route.map(route => route.jumps()))
-    expect jumps == drawn.pieces
-      .filter(part => part.kind.is_hazard)
-      .map(hazard => slow.jumps_to(hazard, expected))
-    answers.extend(jumps)
+    plain = Survey.of(without_reach(drawn)) else panic("he still fits")
+    expect Survey { ..plain, space: found.space, findings: found.findings } == found
+    hazards = drawn.pieces.filter(part => part.kind.is_hazard)
+    for (survey, model) in [(found, slow), (plain, Model.new(without_reach(drawn)))] {
+      ways = survey.findings.map(finding => finding.route.map(way_of))
+      expect ways == hazards.map(hazard => model.best_way(hazard, expected))
+      answers.extend(ways.map(way => way?.jumps))
+    }
+
+    // His reach only changes a route if it saves a jump.
+    for index, finding in plain.findings {
+      route = finding.route else continue
+      better = found.findings[index].route else panic("his reach made it safe")
+      expect better == route or better.jumps() < route.jumps()
+    }
 
     expect found.home_run.cm == slow.longest_run(expected, 0)
     expect found.longest_run.cm == slow.longest_run(expected, 999)

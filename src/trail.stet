@@ -1,5 +1,6 @@
 // A route as a row of points, one for each square that he walks on or flies over.
 import ./escapes { Route }
+import ./finishes { Finish }
 import ./moves
 import ./world { Place }
 
@@ -30,7 +31,7 @@ pub fn trail_of(route: Route) -> List<Point> {
     points.push(Point { place: move.to, landing: jumps })
   }
 
-  if route.finish is :leap(peak) {
+  if route.finish.pose is :leap(peak) {
     points.push(Point {
       place: Place { ..route.end, z: peak },
       is_in_air: true,
@@ -43,7 +44,12 @@ pub fn trail_of(route: Route) -> List<Point> {
 
 test "a jump goes up, across and down" {
   (from, to) = (Place { x: 4, y: 0, z: 0 }, Place { x: 1, y: 1, z: 20 })
-  route = Route { path: [moves.Move { from, to, gait: :jump(30) }], end: to, finish: :leap(45) }
+  route = Route {
+    path: [moves.Move { from, to, gait: :jump(30) }],
+    end: to,
+    finish: Finish { pose: :leap(45) },
+  }
+
   expect trail_of(route).map(point => "{point.place.x},{point.place.y},{point.place.z}").join(" ")
     == "4,0,0 4,0,30 3,0,30 2,1,30 1,1,30 1,1,20 1,1,45"
   expect trail_of(route).filter_map(point => point.landing) == [1, 2]

@@ -2,7 +2,7 @@
 part proofs/world
 
 import ./area { Area, Side, square_cm }
-import ./plan { Cm, Piece, Plan, Position, PositiveCm, Squares }
+import ./plan { Cm, Piece, Plan, Position, PositiveCm, Squares, StandingCm }
 import ./shapes { Body, covers, has_fence_on, is_above_tunnels, rabbit_squares }
 
 // A block that fills `area` between two heights. `piece` is its position in the plan's list.
@@ -18,6 +18,7 @@ pub data World {
   body_height: PositiveCm,
   jump_height: Cm,
   jump_length: Cm,
+  standing_height: StandingCm,
 }
 
 // The north-west square of his body, and the height of his feet. One square can have several
@@ -57,6 +58,7 @@ pub spec fn World.is_of(self, drawn: Plan) -> Bool {
     and @ceiling == drawn.room.ceiling
     and @jump_height == drawn.rabbit.jump_height
     and @jump_length == drawn.rabbit.jump_length
+    and @standing_height == drawn.rabbit.standing_height
     and @body_height == drawn.rabbit.smallest_gap
     and @body_width == rabbit_squares(drawn)
     and have_same_shape(@solids, drawn.pieces, drawn)
@@ -76,6 +78,7 @@ pub fn World.of(drawn: Plan) -> World {
     body_height: drawn.rabbit.smallest_gap,
     jump_height: drawn.rabbit.jump_height,
     jump_length: drawn.rabbit.jump_length,
+    standing_height: drawn.rabbit.standing_height,
   }
 }
 
