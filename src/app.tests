@@ -167,15 +167,17 @@ fn planted_room(seed: u64) -> Plan {
   drawn
 }
 
-// The keys for some change at the cursor, and whether they type the selected piece's heights.
-fn random_change(edit rng: random.Rng) -> (Text, Bool) {
+// The keys for some change to the selected piece, which is of `kind`, and whether they type its
+// heights.
+fn random_change(edit rng: random.Rng, kind: Kind) -> (Text, Bool) {
   var arrows = ""
   for _ in 0..rng.below(6) { arrows.push_char("←↑→↓".char_list()[rng.below(4)]) }
+  to_depth = if kind is :pen | :fence { "↑↑" } else { "↑" }
   match rng.below(8) {
     0 | 1 => ("m{arrows}\r", false)
     2 => ("x", false)
     3 => ("o", false)
-    4 => ("e↑{10 + 10 * rng.below(3)}↑{10 + 10 * rng.below(3)}\r", false)
+    4 => ("e{to_depth}{10 + 10 * rng.below(3)}↑{10 + 10 * rng.below(3)}\r", false)
     5 => ("e↓{1 + rng.below(30)}↓{30 + 10 * rng.below(3)}\r", true)
     6 => ("{"fhtpnw".char_list()[rng.below(6)]}{arrows}\r\r", false)
     else => ("s↓↓{70 + rng.below(40)}\r", false)
@@ -191,8 +193,9 @@ test "after any change, what rested has fallen until it rests, and no other haza
       before = copy user.state.study.plan
       target = before.pieces[rng.below(before.pieces.size)]
       (user.state.x, user.state.y, user.state.layer) = (target.x, target.y, rng.below(3))
-      selected = before.pieces[user.state.selected() else panic("the target is there")].name
-      (keys, types_heights) = random_change(edit rng)
+      Piece { name: selected, kind, .. } =
+        before.pieces[user.state.selected() else panic("the target is there")]
+      (keys, types_heights) = random_change(edit rng, kind)
       _ = user.press(keys + "⎋")
       after = copy user.state.study.plan
       (earlier, later) = (Model.new(before), Model.new(after))

@@ -1,9 +1,9 @@
 // Forms for typing in measurements. Everything is typed in centimetres.
 import ./area { square_cm }
-import ./plan { Invalid, Kind, Plan, max_cm, max_squares, max_standing_cm }
+import ./plan { Fencing, Invalid, Kind, Plan, max_cm, max_squares, max_standing_cm }
 import ./sketch
 
-// What a field sets. A measurement is a multiple of `unit`, from `least` to `most` of those.
+// What a measurement sets. It's a multiple of `unit`, from `least` to `most` of those.
 table Slot        | unit: Int | least: Int | most: Int {
   width           | square_cm | 1          | max_squares
   depth           | square_cm | 1          | max_squares
@@ -19,15 +19,23 @@ table Slot        | unit: Int | least: Int | most: Int {
   panel_width     | 1         | 1          | max_cm
 }
 
-// The field with no slot is a piece's name.
+type Question = name | fencing | measurement(Slot)
+
 pub type Field {
-  slot: Slot?,
+  question: Question,
   pub readonly label: Text,
   pub readonly text: Text,
   is_typed: Bool = false,
 }
 
-pub fn Field.is_measurement(self) -> Bool { @slot is not none }
+// What's shown after the answer.
+pub fn Field.hint(self) -> Str {
+  match @question {
+    :name => ""
+    :fencing => "(type b or s)"
+    :measurement(_) => "cm"
+  }
+}
 
 pub type Form {
   pub readonly title: Text,
@@ -41,7 +49,7 @@ pub type Form {
 }
 
 fn field(slot: Slot, label: Str, value: Int) -> Field {
-  Field { slot, label, text: "{value * slot.unit}" }
+  Field { question: :measurement(slot), label, text: "{value * slot.unit}" }
 }
 
 table height_labels(kind: Kind) -> (Str?, Str?) {
@@ -54,12 +62,16 @@ table height_labels(kind: Kind) -> (Str?, Str?) {
 
 pub fn Form.for_piece(draft: Plan, index: Size) -> Form {
   piece = draft.pieces[index]
-  var fields: List<Field> = [Field { slot: none, label: "Name", text: piece.name }]
+  var fields: List<Field> = [Field { question: :name, label: "Name", text: piece.name }]
   (low, high) = height_labels(piece.kind)
   if low is some(label) { fields.push(field(:low, label, piece.low)) }
   if high is some(label) { fields.push(field(:high, label, piece.high)) }
   fields.push(field(:width, "Size across the map", piece.width))
   fields.push(field(:depth, "Size down the map", piece.depth))
+  if piece.kind is :pen | :fence {
+    fields.push(Field { question: :fencing, label: "Bars or solid", text: piece.fencing.name })
+  }
+
   Form { title: piece.kind.title, fields, draft, piece: index }
 }
 
@@ -104,7 +116,8 @@ pub fn Form.erase_char(edit self) {
 
 // Whether a height of the piece at `index` was typed, even if it's the one that was offered.
 pub fn Form.has_typed_height_of(self, index: Size) -> Bool {
-  index == @piece and @fields.any(entry => entry.is_typed and entry.slot is some(:low | :high))
+  index == @piece
+    and @fields.any(entry => entry.is_typed and entry.question is :measurement(:low | :high))
 }
 
 fn measurement(entry: Field, slot: Slot) -> Int {
@@ -117,12 +130,20 @@ fn measurement(entry: Field, slot: Slot) -> Int {
   fail Invalid { message: "\"{entry.label}\" has to be {kind} from {least} to {most}." }
 }
 
+// The first letters of either word will do.
+fn fencing(entry: Field) -> Fencing {
+  typed = entry.text.trim().lower_ascii()
+  Fencing.all.first_where(one => not typed.is_empty() and one.name.starts_with(typed))
+    else fail Invalid { message: "\"{entry.label}\" has to be bars or solid." }
+}
+
 // The draft with the answers in it. It still has to pass `Plan.check`.
 pub fn Form.filled_in(self) -> Plan {
   var drawn = @draft
   for entry in @fields {
-    slot = entry.slot else {
-      drawn.pieces[@piece].name = entry.text.trim()
+    :measurement(slot) = entry.question else {
+      if entry.question is :name { drawn.pieces[@piece].name = entry.text.trim() }
+      if entry.question is :fencing { drawn.pieces[@piece].fencing = fencing(entry) }
       continue
     }
 
@@ -143,7 +164,7 @@ pub fn Form.filled_in(self) -> Plan {
     }
   }
 
-  if @fields.any(entry => entry.slot == :width) {
+  if @fields.any(entry => entry.question is :measurement(:width)) {
     drawn.pieces[@piece] = sketch.open_lengthwise(drawn.pieces[@piece])
   }
 

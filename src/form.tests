@@ -93,3 +93,23 @@ test "every height and length is kept to the centimetre, and isn't changed by op
     }
   }
 }
+
+test "a new fence or pen has bars, can be made solid, and one undo takes that back" {
+  var user = Driver(room_with(9, 9, []))
+  expect has_row(user.press("{each("n", "p")}→→\r"), "Bars or solid", "bars")
+  expect user.press("\r").contains("80 cm high, barred")
+  expect user.press("e↑{each("s", "solid", "Solid ")}\r").contains("80 cm high, solid")
+  expect has_row(user.press("e"), "Bars or solid", " solid (")
+  expect user.press("↓90\r").contains("90 cm high, solid")
+  expect user.press("e↑{each("b", "bars")}\r").contains("90 cm high, barred")
+  expect user.press("u").contains("90 cm high, solid")
+  expect user.press("uu").contains("80 cm high, barred")
+}
+
+test "a fence is nothing but barred or solid, and no other piece is asked" {
+  var user = Driver(room_with(9, 9, []))
+  expect user.press("n\r↑{each("\x7f\x7f\x7f\x7f", "x", "sb", "1")}\r")
+    .contains("has to be bars or solid")
+  expect user.state.study.plan.pieces.is_empty()
+  expect not user.press("⎋{each("f", "h", "t", "w", "c", "l")}\r").contains("Bars or solid")
+}

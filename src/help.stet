@@ -19,8 +19,8 @@ const rows: List<(Text, Text)> = [
   ("R", "where he starts"),
   ("● ○ * 1", "he walks, goes under something, is in the air, lands"),
   ("· :", "floor that he walks to (green), or jumps to (amber)"),
-  ("░ ^ = #", "furniture, hideout, tunnel (grey if he can't get on), fence"),
-  ("~ ♣", "cable, plant"),
+  ("░ ^ =", "furniture, hideout, tunnel (grey if he can't get on)"),
+  ("# ▓ ~ ♣", "barred fence, solid fence, cable, plant"),
 ]
 
 pub fn dialog() {

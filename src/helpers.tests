@@ -1,12 +1,14 @@
 // Short ways to write plans in tests.
 import random
 import ./area { Side }
-import ./plan { Cm, Kind, Piece, Plan, Position, Rabbit, Room, Squares }
+import ./plan { Cm, Fencing, Kind, Piece, Plan, Position, Rabbit, Room, Squares }
 
 // `at` is x, y, width and depth.
 pub fn piece(kind: Kind, at: (Position, Position, Squares, Squares), low: Cm, high: Cm) -> Piece {
   Piece { name: kind.title, kind, x: at.0, y: at.1, width: at.2, depth: at.3, low, high }
 }
+
+pub fn solid(take fence: Piece) -> Piece { Piece { ..fence, fencing: :solid } }
 
 // The rabbit starts in the north-west corner. He jumps 50 cm high and 60 cm far, and fits through
 // 10 cm. He doesn't stand up.
@@ -62,6 +64,7 @@ pub fn random_plan(seed: u64) -> Plan {
     })
   }
 
+  for edit part in drawn.pieces { part.fencing = Fencing.all[rng.below(2)] }
   drawn.rabbit.standing_height = 5 * rng.below(8)
   drawn
 }

@@ -67,8 +67,13 @@ pub fn draw(state: App, columns: Size, rows: Size) -> Frame {
   var picture = Sheet.new(columns, rows)
   draw_floor(edit picture, camera, state)
 
-  // Hazards come last, so that they show even under furniture.
-  stack = drawn.pieces.sorted_by(piece => (piece.kind.is_hazard, piece.high))
+  // Hazards come last, so that they show even under furniture. Otherwise the tallest shows, except
+  // that the floor's view brings out a board along the foot of a fence.
+  stack = drawn.pieces.sorted_by(piece => {
+    is_board = piece.is_solid_fence()
+    (piece.kind.is_hazard, is_board and state.shows_floor, piece.high, is_board)
+  })
+
   for piece in stack { draw_piece(edit picture, camera, state, piece) }
   for piece in stack {
     if piece.kind is :furniture | :hideout | :tunnel { draw_name(edit picture, camera, piece) }

@@ -1,5 +1,5 @@
 import ./driver { Driver }
-import ./helpers { piece, room_with }
+import ./helpers { piece, room_with, solid }
 import ./plan { Plan }
 
 fn sofa_behind_fence() -> Plan {
@@ -45,4 +45,18 @@ test "the cursor tells the floor under a sofa from its seat, and stops at the wa
 test "d shows his longest runs, at home and beyond" {
   state = App { ..App.new(sofa_behind_fence()), x: 0, y: 1, shows_runs: true }
   expect picture(state, 22, 4)[1] == "█R·30»·##»:»:60»:»:»:█"
+}
+
+test "the map tells solid fences from barred ones, and g brings out a board at the foot of one" {
+  fence = piece(:fence, (2, 0, 1, 1), 0, 90)
+  pieces: List<Piece> = [
+    fence,
+    solid(Piece { ..fence, high: 30 }),
+    Piece { ..fence, x: 4 },
+    solid(Piece { ..fence, x: 4 }),
+    solid(piece(:pen, (7, 0, 1, 1), 0, 90)),
+  ]
+  state = App { ..App.new(room_with(10, 1, each(pieces, pieces.reversed()))), x: 9 }
+  expect picture(state, 22, 3)[1] == "█R···##  ▓▓  ▓▓  ▓▓[]█"
+  expect picture(App { ..state, shows_floor: true }, 22, 3)[1] == "█R···▓▓  ▓▓  ▓▓  ▓▓[]█"
 }

@@ -37,6 +37,12 @@ pub table Kind | title: Str  | is_hazard: Bool {
   plant        | "Plant"     | true
 }
 
+// What a pen or a fence is made of. That only matters to his nose, and to the list of panels.
+pub table Fencing | adjective: Str {
+  bars            | "barred"
+  solid           | "solid"
+}
+
 // What `low` and `high` mean depends on the kind:
 // - Furniture, and the roof of a hideout or a tunnel, is solid between them.
 // - A pen or a fence stands on the floor and is `high` tall. A pen's area is its inside.
@@ -53,6 +59,8 @@ pub data Piece {
   high: Cm = 0,
   // A hideout is open on this side, and a tunnel on this one and its opposite.
   opening: Side = :south,
+  // Only a pen or a fence uses this.
+  fencing: Fencing = :bars,
 }
 
 pub data Plan { room: Room, rabbit: Rabbit, panel_width: PositiveCm, pieces: List<Piece> }
@@ -67,6 +75,8 @@ pub fn Room.area(self) -> Area { Area { left: 0, top: 0, right: @width, bottom: 
 pub fn Piece.area(self) -> Area {
   Area { left: @x, top: @y, right: @x + @width, bottom: @y + @depth }
 }
+
+pub fn Piece.is_solid_fence(self) -> Bool { @kind is :pen | :fence and @fencing is :solid }
 
 fn Piece.problem(self, room: Room) -> Str? {
   if not room.area().contains(@area()) { return "would stick out of the room" }

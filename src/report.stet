@@ -37,7 +37,7 @@ pub fn piece_text(piece: Piece) -> Text {
   heights = match piece.kind {
     :furniture => "top {piece.high} cm, gap beneath {piece.low} cm"
     :hideout | :tunnel => "roof {piece.high} cm, {piece.low} cm inside"
-    :pen | :fence => "{piece.high} cm high"
+    :pen | :fence => "{piece.high} cm high, {piece.fencing.adjective}"
     :wall => "up to the ceiling"
     :cable | :plant if piece.low == piece.high => "at {piece.low} cm"
     :cable | :plant => "from {piece.low} up to {piece.high} cm"

@@ -28,9 +28,11 @@ pub fn look_of(kind: Kind) -> Look {
   Look { glyph, color: :numbered(u8(color)), background: :numbered(u8(background)) }
 }
 
-// Taller furniture is lighter, so that a backrest stands out from its seat.
+// A solid fence has a glyph of its own too. Taller furniture is lighter, so that a backrest stands
+// out from its seat.
 pub fn piece_look(piece: Piece) -> Look {
   look = look_of(piece.kind)
+  if piece.is_solid_fence() { return Look { ..look, glyph: "▓", color: :numbered(180) } }
   if piece.kind is not :furniture { return look }
   Look {
     ..look,

@@ -25,8 +25,11 @@ fn Scale.cells(self, point: Int, low: Int, high: Int) -> Cells {
   Cells { left, top, right: max(@column(point + 1), left + 1), bottom: max(@row(low), top) + 1 }
 }
 
-fn solids_at(space: World, point: Point) -> List<Solid> {
-  space.solids.filter(solid => solid.area.overlaps(space.footprint(point.place)))
+// Solid fences come last, so that a board shows in front of bars.
+fn solids_at(space: World, pieces: [Piece], point: Point) -> List<Solid> {
+  space.solids
+    .filter(solid => solid.area.overlaps(space.footprint(point.place)))
+    .sorted_by(solid => pieces[solid.piece].is_solid_fence())
 }
 
 // `rabbit` is the point that he's at.
@@ -83,7 +86,7 @@ fn draw_axes(edit picture: Sheet, scale: Scale, points: [Point]) {
 fn draw_solids(edit picture: Sheet, scale: Scale, space: World, pieces: [Piece], points: [Point]) {
   var named = Set<Size>(), free_column = 0
   for index, point in points {
-    for solid in solids_at(space, point) {
+    for solid in solids_at(space, pieces, point) {
       piece = pieces[solid.piece]
       cells = scale.cells(index, solid.low, solid.high)
       picture.fill(Cells { ..cells, bottom: min(cells.bottom, scale.rows) }, piece_look(piece))

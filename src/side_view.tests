@@ -1,6 +1,6 @@
 import ./driver { Driver }
 import ./example
-import ./helpers { piece, room_with }
+import ./helpers { piece, room_with, solid }
 
 test "the side view shows him going over a fence and under a sofa" {
   pieces = [
@@ -61,4 +61,17 @@ test "the side view shows a fence standing on the roof of a tunnel that goes thr
     "    ████████████████████████",
     "          Tunnel",
   ]
+}
+
+test "the side view shows a solid board in front of the bars that it's on" {
+  fences: List<Piece> = [
+    piece(:fence, (2, 0, 1, 1), 0, 45),
+    solid(piece(:fence, (2, 0, 1, 1), 0, 15)),
+  ]
+  pieces = each(fences, fences.reversed()) + [piece(:cable, (7, 0, 1, 1), 0, 0)]
+  var user = Driver(room_with(8, 1, pieces))
+  space = World.of(user.state.study.plan)
+  frame = draw(space, pieces, pieces[2], user.state.chosen_trail(), 0, 26, 7)
+  expect frame.text().lines()[1..5].map(line => copy line.trim_end())
+    == [" 45     *******", "      ↑   ##   ↓", "      ↑   ##   ↓", "  0 R•••  ▓▓   1•••••••••~"]
 }

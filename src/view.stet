@@ -120,7 +120,7 @@ fn form_dialog(answers: Form, problem: Str) {
           width: :fixed(25),
         )
         ui.label("{field.text}{caret}", style: Style { reverse: is_current and answers.is_fresh })
-        if field.is_measurement() { ui.label("cm", style: muted) }
+        ui.label(field.hint(), style: muted)
       })
     }
 
