@@ -2,25 +2,26 @@
 part proofs/panels
 
 import ./area { Area, square_cm }
-import ./plan { Cm, Piece, Plan, PositiveCm }
+import ./plan { Cm, Fencing, Piece, Plan, PositiveCm }
 import ./world { ring_around }
 
 // A straight length of fence, which is built from whole panels.
 pub data Stretch { first: Post, cm: Size, panels: Size }
 
-// All the stretches of one height.
-pub data Order { height: Cm, stretches: List<Stretch> }
+// All the stretches of one height and one kind.
+pub data Order { height: Cm, fencing: Fencing, stretches: List<Stretch> }
 
 pub fn Order.panels(self) -> Int { @stretches.sum(stretch => stretch.panels) }
 
 // One square of fence, on a line that runs east along the row `line`, or south down that column.
-pub data Post { runs_east: Bool, line: Int, along: Int }
+// Where both kinds of fence share a square, each has a post of its own.
+pub data Post { fencing: Fencing, runs_east: Bool, line: Int, along: Int }
 
-fn Post.at(x: Int, y: Int, runs_east: Bool) -> Post {
+fn Post.at(x: Int, y: Int, runs_east: Bool, fencing: Fencing) -> Post {
   if runs_east {
-    Post { runs_east, line: y, along: x }
+    Post { fencing, runs_east, line: y, along: x }
   } else {
-    Post { runs_east, line: x, along: y }
+    Post { fencing, runs_east, line: x, along: y }
   }
 }
 
@@ -33,7 +34,8 @@ spec fn Post.y(self) -> Int {
 }
 
 spec fn Stretch.covers(self, post: Post) -> Bool {
-  post.runs_east == @first.runs_east
+  post.fencing == @first.fencing
+    and post.runs_east == @first.runs_east
     and post.line == @first.line
     and @first.along <= post.along
     and 10 * (post.along + 1 - @first.along) <= @cm
@@ -43,7 +45,7 @@ spec fn Stretch.covers(self, post: Post) -> Bool {
 spec fn has_post(piece: Piece, post: Post) -> Bool {
   (x, y) = (post.x(), post.y())
   (east, south) = (piece.x + piece.width, piece.y + piece.depth)
-  match piece.kind {
+  post.fencing == piece.fencing and match piece.kind {
     :fence => piece.x <= x < east and piece.y <= y < south and post.runs_east == (piece.depth == 1)
     :pen if post.runs_east => piece.x - 1 <= x <= east and (y == piece.y - 1 or y == south)
     :pen => piece.y - 1 <= y <= south and (x == piece.x - 1 or x == east)
@@ -73,7 +75,8 @@ spec fn is_fenced(drawn: Plan, x: Int, y: Int) -> Bool {
   any piece in drawn.pieces { fences_square(drawn, piece, x, y) }
 }
 
-// A pen's sides meet at its corners, so a side only needs one if there's more fence beyond it.
+// A pen's sides meet at its corners, so a side only needs one if there's more fence beyond it, of
+// either kind.
 spec fn needs(drawn: Plan, piece: Piece, post: Post) -> Bool {
   (x, y) = (post.x(), post.y())
   has_post(piece, post)
@@ -87,14 +90,16 @@ spec fn needs(drawn: Plan, piece: Piece, post: Post) -> Bool {
     }
 }
 
-// Rule 5 of NOTES.md. Each square of fence is in a stretch that's tall enough, and each stretch has
-// the fewest panels that cover it.
+// Rule 5 of NOTES.md. Each square of fence is in a stretch that's tall enough and of its kind, and
+// each stretch has the fewest panels that cover it.
 pub spec fn are_enough(orders: [Order], drawn: Plan) -> Bool {
   (every piece in drawn.pieces {
     every post: Post {
       if needs(drawn, piece, post) {
         any order in orders {
-          order.height >= piece.high and any stretch in order.stretches { stretch.covers(post) }
+          order.height >= piece.high
+            and order.fencing == piece.fencing
+            and any stretch in order.stretches { stretch.covers(post) }
         }
       }
     }
@@ -117,23 +122,34 @@ pub spec fn leave_no_hole(orders: [Order], drawn: Plan) -> Bool {
     every x: Int, y: Int {
       if fences_square(drawn, piece, x, y) and is_between_fences(drawn, x, y) {
         any order in orders {
-          order.height >= piece.high and any stretch in order.stretches {
-            stretch.covers(Post { runs_east: true, line: y, along: x })
-              or stretch.covers(Post { runs_east: false, line: x, along: y })
-          }
+          order.height >= piece.high
+            and order.fencing == piece.fencing
+            and any stretch in order.stretches {
+              stretch.covers(Post { fencing: piece.fencing, runs_east: true, line: y, along: x })
+                or stretch.covers(Post {
+                  fencing: piece.fencing,
+                  runs_east: false,
+                  line: x,
+                  along: y,
+                })
+            }
         }
       }
     }
   }
 }
 
-// No stretch goes where no fence of its height was drawn, or through a wall.
+// No stretch goes where no fence of its height and kind was drawn, or through a wall.
 pub spec fn are_all_drawn(orders: [Order], drawn: Plan) -> Bool {
   every order in orders {
     every stretch in order.stretches {
       every post: Post {
         if stretch.covers(post) {
-          any piece in drawn.pieces { needs(drawn, piece, post) and piece.high == order.height }
+          any piece in drawn.pieces {
+            needs(drawn, piece, post)
+              and piece.high == order.height
+              and piece.fencing == order.fencing
+          }
         }
       }
     }
@@ -151,7 +167,8 @@ fn panels_for(cm: Size, panel_width: PositiveCm) -> Size {
 // two of them.
 fn lines_of(piece: Piece) -> List<(Area, Bool)> {
   claim every post: Post {
-    has_post(piece, post) == any line in result { is_on(line, post) }
+    has_post(piece, post)
+      == (post.fencing == piece.fencing and any line in result { is_on(line, post) })
   }
 
   inside = piece.area()
@@ -169,13 +186,18 @@ fn lines_of(piece: Piece) -> List<(Area, Bool)> {
   }
 }
 
-fn posts_on(strip: Area, runs_east: Bool) -> List<Post> {
-  claim every post: Post { result.has(post) == is_on((strip, runs_east), post) }
+fn posts_on(strip: Area, runs_east: Bool, fencing: Fencing) -> List<Post> {
+  claim every post: Post {
+    result.has(post) == (post.fencing == fencing and is_on((strip, runs_east), post))
+  }
 
   squares = strip.squares()
-  posts = squares.map(((x, y)) => Post.at(x, y, runs_east))
+  posts = squares.map(((x, y)) => Post.at(x, y, runs_east, fencing))
   prove every post: Post {
-    posts.has(post) == (post.runs_east == runs_east and squares.has((post.x(), post.y())))
+    posts.has(post)
+      == (post.fencing == fencing
+        and post.runs_east == runs_east
+        and squares.has((post.x(), post.y())))
   }
 
   posts
@@ -220,7 +242,8 @@ fn posts_of(drawn: Plan, walls: [Area], piece: Piece) -> List<Post> {
   proved require are_walls_of(walls, drawn)
   claim every post: Post { result.has(post) == needs(drawn, piece, post) }
 
-  posts = lines_of(piece).flat_map(((strip, runs_east)) => posts_on(strip, runs_east))
+  posts =
+    lines_of(piece).flat_map(((strip, runs_east)) => posts_on(strip, runs_east, piece.fencing))
   prove every post: Post { posts.has(post) == has_post(piece, post) }
 
   var needed = List<Post>()
@@ -236,7 +259,8 @@ fn posts_of(drawn: Plan, walls: [Area], piece: Piece) -> List<Post> {
   needed
 }
 
-// The height of each square of fence. Where fences share a line the tallest does for all.
+// The height of each square of fence. Where fences of one kind share a line, the tallest does for
+// all.
 fn post_heights(drawn: Plan) -> Map<Post, Cm> {
   claim every piece in drawn.pieces { has_posts_of(result, drawn, piece) }
   claim are_all_needed(result, drawn)
@@ -263,22 +287,24 @@ fn post_heights(drawn: Plan) -> Map<Post, Cm> {
   heights
 }
 
-// One order for each height of fence, from the tallest down.
+// One order for each height and kind of fence, from the tallest down, and with bars first.
 pub fn panels_needed(drawn: Plan) -> List<Order> {
   claim are_enough(result, drawn)
   claim are_all_drawn(result, drawn)
   claim leave_no_hole(result, drawn)
 
   heights = post_heights(drawn)
-  var by_height = Map<Cm, List<Stretch>>()
+  var groups = Map<(Cm, Fencing), List<Stretch>>()
   for post, height in heights {
-    invariant every tall, stretches in by_height {
-      every stretch in stretches { is_whole(stretch, tall, heights, drawn.panel_width) }
+    invariant every group, stretches in groups {
+      every stretch in stretches {
+        stretch.first.fencing == group.1 and is_whole(stretch, group.0, heights, drawn.panel_width)
+      }
     }
 
     invariant every first, tall in heights {
       if not _rest.has(first) and begins_stretch(first, heights) {
-        by_height.get(tall) is some(stretches)
+        groups.get((tall, first.fencing)) is some(stretches)
           and any stretch in stretches { stretch.first == first }
       }
     }
@@ -294,13 +320,13 @@ pub fn panels_needed(drawn: Plan) -> List<Order> {
     }
 
     cm = squares * square_cm
-    by_height.get_or_insert(height, [])
+    groups.get_or_insert((height, post.fencing), [])
       .push(Stretch { first: post, cm, panels: panels_for(cm, drawn.panel_width) })
   }
 
-  orders = by_height
-    .map((height, stretches) => Order { height, stretches })
-    .sorted_by(order => -order.height)
+  orders = groups
+    .map((group, stretches) => Order { height: group.0, fencing: group.1, stretches })
+    .sorted_by(order => (-order.height, Int(order.fencing)))
   prove every post, height in heights {
     any order in orders {
       order.height == height and any stretch in order.stretches { stretch.covers(post) }

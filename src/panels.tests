@@ -1,5 +1,5 @@
 import random
-import ./helpers { piece, room_with }
+import ./helpers { piece, room_with, solid }
 import ./plan { Kind }
 
 // Each height, and how many 60 cm panels it takes.
@@ -58,6 +58,25 @@ test "a wall saves only the squares that it stands on, and nothing else saves an
   expect counts([fence, piece(:wall, (0, 0, 20, 20), 0, 0)]) == []
 }
 
+// Each length's kind and centimetres, as they're listed.
+fn lengths(pieces: [Piece]) -> List<Text> {
+  panels_needed(room_with(40, 40, pieces)).flat_map(order => {
+    order.stretches.map(stretch => "{order.fencing.name} {stretch.cm}")
+  })
+}
+
+test "a length ends where the kind changes, and a line that both share is bought in both" {
+  fence = piece(:fence, (0, 5, 3, 1), 0, 80)
+  expect lengths([solid(fence), Piece { ..fence, x: 3, width: 2 }]) == ["bars 20", "solid 30"]
+  expect lengths([solid(fence), Piece { ..fence, x: 1, width: 4 }]) == ["bars 40", "solid 30"]
+}
+
+test "a pen takes in its corner whichever kind lies beyond it" {
+  (pen, fence) = (piece(:pen, (0, 0, 18, 12), 0, 80), piece(:fence, (19, 12, 5, 1), 0, 80))
+  expect lengths([pen, solid(fence)]) == ["bars 120", "bars 190", "solid 50"]
+  expect lengths([solid(pen), fence]) == ["bars 50", "solid 120", "solid 190"]
+}
+
 // A small room that's crowded with pens, fences, walls and other things.
 fn fenced_plan(seed: u64) -> Plan {
   var rng = random.new(seed), drawn = room_with(9, 7, [])
@@ -79,6 +98,11 @@ fn fenced_plan(seed: u64) -> Plan {
     drawn.pieces.push(piece(kind, (x, y, width, depth), 0, 79 + rng.below(3)))
   }
 
+  // Half of the rooms have both kinds of fence.
+  if seed % 2 == 1 {
+    for edit part in drawn.pieces { part.fencing = Fencing.all[rng.below(2)] }
+  }
+
   drawn
 }
 
@@ -98,8 +122,8 @@ fn shows_fence(drawn: Plan, x: Int, y: Int) -> Bool {
   is_shown
 }
 
-// The height of the fence that a square needs in one direction, or 0.
-fn slow_height(drawn: Plan, x: Int, y: Int, runs_east: Bool) -> Int {
+// The height of one kind of fence that a square needs in one direction, or 0.
+fn slow_height(drawn: Plan, fencing: Fencing, x: Int, y: Int, runs_east: Bool) -> Int {
   var height = 0
   for part in drawn.pieces {
     is_in_columns = part.x <= x < part.x + part.width
@@ -118,17 +142,20 @@ fn slow_height(drawn: Plan, x: Int, y: Int, runs_east: Bool) -> Int {
       else => false
     }
 
-    if is_there { height = max(height, part.high) }
+    if is_there and part.fencing == fencing { height = max(height, part.high) }
   }
 
   height
 }
 
-// The height, length and panels of each stretch, found by reading along every row and column.
-fn slow_list(drawn: Plan) -> List<(Int, Int, Int)> {
+// The height, length and panels of each stretch of one kind, found by reading along every row and
+// column.
+fn slow_list(drawn: Plan, fencing: Fencing) -> List<(Int, Int, Int)> {
   (width, depth) = (drawn.room.width, drawn.room.depth)
-  rows = List.filled_by(depth, y => List.filled_by(width, x => slow_height(drawn, x, y, true)))
-  columns = List.filled_by(width, x => List.filled_by(depth, y => slow_height(drawn, x, y, false)))
+  rows =
+    List.filled_by(depth, y => List.filled_by(width, x => slow_height(drawn, fencing, x, y, true)))
+  columns =
+    List.filled_by(width, x => List.filled_by(depth, y => slow_height(drawn, fencing, x, y, false)))
   var stretches = List<(Int, Int, Int)>()
   for line in rows + columns {
     for same in line.chunks_by(height => height) {
@@ -142,11 +169,14 @@ fn slow_list(drawn: Plan) -> List<(Int, Int, Int)> {
 }
 
 test "random pens, fences and walls need just what reading along each row and column finds" {
+  fencing = each(Fencing.all)
   for seed in 0..3000 {
     drawn = fenced_plan(u64(seed))
     drawn.check()
-    orders = panels_needed(drawn)
-    expected = slow_list(drawn)
+    whole_list = panels_needed(drawn)
+    expect whole_list.map(order => -order.height).is_sorted()
+    orders = whole_list.filter(order => order.fencing == fencing)
+    expected = slow_list(drawn, fencing)
     expect orders
         .flat_map(order => {
           order.stretches.map(stretch => (Int(order.height), Int(stretch.cm), Int(stretch.panels)))

@@ -151,7 +151,8 @@ pub fn panel_dialog(study: Study) {
     }
 
     for order in study.orders {
-      panels = order.panels().with_noun("panel", "panels")
+      kind = order.fencing.adjective
+      panels = order.panels().with_noun("{kind} panel", "{kind} panels")
       ui.label(
         "{panels}, {study.plan.panel_width} cm wide and {order.height} cm high",
         style: heading,

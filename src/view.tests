@@ -30,7 +30,7 @@ test "the run and the panels are shown" {
   expect has_row(user.press(""), "without a jump", "180 cm")
     and has_row(user.press(""), "anywhere", "405 cm")
   screen = user.press("b")
-  expect screen.contains("6 panels, 60 cm wide and 80 cm high")
+  expect screen.contains("6 barred panels, 60 cm wide and 80 cm high")
   expect screen.contains("3 for a side of 140 cm, with 40 cm to spare")
   expect not user.press("⎋").contains("to spare")
 }
@@ -183,12 +183,12 @@ test "the count of panels covers every height, and the page keys reach the end o
   var user = Driver(Plan { ..room_with(60, 10, pens), panel_width: 35 })
   expect user.press("").contains("Fence panels: 48 ")
   screen = user.press("b")
-  expect screen.contains("8 panels, 35 cm wide and 55 cm high")
+  expect screen.contains("8 barred panels, 35 cm wide and 55 cm high")
     and not screen.contains("50 cm high")
   expect has_row(screen, "2 for a side of 40 cm", "with 30 cm to spare")
   expect screen.contains("2 for a side of 70 cm  ")
   user.session.send_keys("\x1b[6~")
-  expect user.press("").contains("8 panels, 35 cm wide and 50 cm high")
+  expect user.press("").contains("8 barred panels, 35 cm wide and 50 cm high")
 }
 
 fn fence_at_100() -> plan.Piece { piece(:fence, (10, 0, 1, 10), 0, 100) }
@@ -225,4 +225,13 @@ test "a tunnel has to reach through the fence and fit him, and opens no wall" {
 
   var just_through = divided_room([fence_at_100(), tunnel_at(4)])
   expect has_row(just_through.press(""), "Cable", "no jumps")
+}
+
+test "the list gives a fence and the board along its foot apart, and names each kind" {
+  var user =
+    divided_room([fence_at_100(), helpers.solid(plan.Piece { ..fence_at_100(), high: 30 })])
+  expect user.press("").contains("Fence panels: 4 ")
+  screen = user.press("b")
+  expect screen.contains("2 barred panels, 60 cm wide and 100 cm high")
+  expect screen.contains("2 solid panels, 60 cm wide and 30 cm high")
 }

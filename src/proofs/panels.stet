@@ -36,7 +36,7 @@ spec fn is_whole(stretch: Stretch, height: Int, heights: Map<Post, Cm>, panel_wi
     and stretch.cm % 10 == 0
     and (stretch.panels - 1) * panel_width < stretch.cm <= stretch.panels * panel_width
     and every post: Post {
-      if post.runs_east == stretch.first.runs_east and post.line == stretch.first.line {
+      if post == Post { ..stretch.first, along: post.along } {
         (if stretch.covers(post) { heights.get(post) == height })
           and if 10 * (post.along - stretch.first.along) == stretch.cm {
             heights.get(post) != height
@@ -83,8 +83,13 @@ proof fn enough_leave_no_hole(orders: [Order], drawn: Plan) {
   prove every piece in drawn.pieces {
     every x: Int, y: Int {
       if fences_square(drawn, piece, x, y) and is_between_fences(drawn, x, y) {
-        needs(drawn, piece, Post { runs_east: true, line: y, along: x })
-          or needs(drawn, piece, Post { runs_east: false, line: x, along: y })
+        needs(drawn, piece, Post { fencing: piece.fencing, runs_east: true, line: y, along: x })
+          or needs(drawn, piece, Post {
+            fencing: piece.fencing,
+            runs_east: false,
+            line: x,
+            along: y,
+          })
       }
     }
   }
