@@ -76,6 +76,17 @@ pub fn Area.within(self, other: Area) -> Area {
   }
 }
 
+// The squares of this area that are nearest to `other`: an edge's, a corner or those that they
+// share.
+pub fn Area.nearest_to(self, other: Area) -> Area {
+  Area {
+    left: min(max(@left, other.left), @right - 1),
+    top: min(max(@top, other.top), @bottom - 1),
+    right: max(min(@right, other.right), @left + 1),
+    bottom: max(min(@bottom, other.bottom), @top + 1),
+  }
+}
+
 // The rest of this area, in up to four parts, once a hole that it contains is cut out.
 pub fn Area.around(self, hole: Area) -> List<Area> {
   claim every part in result { part.has_size() }

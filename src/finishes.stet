@@ -1,14 +1,31 @@
 // How the rabbit gets at a hazard from a place where he rests. The spec functions are the rules,
 // and the rest finds the best finish that they allow.
-import ./plan { Piece }
-import ./world { Place, World }
+import ./area { Area, square_cm }
+import ./plan { Cm, Piece, Position }
+import ./world { Place, Solid, World }
+
+const nose_cm = 3
 
 // He stays as he is, stands up until the top of his head is at the height `head`, or leaps straight
 // up until his feet are at `peak`.
 pub type Pose = lie | stand(head: Int) | leap(peak: Int)
 
-// He gets at a hazard by touching it in some pose.
-pub data Finish { pose: Pose }
+// A stretch from a square of his body to one of a hazard's. `z` is the underside of his nose.
+pub data Nose { from_x: Position, from_y: Position, to_x: Position, to_y: Position, z: Cm }
+
+// He gets at a hazard in some pose, by touching it with his nose if he stretches, or else his body.
+pub data Finish { pose: Pose, nose: Nose? = none }
+
+pub fn Nose.squares(self) -> Int { (@to_x - @from_x).abs() + (@to_y - @from_y).abs() }
+
+// The squares that it passes, with both ends.
+fn Nose.way(self) -> Area {
+  Area.square(@from_x, @from_y).joined(Area.square(@to_x, @to_y))
+}
+
+pub fn Nose.meets(self, solid: Solid) -> Bool {
+  solid.low < @z + nose_cm and @z < solid.high and solid.area.overlaps(@way())
+}
 
 pub fn Pose.jumps(self) -> Int {
   if self is :leap(_) { 1 } else { 0 }
@@ -18,6 +35,7 @@ pub fn Finish.jumps(self) -> Int { @pose.jumps() }
 
 // Of two routes with equally few jumps, he takes the one whose finish has less of this.
 pub fn Finish.strain(self) -> Int {
+  if @nose is some(nose) { return 1 + nose.squares() }
   if @pose is :stand(_) { 1 } else { 0 }
 }
 
@@ -39,11 +57,33 @@ pub spec fn can_pose(space: World, place: Place, pose: Pose) -> Bool {
   }
 }
 
+pub spec fn is_clear(space: World, nose: Nose) -> Bool {
+  every solid in space.solids { solid.has_bars or not nose.meets(solid) }
+}
+
+fn is_straight_and_short(space: World, nose: Nose) -> Bool {
+  (nose.from_x == nose.to_x) != (nose.from_y == nose.to_y)
+    and nose.squares() * square_cm <= space.stretch_length
+}
+
+// Whether his nose gets the hazard, so long as he can raise his head to it.
+pub spec fn can_stretch(space: World, place: Place, nose: Nose, hazard: Piece) -> Bool {
+  space.footprint(place).has_square(nose.from_x, nose.from_y)
+    and hazard.area().has_square(nose.to_x, nose.to_y)
+    and is_straight_and_short(space, nose)
+    and place.z <= nose.z <= hazard.high
+    and hazard.low < nose.z + nose_cm
+    and is_clear(space, nose)
+}
+
 pub spec fn gets_at(space: World, place: Place, finish: Finish, hazard: Piece) -> Bool {
-  can_pose(space, place, finish.pose)
-    and space.footprint(place).overlaps(hazard.area())
-    and place.z <= hazard.high
-    and hazard.low < head_in(space, place, finish.pose)
+  head = head_in(space, place, finish.pose)
+  can_pose(space, place, finish.pose) and match finish.nose {
+    some(nose) => can_stretch(space, place, nose, hazard) and nose.z + nose_cm <= head
+    none => space.footprint(place).overlaps(hazard.area())
+      and place.z <= hazard.high
+      and hazard.low < head
+  }
 }
 
 // The easiest pose that gets the top of his head up to the height `head`.
@@ -65,6 +105,61 @@ fn pose_up_to(space: World, place: Place, head: Int) -> Pose? {
   none
 }
 
+// The nose at the lowest height where its way is clear, from its own up to `highest`.
+fn lowest_clear(space: World, first: Nose, highest: Cm) -> Nose? {
+  claim if result is some(nose) {
+    nose == Nose { ..first, z: nose.z } and first.z <= nose.z <= highest and is_clear(space, nose)
+  }
+
+  claim every z: Cm {
+    if first.z <= z <= highest and is_clear(space, Nose { ..first, z }) {
+      result is some(nose) and nose.z <= z
+    }
+  }
+
+  var z = first.z
+  while z <= highest {
+    // Whatever is in the way blocks every height up to its top, so none is skipped in error.
+    invariant every below in first.z..z { not is_clear(space, Nose { ..first, z: below }) }
+
+    nose = Nose { ..first, z }
+    obstacle =
+      space.solids.first_where(solid => not solid.has_bars and nose.meets(solid)) else return nose
+    z = obstacle.high
+  }
+
+  none
+}
+
+// From a square to the nearest of the hazard's, as low as would touch it from `place`.
+fn aimed_at(hazard: Piece, place: Place, x: Position, y: Position) -> Nose {
+  target = hazard.area().nearest_to(Area.square(x, y))
+  Nose {
+    from_x: x,
+    from_y: y,
+    to_x: target.left,
+    to_y: target.top,
+    z: max(place.z, hazard.low + 1 - nose_cm),
+  }
+}
+
+// A stretch from farther back on his body, or farther into the hazard, would only have more in its
+// way. Of the rest, the lowest needs the easiest pose.
+fn lowest_stretch(space: World, place: Place, hazard: Piece) -> Nose? {
+  var lowest: Nose? = none
+  front = space.footprint(place).nearest_to(hazard.area())
+  if not is_straight_and_short(space, aimed_at(hazard, place, front.left, front.top)) {
+    return none
+  }
+
+  for (x, y) in front.squares() {
+    nose = lowest_clear(space, aimed_at(hazard, place, x, y), hazard.high) else continue
+    if lowest is not some(known) or nose.z < known.z { lowest = nose }
+  }
+
+  lowest
+}
+
 pub fn finish_from(space: World, place: Place, hazard: Piece) -> Finish? {
   claim if result is some(finish) { gets_at(space, place, finish, hazard) }
   claim every finish: Finish {
@@ -73,6 +168,13 @@ pub fn finish_from(space: World, place: Place, hazard: Piece) -> Finish? {
     }
   }
 
-  if place.z > hazard.high or not space.footprint(place).overlaps(hazard.area()) { return none }
-  Finish { pose: try pose_up_to(space, place, hazard.low + 1) }
+  if place.z > hazard.high { return none }
+
+  // Right at a hazard, his body touches all that his nose could.
+  if space.footprint(place).overlaps(hazard.area()) {
+    return Finish { pose: try pose_up_to(space, place, hazard.low + 1) }
+  }
+
+  nose = try lowest_stretch(space, place, hazard)
+  Finish { pose: try pose_up_to(space, place, nose.z + nose_cm), nose }
 }

@@ -1,6 +1,6 @@
 import ./driver { Driver, has_row }
 import ./escapes
-import ./helpers { piece, usual_room, without_reach }
+import ./helpers { piece, solid, usual_room, without_reach }
 import ./plan { Cm, Plan }
 import ./story
 import ./survey { Survey }
@@ -45,7 +45,7 @@ test "he stands up only until something is over any part of him" {
   shelf = piece(:furniture, (0, 0, 19, 10), 30, 200)
   for (low, expected) in [(29, "no jumps"), (30, "safe")] {
     var drawn = usual_room([shelf, piece(:plant, (19, 4, 1, 1), Cm(low), 50)])
-    drawn.rabbit.smallest_gap = 11
+    (drawn.rabbit.smallest_gap, drawn.rabbit.stretch_length) = (11, 0)
     expect verdict(drawn) == expected
   }
 }
@@ -57,4 +57,108 @@ test "he stands up from a top, as far as the ceiling" {
     drawn.room.ceiling = 80
     expect verdict(drawn) == expected
   }
+}
+
+fn fence() -> Piece { piece(:fence, (10, 0, 1, 10), 0, 100) }
+fn cable_at(x: Position, height: Cm = 0) -> Piece { piece(:cable, (x, 4, 1, 1), height, height) }
+
+fn stretching(cm: plan.StretchCm, pieces: [Piece]) -> Plan {
+  var drawn = usual_room(pieces)
+  drawn.rabbit.stretch_length = cm
+  drawn
+}
+
+test "he stretches through bars, as far as he can and no farther" {
+  drawn = usual_room([fence(), cable_at(11)])
+  expect verdict(drawn) == "no jumps"
+  expect ending(drawn) == ["Stretches 20 cm through Fence to Cable"]
+  expect Survey.of(drawn).map(found => (found.home_run.cm, found.longest_run.cm)) == (137, 137)
+  expect verdict(stretching(19, [fence(), cable_at(11)])) == "safe"
+  expect verdict(usual_room([fence(), cable_at(12)])) == "safe"
+  expect verdict(stretching(30, [fence(), cable_at(12)])) == "no jumps"
+}
+
+test "his nose doesn't go through a solid fence or a wall" {
+  barrier = each(solid(fence()), Piece { ..fence(), kind: :wall })
+  expect verdict(stretching(each(20, 50), [barrier, cable_at(11)])) == "safe"
+}
+
+test "he stands up or leaps to stretch over a board, but doesn't stretch down behind it" {
+  fences = [fence(), solid(Piece { ..fence(), high: 30 })]
+  expect verdict(usual_room(fences + [cable_at(11)])) == "safe"
+  expect verdict(usual_room(fences + [piece(:plant, (11, 4, 1, 1), 0, 29)])) == "safe"
+
+  var drawn = usual_room(fences + [piece(:plant, (11, 4, 1, 1), 0, 50)])
+  drawn.rabbit.standing_height = each(40, 33)
+  expect verdict(drawn) == "no jumps"
+  expect ending(drawn, 2) == ["Stands up 33 cm", "Stretches 20 cm through Fence to Plant"]
+  drawn.rabbit.standing_height = 32
+  expect verdict(drawn) == "1 jump"
+  expect ending(drawn, 2) == ["Leaps 24 cm up", "Stretches 20 cm through Fence to Plant"]
+}
+
+test "he stretches under a bench if his nose fits, and no farther than he has to" {
+  bench = piece(:furniture, (10, 0, 10, 10), each(7, 3), 45)
+  for (x, cm) in [(10, 10), (11, 20)] {
+    expect verdict(usual_room([bench, cable_at(x)])) == "no jumps"
+    expect ending(usual_room([bench, cable_at(x)])) == ["Stretches {cm} cm to Cable"]
+  }
+
+  expect verdict(usual_room([bench, cable_at(12)])) == "safe"
+  expect verdict(usual_room([Piece { ..bench, low: 2 }, cable_at(each(10, 11, 12))])) == "safe"
+}
+
+fn plant_on_stand(height: Cm) -> Plan {
+  usual_room([
+    piece(:furniture, (10, 4, 2, 2), 0, height),
+    piece(:plant, (10, 4, 2, 2), height, height + 40),
+  ])
+}
+
+test "he gets a plant that fills its stand if his nose clears the top" {
+  expect [37, 38, 66, 67].map(height => verdict(plant_on_stand(height)))
+    == ["no jumps", "1 jump", "1 jump", "safe"]
+  expect ending(plant_on_stand(66), 2) == ["Leaps 60 cm up", "Stretches 10 cm to Plant"]
+
+  // A stretch would save no jump here.
+  expect ending(plant_on_stand(38)) == ["Chews Plant"]
+}
+
+test "he gets a cable on a sofa from the floor beside it, but not from under it" {
+  sofa = piece(:furniture, (10, 0, 10, 10), 12, 30)
+  expect verdict(usual_room([sofa, cable_at(11, 30)])) == "no jumps"
+  expect ending(usual_room([sofa, cable_at(11, 30)]), 2)
+    == ["Stands up 33 cm", "Stretches 20 cm to Cable"]
+  expect verdict(usual_room([sofa, cable_at(each(12, 15), 30)])) == "1 jump"
+
+  var drawn = usual_room([sofa, cable_at(15, 30)])
+  drawn.rabbit.jump_height = 0
+  expect verdict(drawn) == "safe"
+}
+
+test "his nose only gets into a hideout by its door" {
+  hideout = Piece { ..piece(:hideout, (17, 3, 3, 3), 20, 22), opening: :east }
+  expect verdict(stretching(each(20, 50), [hideout, cable_at(17)])) == "safe"
+  expect ending(usual_room([Piece { ..hideout, low: 3, opening: :west }, cable_at(17)]))
+    == ["Stretches 10 cm to Cable"]
+}
+
+test "he stretches along a tunnel that's too low for him, and names only the bars that he passes" {
+  tunnel = Piece { ..piece(:tunnel, (10, 4, 1, 1), 5, 7), opening: :east }
+  expect ending(usual_room([each(fence(), solid(fence())), tunnel, cable_at(11)]))
+    == ["Stretches 20 cm to Cable"]
+  expect ending(stretching(30, [piece(:pen, (0, 0, 9, 10), 0, 100), fence(), cable_at(11)]))
+    == ["Stretches 30 cm through Pen and Fence to Cable"]
+}
+
+test "he doesn't stretch diagonally" {
+  pen = piece(:pen, (0, 0, 5, 5), 0, 100)
+  expect verdict(stretching(50, [pen, piece(:cable, (6, 5, 1, 1), 0, 0)])) == "safe"
+  expect verdict(stretching(50, [pen, piece(:cable, (6, 4, 1, 1), 0, 0)])) == "no jumps"
+}
+
+test "a cable that's drawn among the bars is only called buried if his nose can't get it" {
+  expect ending(usual_room([fence(), cable_at(10)])) == ["Stretches 10 cm through Fence to Cable"]
+  expect verdict(stretching(9, [fence(), cable_at(10)])) == "buried?"
+  expect verdict(usual_room([solid(fence()), cable_at(10)])) == "buried?"
 }

@@ -1,6 +1,6 @@
 // Forms for typing in measurements. Everything is typed in centimetres.
 import ./area { square_cm }
-import ./plan { Fencing, Invalid, Kind, Plan, max_cm, max_squares, max_standing_cm }
+import ./plan { Fencing, Invalid, Kind, Plan, max_cm, max_squares, max_standing_cm, max_stretch_cm }
 import ./sketch
 
 // What a measurement sets. It's a multiple of `unit`, from `least` to `most` of those.
@@ -13,6 +13,7 @@ table Slot        | unit: Int | least: Int | most: Int {
   jump_length     | 1         | 0          | max_cm
   smallest_gap    | 1         | 1          | max_cm
   standing_height | 1         | 0          | max_standing_cm
+  stretch_length  | 1         | 0          | max_stretch_cm
   room_width      | square_cm | 1          | max_squares
   room_depth      | square_cm | 1          | max_squares
   ceiling         | 1         | 1          | max_cm
@@ -81,6 +82,7 @@ pub fn Form.for_rabbit(draft: Plan) -> Form {
     field(:jump_length, "How far he jumps", draft.rabbit.jump_length),
     field(:smallest_gap, "Smallest gap he fits", draft.rabbit.smallest_gap),
     field(:standing_height, "How tall he stands", draft.rabbit.standing_height),
+    field(:stretch_length, "How far he stretches", draft.rabbit.stretch_length),
   ]
   Form { title: "Rabbit", fields, draft }
 }
@@ -157,6 +159,7 @@ pub fn Form.filled_in(self) -> Plan {
       :jump_length => drawn.rabbit.jump_length = value
       :smallest_gap => drawn.rabbit.smallest_gap = value
       :standing_height => drawn.rabbit.standing_height = value
+      :stretch_length => drawn.rabbit.stretch_length = value
       :room_width => drawn.room.width = value
       :room_depth => drawn.room.depth = value
       :ceiling => drawn.room.ceiling = value

@@ -52,9 +52,10 @@ test "whatever abilities are typed in are the ones that are searched with and sh
   far: Cm,
   gap: PositiveCm,
   tall: plan.StandingCm,
+  stretch: plan.StretchCm,
 ) {
   var user = Driver(room_with(3, 3, []))
-  screen = user.press("a{high}↓{far}↓{gap}↓{tall}\r")
+  screen = user.press("a{high}↓{far}↓{gap}↓{tall}↓{stretch}\r")
   expect screen.contains("He jumps {high} cm high and {far} cm far, fits through {gap} cm")
   expect user.state.study.plan.rabbit == plan.Rabbit {
     x: 0,
@@ -63,6 +64,7 @@ test "whatever abilities are typed in are the ones that are searched with and sh
     jump_length: far,
     smallest_gap: gap,
     standing_height: tall,
+    stretch_length: stretch,
   }
 }
 
@@ -112,4 +114,20 @@ test "a fence is nothing but barred or solid, and no other piece is asked" {
     .contains("has to be bars or solid")
   expect user.state.study.plan.pieces.is_empty()
   expect not user.press("⎋{each("f", "h", "t", "w", "c", "l")}\r").contains("Bars or solid")
+}
+
+test "he stands up to 100 cm and stretches up to 50, and anything more is refused" {
+  var user = Driver(Plan.new())
+  screen = user.press("a")
+  expect has_row(screen, "How tall he stands", "40 cm")
+    and has_row(screen, "How far he stretches", "20 cm")
+  expect user.press("↑51\r").contains(`"How far he stretches" has to be`)
+  expect user.press("⎋a↑↑101\r").contains(`"How tall he stands" has to be`)
+  expect user.state.study.plan == Plan.new() and user.state.history.is_empty()
+
+  _ = user.press("⎋a↑↑100↓50\r")
+  expect user.state.study.plan.rabbit
+    == plan.Rabbit { ..Plan.new().rabbit, standing_height: 100, stretch_length: 50 }
+  _ = user.press("u")
+  expect user.state.study.plan == Plan.new()
 }

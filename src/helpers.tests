@@ -11,7 +11,7 @@ pub fn piece(kind: Kind, at: (Position, Position, Squares, Squares), low: Cm, hi
 pub fn solid(take fence: Piece) -> Piece { Piece { ..fence, fencing: :solid } }
 
 // The rabbit starts in the north-west corner. He jumps 50 cm high and 60 cm far, and fits through
-// 10 cm. He doesn't stand up.
+// 10 cm. He doesn't stand up or stretch.
 pub fn room_with(width: Squares, depth: Squares, pieces: [Piece]) -> Plan {
   Plan {
     room: Room { width, depth, ceiling: 250 },
@@ -22,6 +22,7 @@ pub fn room_with(width: Squares, depth: Squares, pieces: [Piece]) -> Plan {
       jump_length: 60,
       smallest_gap: 10,
       standing_height: 0,
+      stretch_length: 0,
     },
     panel_width: 60,
     pieces: copy pieces,
@@ -36,7 +37,7 @@ pub fn usual_room(pieces: [Piece]) -> Plan {
 
 // The plan with a rabbit who only gets what he touches as he lies or leaps.
 pub fn without_reach(drawn: Plan) -> Plan {
-  Plan { ..drawn, rabbit: Rabbit { ..drawn.rabbit, standing_height: 0 } }
+  Plan { ..drawn, rabbit: Rabbit { ..drawn.rabbit, standing_height: 0, stretch_length: 0 } }
 }
 
 // A small, crowded and valid plan, in which every height is a multiple of 5.
@@ -66,6 +67,7 @@ pub fn random_plan(seed: u64) -> Plan {
 
   for edit part in drawn.pieces { part.fencing = Fencing.all[rng.below(2)] }
   drawn.rabbit.standing_height = 5 * rng.below(8)
+  drawn.rabbit.stretch_length = rng.below(51)
   drawn
 }
 

@@ -3,7 +3,7 @@
 import ./plan { Plan }
 
 // x and y are in squares, and z in centimetres.
-data Block { x: (Int, Int), y: (Int, Int), z: (Int, Int), is_surface: Bool }
+data Block { x: (Int, Int), y: (Int, Int), z: (Int, Int), is_surface: Bool, has_bars: Bool = false }
 
 // x, y and z
 type Spot = (Int, Int, Int)
@@ -11,15 +11,16 @@ type Spot = (Int, Int, Int)
 pub type Model { drawn: Plan, blocks: List<Block>, size: Int, gap: Int }
 
 // What stands of a fence on one square. It's open up to the roof of any tunnel that's there.
-fn fence_on(drawn: Plan, x: Int, y: Int, height: Int) -> List<Block> {
+fn fence_on(drawn: Plan, x: Int, y: Int, fence: plan.Piece) -> List<Block> {
   var bottom = 0
   for piece in drawn.pieces {
     is_there = piece.x <= x < piece.x + piece.width and piece.y <= y < piece.y + piece.depth
     if piece.kind is :tunnel and is_there { bottom = max(bottom, piece.high) }
   }
 
-  if bottom >= height { return [] }
-  [Block { x: (x, x + 1), y: (y, y + 1), z: (bottom, height), is_surface: false }]
+  if bottom >= fence.high { return [] }
+  has_bars = fence.fencing is :bars
+  [Block { x: (x, x + 1), y: (y, y + 1), z: (bottom, fence.high), is_surface: false, has_bars }]
 }
 
 pub fn Model.new(drawn: Plan) -> Model {
@@ -39,13 +40,13 @@ pub fn Model.new(drawn: Plan) -> Model {
     match piece.kind {
       :furniture => blocks.push(body)
       :fence => for x in west..east {
-        for y in north..south { blocks.append(fence_on(drawn, x, y, piece.high)) }
+        for y in north..south { blocks.append(fence_on(drawn, x, y, piece)) }
       }
       :wall => blocks.push(Block { ..upright, z: (0, drawn.room.ceiling) })
       :pen => for x in west - 1..=east {
         for y in north - 1..=south {
           if x < west or x == east or y < north or y == south {
-            blocks.append(fence_on(drawn, x, y, piece.high))
+            blocks.append(fence_on(drawn, x, y, piece))
           }
         }
       }
@@ -153,8 +154,9 @@ pub fn Model.jumps(self) -> Map<Spot, Int> {
   jumps
 }
 
-// One way to get a hazard. They're ordered as he prefers them. Standing up needs reach.
-pub data Way { jumps: Int, needs_reach: Bool }
+// One way to get a hazard. They're ordered as he prefers them. Standing up and stretching need
+// reach.
+pub data Way { jumps: Int, needs_reach: Bool, stretch_cm: Int = 0 }
 
 pub Way is Ordered
 
@@ -172,6 +174,42 @@ fn Model.heads(self, spot: Spot) -> List<(Int, Int, Bool)> {
   heads
 }
 
+// Whether his nose gets from the middle of one square to the middle of another. It's followed in
+// half squares, so that it meets the sides of hideouts and tunnels too.
+fn Model.can_poke(self, x: Int, y: Int, dx: Int, dy: Int, squares: Int, z: Int) -> Bool {
+  for at in 0..=2 * squares {
+    for block in @blocks {
+      if not block.has_bars
+          and 2 * block.x.0 <= 2 * x + 1 + at * dx <= 2 * block.x.1
+          and 2 * block.y.0 <= 2 * y + 1 + at * dy <= 2 * block.y.1
+          and block.z.0 - 3 < z < block.z.1 {
+        return false
+      }
+    }
+  }
+
+  true
+}
+
+// The length, and the height of the top of his nose, of each stretch from a square to the target.
+fn Model.pokes(self, x: Int, y: Int, feet: Int, target: Block) -> List<(Int, Int)> {
+  var pokes = List<(Int, Int)>()
+  for (dx, dy) in [(0, -1), (1, 0), (0, 1), (-1, 0)] {
+    for squares in 1..=@drawn.rabbit.stretch_length / 10 {
+      if target.x.0 <= x + dx * squares < target.x.1
+          and target.y.0 <= y + dy * squares < target.y.1 {
+        for z in feet..=target.z.1 {
+          if target.z.0 < z + 3 and @can_poke(x, y, dx, dy, squares, z) {
+            pokes.push((10 * squares, z + 3))
+          }
+        }
+      }
+    }
+  }
+
+  pokes
+}
+
 pub fn Model.best_way(self, hazard: plan.Piece, jumps: Map<Spot, Int>) -> Way? {
   target = Block {
     x: (hazard.x, hazard.x + hazard.width),
@@ -182,10 +220,18 @@ pub fn Model.best_way(self, hazard: plan.Piece, jumps: Map<Spot, Int>) -> Way? {
 
   var ways = List<Way>()
   for (x, y, feet), count in jumps {
-    if not @is_over(target, x, y) { continue }
+    var pokes = List<(Int, Int)>()
+    for column in x..x + @size {
+      for row in y..y + @size { pokes.append(@pokes(column, row, feet, target)) }
+    }
+
     for (head, leaps, stands) in @heads((x, y, feet)) {
-      if hazard.low < head and feet <= hazard.high {
+      if @is_over(target, x, y) and hazard.low < head and feet <= hazard.high {
         ways.push(Way { jumps: count + leaps, needs_reach: stands })
+      }
+
+      if pokes.filter(poke => poke.1 <= head).min() is some((stretch_cm, _)) {
+        ways.push(Way { jumps: count + leaps, needs_reach: true, stretch_cm })
       }
     }
   }

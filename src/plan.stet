@@ -8,12 +8,14 @@ pub const max_squares = 300
 pub const max_cm = 500
 
 pub const max_standing_cm = 100
+pub const max_stretch_cm = 50
 
 pub type Position = Int where 0 <= it < max_squares
 pub type Squares = Int where 1 <= it <= max_squares
 pub type Cm = Int where 0 <= it <= max_cm
 pub type PositiveCm = Int where 1 <= it <= max_cm
 pub type StandingCm = Int where 0 <= it <= max_standing_cm
+pub type StretchCm = Int where 0 <= it <= max_stretch_cm
 
 pub data Room { width: Squares, depth: Squares, ceiling: PositiveCm }
 
@@ -24,6 +26,7 @@ pub data Rabbit {
   jump_length: Cm,
   smallest_gap: PositiveCm,
   standing_height: StandingCm = 40,
+  stretch_length: StretchCm = 20,
 }
 
 pub table Kind | title: Str  | is_hazard: Bool {

@@ -2,10 +2,10 @@
 // NOTES.md, and must use none of the program's code. So a slip in something that the search shares
 // with its own claims, such as `Area.overlaps`, makes the two disagree and fails a proof.
 import ./escapes { Finding, Route }
-import ./finishes { Finish, Pose }
+import ./finishes { Finish, Nose, Pose }
 import ./moves { Instant, Move }
 import ./plan { Piece, Plan }
-import ./shapes { Body, covers, has_fence_on, rabbit_squares }
+import ./shapes { Body, covers, has_bars, has_fence_on, rabbit_squares }
 import ./world { Place }
 
 // All the space that he takes up as his feet go straight up from `place` to the height `peak`.
@@ -105,12 +105,41 @@ pub spec fn may_pose(drawn: Plan, place: Place, pose: Pose) -> Bool {
   }
 }
 
+// All the space that his nose passes through, from his own square to the hazard's.
+pub spec fn stretching(nose: Nose) -> Body {
+  Body {
+    parts: 1,
+    west: min(nose.from_x, nose.to_x),
+    north: min(nose.from_y, nose.to_y),
+    east: max(nose.from_x, nose.to_x) + 1,
+    south: max(nose.from_y, nose.to_y) + 1,
+    feet: nose.z,
+    head: nose.z + 3,
+  }
+}
+
+// It goes from a square of `body` along one row, between his feet and his head, and through nothing
+// but bars.
+pub spec fn may_stretch(drawn: Plan, body: Body, nose: Nose) -> Bool {
+  way = stretching(nose)
+  (east_cm, south_cm) = (10 * (way.east - way.west - 1), 10 * (way.south - way.north - 1))
+  body.is_over_square(nose.from_x, nose.from_y)
+    and min(east_cm, south_cm) == 0
+    and 10 <= max(east_cm, south_cm) <= drawn.rabbit.stretch_length
+    and body.feet <= way.feet
+    and way.head <= body.head
+    and not any piece in drawn.pieces { not has_bars(piece) and way.hits(piece, drawn) }
+}
+
 // A hazard's heights are both part of it, so he touches a cable that lies at his feet.
 pub spec fn may_chew(drawn: Plan, place: Place, finish: Finish, hazard: Piece) -> Bool {
   body = posing(drawn, place, finish.pose)
-  may_pose(drawn, place, finish.pose)
-    and body.is_over_piece(hazard)
-    and body.is_level_with(hazard.low, hazard.high + 1)
+  may_pose(drawn, place, finish.pose) and match finish.nose {
+    some(nose) => may_stretch(drawn, body, nose)
+      and covers(hazard, nose.to_x, nose.to_y)
+      and stretching(nose).is_level_with(hazard.low, hazard.high + 1)
+    none => body.is_over_piece(hazard) and body.is_level_with(hazard.low, hazard.high + 1)
+  }
 }
 
 pub spec fn is_escape(drawn: Plan, start: Place, route: Route, hazard: Piece) -> Bool {

@@ -85,6 +85,11 @@ pub spec fn Body.hits(self, piece: Piece, drawn: Plan) -> Bool {
   }
 }
 
+// A piece stops his nose wherever it would stop his body, unless it has bars.
+pub spec fn has_bars(piece: Piece) -> Bool {
+  piece.kind is :pen | :fence and piece.fencing is :bars
+}
+
 pub spec fn Body.stands_on(self, piece: Piece) -> Bool {
   piece.kind is :furniture | :hideout | :tunnel and @feet == piece.high and @is_over_piece(piece)
 }

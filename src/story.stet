@@ -1,6 +1,7 @@
 // Places and routes, in words.
 import ./area { square_cm }
 import ./escapes { Route }
+import ./finishes { Nose }
 import ./moves { Move, sweeps_into }
 import ./plan { Piece }
 import ./world { Place, World }
@@ -71,6 +72,16 @@ fn jump_text(space: World, pieces: [Piece], move: Move, peak: Int) -> Text {
   "{text}onto {place_name(space, pieces, move.to)}: {sizes.join(", ")}"
 }
 
+fn stretch_text(space: World, pieces: [Piece], nose: Nose, hazard: Piece) -> Text {
+  var text = "Stretches {nose.squares() * square_cm} cm ", fences = List<Text>()
+  for solid in space.solids {
+    if nose.meets(solid) { fences.push_unique(pieces[solid.piece].name) }
+  }
+
+  if not fences.is_empty() { text.add("through {fences.join(" and ")} ") }
+  "{text}to {hazard.name}"
+}
+
 pub fn tell(space: World, pieces: [Piece], route: Route, hazard: Piece) -> List<Line> {
   start = route.path.first()?.from else route.end
   var lines: List<Line> = [
@@ -89,14 +100,18 @@ pub fn tell(space: World, pieces: [Piece], route: Route, hazard: Piece) -> List<
     }
   }
 
-  lines.push(match route.finish.pose {
-    :lie => Line { jump: none, text: "Chews {hazard.name}" }
-    :stand(head) => Line { jump: none, text: "Stands up {head - route.end.z} cm to {hazard.name}" }
-    :leap(peak) => Line {
-      jump: jumps + 1,
-      text: "Leaps {peak - route.end.z} cm up to {hazard.name}",
-    }
-  })
+  nose = route.finish.nose
+  goal: Text = if nose is none { " to {hazard.name}" } else { "" }
+  match route.finish.pose {
+    :lie => if nose is none { lines.push(Line { jump: none, text: "Chews {hazard.name}" }) }
+    :stand(head) => lines.push(Line { jump: none, text: "Stands up {head - route.end.z} cm{goal}" })
+    :leap(peak) =>
+      lines.push(Line { jump: jumps + 1, text: "Leaps {peak - route.end.z} cm up{goal}" })
+  }
+
+  if nose is some(stretch) {
+    lines.push(Line { jump: none, text: stretch_text(space, pieces, stretch, hazard) })
+  }
 
   lines
 }

@@ -20,7 +20,12 @@ test "a wide rabbit who's put on the floor beside a bookcase doesn't start on to
 }
 
 fn way_of(route: escapes.Route) -> Way {
-  Way { jumps: route.jumps(), needs_reach: route.finish.pose is :stand(_) }
+  stretch_cm = route.finish.nose.map(nose => 10 * nose.squares()) else 0
+  Way {
+    jumps: route.jumps(),
+    needs_reach: route.finish.pose is :stand(_) or stretch_cm > 0,
+    stretch_cm,
+  }
 }
 
 // Compares the survey of each of `count` plans with the slow model's, with his reach and without

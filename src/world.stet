@@ -2,11 +2,18 @@
 part proofs/world
 
 import ./area { Area, Side, square_cm }
-import ./plan { Cm, Piece, Plan, Position, PositiveCm, Squares, StandingCm }
-import ./shapes { Body, covers, has_fence_on, is_above_tunnels, rabbit_squares }
+import ./plan { Cm, Piece, Plan, Position, PositiveCm, Squares, StandingCm, StretchCm }
+import ./shapes { Body, covers, has_bars, has_fence_on, is_above_tunnels, rabbit_squares }
 
 // A block that fills `area` between two heights. `piece` is its position in the plan's list.
-pub data Solid { area: Area, low: Cm, high: Cm, can_stand_on: Bool, piece: Size }
+pub data Solid {
+  area: Area,
+  low: Cm,
+  high: Cm,
+  can_stand_on: Bool,
+  has_bars: Bool = false,
+  piece: Size,
+}
 
 // The rabbit's body is a box that just fits through his smallest gap. It's `body_height` tall, and
 // as many squares wide and long as it takes to cover that gap.
@@ -19,6 +26,7 @@ pub data World {
   jump_height: Cm,
   jump_length: Cm,
   standing_height: StandingCm,
+  stretch_length: StretchCm,
 }
 
 // The north-west square of his body, and the height of his feet. One square can have several
@@ -35,7 +43,8 @@ pub spec fn Solid.holds_up(self, body: Body) -> Bool {
     and body.is_over(@area.left, @area.top, @area.right, @area.bottom)
 }
 
-// The solids are in the way of just what the pieces are, and hold up just what they do.
+// The solids are in the way of just what the pieces are, with their bars or without them, and hold
+// up just what they do.
 pub spec fn have_same_shape(solids: [Solid], pieces: [Piece], drawn: Plan) -> Bool {
   (every solid in solids {
     solid.area.left <= solid.area.right and solid.area.top <= solid.area.bottom
@@ -44,6 +53,12 @@ pub spec fn have_same_shape(solids: [Solid], pieces: [Piece], drawn: Plan) -> Bo
       if body.has_size() {
         (any solid in solids { solid.is_hit_by(body) })
           == (any piece in pieces { body.hits(piece, drawn) })
+      }
+    })
+    and (every body: Body {
+      if body.has_size() {
+        (any solid in solids { not solid.has_bars and solid.is_hit_by(body) })
+          == (any piece in pieces { not has_bars(piece) and body.hits(piece, drawn) })
       }
     })
     and (every body: Body {
@@ -59,6 +74,7 @@ pub spec fn World.is_of(self, drawn: Plan) -> Bool {
     and @jump_height == drawn.rabbit.jump_height
     and @jump_length == drawn.rabbit.jump_length
     and @standing_height == drawn.rabbit.standing_height
+    and @stretch_length == drawn.rabbit.stretch_length
     and @body_height == drawn.rabbit.smallest_gap
     and @body_width == rabbit_squares(drawn)
     and have_same_shape(@solids, drawn.pieces, drawn)
@@ -79,6 +95,7 @@ pub fn World.of(drawn: Plan) -> World {
     jump_height: drawn.rabbit.jump_height,
     jump_length: drawn.rabbit.jump_length,
     standing_height: drawn.rabbit.standing_height,
+    stretch_length: drawn.rabbit.stretch_length,
   }
 }
 
@@ -108,8 +125,15 @@ fn fence_solids(fence: Piece, index: Size, pieces: [Piece]) -> List<Solid> {
   claim are_left_of(result, fence, pieces)
 
   strips = if fence.kind is :pen { ring_around(fence.area()) } else { [fence.area()] }
-  var parts =
-    strips.map(area => Solid { area, low: 0, high: fence.high, can_stand_on: false, piece: index })
+  var parts = strips.map(area => Solid {
+    area,
+    low: 0,
+    high: fence.high,
+    can_stand_on: false,
+    has_bars: fence.fencing is :bars,
+    piece: index,
+  })
+
   for at, piece in pieces {
     invariant are_left_of(parts, fence, pieces[..at])
 
@@ -123,7 +147,9 @@ fn all_opened_by(parts: [Solid], tunnel: Piece) -> List<Solid> {
   proved require every part in parts { part.area.has_size() }
   claim every part in result {
     part.area.has_size() and any whole in parts {
-      part.high == whole.high and part.can_stand_on == whole.can_stand_on
+      part.high == whole.high
+        and part.can_stand_on == whole.can_stand_on
+        and part.has_bars == whole.has_bars
     }
   }
 
@@ -141,7 +167,10 @@ fn all_opened_by(parts: [Solid], tunnel: Piece) -> List<Solid> {
 fn Solid.opened_by(self, tunnel: Piece) -> List<Solid> {
   proved require @area.has_size()
   claim every part in result {
-    part.area.has_size() and part.high == @high and part.can_stand_on == @can_stand_on
+    part.area.has_size()
+      and part.high == @high
+      and part.can_stand_on == @can_stand_on
+      and part.has_bars == @has_bars
   }
 
   claim every x: Int, y: Int, body: Body {

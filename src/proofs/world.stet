@@ -8,7 +8,10 @@ spec fn Solid.begins_below(self, x: Int, y: Int, body: Body) -> Bool {
 // Whether these are the parts of a pen or a fence that the tunnels among `pieces` leave standing.
 spec fn are_left_of(parts: [Solid], fence: Piece, pieces: [Piece]) -> Bool {
   (every part in parts {
-    part.area.has_size() and part.high == fence.high and not part.can_stand_on
+    part.area.has_size()
+      and part.high == fence.high
+      and not part.can_stand_on
+      and part.has_bars == has_bars(fence)
   })
     and every x: Int, y: Int, body: Body {
       (any part in parts { part.begins_below(x, y, body) })
