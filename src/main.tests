@@ -3,6 +3,7 @@ import sockets { FakeSignals }
 import system { FakeDisk, FakeEnv, FakeLog, FakeStdin, FakeStdout }
 import tasks
 import unix { FakeTerminal }
+import ./driver { Driver, has_row }
 
 with Env = FakeEnv { vars: Map(), arguments: ["room.json"] },
   Fs, Disk, FileInfo = FakeDisk.new(),
@@ -279,4 +280,38 @@ test "whichever step of a rescue fails, the plan is rescued or printed, and the 
     expect Stdout.out.contains(`"name": "Cable"`)
       and Log.lines.any(line => line.contains("printed above"))
   }
+}
+
+// What the program saved before he could stand or stretch, with less white space.
+const older_plan = """
+  \{"room": \{"width": 20, "depth": 10, "ceiling": 250},
+   "rabbit": \{"x": 1, "y": 1, "jump_height": 60, "jump_length": 90, "smallest_gap": 9},
+   "panel_width": 60,
+   "pieces": [
+     \{"name": "Fence", "kind": "fence", "x": 10, "y": 0, "width": 1, "depth": 10,
+      "low": 0, "high": 100, "opening": "south"},
+     \{"name": "Cable", "kind": "cable", "x": 11, "y": 4, "width": 1, "depth": 1,
+      "low": 0, "high": 0, "opening": "south"}]}
+  """
+
+fn reopened() -> Driver {
+  Driver(PlanFile.open("room.json").saved else panic("nothing was saved"))
+}
+
+test "an older plan opens with 40 and 20 cm and bars, and is only rewritten once it's changed" {
+  run_as_written()
+  Fs.files["room.json"] = copy older_plan.bytes
+  var user = reopened()
+  expect has_row(user.press(""), "Cable", "no jumps") and user.press("").contains("high, barred")
+  expect has_row(user.press("a"), "How tall he stands", "40 cm")
+  expect has_row(user.press(""), "How far he stretches", "20 cm")
+
+  Stdin.after(1s, "a\re\r")
+  Stdin.after(3s, "q")
+  expect main() == 0 and Fs.files.keys() == ["room.json"] and Fs.files["room.json"] == older_plan
+
+  Stdin.after(1s, "e\t\t\t\tsolid\rq")
+  expect main() == 0
+  user = reopened()
+  expect has_row(user.press(""), "Cable", "safe")
 }
