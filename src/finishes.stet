@@ -1,6 +1,6 @@
 // How the rabbit gets at a hazard from a place where he rests. The spec functions are the rules,
 // and the rest finds the best finish that they allow.
-import ./area { Area, square_cm }
+import ./area { Area, Side, square_cm }
 import ./plan { Cm, Piece, Position }
 import ./world { Place, Solid, World }
 
@@ -17,6 +17,14 @@ pub data Nose { from_x: Position, from_y: Position, to_x: Position, to_y: Positi
 pub data Finish { pose: Pose, nose: Nose? = none }
 
 pub fn Nose.squares(self) -> Int { (@to_x - @from_x).abs() + (@to_y - @from_y).abs() }
+
+pub fn Nose.side(self) -> Side {
+  if @to_x != @from_x {
+    return if @to_x > @from_x { :east } else { :west }
+  }
+
+  if @to_y > @from_y { :south } else { :north }
+}
 
 // The squares that it passes, with both ends.
 fn Nose.way(self) -> Area {

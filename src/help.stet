@@ -18,6 +18,7 @@ const rows: List<(Text, Text)> = [
   ("", ""),
   ("R", "where he starts"),
   ("● ○ * 1", "he walks, goes under something, is in the air, lands"),
+  ("▲ → ═", "he stands up, stretches; his nose as you watch him"),
   ("· :", "floor that he walks to (green), or jumps to (amber)"),
   ("░ ^ =", "furniture, hideout, tunnel (grey if he can't get on)"),
   ("# ▓ ~ ♣", "barred fence, solid fence, cable, plant"),

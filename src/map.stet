@@ -1,7 +1,7 @@
 // The room from above, with the chosen route on it.
 import extra/tui { Frame, Style }
 import ./app { App }
-import ./area { Area }
+import ./area { Area, Side }
 import ./plan { Piece }
 import ./runs { Run }
 import ./sheet { Cells, Look, Sheet, faint_color, look_of, piece_look, rabbit_color, route_color }
@@ -94,8 +94,7 @@ pub fn draw(state: App, columns: Size, rows: Size) -> Frame {
     }
   }
 
-  home = camera.cells(rabbit_square(state))
-  picture.mark(home.left, home.top, "R", Style { color: rabbit_color, bold: true })
+  draw_rabbit(edit picture, camera, state)
   if state.mode is :drawing(kind, anchor) {
     picture.fill(camera.cells(sketch.span(kind, anchor, state.cursor_square())), sketch_look)
   }
@@ -204,12 +203,23 @@ fn draw_name(edit picture: Sheet, camera: Camera, piece: Piece) {
   }
 }
 
+table nose_arrow(side: Side) -> Str {
+  :north => "↑"
+  :east  => "→"
+  :south => "↓"
+  :west  => "←"
+}
+
 fn draw_route(edit picture: Sheet, camera: Camera, state: App, found: Survey) {
   points = state.chosen_trail()
   style = Style { color: route_color, bold: true }
   for point in points {
-    cells = camera.cells(Area.square(point.place.x, point.place.y))
-    glyph = if point.is_in_air {
+    cells = camera.cells(Area.square(point.tip().x, point.tip().y))
+    glyph = if point.nose is some((_, side)) {
+      nose_arrow(side)
+    } else if point.head is not none {
+      "▲"
+    } else if point.is_in_air {
       "*"
     } else if found.space.roof_over(point.place) is none {
       "●"
@@ -226,6 +236,20 @@ fn draw_route(edit picture: Sheet, camera: Camera, state: App, found: Survey) {
       picture.mark(cells.left, cells.top, "{number}", Style { ..style, reverse: true })
     }
   }
+}
+
+// While he acts out a route, he stands up and stretches as far as he has got.
+fn draw_rabbit(edit picture: Sheet, camera: Camera, state: App) {
+  style = Style { color: rabbit_color, bold: true }
+  done = if state.replay is some(at) { state.chosen_trail()[..at + 1] } else { [] }
+  for point in done {
+    some((tip, side)) = point.nose else continue
+    cells = camera.cells(Area.square(tip.x, tip.y))
+    picture.mark(cells.left, cells.top, if side is :east | :west { "═" } else { "║" }, style)
+  }
+
+  home = camera.cells(rabbit_square(state))
+  picture.mark(home.left, home.top, if done.last()?.head is none { "R" } else { "▲" }, style)
 }
 
 fn draw_run(edit picture: Sheet, camera: Camera, run: Run) {

@@ -60,3 +60,24 @@ test "the map tells solid fences from barred ones, and g brings out a board at t
   expect picture(state, 22, 3)[1] == "█R···##  ▓▓  ▓▓  ▓▓[]█"
   expect picture(App { ..state, shows_floor: true }, 22, 3)[1] == "█R···▓▓  ▓▓  ▓▓  ▓▓[]█"
 }
+
+test "the map shows where he stands up and which way he stretches, and him doing it" {
+  var drawn =
+    room_with(7, 7, [piece(:pen, (2, 2, 3, 3), 0, 90), piece(:plant, (6, 3, 1, 1), 20, 30)])
+  drawn.rabbit = plan.Rabbit { ..Plan.new().rabbit, x: 3, y: 3 }
+  var state = App { ..App.new(drawn), x: 0, y: 0 }
+  expect picture(state, 16, 9)[4] == "█  ##··R·▲·→#→♣█"
+  expect [1, 2, 3, 4].map(at => picture(App { ..state, replay: at }, 16, 9)[4]) == [
+    "█  ##··●·R·→#→♣█",
+    "█  ##··●·▲·→#→♣█",
+    "█  ##··●·▲·═#→♣█",
+    "█  ##··●·▲·═#═♣█",
+  ]
+
+  for (x, y, arrow, nose) in [(3, 0, "↑", "║"), (3, 6, "↓", "║"), (0, 3, "←", "═")] {
+    (drawn.pieces[1].x, drawn.pieces[1].y) = (x, y)
+    state = App { ..App.new(drawn), x: 0, y: 0 }
+    expect picture(state, 16, 9)[y + 1].contains("{arrow}♣")
+    expect picture(App { ..state, replay: 4 }, 16, 9)[y + 1].contains("{nose}♣")
+  }
+}

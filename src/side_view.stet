@@ -1,6 +1,7 @@
 // The chosen route from the side, unrolled into a straight line, with all that he passes over and
 // under.
-import extra/tui { Frame, Style }
+import extra/tui { Color, Frame, Style }
+import ./area { Area }
 import ./plan { Piece }
 import ./sheet { Cells, Look, Sheet, faint_color, look_of, piece_look, rabbit_color, route_color }
 import ./trail { Point }
@@ -10,10 +11,15 @@ const axis_columns = 4
 const max_columns_per_point = 5
 
 // How `count` points and `cm` of height are spread over `columns` and `rows`. The floor is below
-// those rows.
-data Scale { count: Int, columns: Int, cm: Int, rows: Int }
+// those rows. At the last `reaching` of the points, he stands up or stretches.
+data Scale { count: Int, reaching: Int, columns: Int, cm: Int, rows: Int }
 
-fn Scale.column(self, point: Int) -> Int { axis_columns + point * @columns / @count }
+// However long the way there is, standing and stretching get two columns a point if there's room.
+fn Scale.column(self, point: Int) -> Int {
+  each_reach = min(max(@columns / @count, 2), @columns / (@reaching + 1))
+  (moving, moving_columns) = (@count - @reaching, @columns - @reaching * each_reach)
+  axis_columns + min(point, moving) * moving_columns / moving + max(point - moving, 0) * each_reach
+}
 
 // The row of something that rests at height `z`. Whatever it rests on ends in the row below.
 fn Scale.row(self, z: Int) -> Int { @rows - 1 - (z * @rows).ceil_div(@cm) }
@@ -27,8 +33,14 @@ fn Scale.cells(self, point: Int, low: Int, high: Int) -> Cells {
 
 // Solid fences come last, so that a board shows in front of bars.
 fn solids_at(space: World, pieces: [Piece], point: Point) -> List<Solid> {
+  ground = if point.nose is some((tip, _)) {
+    Area.square(tip.x, tip.y)
+  } else {
+    space.footprint(point.place)
+  }
+
   space.solids
-    .filter(solid => solid.area.overlaps(space.footprint(point.place)))
+    .filter(solid => solid.area.overlaps(ground))
     .sorted_by(solid => pieces[solid.piece].is_solid_fence())
 }
 
@@ -44,9 +56,10 @@ pub fn draw(
 ) -> Frame {
   var picture = Sheet.new(columns, rows)
   if columns <= axis_columns or rows < 4 { return picture.frame }
-  highest = points.map(point => point.place.z).max() else panic("a trail has a start")
+  highest = points.map(point => point.tip().z).max() else panic("a trail has a start")
   scale = Scale {
     count: points.size,
+    reaching: points.count(point => point.is_reaching()),
     columns: min(columns - axis_columns, points.size * max_columns_per_point),
     cm: max(highest, 60) * 5 / 4,
     rows: rows - 2,
@@ -54,15 +67,18 @@ pub fn draw(
 
   draw_axes(edit picture, scale, points)
   draw_solids(edit picture, scale, space, pieces, points)
-  draw_trail(edit picture, scale, points)
+  draw_trail(edit picture, scale, points[..points.size - scale.reaching])
+  draw_reach(edit picture, scale, points, ("│", "▲", "→"), route_color)
+  done = points[..rabbit + 1]
+  draw_reach(edit picture, scale, done, ("R", "R", "═"), rabbit_color)
   last = points.size - 1
   end = scale.cells(last, 0, 0)
-  row = scale.row(points[last].place.z)
+  row = scale.row(points[last].tip().z)
   picture.fill(
     Cells { left: end.right - 1, top: row, right: end.right, bottom: row + 1 },
     look_of(hazard.kind),
   )
-  picture.mark(scale.column(rabbit), scale.row(points[rabbit].place.z), "R", Style {
+  picture.mark(scale.column(body_at(done)), scale.row(points[rabbit].place.z), "R", Style {
     color: rabbit_color,
     bold: true,
   })
@@ -70,13 +86,13 @@ pub fn draw(
   picture.frame
 }
 
-// The sky, the floor, and each height that he stands at or jumps to.
+// The sky, the floor, and each height that he rests at, jumps to, stands up to or stretches at.
 fn draw_axes(edit picture: Sheet, scale: Scale, points: [Point]) {
   whole = Cells { left: axis_columns, top: 0, right: scale.column(points.size), bottom: scale.rows }
   picture.fill(whole, Look { glyph: " ", color: faint_color, background: :numbered(233) })
   picture.fill(Cells { ..whole, top: scale.rows, bottom: scale.rows + 1 }, look_of(:wall))
   for point in points {
-    picture.mark(0, scale.row(point.place.z), "{point.place.z}".pad_start(axis_columns - 1), Style {
+    picture.mark(0, scale.row(point.tip().z), "{point.tip().z}".pad_start(axis_columns - 1), Style {
       dim: true,
     })
   }
@@ -127,5 +143,33 @@ fn draw_trail(edit picture: Sheet, scale: Scale, points: [Point]) {
         reverse: true,
       })
     }
+  }
+}
+
+// The point where his body is once he has got to the last of them, since it stays as he stretches.
+fn body_at(points: [Point]) -> Size {
+  points.find_last_where(point => point.nose is none) else panic("a trail has a start")
+}
+
+// How he stands and stretches at the last of the points. `glyphs` are for his body, head and nose.
+fn draw_reach(
+  edit picture: Sheet,
+  scale: Scale,
+  points: [Point],
+  glyphs: (Str, Str, Str),
+  color: Color,
+) {
+  style = Style { color, bold: true }
+  point = points[points.size - 1]
+  (column, feet, tip) =
+    (scale.column(body_at(points)), scale.row(point.place.z), scale.row(point.tip().z))
+  for row in tip..feet { picture.mark(column, row, glyphs.0, style) }
+  if point.head is some(head) {
+    for row in scale.row(head)..=feet { picture.mark(column, row, glyphs.0, style) }
+    picture.mark(column, scale.row(head), glyphs.1, style)
+  }
+
+  if point.nose is not none {
+    for at in column + 1..scale.column(points.size) { picture.mark(at, tip, glyphs.2, style) }
   }
 }

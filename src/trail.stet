@@ -1,11 +1,29 @@
-// A route as a row of points, one for each square that he walks on or flies over.
+// A route as a row of points, one for each square that he walks on, flies over or stretches to, and
+// one for standing up.
+import ./area { Side }
 import ./escapes { Route }
 import ./finishes { Finish }
 import ./moves
 import ./world { Place }
 
-// `landing` is the number of the jump that ends at this point.
-pub data Point { place: Place, is_in_air: Bool = false, landing: Int? = none }
+pub data Point {
+  // Where his feet are.
+  place: Place,
+  is_in_air: Bool = false,
+  // The number of the jump that ends at this point.
+  landing: Int? = none,
+  // The height of the top of his head, if he's standing up.
+  head: Int? = none,
+  // Where his nose has got to and which way it's going, if he's stretching.
+  nose: (Place, Side)? = none,
+}
+
+pub fn Point.is_reaching(self) -> Bool { @head is not none or @nose is not none }
+
+// Where the part of him that leads is: his nose, the top of his head or else his feet.
+pub fn Point.tip(self) -> Place {
+  if @nose is some((tip, _)) { tip } else { Place { ..@place, z: @head else @place.z } }
+}
 
 // The nearest whole number to `part / whole` of the way from one number to another.
 fn between(from: Int, to: Int, part: Int, whole: Int) -> Int {
@@ -37,6 +55,15 @@ pub fn trail_of(route: Route) -> List<Point> {
       is_in_air: true,
       landing: jumps + 1,
     })
+  }
+
+  if route.finish.pose is :stand(head) { points.push(Point { place: route.end, head }) }
+  if route.finish.nose is some(nose) {
+    (posed, side) = (points[points.size - 1], nose.side())
+    for at in 1..=nose.squares() {
+      tip = Place { x: nose.from_x + at * side.dx, y: nose.from_y + at * side.dy, z: nose.z }
+      points.push(Point { ..posed, landing: none, nose: (tip, side) })
+    }
   }
 
   points

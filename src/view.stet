@@ -14,6 +14,7 @@ import ./story
 
 const sidebar_columns = 36
 const replay_interval = 90ms
+const reach_interval = 450ms
 const bold = Style { bold: true }
 const muted = Style { dim: true }
 const warning = Style { color: :red, bold: true }
@@ -27,7 +28,16 @@ pub fn show(edit state: App) {
     outcome is not :ignored
   })
 
-  if state.replay is not none and ui.every("replay", replay_interval) { state.advance_replay() }
+  // Standing and stretching take only a few points, so they're slowed down to be seen.
+  if state.replay is some(at) {
+    is_due = if state.chosen_trail()[at].is_reaching() {
+      ui.every("reach", reach_interval)
+    } else {
+      ui.every("replay", replay_interval)
+    }
+
+    if is_due { state.advance_replay() }
+  }
 
   title_bar(state)
   ui.with_size((_, rows) => ui.row(height: :fill, gap: 1, () => {

@@ -1,3 +1,4 @@
+import ./area
 import ./driver { Driver, has_row }
 import ./example
 import ./helpers { piece, room_with, uneven_plan }
@@ -148,6 +149,15 @@ test "in random rooms, the screen says of each hazard what the slow model does" 
       }) == numbers
 
       expect user.state.chosen_trail().filter_map(point => point.landing) == numbers
+
+      // A stretch gives its distance, and its trail ends on the hazard.
+      cm = slow.best_way(hazard, reached)?.stretch_cm else 0
+      expect rows.filter_map(row => (try row.strip_prefix("· Stretches ")).cut(' ').0.to_int())
+        == if cm > 0 { [cm] } else { [] }
+      if user.state.chosen_trail().last()?.nose is some((tip, _)) {
+        expect hazard.area().contains(area.Area.square(tip.x, tip.y))
+      }
+
       _ = user.press("\t")
     }
   }
