@@ -1,5 +1,7 @@
 // How the rabbit gets at a hazard from a place where he rests. The spec functions are the rules,
 // and the rest finds the best finish that they allow.
+part proofs/finishes
+
 import ./area { Area, Side, square_cm }
 import ./plan { Cm, Piece, Position }
 import ./world { Place, Solid, World }
@@ -151,17 +153,55 @@ fn aimed_at(hazard: Piece, place: Place, x: Position, y: Position) -> Nose {
   }
 }
 
+// The lowest stretch from one square of his body.
+fn stretch_from(space: World, place: Place, hazard: Piece, x: Position, y: Position) -> Nose? {
+  proved require space.footprint(place).has_square(x, y)
+  proved require not space.footprint(place).overlaps(hazard.area())
+  claim if result is some(nose) { can_stretch(space, place, nose, hazard) }
+  claim every other: Nose {
+    if can_stretch(space, place, other, hazard) and front_square(space, place, other) == (x, y) {
+      result is some(nose) and nose.z <= other.z
+    }
+  }
+
+  first = aimed_at(hazard, place, x, y)
+  if is_straight_and_short(space, first) { lowest_clear(space, first, hazard.high) } else { none }
+}
+
 // A stretch from farther back on his body, or farther into the hazard, would only have more in its
 // way. Of the rest, the lowest needs the easiest pose.
 fn lowest_stretch(space: World, place: Place, hazard: Piece) -> Nose? {
-  var lowest: Nose? = none
+  proved require not space.footprint(place).overlaps(hazard.area())
+  claim if result is some(nose) { can_stretch(space, place, nose, hazard) }
+  claim every other: Nose {
+    if can_stretch(space, place, other, hazard) { result is some(nose) and nose.z <= other.z }
+  }
+
   front = space.footprint(place).nearest_to(hazard.area())
+  prove every other: Nose {
+    if can_stretch(space, place, other, hazard) {
+      front.has_square(front_square(space, place, other).0, front_square(space, place, other).1)
+    }
+  }
+
+  // Most places are nowhere near, and every square in front is as far away as the first.
   if not is_straight_and_short(space, aimed_at(hazard, place, front.left, front.top)) {
     return none
   }
 
-  for (x, y) in front.squares() {
-    nose = lowest_clear(space, aimed_at(hazard, place, x, y), hazard.high) else continue
+  var lowest: Nose? = none
+  squares = front.squares()
+  for at, square in squares {
+    invariant if lowest is some(nose) { can_stretch(space, place, nose, hazard) }
+    invariant every other: Nose {
+      if can_stretch(space, place, other, hazard)
+          and squares[..at].has(front_square(space, place, other)) {
+        lowest is some(nose) and nose.z <= other.z
+      }
+    }
+
+    prove squares.has((square.0, square.1))
+    nose = stretch_from(space, place, hazard, square.0, square.1) else continue
     if lowest is not some(known) or nose.z < known.z { lowest = nose }
   }
 
