@@ -1,11 +1,12 @@
 // How the rabbit moves in the plan as it was drawn, for claims. It's written from README.md and
 // NOTES.md, and must use none of the program's code. So a slip in something that the search shares
 // with its own claims, such as `Area.overlaps`, makes the two disagree and fails a proof.
+import ./area { Side }
 import ./escapes { Finding, Route }
 import ./finishes { Finish, Nose, Pose }
 import ./moves { Instant, Move }
-import ./plan { Piece, Plan }
-import ./shapes { Body, covers, has_bars, has_fence_on, rabbit_squares }
+import ./plan { Piece, Plan, Rabbit }
+import ./shapes { Body, covers, has_bars, has_fence_on, is_open, rabbit_squares }
 import ./world { Place }
 
 // All the space that he takes up as his feet go straight up from `place` to the height `peak`.
@@ -235,6 +236,147 @@ pub proof fn no_chewing_through_sofa(
   require may_rest(drawn, place), is_at(drawn, place, sofa)
   require place.z < sofa.high <= hazard.low or hazard.high < sofa.high <= place.z
   claim not may_chew(drawn, place, finish, hazard)
+}
+
+// Whether all of a hazard is behind one side of a piece, and all of him is in front of that side or
+// the other way round.
+spec fn is_screened(drawn: Plan, place: Place, piece: Piece, side: Side, hazard: Piece) -> Bool {
+  body = rising(drawn, place, place.z)
+  (east, south) = (hazard.x + hazard.width, hazard.y + hazard.depth)
+  match side {
+    :west | :east => {
+      line = if side is :west { piece.x } else { piece.x + piece.width }
+      (body.east <= line <= hazard.x or east <= line <= body.west)
+        and piece.y <= hazard.y
+        and south <= piece.y + piece.depth
+    }
+    :north | :south => {
+      line = if side is :north { piece.y } else { piece.y + piece.depth }
+      (body.south <= line <= hazard.y or south <= line <= body.north)
+        and piece.x <= hazard.x
+        and east <= piece.x + piece.width
+    }
+  }
+}
+
+// He gets nothing that a wall, furniture, or a closed side of a hideout or a tunnel hides from him.
+pub proof fn no_chewing_through_a_side(
+  drawn: Plan,
+  place: Place,
+  finish: Finish,
+  piece: Piece,
+  side: Side,
+  hazard: Piece,
+) {
+  require drawn.pieces.has(piece),
+    may_rest(drawn, place),
+    is_screened(drawn, place, piece, side, hazard)
+  require match piece.kind {
+    :wall => true
+    :furniture => piece.low <= hazard.low and hazard.high < piece.high and hazard.low <= hazard.high
+    :hideout | :tunnel => not is_open(piece, side) and hazard.high < piece.high
+    else => false
+  }
+
+  claim not may_chew(drawn, place, finish, hazard)
+}
+
+// Nor anything that's lower than a solid fence and behind it, unless a tunnel goes through.
+pub proof fn no_chewing_through_a_solid_fence(
+  drawn: Plan,
+  place: Place,
+  finish: Finish,
+  fence: Piece,
+  side: Side,
+  hazard: Piece,
+) {
+  require drawn.pieces.has(fence), fence.fencing is :solid, hazard.high < fence.high
+  require may_rest(drawn, place), is_screened(drawn, place, fence, side, hazard)
+  require every x: Int, y: Int {
+    not (has_fence_on(fence, x, y)
+      and any tunnel in drawn.pieces { tunnel.kind is :tunnel and covers(tunnel, x, y) })
+  }
+
+  require fence.kind is :fence | :pen
+  claim not may_chew(drawn, place, finish, hazard)
+
+  // A nose that crosses that side passes this square, which is outside a pen and inside a fence.
+  if finish.nose is some(nose) {
+    spec out = if fence.kind is :pen { 1 } else { 0 }
+    spec x = match side {
+      :west => fence.x - out
+      :east => fence.x + fence.width - 1 + out
+      else => nose.to_x
+    }
+
+    spec y = match side {
+      :north => fence.y - out
+      :south => fence.y + fence.depth - 1 + out
+      else => nose.to_y
+    }
+
+    prove if may_chew(drawn, place, finish, hazard) {
+      has_fence_on(fence, x, y) and stretching(nose).is_over_square(x, y)
+    }
+  }
+}
+
+// Whether two plans differ only in that he stands as tall and stretches as far in the second, or
+// more.
+spec fn has_more_reach(drawn: Plan, abler: Plan) -> Bool {
+  Rabbit { standing_height, stretch_length, .. } = abler.rabbit
+  abler == Plan { ..drawn, rabbit: Rabbit { ..drawn.rabbit, standing_height, stretch_length } }
+    and drawn.rabbit.standing_height <= standing_height
+    and drawn.rabbit.stretch_length <= stretch_length
+}
+
+proof fn same_moves(drawn: Plan, abler: Plan, move: Move) {
+  require has_more_reach(drawn, abler)
+  claim may_move(drawn, move) == may_move(abler, move)
+
+  prove every body: Body { hits_nothing(drawn, body) == hits_nothing(abler, body) }
+}
+
+// Standing and stretching don't change where he starts or where he can go.
+pub proof fn reach_moves_him_nowhere(
+  drawn: Plan,
+  abler: Plan,
+  start: Place,
+  path: [Move],
+  end: Place,
+) {
+  require has_more_reach(drawn, abler)
+  claim may_start(drawn, start) == may_start(abler, start)
+  claim may_take(drawn, start, path, end) == may_take(abler, start, path, end)
+
+  prove every move in path { may_move(drawn, move) == may_move(abler, move) } by {
+    same_moves(drawn, abler, move)
+  }
+}
+
+// Standing taller or stretching farther never makes a hazard safe, or adds a jump.
+pub proof fn more_reach_is_never_safer(
+  drawn: Plan,
+  abler: Plan,
+  start: Place,
+  route: Route,
+  answer: Route?,
+  hazard: Piece,
+) {
+  require has_more_reach(drawn, abler), is_escape(drawn, start, route, hazard)
+  require is_right_answer(abler, start, answer, hazard)
+  claim answer is some(found) and jumps_on(found) <= jumps_on(route)
+
+  reach_moves_him_nowhere(drawn, abler, start, route.path, route.end)
+  prove may_chew(abler, route.end, route.finish, hazard)
+  prove is_escape(abler, start, route, hazard)
+}
+
+// With both at 0, he only gets what he touches as he lies or leaps.
+pub proof fn no_reach_at_zero(drawn: Plan, place: Place, finish: Finish, hazard: Piece) {
+  require drawn.rabbit.standing_height == 0, drawn.rabbit.stretch_length == 0
+  require may_chew(drawn, place, finish, hazard)
+  claim finish.nose is none and finish.pose is not :stand(_)
 }
 
 // No move leaves him higher than he jumps from where he was.

@@ -55,7 +55,7 @@ pub spec fn is_above_tunnels(pieces: [Piece], x: Int, y: Int, z: Int) -> Bool {
   }
 }
 
-spec fn is_open(shelter: Piece, side: Side) -> Bool {
+pub spec fn is_open(shelter: Piece, side: Side) -> Bool {
   if shelter.kind is :hideout { return side == shelter.opening }
   (side is :north | :south) == (shelter.opening is :north | :south)
 }
