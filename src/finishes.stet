@@ -184,11 +184,6 @@ fn lowest_stretch(space: World, place: Place, hazard: Piece) -> Nose? {
     }
   }
 
-  // Most places are nowhere near, and every square in front is as far away as the first.
-  if not is_straight_and_short(space, aimed_at(hazard, place, front.left, front.top)) {
-    return none
-  }
-
   var lowest: Nose? = none
   squares = front.squares()
   for at, square in squares {
@@ -208,6 +203,13 @@ fn lowest_stretch(space: World, place: Place, hazard: Piece) -> Nose? {
   lowest
 }
 
+// This only saves time, since most places are nowhere near a hazard.
+fn is_near(space: World, place: Place, hazard: Piece) -> Bool {
+  range = space.stretch_length / square_cm
+  hazard.x - space.body_width - range < place.x < hazard.x + hazard.width + range
+    and hazard.y - space.body_width - range < place.y < hazard.y + hazard.depth + range
+}
+
 pub fn finish_from(space: World, place: Place, hazard: Piece) -> Finish? {
   claim if result is some(finish) { gets_at(space, place, finish, hazard) }
   claim every finish: Finish {
@@ -216,7 +218,7 @@ pub fn finish_from(space: World, place: Place, hazard: Piece) -> Finish? {
     }
   }
 
-  if place.z > hazard.high { return none }
+  if place.z > hazard.high or not is_near(space, place, hazard) { return none }
 
   // Right at a hazard, his body touches all that his nose could.
   if space.footprint(place).overlaps(hazard.area()) {
