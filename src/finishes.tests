@@ -162,3 +162,13 @@ test "a cable that's drawn among the bars is only called buried if his nose can'
   expect verdict(stretching(9, [fence(), cable_at(10)])) == "buried?"
   expect verdict(usual_room([solid(fence()), cable_at(10)])) == "buried?"
 }
+
+test "a rabbit who's lower than his nose has to stand up or leap to stretch" {
+  var drawn = usual_room([fence(), cable_at(11)])
+  (drawn.rabbit.smallest_gap, drawn.rabbit.standing_height) = (2, 3)
+  expect ending(drawn, 2) == ["Stands up 3 cm", "Stretches 20 cm through Fence to Cable"]
+  drawn.rabbit.standing_height = 2
+  expect verdict(drawn) == "1 jump"
+  drawn.rabbit.jump_height = 0
+  expect verdict(drawn) == "safe"
+}

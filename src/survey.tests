@@ -1,3 +1,4 @@
+import random
 import ./escapes
 import ./helpers { piece, random_plan, room_with, uneven_plan, without_reach }
 import ./model { Model, Way }
@@ -98,6 +99,54 @@ test "so do rooms in which most pieces are tunnels, fences and pens" {
 
     drawn
   })
+}
+
+test "so do rooms with low furniture, a fence across them and many small hazards" {
+  set_time_limit(120s)
+  var finishes = Set<(Text, Bool)>()
+  rooms = List.filled_by(400, seed => fenced_off(u64(seed)))
+  expect_same_as_model(rooms.size, 2, seed => rooms[Int(seed)])
+
+  // He has to get hazards in each pose, both with a stretch and without one.
+  for drawn in rooms {
+    found = Survey.of(drawn) else continue
+    for route in found.findings.filter_map(finding => finding.route) {
+      pose: Text = match route.finish.pose {
+        :lie => "lie"
+        :stand(_) => "stand"
+        :leap(_) => "leap"
+      }
+
+      finishes.add((pose, route.finish.nose is none))
+    }
+  }
+
+  expect finishes.size == 6
+}
+
+// A random room with a tall fence across it, gaps about as high as his nose, and a rabbit who fits
+// through anything from 1 to 25 cm.
+fn fenced_off(seed: u64) -> Plan {
+  var rng = random.new(seed + 1), drawn = uneven_plan(seed)
+  drawn.rabbit.smallest_gap = 1 + rng.below(25)
+  drawn.pieces.truncate(4)
+  for edit part in drawn.pieces {
+    if part.low < 15 and not part.kind.is_hazard { part.low = min(rng.below(6), part.high - 1) }
+  }
+
+  drawn.pieces.push(
+    if seed % 2 == 0 {
+      piece(:fence, (4, 0, 1, 6), 0, 65)
+    } else {
+      piece(:fence, (0, 3, 8, 1), 0, 65)
+    }
+  )
+  for _ in 0..8 {
+    low = max(rng.below(70) - 20, 0)
+    drawn.pieces.push(piece(:cable, (rng.below(8), rng.below(6), 1, 1), low, low + rng.below(10)))
+  }
+
+  drawn
 }
 
 // His longest run at home, and anywhere.
