@@ -1,8 +1,9 @@
 # Rabbit-Proof Room Plan
 
 Draw a room on the terminal, with its pens, furniture and hideouts. Say how high and far your rabbit
-jumps and how small a gap he fits through, and see the chain of hops by which he could reach each
-cable or houseplant. It also measures his longest straight run and lists the fence panels you need.
+jumps, how small a gap he fits through, how tall he stands and how far he stretches, and see the
+chain of hops by which he could reach each cable or houseplant. It also measures his longest straight
+run and lists the fence panels you need, barred and solid apart.
 
 ```
 ██████████████████████████████████████████  Lamp cable                  2 jumps
@@ -28,7 +29,7 @@ cursor on the hideout, press `m`, and move it away from the fence until everythi
 | Keys | What they do |
 |-|-|
 | Arrows | Move the cursor 10 cm, or 50 cm with Shift |
-| `f` `h` `t` `p` `n` `w` `c` `l` | Draw furniture, a hideout, a tunnel, a pen, a fence, a wall, a cable or a plant. Go to its other corner, press Enter, and type its heights |
+| `f` `h` `t` `p` `n` `w` `c` `l` | Draw furniture, a hideout, a tunnel, a pen, a fence, a wall, a cable or a plant. Go to its other corner, press Enter, and type its heights. A pen or a fence has bars (`#`) unless you make it solid (`▓`) |
 | `e` `m` `o` `x` | Edit, move, turn or delete the piece at the cursor. Space picks the next piece there |
 | `r` `a` `s` | Put the rabbit at the cursor; enter his abilities; enter the room's size and the panels' width |
 | Tab, `v` `j` | Next hazard; its route from the side; watch it. Page Up and Page Down scroll a long route |
@@ -44,9 +45,21 @@ cursor on the hideout, press `m`, and move it away from the fence until everythi
   everything on the way. He can use his full height and length at once, and drop from any height.
 - On the squares that a tunnel covers, a fence or a pen's side is open from the floor up to the
   tunnel's roof. It needs the same panels. A wall blocks a tunnel, and a hideout opens nothing.
-- He reaches a hazard by touching it where he stands, or by leaping straight up, which is one jump.
 
-"Safe" means safe from those moves. He doesn't dig, climb, push things or chew through bars here.
+## How he gets a cable or a plant
+- He gets one that he touches as he lies, stands up or leaps straight up. A leap is one jump, and
+  goes no higher for his being able to stand.
+- Wherever he rests, he can raise the top of his head to his standing height above his feet, or until
+  it meets the ceiling or anything over any part of him.
+- From any square of his body he can stretch his nose north, east, south or west, level, along one
+  row of squares. The next square is 10 cm away. His nose is 3 cm high, and stays between his feet
+  and the top of his head as he lies, stands up or leaps.
+- His nose needs a clear way, up to and including the hazard's square. It passes through bars, and
+  nothing else. In every other way, a barred fence stops him just as a solid one does.
+- Standing up and stretching cost no jump, and don't change where he can go. A route only uses them
+  if that saves a jump, or if there's no other way.
+
+"Safe" means safe from all of that. He doesn't dig, climb, push things or chew through bars here.
 
 ## Cables and plants fall
 One *rests* if the floor or something solid is right under its lowest point, on any of its squares.
@@ -72,6 +85,7 @@ deleted or replaced is left that way.
 - His body is square. If he fits 12 cm, he's 20 cm wide, and a diagonal gap of 14 cm stops him.
 - A jump's length is measured from take-off square to landing square. If he's one square wide and
   jumps 90 cm, he doesn't cross a gap of 90 cm.
+- He doesn't stretch diagonally, downwards or round corners.
 - He gets nothing by flying past it, not even a cable that he flies through.
 - A fence is 10 cm thick. Real panels are thinner, so they can leave 10 cm where they meet a wall,
   furniture or another fence from the side.
@@ -86,21 +100,26 @@ deleted or replaced is left that way.
 Proved for every plan, in terms of the pieces and abilities that it holds. The rules are written out
 in src/shapes.stet and src/rules.stet, which use none of the program's code.
 - Every route is an unbroken chain of the moves above, within his abilities, from the lowest place
-  on his square to the hazard. At no instant is any part of him inside a piece.
+  on his square, and ends in one of the ways of getting the hazard. At no instant is any part of him
+  inside a piece, except for his nose between bars.
 - Each cable and plant is listed exactly once. No route to it has fewer jumps than the one that's
-  found, and if none is found, there is none. Hazards go without a verdict only if he doesn't fit
-  where he starts.
+  found, even by standing up or stretching, and if none is found, there is none. Hazards go without a
+  verdict only if he doesn't fit where he starts.
+- He gets nothing that's hidden from him by a wall, furniture, a closed side of a hideout or a
+  tunnel, or a solid fence with no tunnel through it.
+- Standing taller or stretching farther never makes a hazard safe or adds a jump, and doesn't change
+  where he can go. With both at 0, he only gets what he touches as he lies or leaps.
 - The words that are made for a hazard give its route's jumps, counting a last leap. They're "safe"
   or "buried?" only if it has no route.
 - The search misses no place that he can get to, and never counts more jumps to one than it takes.
 - From under a sofa he can't get at what's on it, nor from its seat at what's under it. No single
   move takes him between the two.
-- No fence is in his way inside a tunnel, and a fence stops him everywhere else: beside the tunnel,
-  and above its roof.
-- Every square of fence that's in the room and not on a wall is in a listed length that's tall
-  enough, and no length goes where no fence of its height was drawn. Each length's panels cover it,
-  and one fewer wouldn't. A pen's corner is only counted if there's more fence straight beyond it,
-  so no square between two squares of fence is left out.
+- No fence is in his way inside a tunnel, and a fence stops his body everywhere else: beside the
+  tunnel, and above its roof.
+- Every square of fence that's in the room and not on a wall is in a listed length that's of its
+  kind and tall enough, and no length goes where no fence of its height and kind was drawn. Each
+  length's panels cover it, and one fewer wouldn't. A pen's corner is only counted if there's more
+  fence straight beyond it, so no square between two squares of fence is left out.
 - Which hazards rest is worked out rightly. One that's let fall goes straight down to the first
   height where it rests, and nothing else changes. That each edit lets the right ones fall is only
   tested.
@@ -121,8 +140,10 @@ Checked as it runs:
 
 Only tested:
 - The longest runs, and that a place isn't said to take fewer jumps than it does. These and all the
-  findings are compared with a separate slow model on 4,000 random rooms, most of them measured to
-  the centimetre.
+  findings are compared with a separate slow model on 4,400 random rooms, most of them measured to
+  the centimetre, and each both with his reach and without it.
+- Which of the routes with the fewest jumps is shown. In those rooms, he only stands up or stretches
+  if it saves a jump, and his stretch is the shortest that the model finds.
 - The screen: putting each verdict beside its hazard, choosing between "safe" and "buried?", the
   route's words and numbers, and the pictures. The verdicts and numbers are compared with the model.
 - That no length of fence is bought twice, that lengths which continue each other share panels, and
@@ -130,7 +151,7 @@ Only tested:
 - Which hazards fall after each kind of edit, and the words about mid-air. Both are compared with
   the model, the first on 1,200 random changes.
 - That what's typed goes into the plan, that a tunnel opens at its ends, editing, undo, and that a
-  saved plan reads back.
+  saved plan reads back, as does one from before he could stand or stretch.
 - Saving through a power cut or a failure at each step, with several copies at once, and when the
   program is stopped. Rescuing, after each way of losing the file and each way of ending.
 - That the search ends, and its speed. After a change, the largest room (30 by 30 m) takes about a
