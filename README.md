@@ -105,8 +105,8 @@ in src/shapes.stet and src/rules.stet, which use none of the program's code.
 - Each cable and plant is listed exactly once. No route to it has fewer jumps than the one that's
   found, even by standing up or stretching, and if none is found, there is none. Hazards go without a
   verdict only if he doesn't fit where he starts.
-- He gets nothing that's hidden from him by a wall, furniture, a closed side of a hideout or a
-  tunnel, or a solid fence with no tunnel through it.
+- He gets nothing that's wholly hidden from him behind a wall, a piece of furniture, a closed side
+  of a hideout or a tunnel, or a solid fence with no tunnel through it.
 - Standing taller or stretching farther never makes a hazard safe or adds a jump, and doesn't change
   where he can go. With both at 0, he only gets what he touches as he lies or leaps.
 - The words that are made for a hazard give its route's jumps, counting a last leap. They're "safe"

@@ -178,6 +178,8 @@ fn lowest_stretch(space: World, place: Place, hazard: Piece) -> Nose? {
   }
 
   front = space.footprint(place).nearest_to(hazard.area())
+
+  // Every stretch leaves his body by one of these squares.
   prove every other: Nose {
     if can_stretch(space, place, other, hazard) {
       front.has_square(front_square(space, place, other).0, front_square(space, place, other).1)

@@ -368,8 +368,6 @@ pub proof fn more_reach_is_never_safer(
   claim answer is some(found) and jumps_on(found) <= jumps_on(route)
 
   reach_moves_him_nowhere(drawn, abler, start, route.path, route.end)
-  prove may_chew(abler, route.end, route.finish, hazard)
-  prove is_escape(abler, start, route, hazard)
 }
 
 // With both at 0, he only gets what he touches as he lies or leaps.
