@@ -31,8 +31,8 @@
 - If he's wider than a square, his position is his north-west square. Once he has started, any part
   of him on a top holds him up.
 - Among routes with equally few jumps, he prefers one with no standing up and no stretch, then one
-  with no stretch, then the shortest stretch, and then short walks and short jumps. He stands or
-  leaps no higher than he has to.
+  with no stretch, then the shortest stretch, and then short walks and short jumps. From where he
+  ends up, he stands or leaps no higher than he has to.
 - A hazard is no obstacle. One that's wholly inside solid pieces, be it one or several, is marked
   "buried?" in place of "safe". Bars count as solid for that, though his nose may get one that's
   drawn among them.

@@ -2,8 +2,8 @@
 
 Draw a room on the terminal, with its pens, furniture and hideouts. Say how high and far your rabbit
 jumps, how small a gap he fits through, how tall he stands and how far he stretches, and see the
-chain of hops by which he could reach each cable or houseplant. It also measures his longest straight
-run and lists the fence panels you need, barred and solid apart.
+chain of hops by which he could reach each cable or houseplant. It also measures his longest
+straight run and lists the fence panels you need, barred and solid apart.
 
 ```
 ██████████████████████████████████████████  Lamp cable                  2 jumps
@@ -49,8 +49,8 @@ cursor on the hideout, press `m`, and move it away from the fence until everythi
 ## How he gets a cable or a plant
 - He gets one that he touches as he lies, stands up or leaps straight up. A leap is one jump, and
   goes no higher for his being able to stand.
-- Wherever he rests, he can raise the top of his head to his standing height above his feet, or until
-  it meets the ceiling or anything over any part of him.
+- Wherever he rests, he can raise the top of his head to his standing height above his feet, or
+  until it meets the ceiling or anything over any part of him.
 - From any square of his body he can stretch his nose north, east, south or west, level, along one
   row of squares. The next square is 10 cm away. His nose is 3 cm high, and stays between his feet
   and the top of his head as he lies, stands up or leaps.
@@ -103,8 +103,8 @@ in src/shapes.stet and src/rules.stet, which use none of the program's code.
   on his square, and ends in one of the ways of getting the hazard. At no instant is any part of him
   inside a piece, except for his nose between bars.
 - Each cable and plant is listed exactly once. No route to it has fewer jumps than the one that's
-  found, even by standing up or stretching, and if none is found, there is none. Hazards go without a
-  verdict only if he doesn't fit where he starts.
+  found, even by standing up or stretching, and if none is found, there is none. Hazards go without
+  a verdict only if he doesn't fit where he starts.
 - He gets nothing that's wholly hidden from him behind a wall, a piece of furniture, a closed side
   of a hideout or a tunnel, or a solid fence with no tunnel through it.
 - Standing taller or stretching farther never makes a hazard safe or adds a jump, and doesn't change
