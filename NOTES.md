@@ -1,9 +1,11 @@
 # Notes
 
 ## Open questions
-- **Can a rabbit who fits through 1 or 2 cm stretch during a leap?** His body is then lower than
-  his nose. He can, for now: the nose only has to be between where he took off and the top of his
-  head at the peak. That reading calls fewer things safe.
+- **May `k` replace an older panel list?** Rule 6 says that no file but the plan is ever
+  overwritten, and a room.txt may be your own notes, or a list that you've added to. So for now it
+  replaces nothing, not even a list that it wrote a moment ago. If room.txt holds anything else, the
+  list goes to room-2.txt, room-3.txt and so on, and the message names that file. Older lists stay
+  until you delete them, so room.txt isn't always the latest.
 
 ## Rules that must always hold
 1. Every escape that I'm shown is a chain of moves that he can really make: none is higher or
@@ -22,6 +24,9 @@
    a hideout or a tunnel.
 10. Standing taller or stretching farther never makes a hazard safe, or adds a jump. With both at 0,
     he only gets what he touches as he lies or leaps.
+11. The panel list that's written is for the room as it's shown when I press `k`, even if that isn't
+    saved yet.
+12. I'm only told that the list was written if all of it is in the file that's named.
 
 ## Other rules
 - A room is up to 30 m on a side. Heights, jumps, gaps and panel widths are up to 500 cm. He
@@ -33,6 +38,8 @@
 - Among routes with equally few jumps, he prefers one with no standing up and no stretch, then one
   with no stretch, then the shortest stretch, and then short walks and short jumps. From where he
   ends up, he stands or leaps no higher than he has to.
+- A rabbit who fits through 1 or 2 cm is lower than his nose, but can still stretch during a leap.
+  His nose only has to be between where he took off and the top of his head at the peak.
 - A hazard is no obstacle. One that's wholly inside solid pieces, be it one or several, is marked
   "buried?" in place of "safe". Bars count as solid for that, though his nose may get one that's
   drawn among them.
@@ -59,6 +66,11 @@
   too if there's more fence of either kind straight beyond it. None is needed where a wall stands,
   and a shared line is bought once for each kind, at that kind's greater height. A fence of one
   square is taken to run east.
+- `k` tries the list's names in order, and takes the first that's free or already holds just this
+  list. So pressing it twice makes one file. It never takes the plan's name, even before the plan is
+  saved: a plan that's called room.txt gives room-2.txt.
+- The message of `k` names the file with the plan's folder, and takes more rows if it needs them.
+  Under `?`, `k` only closes the help, as other keys do.
 - A plan from before he could stand or stretch opens with 40 and 20 cm, and with bars. Its file is
   only rewritten once it's changed.
 - Undo goes back to the start of the session.
