@@ -5,6 +5,7 @@ import ./app { App, Study }
 import ./area { Area, square_cm }
 import ./escapes { Finding }
 import ./falling
+import ./panel_list
 import ./plan { Piece }
 import ./rules { jumps_on }
 import ./story
@@ -70,7 +71,7 @@ pub fn sidebar(edit state: App, rows: Size) {
     ui.spacer()
   }
 
-  ui.label("Fence panels: {study.orders.sum(order => order.panels())} (b lists them)")
+  ui.label("Fence panels: {panel_list.total(study)} (b lists them)")
 }
 
 fn hazard_list(edit state: App, study: Study, found: Survey, max_rows: Size) {
@@ -150,18 +151,8 @@ pub fn panel_dialog(study: Study) {
       ui.text("None are needed. Press p to draw a pen, or n for a fence.")
     }
 
-    for order in study.orders {
-      kind = order.fencing.adjective
-      panels = order.panels().with_noun("{kind} panel", "{kind} panels")
-      ui.label(
-        "{panels}, {study.plan.panel_width} cm wide and {order.height} cm high",
-        style: heading,
-      )
-      for stretch in order.stretches {
-        spare = stretch.panels * study.plan.panel_width - stretch.cm
-        overlap = if spare > 0 { ", with {spare} cm to spare" } else { "" }
-        ui.label("  {stretch.panels} for a side of {stretch.cm} cm{overlap}")
-      }
+    for line in panel_list.lines(study) {
+      ui.label(line.text, style: if line.is_heading { heading } else { Style {} })
     }
   })
 }
