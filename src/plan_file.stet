@@ -1,6 +1,7 @@
-// The file that a plan is kept in.
+// The file that a plan is kept in, and those that are written beside it.
 import file_changes { Snapshot }
 import io
+import system { Setting }
 import ./plan { Plan }
 
 pub type PlanFile {
@@ -107,5 +108,52 @@ pub fn rescue(path: Path, drawn: Plan) -> Path {
     }
 
     return target
+  }
+}
+
+// Puts the panel list in a text file beside the plan, and returns its name. That's the first name
+// that's free or already holds just this list, since no file but the plan may be overwritten.
+pub fn write_list(plan_name: Setting, list: Str) -> Path {
+  claim never uses files except [files.read, io.save_new]
+  claim if succeeds { has_list(result, list) }
+
+  var number = 0
+  loop {
+    number += 1
+    target = list_path(plan_name, number)
+    if is_kept_for_plan(target, "{plan_name}") { continue }
+    if holds(target, list) { return target }
+    io.save_new(target, list) catch io.Error { reason: :exists, .. } { continue }
+    return target
+  }
+}
+
+// Whether the whole list, and nothing else, has been saved in this file or read from it.
+pub spec fn has_list(path: Path, list: Str) -> Bool {
+  (any io.save_new(target, bytes, _) returned _ { target == path and bytes == list.bytes })
+    or any io.read(source, _) returned bytes { source == path and bytes == list.bytes }
+}
+
+// For room.json, these are room.txt, room-2.txt and so on.
+fn list_path(plan_name: Setting, number: Int) -> Path {
+  base = plan_name.with_extension(if number == 1 { "txt" } else { "" })
+    else fail io.error("{plan_name}", :invalid)
+
+  if number == 1 { "{base}" } else { "{base}-{number}.txt" }
+}
+
+// A plan that's called room.txt may have no file yet. Some disks take room.TXT for the same name.
+fn is_kept_for_plan(target: Path, plan_path: Path) -> Bool {
+  target.display().equals_no_case_ascii(plan_path.display()) and not io.exists(plan_path)
+}
+
+// What can't be read isn't known to hold the list. A pipe or a device could be read forever.
+fn holds(path: Path, list: Str) -> Bool {
+  claim if result {
+    any io.read(source, _) returned bytes { source == path and bytes == list.bytes }
+  }
+
+  (io.stat(path)?.kind == :file and io.read(path, max_bytes: list.size) == list.bytes) catch _ {
+    false
   }
 }
