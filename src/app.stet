@@ -34,6 +34,9 @@ pub type Mode =
   | listing_panels
   | helping
 
+// What has come of asking for the panel list in a file. It's written before the next key is read.
+pub type ListFile = requested | not_needed | written(name: Text) | failed(problem: Text)
+
 pub data App {
   // This is shared, since the whole App is copied for each key.
   study: Frozen<Study>,
@@ -51,6 +54,8 @@ pub data App {
   notice: Text = "",
   // Why the plan isn't in its file.
   save_problem: Text? = none,
+  // This is none unless the last key asked for the panel list in a file.
+  list_file: ListFile? = none,
   // The point of the trail that the rabbit has got to, while he's acting it out.
   replay: Size? = none,
   // Whether the map shows his longest runs in place of a route.
@@ -91,6 +96,11 @@ pub fn App.choose_next(edit self, direction: Int) {
   @shows_runs = false
   count = @findings().size
   if count > 0 { @chosen = (@chosen + direction).floor_mod(count) }
+}
+
+pub fn App.request_list_file(edit self) {
+  @list_file = if @study.orders.is_empty() { :not_needed } else { :requested }
+  @mode = :browsing
 }
 
 pub fn App.cursor_square(self) -> Area { Area.square(@x, @y) }

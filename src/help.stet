@@ -14,6 +14,7 @@ const rows: List<(Text, Text)> = [
   ("v j", "see the route from the side; watch him take it"),
   ("g z", "show the floor under things; zoom in or out"),
   ("d b", "show his longest runs; list the fence panels"),
+  ("k", "write the panel list to a text file beside the plan"),
   ("u q", "undo; quit (the plan is saved as you go)"),
   ("", ""),
   ("R", "where he starts"),

@@ -31,6 +31,8 @@ table kind_drawn_by(key: Key) -> Kind? {
 }
 
 pub fn press(edit state: App, key: Key, mods: Mods) -> Outcome {
+  state.list_file = none
+
   // Ctrl-C and Ctrl-Z are left to the event loop, and the page keys to whatever scrolls.
   if mods is not :plain | :shift or key is :page_up | :page_down { return :ignored }
   state.notice.clear()
@@ -47,6 +49,7 @@ fn dispatch(edit state: App, key: Key, mods: Mods) -> Outcome {
     :drawing(kind, anchor) => draw(edit state, kind, anchor, key, mods)
     :moving(piece, before) => move(edit state, piece, before, key, mods)
     :filling(answers) => fill_in(edit state, answers, key, mods)
+    :listing_panels if key is :char('k') => state.request_list_file()
     :listing_panels | :helping => state.mode = :browsing
   }
 
@@ -108,6 +111,7 @@ fn browse(edit state: App, key: Key, mods: Mods) -> Outcome {
     :char('g') => state.shows_floor = not state.shows_floor
     :tab => state.choose_next(if mods.has_shift { -1 } else { 1 })
     :char('b') => state.mode = :listing_panels
+    :char('k') => state.request_list_file()
     :char('a') => state.mode = :filling(Form.for_rabbit(state.study.plan))
     :char('s') => state.mode = :filling(Form.for_room(state.study.plan))
     :char(' ') => state.layer += 1

@@ -4,10 +4,12 @@
 import cli
 import io
 import screen_io { ScreenIo }
+import system { Setting }
 import terminal
 import extra/term_ui as ui
 import ./app { App }
 import ./example
+import ./panel_list
 import ./plan { Plan }
 import ./plan_file { PlanFile }
 import ./view
@@ -20,12 +22,14 @@ data Options {
 
 Options is cli.Cli { file as "FILE" }
 
-// Files are only written to save the plan, or to rescue it, which replaces nothing.
+// Files are only written to save the plan, to rescue it or to list the panels. Only a save replaces
+// anything.
 claim never uses files except [
   PlanFile.open,
   PlanFile.save,
   PlanFile.save_and_check,
   plan_file.rescue,
+  plan_file.write_list,
 ]
 
 // How long the program has to finish after a signal such as SIGTERM. It's killed after that, with
@@ -64,9 +68,23 @@ fn autosave(path: Path, edit state: State) {
   }
 }
 
-fn run(path: Path, wants_example: Bool) -> ui.Ending {
+fn write_requested_list(plan_name: Setting, edit state: App) {
+  if state.list_file != :requested { return }
+  target = plan_file.write_list(plan_name, panel_list.file_text(state.study)) catch e {
+    state.list_file = :failed(e.unquoted())
+    return
+  }
+
+  state.list_file = :written(shown_name(target))
+}
+
+// A numbered name prints with ./ in front.
+fn shown_name(path: Path) -> Text { path.display().trim_prefix("./") }
+
+fn run(plan_name: Setting, wants_example: Bool) -> ui.Ending {
   claim if succeeds { save_at_exit returned _ }
 
+  path: Path = "{plan_name}"
   var state = load(path, wants_example)
   opened = copy state.app.study.plan
   (ending, received) = terminal.full_screen(time_to_stop, screen => with ScreenIo = screen.io() {
@@ -75,6 +93,7 @@ fn run(path: Path, wants_example: Bool) -> ui.Ending {
       ui.Options { uses_mouse: false, uses_alt: false },
       (edit draft, edit provider) => with ui.View = edit provider {
         view.show(edit draft.app)
+        write_requested_list(plan_name, edit draft.app)
         autosave(path, edit draft)
       },
     )
@@ -130,7 +149,7 @@ fn print_plan(drawn: Plan, problem: io.Error) -> Failure {
 
 fn main() -> u8 {
   options = cli.read<Options>("rabbitproof") catch e { return cli.report(e) }
-  ending = run(options.file.path(), options.example) catch failure {
+  ending = run(options.file.setting(), options.example) catch failure {
     return io.report(1, "rabbitproof: {failure.message}")
   }
 

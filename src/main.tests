@@ -1,12 +1,15 @@
 // These tests run the real main on a fake terminal. Time is simulated, so waiting takes no time.
+import file_details
 import sockets { FakeSignals }
 import system { FakeDisk, FakeEnv, FakeLog, FakeStdin, FakeStdout }
 import tasks
 import unix { FakeTerminal }
+import extra/tui
 import ./driver { Driver, has_row }
+import ./helpers { piece, room_with, solid }
 
 with Env = FakeEnv { vars: Map(), arguments: ["room.json"] },
-  Fs, Disk, FileInfo = FakeDisk.new(),
+  Fs, Disk, FileInfo, FileControl = FakeDisk.new(),
   Log = FakeLog.new(),
   Signals = FakeSignals.new(),
   Stdin = FakeStdin { input: [], stays_open: true },
@@ -314,4 +317,147 @@ test "an older plan opens with 40 and 20 cm and bars, and is only rewritten once
   expect main() == 0
   user = reopened()
   expect has_row(user.press(""), "Cable", "safe")
+}
+
+const example_list = """
+  6 barred panels, 60 cm wide and 80 cm high
+    3 for a side of 140 cm, with 40 cm to spare
+    3 for a side of 180 cm
+  In all: 6 panels
+
+  """
+
+const narrow_list = """
+  7 barred panels, 50 cm wide and 80 cm high
+    3 for a side of 140 cm, with 10 cm to spare
+    4 for a side of 180 cm, with 20 cm to spare
+  In all: 7 panels
+
+  """
+
+// Types each group of keys at once, with a second between groups, and then quits, which has to give
+// exit code 0. This returns the screen as it was after each group.
+fn screens_after(groups: [Str]) -> List<Text> {
+  for index, keys in groups { Stdin.after(1s * (index + 1), keys) }
+  Stdin.after(1s * (groups.size + 1), "q")
+  (code, screens) = tasks.all(
+    () => main(),
+    () => {
+      _ = tasks.sleep(250ms)
+      groups.map(_ => {
+        _ = tasks.sleep(1s)
+        var pane = tui.Pane.new(80, 24, 0)
+        _ = pane.push(Stdout.out)
+        pane.frame(0).text()
+      })
+    },
+  )
+  expect code == 0
+  screens
+}
+
+fn has_line(screen: Str, text: Str) -> Bool { screen.lines().any(line => line.trim_end() == text) }
+
+test "k writes the list from the map, the side view or the list, and says so until the next key" {
+  run_as_written()
+  Env.arguments.push("--example")
+  screens = screens_after([each("k", "vk", "bk", "kk"), "", each("z", "y", "\x1b[6~", "\x01")])
+  expect has_line(screens[0], "Wrote the panel list to room.txt") and screens[1] == screens[0]
+  expect not screens[0].contains("to spare") and not screens[2].contains("Wrote")
+  expect Fs.files.size == 2 and Fs.files["room.txt"] == example_list
+}
+
+test "the list is for the room as it's shown at the key, and undo passes over it" {
+  run_as_written()
+  Env.arguments.push("--example")
+  _ = screens_after(["s\t\t\t50\rk", "u"])
+  expect Fs.files.size == 2 and Fs.files["room.txt"] == narrow_list
+  expect PlanFile.open("room.json").saved == example.living_room()
+}
+
+test "each k in a burst of keys writes the list of its own moment, even just before the end" {
+  run_as_written()
+  Env.arguments.push("--example")
+  (last, code) = each(("q", 0), ("\x03", 130))
+  Stdin.after(1s, "s\t\t\t50\rkuk{last}")
+  expect main() == code and Fs.files.size == 3
+  expect Fs.files["room.txt"] == narrow_list and Fs.files["room-2.txt"] == example_list
+}
+
+test "the list goes beside the plan, and is named after it" {
+  run_as_written()
+  (plan_name, list_name): (Text, Text) =
+    each(("flats/berlin.v2.json", "flats/berlin.v2.txt"), ("room", "room.txt"))
+  Env.arguments = [plan_name]
+  Fs.files[plan_name] =
+    room_with(9, 9, [solid(piece(:fence, (1, 1, 6, 1), 0, 80))]).to_json().into_bytes()
+  screens = screens_after(["b", "k"])
+  expect screens[0].contains("for a side") and not screens[1].contains("for a side")
+  expect has_line(screens[1], "Wrote the panel list to {list_name}")
+  expect Fs.files[list_name]
+    == "1 solid panel, 60 cm wide and 80 cm high\n  1 for a side of 60 cm\nIn all: 1 panel\n"
+}
+
+test "a list that's longer than the screen is written whole" {
+  run_as_written()
+  fences = List.filled_by(25, at => piece(:fence, (1, 1 + 2 * at, 6, 1), 0, 50 + at))
+  Fs.files["room.json"] = room_with(9, 52, fences).to_json().into_bytes()
+  _ = screens_after([each("k", "bk")])
+  text = io.read_text("room.txt")
+  lines = text.lines()
+  expect lines.size == 51 and lines[50] == "In all: 25 panels"
+  for at in 0..25 {
+    expect lines[2 * at] == "1 barred panel, 60 cm wide and {74 - at} cm high"
+    expect lines[2 * at + 1] == "  1 for a side of 60 cm"
+  }
+}
+
+test "nothing is written if there's no fence, or only one that a wall stands on" {
+  run_as_written()
+  walled = [piece(:fence, (1, 1, 6, 1), 0, 80), piece(:wall, (1, 1, 6, 1), 0, 0)]
+  Fs.files["room.json"] = room_with(9, 9, walled[..each(0, 2)]).to_json().into_bytes()
+  screens = screens_after([each("k", "bk")])
+  expect has_line(screens[0], "No panels are needed") and Fs.files.keys() == ["room.json"]
+}
+
+test "if the list can't be written it says why, and the rest goes on as usual" {
+  run_as_written()
+  Fs.files["room.json"] = example.living_room().to_json().into_bytes()
+  is_full = each(false, true)
+  if is_full { Fs.free_bytes = 20 } else { file_details.chmod(".", 0o555) }
+  screens = screens_after(["k", "\x1b[C"])
+  reason = if is_full { "the disk is full" } else { "access is denied" }
+  expect has_row(screens[0], "The panel list can't be written: room.txt", reason)
+  expect screens[1].contains("210, 160 cm") and not screens[1].contains("can't be written")
+  expect Fs.files.keys() == ["room.json"]
+}
+
+test "k is a letter in a form, closes the help, and does nothing as a piece is drawn or moved" {
+  run_as_written()
+  Env.arguments.push("--example")
+  to_hideout = "\x1b[D".repeat(6) + "\x1b[A".repeat(6)
+  screens = screens_after(["ck", "\rkiosk\r", "{to_hideout}m", "k", "\x1b", "?k"])
+  expect screens[0].contains("to the other corner")
+  expect screens[2].contains("Moving Hideout") and screens[3] == screens[2]
+  expect not screens[5].contains("Keys and marks")
+  expect saved_names().last() == "kiosk" and Fs.files.keys() == ["room.json"]
+}
+
+test "k overwrites neither another file nor the plan, and names the file that it did write" {
+  run_as_written()
+  is_plan = each(false, true)
+  Env.arguments = [if is_plan { "room.txt" } else { "room.json" }, "--example"]
+  if not is_plan { Fs.files["room.txt"] = copy "hay".bytes }
+  expect has_line(screens_after(["k"])[0], "Wrote the panel list to room-2.txt")
+  expect Fs.files["room-2.txt"] == example_list
+  expect Fs.files["room.txt"] == if is_plan { example.living_room().to_json() } else { "hay" }
+}
+
+test "a long path is named in full" {
+  run_as_written()
+  folder = "flats/".repeat(30)
+  Env.arguments = ["{folder}room.json"]
+  Fs.files["{folder}room.json"] = example.living_room().to_json().into_bytes()
+  screen = screens_after(["k"])[0]
+  expect screen.replace("\n", "").contains("{folder}room.txt") and screen.contains("q quit")
 }

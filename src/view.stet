@@ -1,7 +1,7 @@
 // The layout of the screen.
 import extra/term_ui as ui
 import extra/tui { Frame, Style }
-import ./app { App }
+import ./app { App, ListFile }
 import ./area { square_cm }
 import ./form { Form }
 import ./help
@@ -45,7 +45,9 @@ pub fn show(edit state: App) {
     ui.column(width: :fixed(sidebar_columns), () => report.sidebar(edit state, rows))
   }))
 
-  if state.notice.is_empty() or state.mode is :filling(_) {
+  if state.list_file is some(outcome) {
+    list_message(outcome)
+  } else if state.notice.is_empty() or state.mode is :filling(_) {
     ui.label(places_at_cursor(state))
   } else {
     ui.label(state.notice, style: warning)
@@ -82,6 +84,16 @@ fn picture(state: App, columns: Size, rows: Size) -> Frame {
   }
 
   map.draw(state, columns, rows)
+}
+
+// These wrap, so that a long path doesn't hide the file's name or what went wrong.
+fn list_message(outcome: ListFile) {
+  match outcome {
+    :requested => {}
+    :not_needed => ui.text("No panels are needed", style: bold)
+    :written(name) => ui.text("Wrote the panel list to {name}", style: bold)
+    :failed(problem) => ui.text("The panel list can't be written: {problem}", style: warning)
+  }
 }
 
 fn key_hints(state: App) {

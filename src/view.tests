@@ -62,6 +62,7 @@ test "all of the help fits on a small terminal, and any key closes it" {
   var user = Driver(example.living_room())
   screen = user.press("?")
   expect screen.contains("move the cursor")
+    and has_row(screen, "│ k ", "write the panel list to a text file beside the plan")
     and screen.contains("can't get on)")
     and screen.contains("barred fence, solid fence, cable, plant")
   expect not user.press("q").contains("move the cursor") and not user.session.has_quit()
