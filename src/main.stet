@@ -69,6 +69,28 @@ fn autosave(path: Path, edit state: State) {
 }
 
 fn write_requested_list(plan_name: Setting, edit state: App) {
+  // It's only written on request and once for each, for the room that's shown, which it leaves
+  // alone.
+  claim before plan_file.write_list(_, list) {
+    (old state).list_file == :requested and list == panel_list.file_text((old state).study)
+  }
+
+  claim state.list_file != :requested
+  claim state == App { ..old state, list_file: state.list_file }
+
+  // The file that's named has all of the list, and a failure is only reported if there was one.
+  claim if (old state).list_file == :requested {
+    match state.list_file {
+      some(:written(name)) => any plan_file.write_list(_, list) returned target {
+        name == shown_name(target) and list == panel_list.file_text(state.study)
+      }
+      some(:failed(_)) => plan_file.write_list failed _
+      else => false
+    }
+  } else {
+    state.list_file == (old state).list_file
+  }
+
   if state.list_file != :requested { return }
   target = plan_file.write_list(plan_name, panel_list.file_text(state.study)) catch e {
     state.list_file = :failed(e.unquoted())

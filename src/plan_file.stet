@@ -129,7 +129,7 @@ pub fn write_list(plan_name: Setting, list: Str) -> Path {
 }
 
 // Whether the whole list, and nothing else, has been saved in this file or read from it.
-pub spec fn has_list(path: Path, list: Str) -> Bool {
+spec fn has_list(path: Path, list: Str) -> Bool {
   (any io.save_new(target, bytes, _) returned _ { target == path and bytes == list.bytes })
     or any io.read(source, _) returned bytes { source == path and bytes == list.bytes }
 }
