@@ -1,5 +1,6 @@
 #!/usr/bin/env python3
-"""Opens the largest room in the built program, $PROGRAM, on a pseudo-terminal, and edits it."""
+"""Opens the largest room in the built program, $PROGRAM, on a pseudo-terminal, edits it and
+writes its panel list."""
 import fcntl
 import json
 import os
@@ -54,7 +55,11 @@ try:
     # With the most reach there is, he gets the cable on its table from the floor.
     os.write(keyboard, b"a\t\t\t100\t50\r")
     wait_for("Stretches")
-    os.write(keyboard, b"q")
+    # The list's first name is taken by a named pipe, which a read would never get to the end of.
+    os.mkfifo("hall.txt")
+    os.write(keyboard, b"k")
+    wait_for("hall-2.txt")
+    os.write(keyboard, b"s\t\t\t25\rkq")
     try:
         while os.read(keyboard, 65536):
             pass
@@ -66,3 +71,10 @@ finally:
 
 with open("hall.json") as file:
     assert json.load(file)["pieces"][-1]["name"] == "Router"
+for name, count, width, side in [
+    ("hall-2.txt", 2, 60, "  1 for a side of 50 cm, with 10 cm to spare\n"),
+    ("hall-3.txt", 4, 25, "  2 for a side of 50 cm\n"),
+]:
+    with open(name) as file:
+        heading = f"{count} barred panels, {width} cm wide and 80 cm high\n"
+        assert file.read() == f"{heading}{side * 2}In all: {count} panels\n"
