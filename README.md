@@ -34,6 +34,7 @@ cursor on the hideout, press `m`, and move it away from the fence until everythi
 | `r` `a` `s` | Put the rabbit at the cursor; enter his abilities; enter the room's size and the panels' width |
 | Tab, `v` `j` | Next hazard; its route from the side; watch it. Page Up and Page Down scroll a long route |
 | `g` `z` `d` `b` | Show the floor under things; zoom; show his longest runs; list the fence panels |
+| `k` | Write the panel list to a text file beside the plan |
 | `u` `?` `q` | Undo; all the keys and marks; quit |
 
 ## How he moves
@@ -69,6 +70,15 @@ the piece was picked up, and one undo takes back the change and the fall.
 
 Heights that you type in a hazard's own form are kept, so a basket can hang, and opening a plan makes
 nothing fall. If a "safe" hazard doesn't rest, its route text says "It hangs in mid-air".
+
+## Taking the panel list to the shop
+Press `k` on the map, in the side view or while the list is shown. It writes the lines that `b` shows,
+and their total, to a text file that's named after the plan, so room.json gives room.txt. If no panels
+are needed, it writes nothing.
+
+It never overwrites a file, not even an older list. If room.txt holds anything but this very list,
+it goes to room-2.txt, or room-3.txt, and so on. **Take the file that the message names**, since
+room.txt may be out of date. Delete the older lists to get that name back.
 
 ## If the plan can't be saved
 However the program ends, if you've changed the plan, and its file doesn't hold it and can't be made
@@ -125,8 +135,13 @@ in src/shapes.stet and src/rules.stet, which use none of the program's code.
   tested.
 - The findings and the panels that the screen is drawn from are right for the current plan, and
   never left over from an earlier one.
-- Files are only written by saving or rescuing the plan. A save asks to replace only a missing file,
-  a valid plan or what this program wrote, and a rescue asks to replace nothing.
+- Files are only written by saving or rescuing the plan, or by writing the panel list. A save asks to
+  replace only a missing file, a valid plan or what this program wrote, and the others ask to replace
+  nothing.
+- The panel list that's written is made from the room that's shown, and writing it changes neither
+  the room nor what undo does. It's only reported as written once all of it has been saved in the
+  file that's reported, or read from there. That `k` asks for it before the next key is handled, its
+  words, and how the file's name is chosen and shown are only tested.
 - When you quit with a changed plan, it's read back from its file, or else rescued, and it's only
   printed if the rescue fails. Telling whether it has changed, the names of the files that are
   written and the exit code are only tested.
@@ -154,5 +169,7 @@ Only tested:
   saved plan reads back, as does one from before he could stand or stretch.
 - Saving through a power cut or a failure at each step, with several copies at once, and when the
   program is stopped. Rescuing, after each way of losing the file and each way of ending.
+- Writing the panel list through a power cut or a failure at each step, with several copies at once,
+  and when its name is taken or is the plan's own.
 - That the search ends, and its speed. After a change, the largest room (30 by 30 m) takes about a
   second, or ten if he jumps 5 m.
