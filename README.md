@@ -107,46 +107,48 @@ deleted or replaced is left that way.
   still being busy, or stuck on a frozen terminal, five minutes after a signal.
 
 ## What's proved and what's tested
-Proved for every plan, in terms of the pieces and abilities that it holds. The rules are written out
-in src/shapes.stet and src/rules.stet, which use none of the program's code.
-- Every route is an unbroken chain of the moves above, within his abilities, from the lowest place
-  on his square, and ends in one of the ways of getting the hazard. At no instant is any part of him
-  inside a piece, except for his nose between bars.
-- Each cable and plant is listed exactly once. No route to it has fewer jumps than the one that's
-  found, even by standing up or stretching, and if none is found, there is none. Hazards go without
-  a verdict only if he doesn't fit where he starts.
-- He gets nothing that's wholly hidden from him behind a wall, a piece of furniture, a closed side
-  of a hideout or a tunnel, or a solid fence with no tunnel through it.
-- Standing taller or stretching farther never makes a hazard safe or adds a jump, and doesn't change
-  where he can go. With both at 0, he only gets what he touches as he lies or leaps.
-- The words that are made for a hazard give its route's jumps, counting a last leap. They're "safe"
-  or "buried?" only if it has no route.
-- The search misses no place that he can get to, and never counts more jumps to one than it takes.
+These are proved for every plan. They're about the rabbit that's described above, with the limits
+above, so a real one may do more. The rules of how he moves are written out for the proofs in
+src/shapes.stet and src/rules.stet, apart from the code that finds his routes.
+
+His routes:
+- Every route is an unbroken chain of moves within his abilities. It starts at the lowest place on
+  his square, and ends with him getting the hazard. No part of him passes through anything solid,
+  and only his nose goes between bars.
+- Each cable and plant is listed exactly once, with a route that has the fewest jumps. Its verdict
+  is that number of jumps, counting a last leap. It's "safe" or "buried?" only if there's no route.
+  There are no verdicts only if he doesn't fit where he starts.
+- The search finds every place that he can get to, and never counts more jumps to one than it takes.
+- He can't reach through a wall, furniture, a closed side of a hideout or a tunnel, or a solid fence
+  where no tunnel opens it. He may still find a way over or round.
 - From under a sofa he can't get at what's on it, nor from its seat at what's under it. No single
   move takes him between the two.
-- No fence is in his way inside a tunnel, and a fence stops his body everywhere else: beside the
-  tunnel, and above its roof.
-- Every square of fence that's in the room and not on a wall is in a listed length that's of its
-  kind and tall enough, and no length goes where no fence of its height and kind was drawn. Each
-  length's panels cover it, and one fewer wouldn't. A pen's corner is only counted if there's more
-  fence straight beyond it, so no square between two squares of fence is left out.
-- Which hazards rest is worked out rightly. One that's let fall goes straight down to the first
-  height where it rests, and nothing else changes. That each edit lets the right ones fall is only
-  tested.
-- The findings and the panels that the screen is drawn from are right for the current plan, and
-  never left over from an earlier one.
-- Files are only written by saving or rescuing the plan, or by writing the panel list. A save asks to
-  replace only a missing file, a valid plan or what this program wrote, and the others ask to replace
-  nothing.
-- The panel list that's written is made from the room that's shown, and writing it changes neither
-  the room nor what undo does. It's only reported as written once all of it has been saved in the
-  file that's reported, or read from there. That `k` asks for it before the next key is handled, its
-  words, and how the file's name is chosen and shown are only tested.
-- When you quit with a changed plan, it's read back from its file, or else rescued, and it's only
-  printed if the rescue fails. Telling whether it has changed, the names of the files that are
-  written and the exit code are only tested.
+- He can go through a fence inside a tunnel, but not beside the tunnel or above its roof.
+- Standing taller or stretching farther never makes a hazard safe or adds a jump, and doesn't change
+  where he can go. With both at 0, he only gets what he touches as he lies or leaps.
 
-The proofs cover the calls that finish, and don't rule out a panic.
+The panels, and changes to the room:
+- All the fence that you drew is counted, in lengths that are of its kind and tall enough. That
+  leaves out what's outside the room or on a wall, and a pen's corner unless more fence goes
+  straight on from it. Nothing is counted where you drew no fence of that height and kind.
+- Each length's panels cover it, and one fewer wouldn't.
+- The routes and the panels are always those of the current plan, never of an earlier one.
+- Which hazards rest is worked out rightly. One that falls goes straight down to the first height
+  where it rests, and nothing else changes. Which ones an edit makes fall is only tested.
+
+Your files:
+- A file is only written to save the plan, to rescue it or to list the panels. Only a save replaces
+  a file, and only one that held a plan when the program last read or wrote it.
+- The panel list's text is made from the room that's shown, and writing it changes neither the room
+  nor what undo does. It's only reported as written once all of that text has been saved in the
+  file, or found there. That the text has every length and the right numbers is only tested.
+- The last save of a changed plan is checked by reading the file back. If that fails, the plan is
+  rescued, and it's only printed if the rescue fails too. That every way of ending gets to this last
+  save, and notices that the plan has changed, is only tested.
+
+The proofs stop short of the keyboard and the screen. What each key does, how the answers are shown,
+the names of the files that are written and the exit code are only tested. Nor do the proofs rule out
+a panic, or work that never finishes.
 
 Checked as it runs:
 - A plan that's loaded or typed in has to fit its room and have measurements that make sense.
@@ -162,7 +164,8 @@ Only tested:
 - The screen: putting each verdict beside its hazard, choosing between "safe" and "buried?", the
   route's words and numbers, and the pictures. The verdicts and numbers are compared with the model.
 - That no length of fence is bought twice, that lengths which continue each other share panels, and
-  the totals. The list is compared with a slow model on 3,000 random plans.
+  the totals. The list is compared with a slow model on 3,000 random plans, and the file's lines
+  with those that `b` shows.
 - Which hazards fall after each kind of edit, and the words about mid-air. Both are compared with
   the model, the first on 1,200 random changes.
 - That what's typed goes into the plan, that a tunnel opens at its ends, editing, undo, and that a
@@ -172,4 +175,4 @@ Only tested:
 - Writing the panel list through a power cut or a failure at each step, with several copies at once,
   and when its name is taken or is the plan's own.
 - That the search ends, and its speed. After a change, the largest room (30 by 30 m) takes about a
-  second, or ten if he jumps 5 m.
+  second, or ten if he jumps 5 m. It takes longer with hundreds of pieces.
