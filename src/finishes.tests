@@ -172,3 +172,37 @@ test "a rabbit who's lower than his nose has to stand up or leap to stretch" {
   drawn.rabbit.jump_height = 0
   expect verdict(drawn) == "safe"
 }
+
+fn small_pen() -> Piece { piece(:pen, (0, 0, 6, 6), 0, 100) }
+fn mat(height: Cm = 1) -> Piece { piece(:furniture, (0, 0, 6, 6), 0, height) }
+fn floor_cable(x: Position = 7) -> Piece { piece(:cable, (x, 2, 1, 1), 0, 0) }
+
+test "from a mat in his pen, he gets a cable that's up to 10 cm below his feet" {
+  expect verdict(usual_room([small_pen(), mat(each(1, 10)), floor_cable()])) == "no jumps"
+  expect verdict(usual_room([small_pen(), mat(11), floor_cable()])) == "safe"
+  expect verdict(usual_room([solid(small_pen()), mat(), floor_cable()])) == "safe"
+  expect ending(usual_room([small_pen(), floor_cable()]))
+    == ["Stretches 20 cm through Pen to Cable"]
+}
+
+test "lowering his nose makes a stretch no longer and no shorter" {
+  expect verdict(stretching(19, [small_pen(), mat(), floor_cable()])) == "safe"
+  expect verdict(usual_room([small_pen(), mat(), floor_cable(8)])) == "safe"
+  expect verdict(stretching(30, [small_pen(), mat(), floor_cable(8)])) == "no jumps"
+}
+
+test "his nose has to get under a bench before he lowers it" {
+  for (gap, expected) in [(4, "no jumps"), (3, "safe")] {
+    bench = piece(:furniture, (7, 0, 4, 6), Cm(gap), 45)
+    expect verdict(usual_room([small_pen(), mat(), bench, floor_cable()])) == expected
+  }
+}
+
+test "he doesn't lower his nose into or through the top that he stands on" {
+  expect verdict(usual_room([small_pen(), Piece { ..mat(), width: 10 }, floor_cable()]))
+    == "buried?"
+
+  drawn = usual_room([piece(:furniture, (5, 0, 10, 10), 2, 8), floor_cable()])
+  expect verdict(drawn) == "safe"
+  expect (Survey.of(drawn) else panic("he fits")).jumps_onto(7, 2, 8) == 1
+}
