@@ -12,8 +12,16 @@ const nose_cm = 3
 // up until his feet are at `peak`.
 pub type Pose = lie | stand(head: Int) | leap(peak: Int)
 
-// A stretch from a square of his body to one of a hazard's. `z` is the underside of his nose.
-pub data Nose { from_x: Position, from_y: Position, to_x: Position, to_y: Position, z: Cm }
+// A stretch from a square of his body to one of a hazard's. `z` is the underside of his nose, which
+// he then lowers by `dip` on the hazard's square.
+pub data Nose {
+  from_x: Position,
+  from_y: Position,
+  to_x: Position,
+  to_y: Position,
+  z: Cm,
+  dip: Cm = 0,
+}
 
 // He gets at a hazard in some pose, by touching it with his nose if he stretches, or else his body.
 pub data Finish { pose: Pose, nose: Nose? = none }

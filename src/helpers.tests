@@ -89,3 +89,26 @@ pub fn uneven_plan(seed: u64, scale: Int = 1) -> Plan {
   drawn.rabbit.standing_height = min(drawn.rabbit.standing_height * scale + rng.below(5), 100)
   drawn
 }
+
+// A random room in which he's put on a mat, and most things are within a few centimetres of its
+// top.
+pub fn matted_plan(seed: u64) -> Plan {
+  var rng = random.new(seed + 2), drawn = uneven_plan(seed)
+  drawn.pieces.truncate(4)
+  for edit part in drawn.pieces {
+    part.low = rng.below(10)
+    part.high = part.low + 1 + rng.below(8)
+  }
+
+  (drawn.rabbit.x, drawn.rabbit.smallest_gap) = (rng.below(3), 1 + rng.below(25))
+  drawn.pieces.push(piece(:furniture, (0, 0, 3 + rng.below(3), 6), 0, 1 + rng.below(14)))
+  if seed % 3 != 0 { drawn.pieces.push(piece(:fence, (4, 0, 1, 6), 0, 65)) }
+  for _ in 0..6 {
+    (x, y, low) = (rng.below(6), rng.below(5), max(rng.below(12) - 5, 0))
+    drawn.pieces.push(
+      piece(:cable, (x, y, 1 + rng.below(3), 1 + rng.below(2)), low, low + rng.below(3))
+    )
+  }
+
+  drawn
+}

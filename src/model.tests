@@ -156,7 +156,7 @@ pub fn Model.jumps(self) -> Map<Spot, Int> {
 
 // One way to get a hazard. They're ordered as he prefers them. Standing up and stretching need
 // reach.
-pub data Way { jumps: Int, needs_reach: Bool, stretch_cm: Int = 0 }
+pub data Way { jumps: Int, needs_reach: Bool, lowers_nose: Bool = false, stretch_cm: Int = 0 }
 
 pub Way is Ordered
 
@@ -191,17 +191,34 @@ fn Model.can_poke(self, x: Int, y: Int, dx: Int, dy: Int, squares: Int, z: Int) 
   true
 }
 
-// The length, and the height of the top of his nose, of each stretch from a square to the target.
-fn Model.pokes(self, x: Int, y: Int, feet: Int, target: Block) -> List<(Int, Int)> {
-  var pokes = List<(Int, Int)>()
+// Whether his nose touches the target as it sinks from the height of his feet, on one square.
+fn Model.can_sink(self, x: Int, y: Int, feet: Int, target: Block) -> Bool {
+  for down in 1..=10 {
+    z = feet - down
+    if z < 0 or not @can_poke(x, y, 0, 0, 0, z) { return false }
+    if target.z.0 - 3 < z <= target.z.1 { return true }
+  }
+
+  false
+}
+
+// Each stretch from a square to the target: whether he lowers his nose, its length, and how high
+// the top of his nose gets.
+fn Model.pokes(self, x: Int, y: Int, feet: Int, target: Block) -> List<(Bool, Int, Int)> {
+  var pokes = List<(Bool, Int, Int)>()
   for (dx, dy) in [(0, -1), (1, 0), (0, 1), (-1, 0)] {
     for squares in 1..=@drawn.rabbit.stretch_length / 10 {
       if target.x.0 <= x + dx * squares < target.x.1
           and target.y.0 <= y + dy * squares < target.y.1 {
         for z in feet..=target.z.1 {
           if target.z.0 < z + 3 and @can_poke(x, y, dx, dy, squares, z) {
-            pokes.push((10 * squares, z + 3))
+            pokes.push((false, 10 * squares, z + 3))
           }
+        }
+
+        if @can_poke(x, y, dx, dy, squares, feet)
+            and @can_sink(x + dx * squares, y + dy * squares, feet, target) {
+          pokes.push((true, 10 * squares, feet + 3))
         }
       }
     }
@@ -220,7 +237,7 @@ pub fn Model.best_way(self, hazard: plan.Piece, jumps: Map<Spot, Int>) -> Way? {
 
   var ways = List<Way>()
   for (x, y, feet), count in jumps {
-    var pokes = List<(Int, Int)>()
+    var pokes = List<(Bool, Int, Int)>()
     for column in x..x + @size {
       for row in y..y + @size { pokes.append(@pokes(column, row, feet, target)) }
     }
@@ -230,8 +247,8 @@ pub fn Model.best_way(self, hazard: plan.Piece, jumps: Map<Spot, Int>) -> Way? {
         ways.push(Way { jumps: count + leaps, needs_reach: stands })
       }
 
-      if pokes.filter(poke => poke.1 <= head).min() is some((stretch_cm, _)) {
-        ways.push(Way { jumps: count + leaps, needs_reach: true, stretch_cm })
+      if pokes.filter(poke => poke.2 <= head).min() is some((lowers_nose, stretch_cm, _)) {
+        ways.push(Way { jumps: count + leaps, needs_reach: true, lowers_nose, stretch_cm })
       }
     }
   }

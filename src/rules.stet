@@ -119,6 +119,23 @@ pub spec fn stretching(nose: Nose) -> Body {
   }
 }
 
+// All the space that his nose passes through on the hazard's square, as he lowers it.
+pub spec fn lowering(nose: Nose) -> Body {
+  Body {
+    parts: 1,
+    west: nose.to_x,
+    north: nose.to_y,
+    east: nose.to_x + 1,
+    south: nose.to_y + 1,
+    feet: nose.z - nose.dip,
+    head: nose.z + 3,
+  }
+}
+
+pub spec fn hits_only_bars(drawn: Plan, way: Body) -> Bool {
+  not any piece in drawn.pieces { not has_bars(piece) and way.hits(piece, drawn) }
+}
+
 // It goes from a square of `body` along one row, between his feet and his head, and through nothing
 // but bars.
 pub spec fn may_stretch(drawn: Plan, body: Body, nose: Nose) -> Bool {
@@ -129,7 +146,13 @@ pub spec fn may_stretch(drawn: Plan, body: Body, nose: Nose) -> Bool {
     and 10 <= max(east_cm, south_cm) <= drawn.rabbit.stretch_length
     and body.feet <= way.feet
     and way.head <= body.head
-    and not any piece in drawn.pieces { not has_bars(piece) and way.hits(piece, drawn) }
+    and hits_only_bars(drawn, way)
+}
+
+// From level with his feet, it goes at most 10 cm down, and through nothing but bars.
+pub spec fn may_lower(drawn: Plan, body: Body, nose: Nose) -> Bool {
+  way = lowering(nose)
+  nose.z == body.feet and max(body.feet - 10, 0) <= way.feet and hits_only_bars(drawn, way)
 }
 
 // A hazard's heights are both part of it, so he touches a cable that lies at his feet.
@@ -137,8 +160,9 @@ pub spec fn may_chew(drawn: Plan, place: Place, finish: Finish, hazard: Piece) -
   body = posing(drawn, place, finish.pose)
   may_pose(drawn, place, finish.pose) and match finish.nose {
     some(nose) => may_stretch(drawn, body, nose)
+      and (nose.dip == 0 or may_lower(drawn, body, nose))
       and covers(hazard, nose.to_x, nose.to_y)
-      and stretching(nose).is_level_with(hazard.low, hazard.high + 1)
+      and lowering(nose).is_level_with(hazard.low, hazard.high + 1)
     none => body.is_over_piece(hazard) and body.is_level_with(hazard.low, hazard.high + 1)
   }
 }
@@ -217,6 +241,14 @@ spec fn is_at(drawn: Plan, place: Place, piece: Piece) -> Bool {
   rising(drawn, place, place.z).is_over_piece(piece)
 }
 
+// Whether his nose stays above a piece until it's clear of it, and only then comes down.
+spec fn comes_down_beside(place: Place, finish: Finish, piece: Piece) -> Bool {
+  finish.nose is some(nose)
+    and piece.high <= place.z
+    and nose.dip > 0
+    and not covers(piece, nose.to_x, nose.to_y)
+}
+
 // No single move goes between the space under a sofa and its seat, or anywhere above that.
 pub proof fn no_move_through_sofa(drawn: Plan, move: Move, sofa: Piece) {
   require drawn.pieces.has(sofa), sofa.kind is :furniture | :hideout | :tunnel, sofa.low < sofa.high
@@ -224,7 +256,8 @@ pub proof fn no_move_through_sofa(drawn: Plan, move: Move, sofa: Piece) {
   claim (move.from.z < sofa.high) == (move.to.z < sofa.high)
 }
 
-// From under a sofa he can't get at what's on it, nor from its seat at what's under it.
+// From under a sofa he can't get at what's on it, nor from its seat at what's under it. What's
+// lower than the seat, he only gets where it lies beside the sofa.
 pub proof fn no_chewing_through_sofa(
   drawn: Plan,
   place: Place,
@@ -235,7 +268,7 @@ pub proof fn no_chewing_through_sofa(
   require drawn.pieces.has(sofa), sofa.kind is :furniture | :hideout | :tunnel, sofa.low < sofa.high
   require may_rest(drawn, place), is_at(drawn, place, sofa)
   require place.z < sofa.high <= hazard.low or hazard.high < sofa.high <= place.z
-  claim not may_chew(drawn, place, finish, hazard)
+  claim if may_chew(drawn, place, finish, hazard) { comes_down_beside(place, finish, sofa) }
 }
 
 // Whether all of a hazard is behind one side of a piece, and all of him is in front of that side or
@@ -259,7 +292,8 @@ spec fn is_screened(drawn: Plan, place: Place, piece: Piece, side: Side, hazard:
   }
 }
 
-// He gets nothing that a wall, furniture, or a closed side of a hideout or a tunnel hides from him.
+// He gets nothing that a wall, furniture, or a closed side of a hideout or a tunnel hides from him,
+// unless he reaches right over it. There's no reaching over a wall.
 pub proof fn no_chewing_through_a_side(
   drawn: Plan,
   place: Place,
@@ -274,14 +308,18 @@ pub proof fn no_chewing_through_a_side(
   require match piece.kind {
     :wall => true
     :furniture => piece.low <= hazard.low and hazard.high < piece.high and hazard.low <= hazard.high
-    :hideout | :tunnel => not is_open(piece, side) and hazard.high < piece.high
+    :hideout | :tunnel =>
+      not is_open(piece, side) and hazard.high < piece.high and piece.low < piece.high
     else => false
   }
 
-  claim not may_chew(drawn, place, finish, hazard)
+  claim if may_chew(drawn, place, finish, hazard) {
+    piece.kind is not :wall and comes_down_beside(place, finish, piece)
+  }
 }
 
-// Nor anything that's lower than a solid fence and behind it, unless a tunnel goes through.
+// Nor anything that's lower than a solid fence and behind it, unless a tunnel goes through, or he
+// rests as high as its top and lowers his nose beyond it.
 pub proof fn no_chewing_through_a_solid_fence(
   drawn: Plan,
   place: Place,
@@ -298,7 +336,12 @@ pub proof fn no_chewing_through_a_solid_fence(
   }
 
   require fence.kind is :fence | :pen
-  claim not may_chew(drawn, place, finish, hazard)
+  claim if may_chew(drawn, place, finish, hazard) {
+    fence.high <= place.z
+      and finish.nose is some(nose)
+      and nose.dip > 0
+      and not has_fence_on(fence, nose.to_x, nose.to_y)
+  }
 
   // A nose that crosses that side passes this square, which is outside a pen and inside a fence.
   if finish.nose is some(nose) {
@@ -317,6 +360,18 @@ pub proof fn no_chewing_through_a_solid_fence(
 
     prove if may_chew(drawn, place, finish, hazard) {
       has_fence_on(fence, x, y) and stretching(nose).is_over_square(x, y)
+    }
+  }
+}
+
+// What's below his feet he only gets with his nose, within 10 cm of them, and on a square where no
+// top is between the two. That goes for the top that he stands on too.
+pub proof fn no_lowering_through_a_top(drawn: Plan, place: Place, finish: Finish, hazard: Piece) {
+  require may_chew(drawn, place, finish, hazard), hazard.high < place.z
+  claim place.z - hazard.high <= 10
+  claim finish.nose is some(nose) and every top in drawn.pieces {
+    if top.kind is :furniture | :hideout | :tunnel and top.low < top.high {
+      not (covers(top, nose.to_x, nose.to_y) and hazard.high < top.high <= place.z)
     }
   }
 }

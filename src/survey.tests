@@ -1,6 +1,6 @@
 import random
 import ./escapes
-import ./helpers { piece, random_plan, room_with, uneven_plan, without_reach }
+import ./helpers { matted_plan, piece, random_plan, room_with, uneven_plan, without_reach }
 import ./model { Model, Way }
 
 test "he starts under a sofa if he fits there, or else on it, and never in a wall" {
@@ -25,6 +25,7 @@ fn way_of(route: escapes.Route) -> Way {
   Way {
     jumps: route.jumps(),
     needs_reach: route.finish.pose is :stand(_) or stretch_cm > 0,
+    lowers_nose: route.finish.nose is some(nose) and nose.dip > 0,
     stretch_cm,
   }
 }
@@ -147,6 +148,22 @@ fn fenced_off(seed: u64) -> Plan {
   }
 
   drawn
+}
+
+test "so do rooms with mats and low platforms, and hazards below their tops" {
+  set_time_limit(120s)
+  expect_same_as_model(600, 2, matted_plan)
+
+  // He has to lower his nose after a stretch of each length.
+  var lengths = Set<Int>()
+  for seed in 0..600 {
+    found = Survey.of(matted_plan(u64(seed))) else continue
+    for way in found.findings.filter_map(finding => finding.route.map(way_of)) {
+      if way.lowers_nose { lengths.add(way.stretch_cm) }
+    }
+  }
+
+  expect lengths.keys().sorted() == [10, 20, 30, 40, 50]
 }
 
 // His longest run at home, and anywhere.
