@@ -1,17 +1,16 @@
 # Notes
 
 ## Open questions
-- **May `k` replace an older panel list?** Rule 6 says that no file but the plan is ever
-  overwritten, and a room.txt may be your own notes, or a list that you've added to. So for now it
-  replaces nothing, not even a list that it wrote a moment ago. If room.txt holds anything else, the
-  list goes to room-2.txt, room-3.txt and so on, and the message names that file. Older lists stay
-  until you delete them, so room.txt isn't always the latest.
+- **Can he lower his nose during a leap?** For now he can't: "level with his feet" is taken to mean
+  where he rests. So a plant of 29 cm behind a solid board of 30 cm is still "safe", as you asked
+  when stretching came in. But so is a cable on the floor behind bars and a board of only 5 cm, unless
+  he has a mat as high as the board. If he could, both would be "1 jump".
 
 ## Rules that must always hold
 1. Every escape that I'm shown is a chain of moves that he can really make: none is higher or
    longer than he jumps, none passes through anything, and none takes a gap that's too small.
 2. If I'm told that a cable or a plant is safe, no chain of moves gets him to it, even if he
-   then stands up, leaps or stretches.
+   then stands up, leaps, stretches or lowers his nose.
 3. Each hazard is listed once, and no route to it has fewer jumps than the one I'm shown.
 4. The space under the sofa and the seat above it are separate places. Being in one doesn't put him
    in the other, or within reach of what lies there.
@@ -21,7 +20,8 @@
    its own form.
 8. A tunnel opens a fence only where the tunnel is.
 9. He never gets a cable or a plant through a wall, a solid fence, furniture, or the side or roof of
-   a hideout or a tunnel.
+   a hideout or a tunnel. His lowered nose goes through nothing but bars, not even the top that he
+   stands on.
 10. Standing taller or stretching farther never makes a hazard safe, or adds a jump. With both at 0,
     he only gets what he touches as he lies or leaps.
 11. The panel list that's written is for the room as it's shown when I press `k`, even if that isn't
@@ -36,8 +36,9 @@
 - If he's wider than a square, his position is his north-west square. Once he has started, any part
   of him on a top holds him up.
 - Among routes with equally few jumps, he prefers one with no standing up and no stretch, then one
-  with no stretch, then the shortest stretch, and then short walks and short jumps. From where he
-  ends up, he stands or leaps no higher than he has to.
+  with no stretch, then one with no lowered nose, then the shortest stretch, and then short walks and
+  short jumps. From where he ends up, he stands, leaps or lowers his nose no farther than he has to.
+- He always stretches at least 10 cm before he lowers his nose, so with a stretch of 0 he never does.
 - A rabbit who fits through 1 or 2 cm is lower than his nose, but can still stretch during a leap.
   His nose only has to be between where he took off and the top of his head at the peak.
 - A hazard is no obstacle. One that's wholly inside solid pieces, be it one or several, is marked
@@ -67,8 +68,8 @@
   and a shared line is bought once for each kind, at that kind's greater height. A fence of one
   square is taken to run east.
 - `k` tries the list's names in order, and takes the first that's free or already holds just this
-  list. So pressing it twice makes one file. It never takes the plan's name, even before the plan is
-  saved: a plan that's called room.txt gives room-2.txt.
+  list. So pressing it twice makes one file, and an older list is never replaced. It never takes the
+  plan's name, even before the plan is saved: a plan that's called room.txt gives room-2.txt.
 - The message of `k` names the file with the plan's folder, and takes more rows if it needs them.
   Under `?`, `k` only closes the help, as other keys do.
 - A plan from before he could stand or stretch opens with 40 and 20 cm, and with bars. Its file is

@@ -55,10 +55,12 @@ cursor on the hideout, press `m`, and move it away from the fence until everythi
 - From any square of his body he can stretch his nose north, east, south or west, level, along one
   row of squares. The next square is 10 cm away. His nose is 3 cm high, and stays between his feet
   and the top of his head as he lies, stands up or leaps.
-- His nose needs a clear way, up to and including the hazard's square. It passes through bars, and
-  nothing else. In every other way, a barred fence stops him just as a solid one does.
-- Standing up and stretching cost no jump, and don't change where he can go. A route only uses them
-  if that saves a jump, or if there's no other way.
+- At the end of a stretch that's level with his feet where he rests, he can lower his nose straight
+  down on the hazard's square, by up to 10 cm. That adds nothing to the stretch's distance.
+- His nose needs a clear way, up to and including the hazard's square, and on its way down. It passes
+  through bars, and nothing else. In every other way, a barred fence stops him just as a solid one does.
+- Standing up, stretching and lowering his nose cost no jump, and don't change where he can go. A
+  route only uses them if that saves a jump, or if there's no other way.
 
 "Safe" means safe from all of that. He doesn't dig, climb, push things or chew through bars here.
 
@@ -95,7 +97,9 @@ deleted or replaced is left that way.
 - His body is square. If he fits 12 cm, he's 20 cm wide, and a diagonal gap of 14 cm stops him.
 - A jump's length is measured from take-off square to landing square. If he's one square wide and
   jumps 90 cm, he doesn't cross a gap of 90 cm.
-- He doesn't stretch diagonally, downwards or round corners.
+- He doesn't stretch diagonally or round corners.
+- His nose goes at most 10 cm below his feet, so a cable beside a mat of 11 cm can be "safe". He
+  doesn't lower it from a higher stretch or during a leap, as he'd have to behind a low board.
 - He gets nothing by flying past it, not even a cable that he flies through.
 - A fence is 10 cm thick. Real panels are thinner, so they can leave 10 cm where they meet a wall,
   furniture or another fence from the side.
@@ -123,6 +127,8 @@ His routes:
   where no tunnel opens it. He may still find a way over or round.
 - From under a sofa he can't get at what's on it, nor from its seat at what's under it. No single
   move takes him between the two.
+- He gets nothing that's more than 10 cm below his feet, and never lowers his nose through a top,
+  not even the one that he stands on. He may get the end of a cable that sticks out from under it.
 - He can go through a fence inside a tunnel, but not beside the tunnel or above its roof.
 - Standing taller or stretching farther never makes a hazard safe or adds a jump, and doesn't change
   where he can go. With both at 0, he only gets what he touches as he lies or leaps.
@@ -157,10 +163,10 @@ Checked as it runs:
 
 Only tested:
 - The longest runs, and that a place isn't said to take fewer jumps than it does. These and all the
-  findings are compared with a separate slow model on 4,400 random rooms, most of them measured to
+  findings are compared with a separate slow model on 5,000 random rooms, most of them measured to
   the centimetre, and each both with his reach and without it.
-- Which of the routes with the fewest jumps is shown. In those rooms, he only stands up or stretches
-  if it saves a jump, and his stretch is the shortest that the model finds.
+- Which of the routes with the fewest jumps is shown. In those rooms, he only stands up, stretches
+  or lowers his nose if it saves a jump, and his stretch is the shortest that the model finds.
 - The screen: putting each verdict beside its hazard, choosing between "safe" and "buried?", the
   route's words and numbers, and the pictures. The verdicts and numbers are compared with the model.
 - That no length of fence is bought twice, that lengths which continue each other share panels, and

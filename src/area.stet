@@ -56,6 +56,10 @@ pub fn Area.squares(self) -> List<(Int, Int)> {
   squares
 }
 
+pub fn Area.moved_by(self, dx: Int, dy: Int) -> Area {
+  Area { left: @left + dx, top: @top + dy, right: @right + dx, bottom: @bottom + dy }
+}
+
 // The smallest area that contains both.
 pub fn Area.joined(self, other: Area) -> Area {
   Area {
@@ -66,7 +70,7 @@ pub fn Area.joined(self, other: Area) -> Area {
   }
 }
 
-// The part of this area that's in `other`, which it has to overlap.
+// The part of this area that's in `other`. It has no squares unless they overlap.
 pub fn Area.within(self, other: Area) -> Area {
   Area {
     left: max(@left, other.left),

@@ -7,6 +7,7 @@ import ./plan { Cm, Piece, Position }
 import ./world { Place, Solid, World }
 
 const nose_cm = 3
+const max_dip_cm = 10
 
 // He stays as he is, stands up until the top of his head is at the height `head`, or leaps straight
 // up until his feet are at `peak`.
@@ -45,16 +46,29 @@ pub fn Nose.meets(self, solid: Solid) -> Bool {
   solid.low < @z + nose_cm and @z < solid.high and solid.area.overlaps(@way())
 }
 
+// The same for all of its way down on the hazard's square.
+pub fn Nose.dips_into(self, solid: Solid) -> Bool {
+  solid.low < @z + nose_cm
+    and @z - @dip < solid.high
+    and solid.area.overlaps(Area.square(@to_x, @to_y))
+}
+
+// Whether it's ever at one of a hazard's heights.
+fn Nose.is_level_with(self, hazard: Piece) -> Bool {
+  hazard.low < @z + nose_cm and @z - @dip <= hazard.high
+}
+
 pub fn Pose.jumps(self) -> Int {
   if self is :leap(_) { 1 } else { 0 }
 }
 
 pub fn Finish.jumps(self) -> Int { @pose.jumps() }
 
-// Of two routes with equally few jumps, he takes the one whose finish has less of this.
-pub fn Finish.strain(self) -> Int {
-  if @nose is some(nose) { return 1 + nose.squares() }
-  if @pose is :stand(_) { 1 } else { 0 }
+// Of two routes with equally few jumps, he takes the one whose finish has less of this. Lowering
+// his nose counts for more than any stretch.
+pub fn Finish.strain(self) -> (Bool, Int) {
+  if @nose is some(nose) { return (nose.dip > 0, 1 + nose.squares()) }
+  (false, if @pose is :stand(_) { 1 } else { 0 })
 }
 
 // How high the top of his head gets.
@@ -79,6 +93,13 @@ pub spec fn is_clear(space: World, nose: Nose) -> Bool {
   every solid in space.solids { solid.has_bars or not nose.meets(solid) }
 }
 
+// Whether he can lower his nose as far as it says, at the end of its stretch.
+spec fn can_dip(space: World, place: Place, nose: Nose) -> Bool {
+  nose.z == place.z
+    and nose.dip <= min(max_dip_cm, place.z)
+    and every solid in space.solids { solid.has_bars or not nose.dips_into(solid) }
+}
+
 fn is_straight_and_short(space: World, nose: Nose) -> Bool {
   (nose.from_x == nose.to_x) != (nose.from_y == nose.to_y)
     and nose.squares() * square_cm <= space.stretch_length
@@ -89,9 +110,10 @@ pub spec fn can_stretch(space: World, place: Place, nose: Nose, hazard: Piece) -
   space.footprint(place).has_square(nose.from_x, nose.from_y)
     and hazard.area().has_square(nose.to_x, nose.to_y)
     and is_straight_and_short(space, nose)
-    and place.z <= nose.z <= hazard.high
-    and hazard.low < nose.z + nose_cm
+    and place.z <= nose.z
+    and nose.is_level_with(hazard)
     and is_clear(space, nose)
+    and (nose.dip == 0 or can_dip(space, place, nose))
 }
 
 pub spec fn gets_at(space: World, place: Place, finish: Finish, hazard: Piece) -> Bool {
@@ -164,7 +186,7 @@ fn aimed_at(hazard: Piece, place: Place, x: Position, y: Position) -> Nose {
 // The lowest stretch from one square of his body.
 fn stretch_from(space: World, place: Place, hazard: Piece, x: Position, y: Position) -> Nose? {
   proved require space.footprint(place).has_square(x, y)
-  proved require not space.footprint(place).overlaps(hazard.area())
+  proved require place.z <= hazard.high and not space.footprint(place).overlaps(hazard.area())
   claim if result is some(nose) { can_stretch(space, place, nose, hazard) }
   claim every other: Nose {
     if can_stretch(space, place, other, hazard) and front_square(space, place, other) == (x, y) {
@@ -179,7 +201,7 @@ fn stretch_from(space: World, place: Place, hazard: Piece, x: Position, y: Posit
 // A stretch from farther back on his body, or farther into the hazard, would only have more in its
 // way. Of the rest, the lowest needs the easiest pose.
 fn lowest_stretch(space: World, place: Place, hazard: Piece) -> Nose? {
-  proved require not space.footprint(place).overlaps(hazard.area())
+  proved require place.z <= hazard.high and not space.footprint(place).overlaps(hazard.area())
   claim if result is some(nose) { can_stretch(space, place, nose, hazard) }
   claim every other: Nose {
     if can_stretch(space, place, other, hazard) { result is some(nose) and nose.z <= other.z }
@@ -213,6 +235,61 @@ fn lowest_stretch(space: World, place: Place, hazard: Piece) -> Nose? {
   lowest
 }
 
+// A stretch by (dx, dy) from any square of his body, after which he lowers his nose onto the
+// hazard.
+fn dip_after(space: World, place: Place, hazard: Piece, dx: Int, dy: Int) -> Nose? {
+  proved require (dx == 0) != (dy == 0) and (dx + dy).abs() * square_cm <= space.stretch_length
+  proved require 0 < place.z - hazard.high <= max_dip_cm
+  claim if result is some(nose) { can_stretch(space, place, nose, hazard) }
+  claim every other: Nose {
+    if can_stretch(space, place, other, hazard) and other.goes_by(dx, dy) { result is not none }
+  }
+
+  (z, dip) = (place.z, place.z - hazard.high)
+  ends = hazard.area().within(space.footprint(place).moved_by(dx, dy)).squares()
+  prove every other: Nose {
+    if can_stretch(space, place, other, hazard) and other.goes_by(dx, dy) {
+      ends.has((other.to_x, other.to_y))
+    }
+  }
+
+  for at, (x, y) in ends {
+    invariant every other: Nose {
+      if can_stretch(space, place, other, hazard) and other.goes_by(dx, dy) {
+        not ends[..at].has((other.to_x, other.to_y))
+      }
+    }
+
+    prove ends.has((x, y))
+    nose = Nose { from_x: x - dx, from_y: y - dy, to_x: x, to_y: y, z, dip }
+    is_blocked =
+      space.solids.any(solid => not solid.has_bars and (nose.meets(solid) or nose.dips_into(solid)))
+    if nose.is_level_with(hazard) and not is_blocked { return nose }
+  }
+
+  none
+}
+
+// The shortest stretch to a hazard that's below his feet. Its nearest square may be covered where a
+// farther one isn't, so each one in reach is tried.
+fn shortest_dip(space: World, place: Place, hazard: Piece) -> Nose? {
+  proved require 0 < place.z - hazard.high <= max_dip_cm
+  claim if result is some(nose) { can_stretch(space, place, nose, hazard) }
+  claim every other: Nose {
+    if can_stretch(space, place, other, hazard) { result is not none }
+  }
+
+  for squares in 1..=space.stretch_length / square_cm {
+    for side in Side.all {
+      if dip_after(space, place, hazard, squares * side.dx, squares * side.dy) is some(nose) {
+        return nose
+      }
+    }
+  }
+
+  none
+}
+
 // This only saves time, since most places are nowhere near a hazard.
 fn is_near(space: World, place: Place, hazard: Piece) -> Bool {
   range = space.stretch_length / square_cm
@@ -228,13 +305,19 @@ pub fn finish_from(space: World, place: Place, hazard: Piece) -> Finish? {
     }
   }
 
-  if place.z > hazard.high or not is_near(space, place, hazard) { return none }
+  if place.z - hazard.high > max_dip_cm or not is_near(space, place, hazard) { return none }
+  is_below = hazard.high < place.z
 
-  // Right at a hazard, his body touches all that his nose could.
-  if space.footprint(place).overlaps(hazard.area()) {
+  // Right at a hazard, his body touches all that a level nose could.
+  if not is_below and space.footprint(place).overlaps(hazard.area()) {
     return Finish { pose: try pose_up_to(space, place, hazard.low + 1) }
   }
 
-  nose = try lowest_stretch(space, place, hazard)
+  nose = try if is_below {
+    shortest_dip(space, place, hazard)
+  } else {
+    lowest_stretch(space, place, hazard)
+  }
+
   Finish { pose: try pose_up_to(space, place, nose.z + nose_cm), nose }
 }

@@ -206,3 +206,32 @@ test "he doesn't lower his nose into or through the top that he stands on" {
   expect verdict(drawn) == "safe"
   expect (Survey.of(drawn) else panic("he fits")).jumps_onto(7, 2, 8) == 1
 }
+
+test "the route says how far he lowers his nose, and names the bars that it passes" {
+  expect ending(usual_room([small_pen(), mat(), floor_cable()]), 2)
+    == ["Stretches 20 cm through Pen", "Lowers his nose 1 cm to Cable"]
+
+  edging = piece(:fence, (7, 0, 1, 6), 0, 5)
+  expect ending(usual_room([small_pen(), mat(9), edging, Piece { ..floor_cable(), high: 2 }]), 2)
+    == ["Stretches 20 cm through Pen", "Lowers his nose 7 cm through Fence to Cable"]
+}
+
+test "he only lowers his nose if that saves a jump" {
+  // Getting off the mat would be one.
+  expect ending(usual_room([mat(), floor_cable()])) == ["Lowers his nose 1 cm to Cable"]
+
+  // One jump takes him to the cable, or to a second mat right beside it.
+  expect ending(usual_room([mat(), Piece { ..mat(), x: 7, width: 3 }, floor_cable(10)]))
+    == ["Chews Cable"]
+}
+
+test "he gets the end of a cable that sticks out from under his mat" {
+  expect ending(usual_room([mat(), piece(:cable, (0, 2, 7, 1), 0, 0)]), 2)
+    == ["Stretches 10 cm", "Lowers his nose 1 cm to Cable"]
+}
+
+test "he lowers his nose behind a board only if he rests as high as its top" {
+  board = solid(Piece { ..small_pen(), high: 5 })
+  expect verdict(usual_room([small_pen(), board, mat(5), floor_cable()])) == "no jumps"
+  expect verdict(usual_room([small_pen(), board, mat(4), floor_cable()])) == "safe"
+}

@@ -101,12 +101,13 @@ pub fn matted_plan(seed: u64) -> Plan {
   }
 
   (drawn.rabbit.x, drawn.rabbit.smallest_gap) = (rng.below(3), 1 + rng.below(25))
+  drawn.rabbit.stretch_length = min(rng.below(70), 50)
   drawn.pieces.push(piece(:furniture, (0, 0, 3 + rng.below(3), 6), 0, 1 + rng.below(14)))
   if seed % 3 != 0 { drawn.pieces.push(piece(:fence, (4, 0, 1, 6), 0, 65)) }
   for _ in 0..6 {
-    (x, y, low) = (rng.below(6), rng.below(5), max(rng.below(12) - 5, 0))
+    (x, y, low) = (rng.below(8), rng.below(5), max(rng.below(12) - 5, 0))
     drawn.pieces.push(
-      piece(:cable, (x, y, 1 + rng.below(3), 1 + rng.below(2)), low, low + rng.below(3))
+      piece(:cable, (x, y, 1 + rng.below(min(8 - x, 3)), 1 + rng.below(2)), low, low + rng.below(3))
     )
   }
 

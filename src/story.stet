@@ -4,7 +4,7 @@ import ./escapes { Route }
 import ./finishes { Nose }
 import ./moves { Move, sweeps_into }
 import ./plan { Piece }
-import ./world { Place, World }
+import ./world { Place, Solid, World }
 
 // One line of a route. Jumps are numbered from 1, and walks aren't.
 pub data Line { jump: Int?, text: Text }
@@ -72,14 +72,22 @@ fn jump_text(space: World, pieces: [Piece], move: Move, peak: Int) -> Text {
   "{text}onto {place_name(space, pieces, move.to)}: {sizes.join(", ")}"
 }
 
-fn stretch_text(space: World, pieces: [Piece], nose: Nose, hazard: Piece) -> Text {
-  var text = "Stretches {nose.squares() * square_cm} cm ", fences = List<Text>()
+// The bars that his nose passes, as in " through Pen".
+fn through(space: World, pieces: [Piece], is_passed: fn(Solid) -> Bool) -> Text {
+  var fences = List<Text>()
   for solid in space.solids {
-    if nose.meets(solid) { fences.push_unique(pieces[solid.piece].name) }
+    if is_passed(solid) { fences.push_unique(pieces[solid.piece].name) }
   }
 
-  if not fences.is_empty() { text.add("through {fences.join(" and ")} ") }
-  "{text}to {hazard.name}"
+  if fences.is_empty() { "" } else { " through {fences.join(" and ")}" }
+}
+
+fn stretch_texts(space: World, pieces: [Piece], nose: Nose, hazard: Piece) -> List<Text> {
+  across = through(space, pieces, solid => nose.meets(solid))
+  stretch = "Stretches {nose.squares() * square_cm} cm{across}"
+  if nose.dip == 0 { return ["{stretch} to {hazard.name}"] }
+  down = through(space, pieces, solid => nose.dips_into(solid) and not nose.meets(solid))
+  [stretch, "Lowers his nose {nose.dip} cm{down} to {hazard.name}"]
 }
 
 pub fn tell(space: World, pieces: [Piece], route: Route, hazard: Piece) -> List<Line> {
@@ -110,7 +118,9 @@ pub fn tell(space: World, pieces: [Piece], route: Route, hazard: Piece) -> List<
   }
 
   if nose is some(stretch) {
-    lines.push(Line { jump: none, text: stretch_text(space, pieces, stretch, hazard) })
+    for text in stretch_texts(space, pieces, stretch, hazard) {
+      lines.push(Line { jump: none, text })
+    }
   }
 
   lines
