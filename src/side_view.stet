@@ -68,9 +68,9 @@ pub fn draw(
   draw_axes(edit picture, scale, points)
   draw_solids(edit picture, scale, space, pieces, points)
   draw_trail(edit picture, scale, points[..points.size - scale.reaching])
-  draw_reach(edit picture, scale, points, ("│", "▲", "→"), route_color)
+  draw_reach(edit picture, scale, points, ("│", "▲", "→", "↓"), route_color)
   done = points[..rabbit + 1]
-  draw_reach(edit picture, scale, done, ("R", "R", "═"), rabbit_color)
+  draw_reach(edit picture, scale, done, ("R", "R", "═", "║"), rabbit_color)
   last = points.size - 1
   end = scale.cells(last, 0, 0)
   row = scale.row(points[last].tip().z)
@@ -151,25 +151,30 @@ fn body_at(points: [Point]) -> Size {
   points.find_last_where(point => point.nose is none) else panic("a trail has a start")
 }
 
-// How he stands and stretches at the last of the points. `glyphs` are for his body, head and nose.
+// How he stands and stretches at the last of the points. `glyphs` are for his body, his head,
+// and his nose as it goes across and down.
 fn draw_reach(
   edit picture: Sheet,
   scale: Scale,
   points: [Point],
-  glyphs: (Str, Str, Str),
+  glyphs: (Str, Str, Str, Str),
   color: Color,
 ) {
   style = Style { color, bold: true }
   point = points[points.size - 1]
-  (column, feet, tip) =
-    (scale.column(body_at(points)), scale.row(point.place.z), scale.row(point.tip().z))
-  for row in tip..feet { picture.mark(column, row, glyphs.0, style) }
+  (column, feet, level) =
+    (scale.column(body_at(points)), scale.row(point.place.z), scale.row(point.tip().z + point.dip))
+  for row in level..feet { picture.mark(column, row, glyphs.0, style) }
   if point.head is some(head) {
     for row in scale.row(head)..=feet { picture.mark(column, row, glyphs.0, style) }
     picture.mark(column, scale.row(head), glyphs.1, style)
   }
 
-  if point.nose is not none {
-    for at in column + 1..scale.column(points.size) { picture.mark(at, tip, glyphs.2, style) }
-  }
+  if point.nose is none { return }
+  (end, tip) = (scale.column(points.size) - 1, scale.row(point.tip().z))
+  for at in column + 1..=end { picture.mark(at, level, glyphs.2, style) }
+  for row in level..tip { picture.mark(end, row, glyphs.3, style) }
+
+  // Less than a row down is shown just before the hazard.
+  if point.dip > 0 and tip == level { picture.mark(end - 1, level, glyphs.3, style) }
 }

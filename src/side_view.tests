@@ -161,3 +161,24 @@ test "watching him shows him stand up and then stretch, slowly enough to be seen
 
   expect beats.values() == [1, 1, 5, 5, 5] and user.state.replay is none
 }
+
+// He stretches from a mat through bars, to a cable that's at `height`.
+fn on_mat(squares: plan.Squares, top: plan.Cm, height: plan.Cm) -> Driver {
+  var drawn = room_with(squares, 1, [
+    piece(:furniture, (0, 0, squares - 2, 1), 0, top),
+    piece(:fence, (squares - 2, 0, 1, 1), 0, 100),
+    piece(:cable, (squares - 1, 0, 1, 1), height, height),
+  ])
+
+  drawn.rabbit.stretch_length = 20
+  Driver(drawn)
+}
+
+test "the side view shows him lowering his nose, however little and however long the walk" {
+  expect side_rows(on_mat(4, 1, 0), 4, 19)[3..] == ["  1 R•••→→→→→→→→→→↓", "  0 ░░░░░░###     ~"]
+  expect side_rows(on_mat(4, 1, 0), 1, 19)[3] == "  1 •••R════════→→↓"
+  expect side_rows(on_mat(4, 1, 0), 0, 19)[3] == "  1 •••R══════════║"
+  expect side_rows(on_mat(4, 10, 9), 4, 19)[3] == "  9 R•••→→→→→→→→→↓~"
+  expect side_rows(on_mat(200, 1, 0), 200, 19)[3..]
+    == ["  1 R••••••••→→→→→↓", "  0 ░░░░░░░░░##   ~"]
+}

@@ -1,5 +1,5 @@
 // A route as a row of points, one for each square that he walks on, flies over or stretches to, and
-// one for standing up.
+// one each for standing up and lowering his nose.
 import ./area { Side }
 import ./escapes { Route }
 import ./finishes { Finish }
@@ -16,6 +16,8 @@ pub data Point {
   head: Int? = none,
   // Where his nose has got to and which way it's going, if he's stretching.
   nose: (Place, Side)? = none,
+  // How far he has lowered his nose to get it there.
+  dip: Int = 0,
 }
 
 pub fn Point.is_reaching(self) -> Bool { @head is not none or @nose is not none }
@@ -63,6 +65,11 @@ pub fn trail_of(route: Route) -> List<Point> {
     for at in 1..=nose.squares() {
       tip = Place { x: nose.from_x + at * side.dx, y: nose.from_y + at * side.dy, z: nose.z }
       points.push(Point { ..posed, landing: none, nose: (tip, side) })
+    }
+
+    if nose.dip > 0 {
+      tip = Place { x: nose.to_x, y: nose.to_y, z: nose.z - nose.dip }
+      points.push(Point { ..posed, landing: none, nose: (tip, side), dip: nose.dip })
     }
   }
 

@@ -1,7 +1,7 @@
 import ./area
 import ./driver { Driver, has_row }
 import ./example
-import ./helpers { piece, room_with, uneven_plan }
+import ./helpers { matted_plan, piece, room_with, uneven_plan }
 import ./model { Model }
 import ./plan { Plan }
 
@@ -108,8 +108,8 @@ fn sidebar_rows(screen: Str, columns: Int) -> List<Text> {
 test "in random rooms, the screen says of each hazard what the slow model does" {
   set_time_limit(120s)
   var said = Set<Text>()
-  for seed in 0..150 {
-    var drawn = uneven_plan(u64(seed))
+  for seed in 0..200 {
+    var drawn = if seed < 150 { uneven_plan(u64(seed)) } else { matted_plan(u64(seed)) }
     for index in 0..drawn.pieces.size { drawn.pieces[index].name = "P{index}" }
     slow = Model.new(drawn)
     reached = slow.jumps()
@@ -152,12 +152,15 @@ test "in random rooms, the screen says of each hazard what the slow model does" 
       expect user.state.chosen_trail().filter_map(point => point.landing) == numbers
 
       // A stretch gives its distance, and its trail ends on the hazard.
-      cm = slow.best_way(hazard, reached)?.stretch_cm else 0
+      way = slow.best_way(hazard, reached)
+      cm = way?.stretch_cm else 0
       expect rows.filter_map(row => (try row.strip_prefix("· Stretches ")).cut(' ').0.to_int())
         == if cm > 0 { [cm] } else { [] }
       if user.state.chosen_trail().last()?.nose is some((tip, _)) {
-        expect hazard.area().contains(area.Area.square(tip.x, tip.y))
+        expect hazard.area().contains(area.Area.square(tip.x, tip.y)) and tip.z <= hazard.high
       }
+
+      expect rows.any(row => row.starts_with("· Lowers his nose ")) == (way?.lowers_nose == true)
 
       _ = user.press("\t")
     }
