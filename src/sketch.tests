@@ -82,3 +82,23 @@ test "however a tunnel is drawn, resized and turned, it's open at its two ends a
       or (open == [:north, :south] and tunnel.depth >= tunnel.width)
   }
 }
+
+fn bench(x: plan.Position, top: Cm = 45) -> Piece { piece(:furniture, (x, 0, 6, 4), 7, top) }
+
+// Presses keys from 70, 0 on the first of two benches, and checks the cable that they draw.
+fn expect_cable(second: Piece, keys: Str, height: Cm, verdict: Str) {
+  var user = Driver(helpers.usual_room([bench(4), second]))
+  (user.state.x, user.state.y) = (7, 0)
+  screen = user.press(keys)
+  cable = user.state.study.plan.pieces[2]
+  expect (cable.low, cable.high) == (height, height) and has_row(screen, "Cable", verdict)
+}
+
+test "a cable that's drawn along two benches lies on the lower one" {
+  expect_cable(bench(10, each(45, 120)), "c→→→→→\r\r", 45, "1 jump")
+}
+
+test "it's on the floor if there's floor between the benches, or with g on" {
+  expect_cable(bench(11), "c→→→→→\r\r", 0, "no jumps")
+  expect_cable(bench(10), "gc→→→→→\r\r", 0, "safe")
+}
