@@ -102,3 +102,45 @@ test "it's on the floor if there's floor between the benches, or with g on" {
   expect_cable(bench(11), "c→→→→→\r\r", 0, "no jumps")
   expect_cable(bench(10), "gc→→→→→\r\r", 0, "safe")
 }
+
+// The height of what's seen from above on a square, leaving out walls and fences.
+fn highest_top(drawn: Plan, x: Int, y: Int) -> Int {
+  space = World.of(drawn)
+  List
+      .filled_by(drawn.room.ceiling + 1, z => z)
+      .last_where(z => space.is_grounded(Place { x, y, z }))
+    else panic("there's a floor")
+}
+
+test "a new hazard lies in the open on some square and hangs over none, be its size drawn or typed" {
+  set_time_limit(120s)
+  var spanning = 0
+  for seed in 0..300 {
+    var rng = random.new(u64(seed)), drawn = helpers.uneven_plan(u64(seed))
+    for x in 0..8 by 2 {
+      drawn.pieces.push(piece(:furniture, (x, 0, 2, 1 + rng.below(6)), 5, 6 + rng.below(60)))
+    }
+
+    var user = Driver(drawn)
+    (x, y, width, depth) = (rng.below(6), rng.below(5), 1 + rng.below(3), 1 + rng.below(2))
+    (user.state.x, user.state.y) = (x, y)
+    (key, tall) = if seed % 2 == 0 { ("c", 0) } else { ("l", 30) }
+    _ = user.press(
+      if seed % 3 == 0 {
+        "{key}{"→".repeat(rng.below(3))}\r↓↓↓{10 * width}↓{10 * depth}\r"
+      } else {
+        "{key}{"→".repeat(width - 1)}{"↓".repeat(depth - 1)}\r\r"
+      }
+    )
+
+    hazard = user.state.study.plan.pieces[drawn.pieces.size]
+    expect (hazard.x, hazard.y, hazard.width, hazard.depth) == (x, y, width, depth)
+    tops = hazard.area().squares().map(square => highest_top(drawn, square.0, square.1))
+    expect tops.has(hazard.low) and tops.all(top => hazard.low <= top)
+    expect hazard.high == min(hazard.low + tall, drawn.room.ceiling)
+    if hazard.low > 0 and tops.any(top => top != hazard.low) { spanning += 1 }
+  }
+
+  // Enough of them have to lie across several tops.
+  expect spanning >= 30
+}
