@@ -44,11 +44,12 @@
 - A hazard is no obstacle. One that's wholly inside solid pieces, be it one or several, is marked
   "buried?" in place of "safe". Bars count as solid for that, though his nose may get one that's
   drawn among them.
-- A new hazard lies on the highest top that all of it is drawn over, or on the floor with `g` on.
+- If a new hazard's size is typed and neither height is, it lies where one that was drawn at that
+  size would, whatever heights its form offered. Walls and fences have no top for a new one to lie on.
 - A hazard can rest on a fence or a wall, or inside something solid, but not on another hazard or
   on the side of a hideout or a tunnel.
 - Typing either height in a hazard's form keeps both, even if it's the number that was there. If
-  only its size is typed, it falls as after any other change.
+  only the size of one that's already in the room is typed, it falls as after any other change.
 - Furniture has no legs. Pieces may overlap, which is how to draw a backrest or shelves.
 - A fence or a wall fills its squares, from the floor up. A pen is drawn by its inside, and its
   fence stands on the squares around that. The sides of hideouts and tunnels take no space.

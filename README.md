@@ -64,11 +64,17 @@ cursor on the hideout, press `m`, and move it away from the fence until everythi
 
 "Safe" means safe from all of that. He doesn't dig, climb, push things or chew through bars here.
 
-## Cables and plants fall
+## Where cables and plants lie
+For a new one, take the highest top on each of its squares, or the floor where there's none. It lies
+at the lowest of those heights. With `g` on, it's on the floor.
+
 One *rests* if the floor or something solid is right under its lowest point, on any of its squares.
 If it rested before a change and doesn't after it, it falls straight down until it rests, and keeps
 its own height. It never rises, and doesn't travel with its furniture. A move is judged from where
 the piece was picked up, and one undo takes back the change and the fall.
+
+**One that you move may end up under or inside furniture,** since it never rises, and may then be
+called "safe" or "buried?". To put it on top, press `e` and type its heights.
 
 Heights that you type in a hazard's own form are kept, so a basket can hang, and opening a plan makes
 nothing fall. If a "safe" hazard doesn't rest, its route text says "It hangs in mid-air".
@@ -172,6 +178,7 @@ Only tested:
 - That no length of fence is bought twice, that lengths which continue each other share panels, and
   the totals. The list is compared with a slow model on 3,000 random plans, and the file's lines
   with those that `b` shows.
+- The height of a new cable or plant, in 300 random rooms.
 - Which hazards fall after each kind of edit, and the words about mid-air. Both are compared with
   the model, the first on 1,200 random changes.
 - That what's typed goes into the plan, that a tunnel opens at its ends, editing, undo, and that a

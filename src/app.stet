@@ -141,7 +141,14 @@ pub fn App.submit(edit self, answers: Form) {
     if answers.has_typed_height_of(index) { rested[index] = false }
   }
 
-  @change_to(answers.filled_in(), rested)
+  // A new piece's size may have been typed, which changes what's under it.
+  var drawn = answers.filled_in()
+  added = @study.plan.pieces.size
+  if added < drawn.pieces.size and not answers.has_typed_height_of(added) {
+    drawn.pieces[added] = sketch.at_usual_height(@study.plan, drawn.pieces[added], @shows_floor)
+  }
+
+  @change_to(drawn, rested)
   @mode = :browsing
 }
 

@@ -23,12 +23,16 @@ table usual_heights(kind: Kind) -> (Int, Int) {
   :plant          => (0, 30)
 }
 
-// The highest top that all of `part` lies on, or else the floor.
+// The lowest of the surfaces that `part` has, seen from above. Each is a top or the floor.
 fn surface_under(drawn: Plan, part: Area) -> Cm {
-  supports = drawn.pieces.filter(
-    piece => piece.kind is :furniture | :hideout | :tunnel and piece.area().contains(part)
-  )
-  supports.map(piece => piece.high).max() else 0
+  supports = drawn.pieces
+    .filter(piece => piece.kind is :furniture | :hideout | :tunnel and piece.area().overlaps(part))
+    .sorted_by(piece => piece.high)
+  tops = part.squares().map(((x, y)) => {
+    supports.last_where(piece => piece.area().contains(Area.square(x, y)))?.high else 0
+  })
+
+  tops.min() else panic("a piece has a square")
 }
 
 fn unused_name(drawn: Plan, kind: Kind) -> Text {
@@ -51,17 +55,26 @@ pub fn open_lengthwise(take piece: Piece) -> Piece {
 }
 
 // A hazard goes on top of the furniture that it's drawn over, unless `is_on_floor`.
+pub fn at_usual_height(drawn: Plan, take piece: Piece, is_on_floor: Bool) -> Piece {
+  base = if piece.kind.is_hazard and not is_on_floor {
+    surface_under(drawn, piece.area())
+  } else {
+    0
+  }
+
+  (low, high) = usual_heights(piece.kind)
+  Piece { ..piece, low: base + low, high: min(base + high, drawn.room.ceiling) }
+}
+
 pub fn new_piece(drawn: Plan, kind: Kind, part: Area, is_on_floor: Bool) -> Piece {
-  base = if kind.is_hazard and not is_on_floor { surface_under(drawn, part) } else { 0 }
-  (low, high) = usual_heights(kind)
-  open_lengthwise(Piece {
+  outline = open_lengthwise(Piece {
     name: unused_name(drawn, kind),
     kind,
     x: part.left,
     y: part.top,
     width: part.width(),
     depth: part.depth(),
-    low: base + low,
-    high: min(base + high, drawn.room.ceiling),
   })
+
+  at_usual_height(drawn, outline, is_on_floor)
 }

@@ -103,6 +103,18 @@ test "it's on the floor if there's floor between the benches, or with g on" {
   expect_cable(bench(10), "gc→→→→→\r\r", 0, "safe")
 }
 
+test "a new cable goes by the size that's typed, unless a height is typed too" {
+  expect_cable(bench(11), "c→→→→→\r↓↓↓30\r", 45, "1 jump")
+  expect_cable(bench(11), "c\r↓↓↓60\r", 0, "no jumps")
+  expect_cable(bench(11), "c\r↓45↓↓60\r", 45, "1 jump")
+  expect_cable(bench(10), "c→→→→→\r↓0↓0\r", 0, "safe")
+  expect_cable(bench(10), "gc\r↓↓↓60\r", 0, "safe")
+}
+
+test "one that's moved off a bench and back doesn't rise" {
+  expect_cable(bench(10), "c\r\rm↓↓↓↓↓\rm↑↑↑↑↑\r", 0, "safe")
+}
+
 // The height of what's seen from above on a square, leaving out walls and fences.
 fn highest_top(drawn: Plan, x: Int, y: Int) -> Int {
   space = World.of(drawn)
