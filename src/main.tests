@@ -164,15 +164,16 @@ fn befall(mishap: Mishap) {
   }
 }
 
-// Opens an empty room, types `keys` after 2 s, and ends after 4 s. `meddle` runs at `time`, which
-// is before the end. This returns the exit code, and the files as `meddle` left them.
+// Opens a room, types `keys` after 2 s, and ends after 4 s. `meddle` runs at `time`, which is
+// before the end. This returns the exit code, and the files as `meddle` left them.
 fn session(
   keys: Str,
   exit: Exit,
   time: Duration,
   meddle: concurrent fn() fails io.Error,
+  opened: Plan = Plan.new(),
 ) -> (u8, Map<Text, List<u8>>) {
-  Fs.files["room.json"] = Plan.new().to_json().into_bytes()
+  Fs.files["room.json"] = opened.to_json().into_bytes()
   Stdin.after(2s, keys)
   match exit {
     :quit => Stdin.after(4s, "q")
@@ -237,11 +238,49 @@ test "if the file is deleted after the last save, quitting rescues the plan and 
   expect Log.lines.any(line => line.contains("room.json.rescued"))
 }
 
-test "a plan that's as it was opened isn't rescued, even if a change was made and undone" {
+test "a plan that has never differed from the one that was opened isn't rescued" {
   run_as_written()
   mishap = each(Mishap.all)
-  (code, left) = session(each("z", "c\r\ru"), :quit, 3s, () => befall(mishap))
+  (code, left) = session(
+    each("z", "\x1b[C", "m\r", "e\r", "c\r\x1b"),
+    :quit,
+    3s,
+    () => befall(mishap),
+    with_desk(),
+  )
   expect code == 0 and Fs.files == left
+}
+
+// The cursor starts on the desk.
+fn with_desk() -> Plan {
+  Plan { ..Plan.new(), pieces: [piece(:furniture, (18, 14, 12, 6), 70, 74)] }
+}
+
+test "a room whose file is deleted is rescued, though its only change is then undone" {
+  run_as_written()
+  Stdin.after(3500ms, "u")
+  (code, _) = session("c\r\r", each(:closed_terminal, :quit), 3s, () => {
+    expect saved_names() == ["Furniture", "Cable"]
+    befall(:deleted)
+  }, with_desk())
+
+  expect Fs.files.keys() == ["room.json.rescued"]
+    and PlanFile.open("room.json.rescued").saved == with_desk()
+  expect code == 1 and Log.lines.any(line => line.contains("room.json.rescued"))
+}
+
+test "if the file is still there, an undone change leaves just that file" {
+  run_as_written()
+  Stdin.after(3900ms, "u")
+  (code, _) = session("c\r\r", :quit, 3s, () => { expect saved_names().has("Cable") }, with_desk())
+  expect code == 0 and Fs.files.keys() == ["room.json"] and saved_names() == ["Furniture"]
+}
+
+test "a room is rescued after a move that was cancelled" {
+  run_as_written()
+  (code, _) = session("m\x1b[C\x1b", :quit, 3s, () => befall(:deleted), with_desk())
+  expect code == 1 and Fs.files.keys() == ["room.json.rescued"]
+  expect PlanFile.open("room.json.rescued").saved == with_desk()
 }
 
 test "the plan is rescued if its file goes back to how it was opened, or can no longer be read" {
