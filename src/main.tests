@@ -1,5 +1,6 @@
 // These tests run the real main on a fake terminal. Time is simulated, so waiting takes no time.
 import file_details
+import random
 import sockets { FakeSignals }
 import system { FakeDisk, FakeEnv, FakeLog, FakeStdin, FakeStdout }
 import tasks
@@ -281,6 +282,35 @@ test "a room is rescued after a move that was cancelled" {
   (code, _) = session("m\x1b[C\x1b", :quit, 3s, () => befall(:deleted), with_desk())
   expect code == 1 and Fs.files.keys() == ["room.json.rescued"]
   expect PlanFile.open("room.json.rescued").saved == with_desk()
+}
+
+test "after any keys, a room that has ever differed is rescued, and no other is" (
+  seed: u64,
+  mishap: Mishap,
+  exit: Exit,
+) {
+  run_as_written()
+  actions =
+    "→ ← z u m→⎋ m→←\r m→\r m⎋ x o r c\r\r f\r⎋ e\r a70\r a60\r s500\r s400\r".split(' ').list()
+  var rng = random.new(seed), keys = ""
+  for _ in 0..rng.below(4) { keys.add(actions[rng.below(actions.size)]) }
+  keys.add("u".repeat(rng.below(4)))
+
+  var user = Driver(with_desk()), has_differed = false
+  for key in keys.chars {
+    _ = user.press("{key}")
+    if user.state.study.plan != with_desk() { has_differed = true }
+  }
+
+  typed = keys.replace("→", "\x1b[C").replace("←", "\x1b[D").replace("⎋", "\x1b")
+  (code, left) =
+    session(typed, exit, if rng.below(2) == 0 { 1s } else { 3s }, () => befall(mishap), with_desk())
+  if has_differed {
+    expect code == 1 and PlanFile.open("room.json.rescued").saved == user.state.study.plan
+    _ = Fs.files.swap_remove("room.json.rescued")
+  }
+
+  expect Fs.files == left
 }
 
 test "the plan is rescued if its file goes back to how it was opened, or can no longer be read" {
