@@ -15,7 +15,7 @@
 4. The space under the sofa and the seat above it are separate places. Being in one doesn't put him
    in the other, or within reach of what lies there.
 5. The panels on my list are enough to build every fence that I drew.
-6. The room that I drew is never lost, and no file but my plan is ever overwritten.
+6. The room that I drew is never lost, whatever I undo, and no file but my plan is ever overwritten.
 7. No change to the room leaves a resting cable or plant hanging in the air, unless I typed that in
    its own form.
 8. A tunnel opens a fence only where the tunnel is.
@@ -78,5 +78,5 @@
 - Undo goes back to the start of the session.
 - If a save fails, or someone else has changed the file, the top line says so and the save is tried
   again. Someone else's change is only noticed when there's something to save, and at the end.
-- A plan that's the same as the one I opened is never rescued. If a save of it is still due at the
-  end and fails, as after an undo or for a new file, it's printed and the exit code is 1.
+- A plan that has never differed from the one I opened isn't rescued. If it's new, and its first save
+  is still due at the end and fails, it's printed and the exit code is 1.

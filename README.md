@@ -93,7 +93,8 @@ However the program ends, if you've changed the plan, and its file doesn't hold 
 to by an ordinary save, it's written to a new file beside that one: room.json.rescued, or
 room.json.rescued-2 if that name is taken, and so on. It opens as any plan does. A message names it
 and the exit code is 1, though after a signal the program still ends by that signal. A file that was
-deleted or replaced is left that way.
+deleted or replaced is left that way. A change counts even if you undid it, or it was a move that you
+cancelled.
 
 ## Limits
 - He drops from any height, and a drop counts as a jump.
@@ -155,10 +156,11 @@ Your files:
   nor what undo does. It's only reported as written once all of that text has been saved in the
   file, or found there. That the text has every length and the right numbers is only tested.
 - The last save of a changed plan is checked by reading the file back. If that fails, the plan is
-  rescued, and it's only printed if the rescue fails too. That every way of ending gets to this last
-  save, and notices that the plan has changed, is only tested.
+  rescued, and it's only printed if the rescue fails too. Any key that changes the plan marks it as
+  changed, and no key takes that back, not even undo. That every way of ending gets to this last save
+  with that mark is only tested.
 
-The proofs stop short of the keyboard and the screen. What each key does, how the answers are shown,
+The proofs stop short of the keyboard and the screen. What else each key does, how the answers are shown,
 the names of the files that are written and the exit code are only tested. Nor do the proofs rule out
 a panic, or work that never finishes.
 

@@ -50,6 +50,8 @@ pub data App {
   layer: Size = 0,
   // The plans that undo goes back through, with the latest last.
   history: List<Frozen<Plan>> = [],
+  // Whether the plan has ever differed from the one that was opened. Nothing takes this back.
+  has_changed: Bool = false,
   // Why the last key did nothing.
   notice: Text = "",
   // Why the plan isn't in its file.
@@ -114,6 +116,7 @@ pub fn App.move_cursor(edit self, side: Side, squares: Size) {
 }
 
 fn App.show_plan(edit self, drawn: Plan) {
+  if drawn != @study.plan { @has_changed = true }
   @study = study_of(drawn)
   @chosen = min(@chosen, max(@findings().size - 1, 0))
   @x = min(@x, drawn.room.width - 1)

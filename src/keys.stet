@@ -31,6 +31,9 @@ table kind_drawn_by(key: Key) -> Kind? {
 }
 
 pub fn press(edit state: App, key: Key, mods: Mods) -> Outcome {
+  // Every change to the plan is noticed, and none is forgotten, so that it's rescued.
+  claim state.has_changed == ((old state).has_changed or state.study.plan != (old state).study.plan)
+
   state.list_file = none
 
   // Ctrl-C and Ctrl-Z are left to the event loop, and the page keys to whatever scrolls.

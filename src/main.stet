@@ -108,7 +108,6 @@ fn run(plan_name: Setting, wants_example: Bool) -> ui.Ending {
 
   path: Path = "{plan_name}"
   var state = load(path, wants_example)
-  opened = copy state.app.study.plan
   (ending, received) = terminal.full_screen(time_to_stop, screen => with ScreenIo = screen.io() {
     ui.run(
       edit state,
@@ -121,25 +120,25 @@ fn run(plan_name: Setting, wants_example: Bool) -> ui.Ending {
     )
   }) catch e {
     // The terminal may have gone away just after a change.
-    if state.app.study.plan != opened { save_at_exit(path, edit state, opened) }
+    if state.app.has_changed { save_at_exit(path, edit state) }
     fail Failure { message: "can't use the terminal: {e}" }
   }
 
   // This takes effect when main returns.
   if received is some(signal) { Signals.exit_with_signal(signal) }
-  save_at_exit(path, edit state, opened)
+  save_at_exit(path, edit state)
   ending
 }
 
-fn save_at_exit(path: Path, edit state: State, opened: Plan) {
+fn save_at_exit(path: Path, edit state: State) {
   // The plan is saved, rescued or printed. One that has changed is only printed as a last resort.
   claim if succeeds {
-    if state.app.study.plan == opened {
-      state.file.has_saved(opened)
-    } else {
+    if state.app.has_changed {
       any PlanFile.save_and_check(_, target, checked) returned _ {
         target == path and checked == state.app.study.plan
       }
+    } else {
+      state.file.has_saved(state.app.study.plan)
     }
   }
 
@@ -148,12 +147,10 @@ fn save_at_exit(path: Path, edit state: State, opened: Plan) {
       or any plan_file.rescue(_, rescued) returned _ { rescued == state.app.study.plan }
   }
 
-  claim before Console.print(_) {
-    (old state).app.study.plan == opened or plan_file.rescue failed _
-  }
+  claim before Console.print(_) { not (old state).app.has_changed or plan_file.rescue failed _ }
 
   drawn = state.app.study.plan
-  if drawn == opened {
+  if not state.app.has_changed {
     state.file.save(path, drawn) catch e { fail print_plan(drawn, e) }
     return
   }
