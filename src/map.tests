@@ -81,3 +81,43 @@ test "the map shows where he stands up and which way he stretches, and him doing
     expect picture(App { ..state, replay: 4 }, 16, 9)[y + 1].contains("{nose}♣")
   }
 }
+
+// The screen at 80 by 24, with the pieces in either order and with g on or off.
+fn screen_of(width: plan.Squares, depth: plan.Squares, pieces: List<Piece>) -> Text {
+  var user = Driver(room_with(width, depth, each(pieces, pieces.reversed())))
+  user.press(each("", "g"))
+}
+
+// The room's own north and south walls are two of these.
+fn rows_of_wall(screen: Str) -> Size {
+  screen.lines().count(line => line.starts_with("█".repeat(42)))
+}
+
+test "from afar, a wall shows in the cells that it shares with a sofa and a rug" {
+  screen = screen_of(40, 32, [
+    piece(:wall, (0, 11, 40, 1), 0, 0),
+    piece(:furniture, (4, 3, 20, 8), 0, 45),
+    piece(:furniture, (26, 5, 12, 6), 0, 1),
+  ])
+  expect rows_of_wall(screen) == 3
+}
+
+test "close up, a wall shows over a rug, a tunnel and a pen, and a carpet's name leaves a pen whole" {
+  screen = screen_of(20, 16, [
+    piece(:wall, (0, 3, 20, 1), 0, 0),
+    piece(:furniture, (1, 1, 6, 5), 0, 1),
+    piece(:tunnel, (10, 1, 2, 5), 18, 20),
+    piece(:pen, (14, 4, 4, 4), 0, 80),
+    piece(:pen, (6, 11, 4, 3), 0, 80),
+    Piece { ..piece(:furniture, (1, 9, 14, 7), 0, 1), name: "Living room carpet" },
+  ])
+  expect rows_of_wall(screen) == 3
+  expect screen.lines()[12..17].map(line => line.char_list()[5..29].map(char => "{char}").join(""))
+    == [
+      "░░░░░░############░░░░░░",
+      "░░░░░░##░░░░░░░░##░░░░░░",
+      "░░Livi## room ca##et 1░░",
+      "░░░░░░##░░░░░░░░##░░░░░░",
+      "░░░░░░############░░░░░░",
+    ]
+}
