@@ -1,3 +1,4 @@
+import unicode
 import ./driver { Driver }
 import ./helpers { piece, room_with, solid }
 import ./plan { Plan }
@@ -120,4 +121,68 @@ test "close up, a wall shows over a rug, a tunnel and a pen, and a carpet's name
       "░░░░░░##░░░░░░░░##░░░░░░",
       "░░░░░░############░░░░░░",
     ]
+}
+
+// What's in each cell of a row. A wide letter is in both of its cells.
+fn cells_of(line: Str) -> List<Text> {
+  unicode.graphemes(line)
+    .list()
+    .flat_map(letter => List.filled(tui.display_width(letter), "{letter}"))
+}
+
+// The pieces that have any part on some squares.
+fn pieces_on(drawn: Plan, squares: Area) -> List<Piece> {
+  drawn.pieces.filter(part => {
+    areas: List<Area> = if part.kind is :pen { ring_around(part.area()) } else { [part.area()] }
+    areas.any(area => area.overlaps(squares))
+  })
+}
+
+test "in random rooms, nothing that's drawn hides a wall, and only a piece as tall hides a fence" {
+  set_time_limit(120s)
+  names: List<Text> = [
+    "Living room carpet",
+    "客厅的大地毯",
+    "a🐇🐇🐇🐇",
+    "\u{301}e\u{301}",
+    "a\tb",
+    "S",
+  ]
+  for seed in 0..400 {
+    var drawn = helpers.uneven_plan(u64(seed))
+    drawn.pieces.retain(part => not part.kind.is_hazard)
+    for index, edit part in drawn.pieces {
+      part.name = names[(seed + index) % names.size]
+      if part.kind is :wall { (part.low, part.high) = (0, 0) }
+    }
+
+    // The rabbit and the cursor show on top, in the first square.
+    (drawn.rabbit.x, drawn.rabbit.y) = (0, 0)
+    state = App { ..App.new(drawn), x: 0, y: 0, shows_floor: seed % 2 == 0 }
+    for (across, down) in [(2, 1), (1, 2)] {
+      (columns, rows) = (8 * across + 2, 6 / down + 2)
+      for row, line in picture(state, columns, rows) {
+        expect cells_of(line).size == columns
+        for column, glyph in cells_of(line) {
+          (x, y) = ((column - 1).floor_div(across), (row - 1) * down)
+          if (x, y) == (0, 0) { continue }
+          squares = Area { left: x, top: y, right: x + 1, bottom: y + down }
+          here = pieces_on(drawn, squares)
+          tallest = here.max_by(part => (part.high, part.kind is not :pen | :fence))
+          if not drawn.room.area().contains(squares) or here.any(part => part.kind is :wall) {
+            expect glyph == "█"
+          } else if tallest?.kind is some(:pen | :fence) {
+            expect glyph == "#" or glyph == "▓"
+          }
+        }
+      }
+    }
+  }
+}
+
+test "hazards, routes, runs, the rabbit and the cursor show on top of a wall" {
+  pieces = [piece(:wall, (0, 1, 10, 1), 0, 0), piece(:cable, (3, 0, 2, 1), 0, 0)]
+  state = App { ..App.new(room_with(10, 2, pieces)), x: 9, y: 0 }
+  expect picture(state, 12, 3)[1] == "█R●●●~████▀█"
+  expect picture(App { ..state, shows_runs: true }, 12, 3)[1] == "█R»»»100»»▀█"
 }
