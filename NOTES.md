@@ -27,6 +27,7 @@
 11. The panel list that's written is for the room as it's shown when I press `k`, even if that isn't
     saved yet.
 12. I'm only told that the list was written if all of it is in the file that's named.
+13. No furniture, hideout, tunnel, fence, pen or name ever hides a wall on the map.
 
 ## Other rules
 - A room is up to 30 m on a side. Heights, jumps, gaps and panel widths are up to 500 cm. He
@@ -57,6 +58,9 @@
   just its first letters.
 - Where both kinds share a square, the map shows the taller, or the solid one if they're equally
   tall or `g` is on. The side view shows the solid one in front.
+- On the map, a name or the arrow at a hideout's door goes behind any wall, fence or pen's side that
+  shows there, and that includes the room's own walls. Hazards, routes, runs, the rabbit, the cursor
+  and the outline that's being drawn show on top.
 - A hideout is open along one whole side, and a tunnel at both ends. `o` turns them.
 - Where tunnels overlap on a fence, it's open up to the highest of their roofs. The map shows the
   fence unbroken, as it is from above.

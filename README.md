@@ -177,6 +177,7 @@ Only tested:
   or lowers his nose if it saves a jump, and his stretch is the shortest that the model finds.
 - The screen: putting each verdict beside its hazard, choosing between "safe" and "buried?", the
   route's words and numbers, and the pictures. The verdicts and numbers are compared with the model.
+- That the map shows a wall over other pieces and names, and a fence over names, in 400 random rooms.
 - That no length of fence is bought twice, that lengths which continue each other share panels, and
   the totals. The list is compared with a slow model on 3,000 random plans, and the file's lines
   with those that `b` shows.

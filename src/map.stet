@@ -67,11 +67,17 @@ pub fn draw(state: App, columns: Size, rows: Size) -> Frame {
   var picture = Sheet.new(columns, rows)
   draw_floor(edit picture, camera, state)
 
-  // Hazards come last, so that they show even under furniture. Otherwise the tallest shows, except
-  // that the floor's view brings out a board along the foot of a fence.
+  // Hazards come last, so that they show even under furniture. Otherwise a wall or else the tallest
+  // shows, except that the floor's view brings out a board along the foot of a fence.
   stack = drawn.pieces.sorted_by(piece => {
     is_board = piece.is_solid_fence()
-    (piece.kind.is_hazard, is_board and state.shows_floor, piece.high, is_board)
+    (
+      piece.kind.is_hazard,
+      piece.kind is :wall,
+      is_board and state.shows_floor,
+      piece.high,
+      is_board,
+    )
   })
 
   for piece in stack { draw_piece(edit picture, camera, state, piece) }
@@ -189,16 +195,16 @@ fn draw_name(edit picture: Sheet, camera: Camera, piece: Piece) {
   full = "{piece.name} {piece.high}"
   name = if tui.display_width(full) <= width { full } else { tui.truncate(piece.name, width) }
   if width > 2 {
-    picture.mark(cells.left + (width - tui.display_width(name)) / 2, row, name, style)
+    picture.label(cells.left + (width - tui.display_width(name)) / 2, row, name, style)
   }
 
   if piece.kind is :hideout {
     middle = (cells.left + cells.right) / 2
     match piece.opening {
-      :north => picture.mark(middle, cells.top - 1, "▾", style)
-      :east => picture.mark(cells.right, row, "◂", style)
-      :south => picture.mark(middle, cells.bottom, "▴", style)
-      :west => picture.mark(cells.left - 1, row, "▸", style)
+      :north => picture.label(middle, cells.top - 1, "▾", style)
+      :east => picture.label(cells.right, row, "◂", style)
+      :south => picture.label(middle, cells.bottom, "▴", style)
+      :west => picture.label(cells.left - 1, row, "▸", style)
     }
   }
 }

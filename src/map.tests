@@ -113,7 +113,7 @@ test "close up, a wall shows over a rug, a tunnel and a pen, and a carpet's name
     Piece { ..piece(:furniture, (1, 9, 14, 7), 0, 1), name: "Living room carpet" },
   ])
   expect rows_of_wall(screen) == 3
-  expect screen.lines()[12..17].map(line => line.char_list()[5..29].map(char => "{char}").join(""))
+  expect screen.lines()[13..18].map(line => line.char_list()[5..29].map(char => "{char}").join(""))
     == [
       "░░░░░░############░░░░░░",
       "░░░░░░##░░░░░░░░##░░░░░░",

@@ -5,13 +5,14 @@ import ./plan { Kind, Piece }
 // The cells from `left` and `top` up to but not including `right` and `bottom`.
 pub data Cells { left: Int, top: Int, right: Int, bottom: Int }
 
-pub type Sheet { pub readonly frame: Frame, backgrounds: List<Color> }
+pub type Sheet { pub readonly frame: Frame, backgrounds: List<Color>, barriers: List<Bool> }
 
 pub const route_color = Color.numbered(226)
 pub const rabbit_color = Color.numbered(231)
 pub const faint_color = Color.numbered(244)
 
-pub data Look { glyph: Str, color: Color, background: Color }
+// A barrier is a wall or a fence, in which any gap would look like a way through.
+pub data Look { glyph: Str, color: Color, background: Color, is_barrier: Bool = false }
 
 // Each kind has a glyph of its own, for terminals without colour.
 pub fn look_of(kind: Kind) -> Look {
@@ -25,7 +26,12 @@ pub fn look_of(kind: Kind) -> Look {
     :plant => ("♣", 231, 28)
   }
 
-  Look { glyph, color: :numbered(u8(color)), background: :numbered(u8(background)) }
+  Look {
+    glyph,
+    color: :numbered(u8(color)),
+    background: :numbered(u8(background)),
+    is_barrier: kind is :pen | :fence | :wall,
+  }
 }
 
 // A solid fence has a glyph of its own too. Taller furniture is lighter, so that a backrest stands
@@ -41,7 +47,11 @@ pub fn piece_look(piece: Piece) -> Look {
 }
 
 pub fn Sheet.new(columns: Size, rows: Size) -> Sheet {
-  Sheet { frame: Frame.new((columns, rows)), backgrounds: List.filled(columns * rows, Color.usual) }
+  Sheet {
+    frame: Frame.new((columns, rows)),
+    backgrounds: List.filled(columns * rows, Color.usual),
+    barriers: List.filled(columns * rows, false),
+  }
 }
 
 // The part of `cells` that's on the sheet.
@@ -59,6 +69,7 @@ pub fn Sheet.fill(edit self, cells: Cells, look: Look) {
   for row in shown.top..shown.bottom {
     for column in shown.left..shown.right {
       @backgrounds[row * @frame.columns + column] = look.background
+      @barriers[row * @frame.columns + column] = look.is_barrier
       @frame.put(column, row, look.glyph, Style { color: look.color, background: look.background })
     }
   }
@@ -71,5 +82,26 @@ pub fn Sheet.mark(edit self, column: Int, row: Int, text: Str, style: Style) {
       ..style,
       background: @backgrounds[row * @frame.columns + column],
     })
+  }
+}
+
+// Like `mark`, but the text goes behind any barrier that's showing.
+pub fn Sheet.label(edit self, column: Int, row: Int, text: Str, style: Style) {
+  if not (0 <= column < @frame.columns and 0 <= row < @frame.rows) { return }
+  first_cell = row * @frame.columns
+  end = min(column + tui.display_width(text), @frame.columns)
+  var start = column
+  while start < end {
+    width = @barriers[first_cell + start..first_cell + end].find(true) else (end - start)
+
+    // A frame of its own cuts the text off cleanly, even in the middle of a wide letter.
+    var part = Frame.new((width, 1))
+    part.put(column - start, 0, text, Style {
+      ..style,
+      background: @backgrounds[first_cell + start],
+    })
+
+    @frame.put_frame(start, row, part)
+    start += width + 1
   }
 }
