@@ -404,6 +404,12 @@ const narrow_list = """
 
   """
 
+fn screen_now() -> Text {
+  var pane = tui.Pane.new(80, 24, 0)
+  _ = pane.push(Stdout.out)
+  pane.frame(0).text()
+}
+
 // Types each group of keys at once, with a second between groups, and then quits, which has to give
 // exit code 0. This returns the screen as it was after each group.
 fn screens_after(groups: [Str]) -> List<Text> {
@@ -415,9 +421,7 @@ fn screens_after(groups: [Str]) -> List<Text> {
       _ = tasks.sleep(250ms)
       groups.map(_ => {
         _ = tasks.sleep(1s)
-        var pane = tui.Pane.new(80, 24, 0)
-        _ = pane.push(Stdout.out)
-        pane.frame(0).text()
+        screen_now()
       })
     },
   )
@@ -529,4 +533,44 @@ test "a long path is named in full" {
   Fs.files["{folder}room.json"] = example.living_room().to_json().into_bytes()
   screen = screens_after(["k"])[0]
   expect screen.replace("\n", "").contains("{folder}room.txt") and screen.contains("q quit")
+}
+
+// Draws a cable after 2 s, and presses no more keys until it quits. Saving is spoiled before that,
+// and mended later.
+fn expect_warning_until_saved(
+  spoil: concurrent fn() fails io.Error,
+  mend: concurrent fn() fails io.Error,
+  path: Path = "room.json",
+) {
+  Stdin.after(2s, "c\r\r")
+  Stdin.after(10s, "q")
+  (code, _) = tasks.all(
+    () => main(),
+    () => {
+      _ = tasks.sleep(1s)
+      spoil()
+      _ = tasks.sleep(3100ms)
+      expect screen_now().starts_with("Not saved")
+      mend()
+      _ = tasks.sleep(1s)
+      expect saved_names(path) == ["Cable"]
+      expect not screen_now().contains("Not saved")
+    },
+  )
+  expect code == 0
+}
+
+test "the warning goes with no key, once the plan's folder is made" {
+  run_as_written()
+  Env.arguments = ["flats/room.json"]
+  expect_warning_until_saved(() => {}, () => io.make_folders("flats"), "flats/room.json")
+}
+
+test "the warning goes with no key, once the plan's file is put back" {
+  run_as_written()
+  Fs.files["room.json"] = Plan.new().to_json().into_bytes()
+  expect_warning_until_saved(
+    () => io.rename("room.json", "away"),
+    () => io.rename("away", "room.json"),
+  )
 }
