@@ -574,3 +574,31 @@ test "the warning goes with no key, once the plan's file is put back" {
     () => io.rename("away", "room.json"),
   )
 }
+
+test "whatever becomes of a save, the screen tells of it without waiting for a key" {
+  run_as_written()
+  (mishap, is_mended) = (each(Mishap.all), each(false, true))
+  Fs.files["room.json"] = Plan.new().to_json().into_bytes()
+  Stdin.after(2s, "c\r\r")
+  Stdin.after(3s, each("z", "u", "m\x1b[C", "a", "v", "j"))
+  Stdin.after(7s, "\x01")  // Ctrl-A does nothing, but the screen is worked out again.
+  Stdin.after(8s, "\x03")
+  _ = tasks.all(
+    () => main(),
+    () => {
+      _ = tasks.sleep(1s)
+      befall(mishap)
+      _ = tasks.sleep(4800ms)
+      if is_mended {
+        io.remove("room.json")
+        io.save("room.json", Plan.new().to_json())
+      }
+
+      _ = tasks.sleep(1s)
+      unprompted = screen_now()
+      expect unprompted.starts_with("Not saved") != is_mended
+      _ = tasks.sleep(1s)
+      expect screen_now() == unprompted
+    },
+  )
+}
