@@ -81,6 +81,7 @@
   only rewritten once it's changed.
 - Undo goes back to the start of the session.
 - If a save fails, or someone else has changed the file, the top line says so and the save is tried
-  again. Someone else's change is only noticed when there's something to save, and at the end.
+  again. The warning goes as soon as a save works, with no key pressed. Someone else's change is only
+  noticed when there's something to save, and at the end.
 - A plan that has never differed from the one I opened isn't rescued. If it's new, and its first save
   is still due at the end and fails, it's printed and the exit code is 1.

@@ -59,11 +59,11 @@ fn load(path: Path, wants_example: Bool) -> State {
   State { app: App.new(drawn), file }
 }
 
-// After a failure the user can go on drawing, and the save is tried again.
+// After a failure the user can go on drawing, and the save is tried again. The warning only changes
+// along with the timer, since the screen is then drawn again.
 fn autosave(path: Path, edit state: State) {
-  if state.file.has_saved(state.app.study.plan) {
+  if not state.file.has_saved(state.app.study.plan) and ui.every("save", save_interval) {
     state.app.save_problem = none
-  } else if ui.every("save", save_interval) {
     state.file.save(path, state.app.study.plan) catch e { state.app.save_problem = "{e}" }
   }
 }

@@ -59,6 +59,11 @@ pub fn PlanFile.save(edit self, path: Path, drawn: Plan) {
   claim if succeeds { @has_saved(drawn) }
   claim if succeeds and (old self).saved != drawn { Snapshot.replace_if_unchanged returned _ }
 
+  // After a failure another save is always due, even if the change is undone.
+  claim if fails {
+    every other: Plan { not @has_saved(other) }
+  }
+
   @settle_attempt(path)
   if @has_saved(drawn) { return }
   bytes = drawn.to_json().into_bytes()
