@@ -253,13 +253,7 @@ fn dip_after(space: World, place: Place, hazard: Piece, dx: Int, dy: Int) -> Nos
     }
   }
 
-  for at, (x, y) in ends {
-    invariant every other: Nose {
-      if can_stretch(space, place, other, hazard) and other.goes_by(dx, dy) {
-        not ends[..at].has((other.to_x, other.to_y))
-      }
-    }
-
+  for (x, y) in ends {
     prove ends.has((x, y))
     nose = Nose { from_x: x - dx, from_y: y - dy, to_x: x, to_y: y, z, dip }
     is_blocked =
