@@ -187,8 +187,10 @@ Only tested:
 - That what's typed goes into the plan, that a tunnel opens at its ends, editing, undo, and that a
   saved plan reads back, as does one from before he could stand or stretch.
 - Saving through a power cut or a failure at each step, with several copies at once, and when the
-  program is stopped. Rescuing, after each way of losing the file and each way of ending.
+  program is stopped. Rescuing, after each way of losing the file and each way of ending. That "Not
+  saved" comes and goes with no key pressed.
 - Writing the panel list through a power cut or a failure at each step, with several copies at once,
   and when its name is taken or is the plan's own.
 - That the search ends, and its speed. After a change, the largest room (30 by 30 m) takes about a
-  second, or ten if he jumps 5 m. It takes longer with hundreds of pieces.
+  second, or ten if he jumps 5 m. It takes longer with hundreds of pieces, or if he's wide and a
+  very large hazard lies just under the top that he's on.

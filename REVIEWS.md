@@ -1,4 +1,6 @@
 # Reviews
+Since these were written, points 1 and 4 of the first have been mended, and so have both bugs, point 1
+and the carpet's name in the second. The owner has decided that the rest stay as they are.
 
 ## 2027-01-07, at 18795dc
 **No bug found.** All of this was tried in the built program, on a terminal.
