@@ -90,7 +90,7 @@ spec fn needs(drawn: Plan, piece: Piece, post: Post) -> Bool {
     }
 }
 
-// Rule 5 of NOTES.md. Each square of fence is in a stretch that's tall enough and of its kind, and
+// Rule 6 of NOTES.md. Each square of fence is in a stretch that's tall enough and of its kind, and
 // each stretch has the fewest panels that cover it.
 pub spec fn are_enough(orders: [Order], drawn: Plan) -> Bool {
   (every piece in drawn.pieces {

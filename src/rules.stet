@@ -178,7 +178,7 @@ pub spec fn jumps_on(route: Route) -> Int {
     + if route.finish.pose is :leap(_) { 1 } else { 0 }
 }
 
-// Rules 1 to 3 of NOTES.md, for one hazard. None means that it's safe.
+// Rules 1 and 2 of NOTES.md, for one hazard. None means that it's safe.
 pub spec fn is_right_answer(drawn: Plan, start: Place, answer: Route?, hazard: Piece) -> Bool {
   (if answer is some(route) { is_escape(drawn, start, route, hazard) }) and every other: Route {
     if is_escape(drawn, start, other, hazard) {
