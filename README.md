@@ -105,11 +105,17 @@ cancelled.
 - A jump's length is measured from take-off square to landing square. If he's one square wide and
   jumps 90 cm, he doesn't cross a gap of 90 cm.
 - He doesn't stretch diagonally or round corners.
-- His nose goes at most 10 cm below his feet, so a cable beside a mat of 11 cm can be "safe". He
-  doesn't lower it from a higher stretch or during a leap, as he'd have to behind a low board.
+- His nose goes at most 10 cm below his feet, so a cable beside a mat of 11 cm can be "safe".
+- He doesn't lower his nose during a leap, or from a stretch that's higher than his feet. So a cable
+  on the floor behind bars and a board of only 5 cm is "safe", unless he has a mat as high as the board.
+- Nothing warns you when a hazard is only just safe.
 - He gets nothing by flying past it, not even a cable that he flies through.
 - A fence is 10 cm thick. Real panels are thinner, so they can leave 10 cm where they meet a wall,
   furniture or another fence from the side.
+- Raising a desk's top buries a cable that lay on it, since a hazard never rises.
+- A written panel list doesn't say which plan it's for, or when it was made.
+- Holding an arrow during a move lags in a large flat, since each step works out every route again.
+- A form ignores pasted text, and shows only the start of a long name.
 - The plan is saved as it's shown, even during a move. So if the program ends before Enter or Esc,
   the move is kept, and so is any fall that it caused.
 - If the rescue file can't be written either, the plan is printed, and so it's lost if the terminal
