@@ -1,7 +1,7 @@
 import random
 import ./driver { Driver, has_row }
 import ./example
-import ./helpers { piece, room_with }
+import ./helpers { piece, room_with, usual_room }
 import ./model { Model }
 
 // The cursor is put on the example's hideout, which is inside the pen.
@@ -26,6 +26,31 @@ test "a moved piece stops at the wall, and Esc puts it back" {
   expect user.state.study.plan.pieces[1].y == 0 and user.state.y == 1
   _ = user.press("⎋")
   expect user.state.study.plan == example.living_room() and user.state.history.is_empty()
+}
+
+test "Shift moves a piece 50 cm or up to the wall, and the move and a Delete are each one undo" {
+  box = piece(:furniture, (10, 5, 3, 2), 0, 45)
+  var user = Driver(usual_room([box]))
+  expect user.press("m⇒").contains("150, 50 cm")
+  expect user.state.study.plan.pieces == [Piece { ..box, x: 15 }]
+  expect user.press("⇒").contains("170, 50 cm")
+  expect user.state.study.plan.pieces == [Piece { ..box, x: 17 }]
+
+  expect not user.press("m").contains("Moving")
+  expect has_row(user.press("\r"), "Height of the top", "45 cm")
+  expect not user.press("⎋").contains("Height of the top")
+  _ = user.press("⌦")
+  expect user.state.study.plan.pieces.is_empty()
+  _ = user.press("uu")
+  expect user.state.study.plan.pieces == [box]
+}
+
+test "a pen is picked on the corner of its fence, but not outside it" {
+  var user = Driver(usual_room([piece(:pen, (11, 6, 4, 2), 0, 80)]))
+  screen = user.press("")
+  expect screen.contains("100, 50 cm  no place for him")
+  expect screen.contains("Pen: 40 × 20 cm, 80 cm high, barred")
+  expect user.press("←x").contains("There's no piece at the cursor.")
 }
 
 test "Space picks among the pieces at the cursor, to edit or delete" {
@@ -128,6 +153,16 @@ test "a plant falls onto the stool under the desk, and a basket goes on hanging"
   expect user.state.study.plan.pieces == [stool, Piece { ..plant, low: 40, high: 70 }, basket]
   expect has_row(screen, "Plant", "1 jump") and has_row(screen, "Basket", "safe")
   expect screen.contains("It hangs in mid-air at 150 cm.")
+}
+
+test "a cable rests on a fence and falls when that's deleted, but a new one isn't laid on it" {
+  cable = piece(:cable, (10, 2, 1, 1), 100, 100)
+  on_floor = Piece { ..cable, low: 0, high: 0 }
+  var user = Driver(usual_room([piece(:fence, (10, 0, 1, 10), 0, 100), cable]))
+  expect has_row(user.press(""), "Cable", "safe") and not user.press("").contains("mid-air")
+  expect has_row(user.press("x"), "Cable", "no jumps") and user.last_piece() == on_floor
+  expect has_row(user.press("uc\r\r"), "Cable 2", "no jumps")
+  expect user.state.study.plan.pieces[1..] == [cable, Piece { ..on_floor, name: "Cable 2", y: 5 }]
 }
 
 test "heights that are typed in a hazard's own form are kept" {

@@ -10,7 +10,8 @@ pub fn Driver.new(drawn: Plan, size: (Int, Int) = (80, 24)) -> Driver {
   Driver { state: App.new(drawn), session: ui.Session.new(size) }
 }
 
-// Returns the text on the screen after these keys. ← ↑ → ↓ stand for the arrows, and ⎋ for Esc.
+// Returns the text on the screen after these keys. ← ↑ → ↓ stand for the arrows, ⇒ for Shift-Right,
+// ⌦ for Delete and ⎋ for Esc.
 pub fn Driver.press(edit self, keys: Str) -> Text {
   for key in keys.chars {
     match key {
@@ -18,6 +19,8 @@ pub fn Driver.press(edit self, keys: Str) -> Text {
       '↑' => @session.send_event(:key(:up, :plain))
       '→' => @session.send_event(:key(:right, :plain))
       '↓' => @session.send_event(:key(:down, :plain))
+      '⇒' => @session.send_event(:key(:right, :shift))
+      '⌦' => @session.send_event(:key(:delete, :plain))
       '⎋' => @session.send_event(:key(:escape, :plain))
       else => @session.send_keys("{key}")
     }

@@ -216,6 +216,15 @@ test "the route says how far he lowers his nose, and names the bars that it pass
     == ["Stretches 20 cm through Pen", "Lowers his nose 7 cm through Fence to Cable"]
 }
 
+test "he lowers his nose to a plant that ends below his mat's top, but not to one that's as high" {
+  plant = piece(:plant, (7, 2, 1, 1), 0, 4)
+  drawn = usual_room([small_pen(), mat(5), plant])
+  expect verdict(drawn) == "no jumps"
+  expect ending(drawn, 2) == ["Stretches 20 cm through Pen", "Lowers his nose 1 cm to Plant"]
+  expect ending(usual_room([small_pen(), mat(5), Piece { ..plant, high: 5 }]))
+    == ["Stretches 20 cm through Pen to Plant"]
+}
+
 test "he only lowers his nose if that saves a jump" {
   // Getting off the mat would be one.
   expect ending(usual_room([mat(), floor_cable()])) == ["Lowers his nose 1 cm to Cable"]

@@ -83,6 +83,21 @@ test "the map shows where he stands up and which way he stretches, and him doing
   }
 }
 
+fn door_arrows(screen: Str) -> List<Char> {
+  screen.char_list().filter(char => char is '▴' | '▸' | '▾' | '◂')
+}
+
+test "one arrow points in at a hideout's door, turns with it, and goes behind a fence" {
+  var user = Driver(helpers.usual_room([piece(:hideout, (9, 4, 3, 3), 25, 28)]))
+  expect picture(user.state, 42, 12)[7..9] == [
+    "█··················^^^^^^················█",
+    "█·····················▴··················█",
+  ]
+  expect door_arrows(user.press("")) == ['▴']
+  for arrow in "▸▾◂▴".chars { expect door_arrows(user.press("o")) == [arrow] }
+  expect door_arrows(user.press("←↓↓n→→\r\r")).is_empty()
+}
+
 // The screen at 80 by 24, with the pieces in either order and with g on or off.
 fn screen_of(width: plan.Squares, depth: plan.Squares, pieces: List<Piece>) -> Text {
   var user = Driver(room_with(width, depth, each(pieces, pieces.reversed())))

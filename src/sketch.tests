@@ -50,6 +50,18 @@ test "he gets through a tunnel whose length was typed in" {
   expect has_row(screen, "Cable", "no jumps") and screen.contains("going in Tunnel")
 }
 
+test "a tunnel opens as its file says, until its form is submitted" {
+  tunnel = Piece { ..piece(:tunnel, (8, 0, 12, 10), 18, 20), opening: :south }
+  saved = helpers.usual_room([tunnel, piece(:cable, (15, 8, 1, 1), 0, 0)]).to_json()
+  var user = Driver(Plan.from_json(saved))
+  expect has_row(user.press(""), "Cable", "safe")  // Both of its ends are against the room's walls.
+
+  screen = user.press("e\r")
+  expect user.state.study.plan.pieces[0] == Piece { ..tunnel, opening: :east }
+  expect has_row(screen, "Cable", "no jumps") and screen.contains("going in Tunnel")
+  expect has_row(user.press("u"), "Cable", "safe")
+}
+
 // Whether he can walk in at the middle of one side of a tunnel that stands on its own.
 fn can_enter(drawn: Plan, side: Side) -> Bool {
   tunnel = drawn.pieces[0].area()
