@@ -14,11 +14,11 @@ pub fn lines(study: Study) -> List<Line> {
       is_heading: true,
     })
 
-    for stretch in order.stretches {
-      spare = stretch.panels * width - stretch.cm
+    for length in order.lengths {
+      spare = length.panels * width - length.cm
       overlap = if spare > 0 { ", with {spare} cm to spare" } else { "" }
       found.push(Line {
-        text: "  {stretch.panels} for a side of {stretch.cm} cm{overlap}",
+        text: "  {length.panels} for a side of {length.cm} cm{overlap}",
         is_heading: false,
       })
     }

@@ -6,12 +6,12 @@ import ./plan { Cm, Fencing, Piece, Plan, PositiveCm }
 import ./world { ring_around }
 
 // A straight length of fence, which is built from whole panels.
-pub data Stretch { first: Post, cm: Size, panels: Size }
+pub data Length { first: Post, cm: Size, panels: Size }
 
-// All the stretches of one height and one kind.
-pub data Order { height: Cm, fencing: Fencing, stretches: List<Stretch> }
+// All the lengths of one height and one kind.
+pub data Order { height: Cm, fencing: Fencing, lengths: List<Length> }
 
-pub fn Order.panels(self) -> Int { @stretches.sum(stretch => stretch.panels) }
+pub fn Order.panels(self) -> Int { @lengths.sum(length => length.panels) }
 
 // One square of fence, on a line that runs east along the row `line`, or south down that column.
 // Where both kinds of fence share a square, each has a post of its own.
@@ -33,7 +33,7 @@ spec fn Post.y(self) -> Int {
   if @runs_east { @line } else { @along }
 }
 
-spec fn Stretch.covers(self, post: Post) -> Bool {
+spec fn Length.covers(self, post: Post) -> Bool {
   post.fencing == @first.fencing
     and post.runs_east == @first.runs_east
     and post.line == @first.line
@@ -90,8 +90,8 @@ spec fn needs(drawn: Plan, piece: Piece, post: Post) -> Bool {
     }
 }
 
-// Rule 6 of NOTES.md. Each square of fence is in a stretch that's tall enough and of its kind, and
-// each stretch has the fewest panels that cover it.
+// Rule 6 of NOTES.md. Each square of fence is in a length that's tall enough and of its kind, and
+// each length has the fewest panels that cover it.
 pub spec fn are_enough(orders: [Order], drawn: Plan) -> Bool {
   (every piece in drawn.pieces {
     every post: Post {
@@ -99,14 +99,14 @@ pub spec fn are_enough(orders: [Order], drawn: Plan) -> Bool {
         any order in orders {
           order.height >= piece.high
             and order.fencing == piece.fencing
-            and any stretch in order.stretches { stretch.covers(post) }
+            and any length in order.lengths { length.covers(post) }
         }
       }
     }
   })
     and every order in orders {
-      every stretch in order.stretches {
-        (stretch.panels - 1) * drawn.panel_width < stretch.cm <= stretch.panels * drawn.panel_width
+      every length in order.lengths {
+        (length.panels - 1) * drawn.panel_width < length.cm <= length.panels * drawn.panel_width
       }
     }
 }
@@ -124,9 +124,9 @@ pub spec fn leave_no_hole(orders: [Order], drawn: Plan) -> Bool {
         any order in orders {
           order.height >= piece.high
             and order.fencing == piece.fencing
-            and any stretch in order.stretches {
-              stretch.covers(Post { fencing: piece.fencing, runs_east: true, line: y, along: x })
-                or stretch.covers(Post {
+            and any length in order.lengths {
+              length.covers(Post { fencing: piece.fencing, runs_east: true, line: y, along: x })
+                or length.covers(Post {
                   fencing: piece.fencing,
                   runs_east: false,
                   line: x,
@@ -139,12 +139,12 @@ pub spec fn leave_no_hole(orders: [Order], drawn: Plan) -> Bool {
   }
 }
 
-// No stretch goes where no fence of its height and kind was drawn, or through a wall.
+// No length goes where no fence of its height and kind was drawn, or through a wall.
 pub spec fn are_all_drawn(orders: [Order], drawn: Plan) -> Bool {
   every order in orders {
-    every stretch in order.stretches {
+    every length in order.lengths {
       every post: Post {
-        if stretch.covers(post) {
+        if length.covers(post) {
           any piece in drawn.pieces {
             needs(drawn, piece, post)
               and piece.high == order.height
@@ -233,9 +233,9 @@ fn meets_fence(drawn: Plan, walls: [Area], post: Post) -> Bool {
 
 // If a post is on a corner of a pen, this is the next one along, outside the pen.
 fn beyond_corner(piece: Piece, post: Post) -> Post? {
-  (first, length) = if post.runs_east { (piece.x, piece.width) } else { (piece.y, piece.depth) }
+  (first, squares) = if post.runs_east { (piece.x, piece.width) } else { (piece.y, piece.depth) }
   if post.along < first { return Post { ..post, along: post.along - 1 } }
-  if post.along >= first + length { Post { ..post, along: post.along + 1 } } else { none }
+  if post.along >= first + squares { Post { ..post, along: post.along + 1 } } else { none }
 }
 
 fn posts_of(drawn: Plan, walls: [Area], piece: Piece) -> List<Post> {
@@ -294,18 +294,18 @@ pub fn panels_needed(drawn: Plan) -> List<Order> {
   claim leave_no_hole(result, drawn)
 
   heights = post_heights(drawn)
-  var groups = Map<(Cm, Fencing), List<Stretch>>()
+  var groups = Map<(Cm, Fencing), List<Length>>()
   for post, height in heights {
-    invariant every group, stretches in groups {
-      every stretch in stretches {
-        stretch.first.fencing == group.1 and is_whole(stretch, group.0, heights, drawn.panel_width)
+    invariant every group, lengths in groups {
+      every length in lengths {
+        length.first.fencing == group.1 and is_whole(length, group.0, heights, drawn.panel_width)
       }
     }
 
     invariant every first, tall in heights {
-      if not _rest.has(first) and begins_stretch(first, heights) {
-        groups.get((tall, first.fencing)) is some(stretches)
-          and any stretch in stretches { stretch.first == first }
+      if not _rest.has(first) and begins_length(first, heights) {
+        groups.get((tall, first.fencing)) is some(lengths)
+          and any length in lengths { length.first == first }
       }
     }
 
@@ -321,18 +321,18 @@ pub fn panels_needed(drawn: Plan) -> List<Order> {
 
     cm = squares * square_cm
     groups.get_or_insert((height, post.fencing), [])
-      .push(Stretch { first: post, cm, panels: panels_for(cm, drawn.panel_width) })
+      .push(Length { first: post, cm, panels: panels_for(cm, drawn.panel_width) })
   }
 
   orders = groups
-    .map((group, stretches) => Order { height: group.0, fencing: group.1, stretches })
+    .map((group, lengths) => Order { height: group.0, fencing: group.1, lengths })
     .sorted_by(order => (-order.height, Int(order.fencing)))
   prove every post, height in heights {
     any order in orders {
-      order.height == height and any stretch in order.stretches { stretch.covers(post) }
+      order.height == height and any length in order.lengths { length.covers(post) }
     }
   } by {
-    is_in_a_stretch(heights, orders, drawn.panel_width, post)
+    is_in_a_length(heights, orders, drawn.panel_width, post)
   }
 
   // This follows from `are_enough` alone, and is much quicker to prove apart from the loop.

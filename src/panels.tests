@@ -35,8 +35,8 @@ test "fences that continue each other share panels, and ones that cross don't" {
 
 test "a pen's side and the fence that carries on from it reach from wall to wall" {
   pieces = [piece(:pen, (0, 0, 18, 12), 0, 80), piece(:fence, (19, 12, 18, 1), 0, 80)]
-  stretches = panels_needed(room_with(37, 20, pieces)).flat_map(order => order.stretches)
-  expect stretches.map(stretch => (Int(stretch.cm), Int(stretch.panels))).sorted()
+  lengths = panels_needed(room_with(37, 20, pieces)).flat_map(order => order.lengths)
+  expect lengths.map(length => (Int(length.cm), Int(length.panels))).sorted()
     == [(120, 2), (370, 7)]
 }
 
@@ -61,7 +61,7 @@ test "a wall saves only the squares that it stands on, and nothing else saves an
 // Each length's kind and centimetres, as they're listed.
 fn lengths(pieces: [Piece]) -> List<Text> {
   panels_needed(room_with(40, 40, pieces)).flat_map(order => {
-    order.stretches.map(stretch => "{order.fencing.name} {stretch.cm}")
+    order.lengths.map(length => "{order.fencing.name} {length.cm}")
   })
 }
 
@@ -148,7 +148,7 @@ fn slow_height(drawn: Plan, fencing: Fencing, x: Int, y: Int, runs_east: Bool) -
   height
 }
 
-// The height, length and panels of each stretch of one kind, found by reading along every row and
+// The height, length and panels of each length of one kind, found by reading along every row and
 // column.
 fn slow_list(drawn: Plan, fencing: Fencing) -> List<(Int, Int, Int)> {
   (width, depth) = (drawn.room.width, drawn.room.depth)
@@ -156,16 +156,16 @@ fn slow_list(drawn: Plan, fencing: Fencing) -> List<(Int, Int, Int)> {
     List.filled_by(depth, y => List.filled_by(width, x => slow_height(drawn, fencing, x, y, true)))
   columns =
     List.filled_by(width, x => List.filled_by(depth, y => slow_height(drawn, fencing, x, y, false)))
-  var stretches = List<(Int, Int, Int)>()
+  var lengths = List<(Int, Int, Int)>()
   for line in rows + columns {
     for same in line.chunks_by(height => height) {
       var panels = 0
       while panels * drawn.panel_width < 10 * same.size { panels += 1 }
-      if same[0] > 0 { stretches.push((same[0], 10 * same.size, panels)) }
+      if same[0] > 0 { lengths.push((same[0], 10 * same.size, panels)) }
     }
   }
 
-  stretches.sorted()
+  lengths.sorted()
 }
 
 test "random pens, fences and walls need just what reading along each row and column finds" {
@@ -179,7 +179,7 @@ test "random pens, fences and walls need just what reading along each row and co
     expected = slow_list(drawn, fencing)
     expect orders
         .flat_map(order => {
-          order.stretches.map(stretch => (Int(order.height), Int(stretch.cm), Int(stretch.panels)))
+          order.lengths.map(length => (Int(order.height), Int(length.cm), Int(length.panels)))
         })
         .sorted()
       == expected
@@ -188,10 +188,7 @@ test "random pens, fences and walls need just what reading along each row and co
     expect orders.map(order => (Int(order.height), order.panels()))
       == [81, 80, 79]
         .map(
-          height => (
-            height,
-            expected.sum(stretch => if stretch.0 == height { stretch.2 } else { 0 }),
-          )
+          height => (height, expected.sum(length => if length.0 == height { length.2 } else { 0 }))
         )
         .filter(order => order.1 > 0)
   }
@@ -203,13 +200,13 @@ test "at each height, there's enough panel for all the fence that's drawn that t
   fences: List<(Small, Small, Small, Small)>,
   panel_width: PositiveCm,
 ) {
-  pieces = fences.map(((x, y, length, height)) => piece(:fence, (x, y % 3, length, 1), 0, height))
+  pieces = fences.map(((x, y, width, height)) => piece(:fence, (x, y % 3, width, 1), 0, height))
   orders = panels_needed(Plan { ..room_with(40, 40, pieces), panel_width })
   for height in 1..=12 {
     tall_enough = pieces.filter(fence => fence.high >= height)
     squares = Set.of(tall_enough.flat_map(fence => fence.area().squares())).size
     bought = orders.filter(order => order.height >= height)
-    expect bought.sum(order => order.stretches.sum(stretch => stretch.cm)) == 10 * squares
+    expect bought.sum(order => order.lengths.sum(length => length.cm)) == 10 * squares
     expect bought.sum(order => order.panels()) * panel_width >= 10 * squares
   }
 }

@@ -30,48 +30,46 @@ spec fn is_on(line: (Area, Bool), post: Post) -> Bool {
   line.1 == post.runs_east and is_in(line.0, post.x(), post.y())
 }
 
-// A stretch of at least one square, which stops where the fence of its height does.
-spec fn is_whole(stretch: Stretch, height: Int, heights: Map<Post, Cm>, panel_width: Int) -> Bool {
-  stretch.cm >= 10
-    and stretch.cm % 10 == 0
-    and (stretch.panels - 1) * panel_width < stretch.cm <= stretch.panels * panel_width
+// A length of at least one square, which stops where the fence of its height does.
+spec fn is_whole(length: Length, height: Int, heights: Map<Post, Cm>, panel_width: Int) -> Bool {
+  length.cm >= 10
+    and length.cm % 10 == 0
+    and (length.panels - 1) * panel_width < length.cm <= length.panels * panel_width
     and every post: Post {
-      if post == Post { ..stretch.first, along: post.along } {
-        (if stretch.covers(post) { heights.get(post) == height })
-          and if 10 * (post.along - stretch.first.along) == stretch.cm {
-            heights.get(post) != height
-          }
+      if post == Post { ..length.first, along: post.along } {
+        (if length.covers(post) { heights.get(post) == height })
+          and if 10 * (post.along - length.first.along) == length.cm { heights.get(post) != height }
       }
     }
 }
 
-spec fn begins_stretch(post: Post, heights: Map<Post, Cm>) -> Bool {
+spec fn begins_length(post: Post, heights: Map<Post, Cm>) -> Bool {
   post.along <= 0 or heights.get(Post { ..post, along: post.along - 1 }) != heights.get(post)
 }
 
-// Each post is in the stretch that begins at it, or else in that of the post before it.
-proof fn is_in_a_stretch(heights: Map<Post, Cm>, orders: [Order], panel_width: Int, post: Post) {
+// Each post is in the length that begins at it, or else in that of the post before it.
+proof fn is_in_a_length(heights: Map<Post, Cm>, orders: [Order], panel_width: Int, post: Post) {
   require every order in orders {
-    every stretch in order.stretches { is_whole(stretch, order.height, heights, panel_width) }
+    every length in order.lengths { is_whole(length, order.height, heights, panel_width) }
   }
 
   require every first, height in heights {
-    if begins_stretch(first, heights) {
+    if begins_length(first, heights) {
       any order in orders {
-        order.height == height and any stretch in order.stretches { stretch.first == first }
+        order.height == height and any length in order.lengths { length.first == first }
       }
     }
   }
 
   require heights.has(post)
   claim any order in orders {
-    heights.get(post) == order.height and any stretch in order.stretches { stretch.covers(post) }
+    heights.get(post) == order.height and any length in order.lengths { length.covers(post) }
   }
 
   decreases max(post.along, 0)
 
-  if not begins_stretch(post, heights) {
-    is_in_a_stretch(heights, orders, panel_width, Post { ..post, along: post.along - 1 })
+  if not begins_length(post, heights) {
+    is_in_a_length(heights, orders, panel_width, Post { ..post, along: post.along - 1 })
   }
 }
 
