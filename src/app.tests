@@ -136,7 +136,7 @@ test "it falls where it is if the desk is deleted or moved away" {
   expect user.last_piece() == charger(15, 10, 0)
 }
 
-test "it sinks with the desk's top, but never rises" {
+test "a charger falls when its desk is made lower, but doesn't rise when it's made higher" {
   var user = at_desk([charger(15, 10, 74)])
   _ = user.press("e↓↓72\r")
   expect user.last_piece() == charger(15, 10, 72)

@@ -7,21 +7,21 @@ import ./plan { Cm, Piece, Position }
 import ./world { Place, Solid, World }
 
 const nose_cm = 3
-const max_dip_cm = 10
+const max_lowering_cm = 10
 
 // He stays as he is, stands up until the top of his head is at the height `head`, or leaps straight
 // up until his feet are at `peak`.
 pub type Pose = lie | stand(head: Int) | leap(peak: Int)
 
-// A stretch from a square of his body to one of a hazard's. `z` is the underside of his nose, which
-// he then lowers by `dip` on the hazard's square.
+// A stretch from a square of his body to one of a hazard's. `z` is the underside of his nose as it
+// goes across, and `lowered_by` is how far it then goes down on the hazard's square.
 pub data Nose {
   from_x: Position,
   from_y: Position,
   to_x: Position,
   to_y: Position,
   z: Cm,
-  dip: Cm = 0,
+  lowered_by: Cm = 0,
 }
 
 // He gets at a hazard in some pose, by touching it with his nose if he stretches, or else his body.
@@ -47,15 +47,15 @@ pub fn Nose.meets(self, solid: Solid) -> Bool {
 }
 
 // The same for all of its way down on the hazard's square.
-pub fn Nose.dips_into(self, solid: Solid) -> Bool {
+pub fn Nose.is_lowered_into(self, solid: Solid) -> Bool {
   solid.low < @z + nose_cm
-    and @z - @dip < solid.high
+    and @z - @lowered_by < solid.high
     and solid.area.overlaps(Area.square(@to_x, @to_y))
 }
 
 // Whether it's ever at one of a hazard's heights.
 fn Nose.is_level_with(self, hazard: Piece) -> Bool {
-  hazard.low < @z + nose_cm and @z - @dip <= hazard.high
+  hazard.low < @z + nose_cm and @z - @lowered_by <= hazard.high
 }
 
 pub fn Pose.jumps(self) -> Int {
@@ -67,7 +67,7 @@ pub fn Finish.jumps(self) -> Int { @pose.jumps() }
 // Of two routes with equally few jumps, he takes the one whose finish has less of this. Lowering
 // his nose counts for more than any stretch.
 pub fn Finish.strain(self) -> (Bool, Int) {
-  if @nose is some(nose) { return (nose.dip > 0, 1 + nose.squares()) }
+  if @nose is some(nose) { return (nose.lowered_by > 0, 1 + nose.squares()) }
   (false, if @pose is :stand(_) { 1 } else { 0 })
 }
 
@@ -94,10 +94,10 @@ pub spec fn is_clear(space: World, nose: Nose) -> Bool {
 }
 
 // Whether he can lower his nose as far as it says, at the end of its stretch.
-spec fn can_dip(space: World, place: Place, nose: Nose) -> Bool {
+spec fn can_lower(space: World, place: Place, nose: Nose) -> Bool {
   nose.z == place.z
-    and nose.dip <= min(max_dip_cm, place.z)
-    and every solid in space.solids { solid.has_bars or not nose.dips_into(solid) }
+    and nose.lowered_by <= min(max_lowering_cm, place.z)
+    and every solid in space.solids { solid.has_bars or not nose.is_lowered_into(solid) }
 }
 
 fn is_straight_and_short(space: World, nose: Nose) -> Bool {
@@ -113,7 +113,7 @@ pub spec fn can_stretch(space: World, place: Place, nose: Nose, hazard: Piece) -
     and place.z <= nose.z
     and nose.is_level_with(hazard)
     and is_clear(space, nose)
-    and (nose.dip == 0 or can_dip(space, place, nose))
+    and (nose.lowered_by == 0 or can_lower(space, place, nose))
 }
 
 pub spec fn gets_at(space: World, place: Place, finish: Finish, hazard: Piece) -> Bool {
@@ -237,15 +237,15 @@ fn lowest_stretch(space: World, place: Place, hazard: Piece) -> Nose? {
 
 // A stretch by (dx, dy) from any square of his body, after which he lowers his nose onto the
 // hazard.
-fn dip_after(space: World, place: Place, hazard: Piece, dx: Int, dy: Int) -> Nose? {
+fn lowering_after(space: World, place: Place, hazard: Piece, dx: Int, dy: Int) -> Nose? {
   proved require (dx == 0) != (dy == 0) and (dx + dy).abs() * square_cm <= space.stretch_length
-  proved require 0 < place.z - hazard.high <= max_dip_cm
+  proved require 0 < place.z - hazard.high <= max_lowering_cm
   claim if result is some(nose) { can_stretch(space, place, nose, hazard) }
   claim every other: Nose {
     if can_stretch(space, place, other, hazard) and other.goes_by(dx, dy) { result is not none }
   }
 
-  (z, dip) = (place.z, place.z - hazard.high)
+  (z, lowered_by) = (place.z, place.z - hazard.high)
   ends = hazard.area().within(space.footprint(place).moved_by(dx, dy)).squares()
   prove every other: Nose {
     if can_stretch(space, place, other, hazard) and other.goes_by(dx, dy) {
@@ -255,9 +255,10 @@ fn dip_after(space: World, place: Place, hazard: Piece, dx: Int, dy: Int) -> Nos
 
   for (x, y) in ends {
     prove ends.has((x, y))
-    nose = Nose { from_x: x - dx, from_y: y - dy, to_x: x, to_y: y, z, dip }
-    is_blocked =
-      space.solids.any(solid => not solid.has_bars and (nose.meets(solid) or nose.dips_into(solid)))
+    nose = Nose { from_x: x - dx, from_y: y - dy, to_x: x, to_y: y, z, lowered_by }
+    is_blocked = space.solids.any(
+      solid => not solid.has_bars and (nose.meets(solid) or nose.is_lowered_into(solid))
+    )
     if nose.is_level_with(hazard) and not is_blocked { return nose }
   }
 
@@ -266,8 +267,8 @@ fn dip_after(space: World, place: Place, hazard: Piece, dx: Int, dy: Int) -> Nos
 
 // The shortest stretch to a hazard that's below his feet. Its nearest square may be covered where a
 // farther one isn't, so each one in reach is tried.
-fn shortest_dip(space: World, place: Place, hazard: Piece) -> Nose? {
-  proved require 0 < place.z - hazard.high <= max_dip_cm
+fn nearest_lowering(space: World, place: Place, hazard: Piece) -> Nose? {
+  proved require 0 < place.z - hazard.high <= max_lowering_cm
   claim if result is some(nose) { can_stretch(space, place, nose, hazard) }
   claim every other: Nose {
     if can_stretch(space, place, other, hazard) { result is not none }
@@ -275,7 +276,7 @@ fn shortest_dip(space: World, place: Place, hazard: Piece) -> Nose? {
 
   for squares in 1..=space.stretch_length / square_cm {
     for side in Side.all {
-      if dip_after(space, place, hazard, squares * side.dx, squares * side.dy) is some(nose) {
+      if lowering_after(space, place, hazard, squares * side.dx, squares * side.dy) is some(nose) {
         return nose
       }
     }
@@ -299,7 +300,7 @@ pub fn finish_from(space: World, place: Place, hazard: Piece) -> Finish? {
     }
   }
 
-  if place.z - hazard.high > max_dip_cm or not is_near(space, place, hazard) { return none }
+  if place.z - hazard.high > max_lowering_cm or not is_near(space, place, hazard) { return none }
   is_below = hazard.high < place.z
 
   // Right at a hazard, his body touches all that a level nose could.
@@ -308,7 +309,7 @@ pub fn finish_from(space: World, place: Place, hazard: Piece) -> Finish? {
   }
 
   nose = try if is_below {
-    shortest_dip(space, place, hazard)
+    nearest_lowering(space, place, hazard)
   } else {
     lowest_stretch(space, place, hazard)
   }

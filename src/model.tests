@@ -176,7 +176,7 @@ fn Model.heads(self, spot: Spot) -> List<(Int, Int, Bool)> {
 
 // Whether his nose gets from the middle of one square to the middle of another. It's followed in
 // half squares, so that it meets the sides of hideouts and tunnels too.
-fn Model.can_poke(self, x: Int, y: Int, dx: Int, dy: Int, squares: Int, z: Int) -> Bool {
+fn Model.can_stretch(self, x: Int, y: Int, dx: Int, dy: Int, squares: Int, z: Int) -> Bool {
   for at in 0..=2 * squares {
     for block in @blocks {
       if not block.has_bars
@@ -191,11 +191,11 @@ fn Model.can_poke(self, x: Int, y: Int, dx: Int, dy: Int, squares: Int, z: Int) 
   true
 }
 
-// Whether his nose touches the target as it sinks from the height of his feet, on one square.
-fn Model.can_sink(self, x: Int, y: Int, feet: Int, target: Block) -> Bool {
+// Whether his nose touches the target as he lowers it from the height of his feet, on one square.
+fn Model.can_lower(self, x: Int, y: Int, feet: Int, target: Block) -> Bool {
   for down in 1..=10 {
     z = feet - down
-    if z < 0 or not @can_poke(x, y, 0, 0, 0, z) { return false }
+    if z < 0 or not @can_stretch(x, y, 0, 0, 0, z) { return false }
     if target.z.0 - 3 < z <= target.z.1 { return true }
   }
 
@@ -204,27 +204,27 @@ fn Model.can_sink(self, x: Int, y: Int, feet: Int, target: Block) -> Bool {
 
 // Each stretch from a square to the target: whether he lowers his nose, its length, and how high
 // the top of his nose gets.
-fn Model.pokes(self, x: Int, y: Int, feet: Int, target: Block) -> List<(Bool, Int, Int)> {
-  var pokes = List<(Bool, Int, Int)>()
+fn Model.stretches(self, x: Int, y: Int, feet: Int, target: Block) -> List<(Bool, Int, Int)> {
+  var stretches = List<(Bool, Int, Int)>()
   for (dx, dy) in [(0, -1), (1, 0), (0, 1), (-1, 0)] {
     for squares in 1..=@drawn.rabbit.stretch_length / 10 {
       if target.x.0 <= x + dx * squares < target.x.1
           and target.y.0 <= y + dy * squares < target.y.1 {
         for z in feet..=target.z.1 {
-          if target.z.0 < z + 3 and @can_poke(x, y, dx, dy, squares, z) {
-            pokes.push((false, 10 * squares, z + 3))
+          if target.z.0 < z + 3 and @can_stretch(x, y, dx, dy, squares, z) {
+            stretches.push((false, 10 * squares, z + 3))
           }
         }
 
-        if @can_poke(x, y, dx, dy, squares, feet)
-            and @can_sink(x + dx * squares, y + dy * squares, feet, target) {
-          pokes.push((true, 10 * squares, feet + 3))
+        if @can_stretch(x, y, dx, dy, squares, feet)
+            and @can_lower(x + dx * squares, y + dy * squares, feet, target) {
+          stretches.push((true, 10 * squares, feet + 3))
         }
       }
     }
   }
 
-  pokes
+  stretches
 }
 
 pub fn Model.best_way(self, hazard: plan.Piece, jumps: Map<Spot, Int>) -> Way? {
@@ -237,9 +237,9 @@ pub fn Model.best_way(self, hazard: plan.Piece, jumps: Map<Spot, Int>) -> Way? {
 
   var ways = List<Way>()
   for (x, y, feet), count in jumps {
-    var pokes = List<(Bool, Int, Int)>()
+    var stretches = List<(Bool, Int, Int)>()
     for column in x..x + @size {
-      for row in y..y + @size { pokes.append(@pokes(column, row, feet, target)) }
+      for row in y..y + @size { stretches.append(@stretches(column, row, feet, target)) }
     }
 
     for (head, leaps, stands) in @heads((x, y, feet)) {
@@ -247,7 +247,8 @@ pub fn Model.best_way(self, hazard: plan.Piece, jumps: Map<Spot, Int>) -> Way? {
         ways.push(Way { jumps: count + leaps, needs_reach: stands })
       }
 
-      if pokes.filter(poke => poke.2 <= head).min() is some((lowers_nose, stretch_cm, _)) {
+      if stretches.filter(stretch => stretch.2 <= head).min()
+          is some((lowers_nose, stretch_cm, _)) {
         ways.push(Way { jumps: count + leaps, needs_reach: true, lowers_nose, stretch_cm })
       }
     }

@@ -127,7 +127,7 @@ pub spec fn lowering(nose: Nose) -> Body {
     north: nose.to_y,
     east: nose.to_x + 1,
     south: nose.to_y + 1,
-    feet: nose.z - nose.dip,
+    feet: nose.z - nose.lowered_by,
     head: nose.z + 3,
   }
 }
@@ -160,7 +160,7 @@ pub spec fn may_chew(drawn: Plan, place: Place, finish: Finish, hazard: Piece) -
   body = posing(drawn, place, finish.pose)
   may_pose(drawn, place, finish.pose) and match finish.nose {
     some(nose) => may_stretch(drawn, body, nose)
-      and (nose.dip == 0 or may_lower(drawn, body, nose))
+      and (nose.lowered_by == 0 or may_lower(drawn, body, nose))
       and covers(hazard, nose.to_x, nose.to_y)
       and lowering(nose).is_level_with(hazard.low, hazard.high + 1)
     none => body.is_over_piece(hazard) and body.is_level_with(hazard.low, hazard.high + 1)
@@ -245,7 +245,7 @@ spec fn is_at(drawn: Plan, place: Place, piece: Piece) -> Bool {
 spec fn comes_down_beside(place: Place, finish: Finish, piece: Piece) -> Bool {
   finish.nose is some(nose)
     and piece.high <= place.z
-    and nose.dip > 0
+    and nose.lowered_by > 0
     and not covers(piece, nose.to_x, nose.to_y)
 }
 
@@ -339,7 +339,7 @@ pub proof fn no_chewing_through_a_solid_fence(
   claim if may_chew(drawn, place, finish, hazard) {
     fence.high <= place.z
       and finish.nose is some(nose)
-      and nose.dip > 0
+      and nose.lowered_by > 0
       and not has_fence_on(fence, nose.to_x, nose.to_y)
   }
 

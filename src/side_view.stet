@@ -162,8 +162,11 @@ fn draw_reach(
 ) {
   style = Style { color, bold: true }
   point = points[points.size - 1]
-  (column, feet, level) =
-    (scale.column(body_at(points)), scale.row(point.place.z), scale.row(point.tip().z + point.dip))
+  (column, feet, level) = (
+    scale.column(body_at(points)),
+    scale.row(point.place.z),
+    scale.row(point.tip().z + point.lowered_by),
+  )
   for row in level..feet { picture.mark(column, row, glyphs.0, style) }
   if point.head is some(head) {
     for row in scale.row(head)..=feet { picture.mark(column, row, glyphs.0, style) }
@@ -176,5 +179,5 @@ fn draw_reach(
   for row in level..tip { picture.mark(end, row, glyphs.3, style) }
 
   // Less than a row down is shown just before the hazard.
-  if point.dip > 0 and tip == level { picture.mark(end - 1, level, glyphs.3, style) }
+  if point.lowered_by > 0 and tip == level { picture.mark(end - 1, level, glyphs.3, style) }
 }

@@ -85,9 +85,9 @@ fn through(space: World, pieces: [Piece], is_passed: fn(Solid) -> Bool) -> Text 
 fn stretch_texts(space: World, pieces: [Piece], nose: Nose, hazard: Piece) -> List<Text> {
   across = through(space, pieces, solid => nose.meets(solid))
   stretch = "Stretches {nose.squares() * square_cm} cm{across}"
-  if nose.dip == 0 { return ["{stretch} to {hazard.name}"] }
-  down = through(space, pieces, solid => nose.dips_into(solid) and not nose.meets(solid))
-  [stretch, "Lowers his nose {nose.dip} cm{down} to {hazard.name}"]
+  if nose.lowered_by == 0 { return ["{stretch} to {hazard.name}"] }
+  down = through(space, pieces, solid => nose.is_lowered_into(solid) and not nose.meets(solid))
+  [stretch, "Lowers his nose {nose.lowered_by} cm{down} to {hazard.name}"]
 }
 
 pub fn tell(space: World, pieces: [Piece], route: Route, hazard: Piece) -> List<Line> {

@@ -25,7 +25,7 @@ fn way_of(route: escapes.Route) -> Way {
   Way {
     jumps: route.jumps(),
     needs_reach: route.finish.pose is :stand(_) or stretch_cm > 0,
-    lowers_nose: route.finish.nose is some(nose) and nose.dip > 0,
+    lowers_nose: route.finish.nose is some(nose) and nose.lowered_by > 0,
     stretch_cm,
   }
 }

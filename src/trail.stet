@@ -17,7 +17,7 @@ pub data Point {
   // Where his nose has got to and which way it's going, if he's stretching.
   nose: (Place, Side)? = none,
   // How far he has lowered his nose to get it there.
-  dip: Int = 0,
+  lowered_by: Int = 0,
 }
 
 pub fn Point.is_reaching(self) -> Bool { @head is not none or @nose is not none }
@@ -67,9 +67,9 @@ pub fn trail_of(route: Route) -> List<Point> {
       points.push(Point { ..posed, landing: none, nose: (tip, side) })
     }
 
-    if nose.dip > 0 {
-      tip = Place { x: nose.to_x, y: nose.to_y, z: nose.z - nose.dip }
-      points.push(Point { ..posed, landing: none, nose: (tip, side), dip: nose.dip })
+    if nose.lowered_by > 0 {
+      tip = Place { x: nose.to_x, y: nose.to_y, z: nose.z - nose.lowered_by }
+      points.push(Point { ..posed, landing: none, nose: (tip, side), lowered_by: nose.lowered_by })
     }
   }
 
