@@ -59,8 +59,8 @@ cursor on the hideout, press `m`, and move it away from the fence until everythi
   down on the hazard's square, by up to 10 cm. That adds nothing to the stretch's distance.
 - His nose needs a clear way, up to and including the hazard's square, and on its way down. It passes
   through bars, and nothing else. In every other way, a barred fence stops him just as a solid one does.
-- Standing up, stretching and lowering his nose cost no jump, and don't change where he can go. A
-  route only uses them if that saves a jump, or if there's no other way.
+- Standing up, stretching and lowering his nose are together called *craning*. It costs no jump, and
+  doesn't change which places he can reach. A route only uses it if that saves a jump, or if there's no other way.
 
 "Safe" means safe from all of that. He doesn't dig, climb, push things or chew through bars here.
 
@@ -178,7 +178,7 @@ Checked as it runs:
 Only tested:
 - The longest runs, and that a place isn't said to take fewer jumps than it does. These and all the
   findings are compared with a separate slow model on 5,000 random rooms, most of them measured to
-  the centimetre, and each both with his reach and without it.
+  the centimetre, and each both with craning and without it.
 - Which of the routes with the fewest jumps is shown. In those rooms, he only stands up, stretches
   or lowers his nose if it saves a jump, and his stretch is the shortest that the model finds.
 - The screen: putting each verdict beside its hazard, choosing between "safe" and "buried?", the

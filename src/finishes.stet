@@ -1,5 +1,6 @@
 // How the rabbit gets at a hazard from a place where he rests. The spec functions are the rules,
-// and the rest finds the best finish that they allow.
+// and the rest finds the best finish that they allow. Standing up, stretching and lowering his nose
+// are together called craning.
 part proofs/finishes
 
 import ./area { Area, Side, square_cm }

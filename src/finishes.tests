@@ -1,6 +1,6 @@
 import ./driver { Driver, has_row }
 import ./escapes
-import ./helpers { piece, solid, usual_room, without_reach }
+import ./helpers { piece, solid, usual_room, without_craning }
 import ./plan { Cm, Plan }
 import ./story
 import ./survey { Survey }
@@ -31,7 +31,7 @@ test "he stands up to a hanging plant with no jump, and a leap goes no higher fo
   expect verdict(usual_room([hanging_from(each(40, 68))])) == "1 jump"
   expect verdict(usual_room([hanging_from(69)])) == "safe"
   expect verdict(usual_room([hanging_from(15)])) == "no jumps"
-  expect verdict(without_reach(usual_room([hanging_from(15)]))) == "1 jump"
+  expect verdict(without_craning(usual_room([hanging_from(15)]))) == "1 jump"
 }
 
 test "standing lower than his smallest gap takes nothing away" {

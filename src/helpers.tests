@@ -36,7 +36,7 @@ pub fn usual_room(pieces: [Piece]) -> Plan {
 }
 
 // The plan with a rabbit who only gets what he touches as he lies or leaps.
-pub fn without_reach(drawn: Plan) -> Plan {
+pub fn without_craning(drawn: Plan) -> Plan {
   Plan { ..drawn, rabbit: Rabbit { ..drawn.rabbit, standing_height: 0, stretch_length: 0 } }
 }
 

@@ -154,9 +154,8 @@ pub fn Model.jumps(self) -> Map<Spot, Int> {
   jumps
 }
 
-// One way to get a hazard. They're ordered as he prefers them. Standing up and stretching need
-// reach.
-pub data Way { jumps: Int, needs_reach: Bool, lowers_nose: Bool = false, stretch_cm: Int = 0 }
+// One way to get a hazard. They're ordered as he prefers them.
+pub data Way { jumps: Int, needs_craning: Bool, lowers_nose: Bool = false, stretch_cm: Int = 0 }
 
 pub Way is Ordered
 
@@ -244,12 +243,12 @@ pub fn Model.best_way(self, hazard: plan.Piece, jumps: Map<Spot, Int>) -> Way? {
 
     for (head, leaps, stands) in @heads((x, y, feet)) {
       if @is_over(target, x, y) and hazard.low < head and feet <= hazard.high {
-        ways.push(Way { jumps: count + leaps, needs_reach: stands })
+        ways.push(Way { jumps: count + leaps, needs_craning: stands })
       }
 
       if stretches.filter(stretch => stretch.2 <= head).min()
           is some((lowers_nose, stretch_cm, _)) {
-        ways.push(Way { jumps: count + leaps, needs_reach: true, lowers_nose, stretch_cm })
+        ways.push(Way { jumps: count + leaps, needs_craning: true, lowers_nose, stretch_cm })
       }
     }
   }

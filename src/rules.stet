@@ -293,7 +293,7 @@ spec fn is_screened(drawn: Plan, place: Place, piece: Piece, side: Side, hazard:
 }
 
 // He gets nothing that a wall, furniture, or a closed side of a hideout or a tunnel hides from him,
-// unless he reaches right over it. There's no reaching over a wall.
+// unless he stretches right over it. There's no stretching over a wall.
 pub proof fn no_chewing_through_a_side(
   drawn: Plan,
   place: Place,
@@ -378,7 +378,7 @@ pub proof fn no_lowering_through_a_top(drawn: Plan, place: Place, finish: Finish
 
 // Whether two plans differ only in that he stands as tall and stretches as far in the second, or
 // more.
-spec fn has_more_reach(drawn: Plan, abler: Plan) -> Bool {
+spec fn cranes_farther(drawn: Plan, abler: Plan) -> Bool {
   Rabbit { standing_height, stretch_length, .. } = abler.rabbit
   abler == Plan { ..drawn, rabbit: Rabbit { ..drawn.rabbit, standing_height, stretch_length } }
     and drawn.rabbit.standing_height <= standing_height
@@ -386,21 +386,21 @@ spec fn has_more_reach(drawn: Plan, abler: Plan) -> Bool {
 }
 
 proof fn same_moves(drawn: Plan, abler: Plan, move: Move) {
-  require has_more_reach(drawn, abler)
+  require cranes_farther(drawn, abler)
   claim may_move(drawn, move) == may_move(abler, move)
 
   prove every body: Body { hits_nothing(drawn, body) == hits_nothing(abler, body) }
 }
 
-// Standing and stretching don't change where he starts or where he can go.
-pub proof fn reach_moves_him_nowhere(
+// Craning doesn't change where he starts or where he can go.
+pub proof fn craning_moves_him_nowhere(
   drawn: Plan,
   abler: Plan,
   start: Place,
   path: [Move],
   end: Place,
 ) {
-  require has_more_reach(drawn, abler)
+  require cranes_farther(drawn, abler)
   claim may_start(drawn, start) == may_start(abler, start)
   claim may_take(drawn, start, path, end) == may_take(abler, start, path, end)
 
@@ -410,7 +410,7 @@ pub proof fn reach_moves_him_nowhere(
 }
 
 // Standing taller or stretching farther never makes a hazard safe, or adds a jump.
-pub proof fn more_reach_is_never_safer(
+pub proof fn craning_farther_is_never_safer(
   drawn: Plan,
   abler: Plan,
   start: Place,
@@ -418,15 +418,15 @@ pub proof fn more_reach_is_never_safer(
   answer: Route?,
   hazard: Piece,
 ) {
-  require has_more_reach(drawn, abler), is_escape(drawn, start, route, hazard)
+  require cranes_farther(drawn, abler), is_escape(drawn, start, route, hazard)
   require is_right_answer(abler, start, answer, hazard)
   claim answer is some(found) and jumps_on(found) <= jumps_on(route)
 
-  reach_moves_him_nowhere(drawn, abler, start, route.path, route.end)
+  craning_moves_him_nowhere(drawn, abler, start, route.path, route.end)
 }
 
 // With both at 0, he only gets what he touches as he lies or leaps.
-pub proof fn no_reach_at_zero(drawn: Plan, place: Place, finish: Finish, hazard: Piece) {
+pub proof fn no_craning_at_zero(drawn: Plan, place: Place, finish: Finish, hazard: Piece) {
   require drawn.rabbit.standing_height == 0, drawn.rabbit.stretch_length == 0
   require may_chew(drawn, place, finish, hazard)
   claim finish.nose is none and finish.pose is not :stand(_)

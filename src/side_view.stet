@@ -11,14 +11,16 @@ const axis_columns = 4
 const max_columns_per_point = 5
 
 // How `count` points and `cm` of height are spread over `columns` and `rows`. The floor is below
-// those rows. At the last `reaching` of the points, he stands up or stretches.
-data Scale { count: Int, reaching: Int, columns: Int, cm: Int, rows: Int }
+// those rows. At the last `craning` of the points, he stays where he is and cranes.
+data Scale { count: Int, craning: Int, columns: Int, cm: Int, rows: Int }
 
-// However long the way there is, standing and stretching get two columns a point if there's room.
+// However long the way there is, craning gets two columns a point if there's room.
 fn Scale.column(self, point: Int) -> Int {
-  each_reach = min(max(@columns / @count, 2), @columns / (@reaching + 1))
-  (moving, moving_columns) = (@count - @reaching, @columns - @reaching * each_reach)
-  axis_columns + min(point, moving) * moving_columns / moving + max(point - moving, 0) * each_reach
+  each_craning = min(max(@columns / @count, 2), @columns / (@craning + 1))
+  (moving, moving_columns) = (@count - @craning, @columns - @craning * each_craning)
+  axis_columns
+    + min(point, moving) * moving_columns / moving
+    + max(point - moving, 0) * each_craning
 }
 
 // The row of something that rests at height `z`. Whatever it rests on ends in the row below.
@@ -59,7 +61,7 @@ pub fn draw(
   highest = points.map(point => point.tip().z).max() else panic("a trail has a start")
   scale = Scale {
     count: points.size,
-    reaching: points.count(point => point.is_reaching()),
+    craning: points.count(point => point.is_craning()),
     columns: min(columns - axis_columns, points.size * max_columns_per_point),
     cm: max(highest, 60) * 5 / 4,
     rows: rows - 2,
@@ -67,10 +69,10 @@ pub fn draw(
 
   draw_axes(edit picture, scale, points)
   draw_solids(edit picture, scale, space, pieces, points)
-  draw_trail(edit picture, scale, points[..points.size - scale.reaching])
-  draw_reach(edit picture, scale, points, ("│", "▲", "→", "↓"), route_color)
+  draw_trail(edit picture, scale, points[..points.size - scale.craning])
+  draw_craning(edit picture, scale, points, ("│", "▲", "→", "↓"), route_color)
   done = points[..rabbit + 1]
-  draw_reach(edit picture, scale, done, ("R", "R", "═", "║"), rabbit_color)
+  draw_craning(edit picture, scale, done, ("R", "R", "═", "║"), rabbit_color)
   last = points.size - 1
   end = scale.cells(last, 0, 0)
   row = scale.row(points[last].tip().z)
@@ -153,7 +155,7 @@ fn body_at(points: [Point]) -> Size {
 
 // How he stands and stretches at the last of the points. `glyphs` are for his body, his head,
 // and his nose as it goes across and down.
-fn draw_reach(
+fn draw_craning(
   edit picture: Sheet,
   scale: Scale,
   points: [Point],

@@ -1,6 +1,6 @@
 import random
 import ./escapes
-import ./helpers { matted_plan, piece, random_plan, room_with, uneven_plan, without_reach }
+import ./helpers { matted_plan, piece, random_plan, room_with, uneven_plan, without_craning }
 import ./model { Model, Way }
 
 test "he starts under a sofa if he fits there, or else on it, and never in a wall" {
@@ -24,13 +24,13 @@ fn way_of(route: escapes.Route) -> Way {
   stretch_cm = route.finish.nose.map(nose => 10 * nose.squares()) else 0
   Way {
     jumps: route.jumps(),
-    needs_reach: route.finish.pose is :stand(_) or stretch_cm > 0,
+    needs_craning: route.finish.pose is :stand(_) or stretch_cm > 0,
     lowers_nose: route.finish.nose is some(nose) and nose.lowered_by > 0,
     stretch_cm,
   }
 }
 
-// Compares the survey of each of `count` plans with the slow model's, with his reach and without
+// Compares the survey of each of `count` plans with the slow model's, with craning and without
 // it. Some hazard among them has to take each number of jumps up to `most_jumps`.
 fn expect_same_as_model(count: Size, most_jumps: Size, plan_from: fn(u64) -> Plan) {
   var answers = Set<Int?>()
@@ -47,19 +47,19 @@ fn expect_same_as_model(count: Size, most_jumps: Size, plan_from: fn(u64) -> Pla
     expect found.jumps.size == expected.size
     for place, least in found.jumps { expect expected.get((place.x, place.y, place.z)) == least }
 
-    plain = Survey.of(without_reach(drawn)) else panic("he still fits")
+    plain = Survey.of(without_craning(drawn)) else panic("he still fits")
     expect Survey { ..plain, space: found.space, findings: found.findings } == found
     hazards = drawn.pieces.filter(part => part.kind.is_hazard)
-    for (survey, model) in [(found, slow), (plain, Model.new(without_reach(drawn)))] {
+    for (survey, model) in [(found, slow), (plain, Model.new(without_craning(drawn)))] {
       ways = survey.findings.map(finding => finding.route.map(way_of))
       expect ways == hazards.map(hazard => model.best_way(hazard, expected))
       answers.extend(ways.map(way => way?.jumps))
     }
 
-    // His reach only changes a route if it saves a jump.
+    // Craning only changes a route if it saves a jump.
     for index, finding in plain.findings {
       route = finding.route else continue
-      better = found.findings[index].route else panic("his reach made it safe")
+      better = found.findings[index].route else panic("craning made it safe")
       expect better == route or better.jumps() < route.jumps()
     }
 

@@ -20,7 +20,7 @@ pub data Point {
   lowered_by: Int = 0,
 }
 
-pub fn Point.is_reaching(self) -> Bool { @head is not none or @nose is not none }
+pub fn Point.is_craning(self) -> Bool { @head is not none or @nose is not none }
 
 // Where the part of him that leads is: his nose, the top of his head or else his feet.
 pub fn Point.tip(self) -> Place {

@@ -14,7 +14,7 @@ import ./story
 
 const sidebar_columns = 36
 const replay_interval = 90ms
-const reach_interval = 450ms
+const craning_interval = 450ms
 const bold = Style { bold: true }
 const muted = Style { dim: true }
 const warning = Style { color: :red, bold: true }
@@ -28,10 +28,10 @@ pub fn show(edit state: App) {
     outcome is not :ignored
   })
 
-  // Standing and stretching take only a few points, so they're slowed down to be seen.
+  // Craning takes only a few points, so it's slowed down to be seen.
   if state.replay is some(at) {
-    is_due = if state.chosen_trail()[at].is_reaching() {
-      ui.every("reach", reach_interval)
+    is_due = if state.chosen_trail()[at].is_craning() {
+      ui.every("craning", craning_interval)
     } else {
       ui.every("replay", replay_interval)
     }

@@ -52,7 +52,7 @@ try:
     wait_for("He reaches 1 of 2 hazards", "2 jumps", "safe")
     os.write(keyboard, b"vc\rRouter\r")
     wait_for("1 jump")
-    # With the most reach there is, he gets the cable on its table from the floor.
+    # Craning as far as any rabbit may, he gets the cable on its table from the floor.
     os.write(keyboard, b"a\t\t\t100\t50\r")
     wait_for("Stretches")
     # The list's first name is taken by a named pipe, which a read would never get to the end of.
