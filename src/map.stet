@@ -221,16 +221,11 @@ fn draw_route(edit picture: Sheet, camera: Camera, state: App, found: Survey) {
   style = Style { color: route_color, bold: true }
   for point in points {
     cells = camera.cells(Area.square(point.tip().x, point.tip().y))
-    glyph = if point.nose is some((_, side)) {
-      nose_arrow(side)
-    } else if point.head is not none {
-      "▲"
-    } else if point.is_in_air {
-      "*"
-    } else if found.space.roof_over(point.place) is none {
-      "●"
-    } else {
-      "○"
+    glyph = match point.action {
+      :walk | :land(_) => if found.space.roof_over(point.place) is none { "●" } else { "○" }
+      :fly | :leap(_) => "*"
+      :stand(_) => "▲"
+      :stretch(_, nose) => nose_arrow(nose.side())
     }
 
     picture.mark(cells.left, cells.top, glyph, style)
@@ -238,7 +233,7 @@ fn draw_route(edit picture: Sheet, camera: Camera, state: App, found: Survey) {
 
   for point in points {
     cells = camera.cells(Area.square(point.place.x, point.place.y))
-    if point.landing is some(number) {
+    if point.jump() is some(number) {
       picture.mark(cells.left, cells.top, "{number}", Style { ..style, reverse: true })
     }
   }
@@ -249,13 +244,13 @@ fn draw_rabbit(edit picture: Sheet, camera: Camera, state: App) {
   style = Style { color: rabbit_color, bold: true }
   done = if state.replay is some(at) { state.chosen_trail()[..at + 1] } else { [] }
   for point in done {
-    some((tip, side)) = point.nose else continue
-    cells = camera.cells(Area.square(tip.x, tip.y))
-    picture.mark(cells.left, cells.top, if side is :east | :west { "═" } else { "║" }, style)
+    :stretch(_, nose) = point.action else continue
+    cells = camera.cells(Area.square(nose.to_x, nose.to_y))
+    picture.mark(cells.left, cells.top, if nose.side() is :east | :west { "═" } else { "║" }, style)
   }
 
   home = camera.cells(rabbit_square(state))
-  picture.mark(home.left, home.top, if done.last()?.head is none { "R" } else { "▲" }, style)
+  picture.mark(home.left, home.top, if done.last()?.head() is none { "R" } else { "▲" }, style)
 }
 
 fn draw_run(edit picture: Sheet, camera: Camera, run: Run) {

@@ -10,17 +10,30 @@ import ./world { Solid, World }
 const axis_columns = 4
 const max_columns_per_point = 5
 
+// The glyphs for his body and his head as he cranes, and for his nose as it goes across and down.
+data CraningLook { body: Str, head: Str, across: Str, down: Str, color: Color }
+
+const route_look = CraningLook { body: "│", head: "▲", across: "→", down: "↓", color: route_color }
+
+const rabbit_look = CraningLook {
+  body: "R",
+  head: "R",
+  across: "═",
+  down: "║",
+  color: rabbit_color,
+}
+
 // How `count` points and `cm` of height are spread over `columns` and `rows`. The floor is below
 // those rows. At the last `craning` of the points, he stays where he is and cranes.
 data Scale { count: Int, craning: Int, columns: Int, cm: Int, rows: Int }
 
 // However long the way there is, craning gets two columns a point if there's room.
 fn Scale.column(self, point: Int) -> Int {
-  each_craning = min(max(@columns / @count, 2), @columns / (@craning + 1))
-  (moving, moving_columns) = (@count - @craning, @columns - @craning * each_craning)
+  per_craning_point = min(max(@columns / @count, 2), @columns / (@craning + 1))
+  (moving, moving_columns) = (@count - @craning, @columns - @craning * per_craning_point)
   axis_columns
     + min(point, moving) * moving_columns / moving
-    + max(point - moving, 0) * each_craning
+    + max(point - moving, 0) * per_craning_point
 }
 
 // The row of something that rests at height `z`. Whatever it rests on ends in the row below.
@@ -35,8 +48,8 @@ fn Scale.cells(self, point: Int, low: Int, high: Int) -> Cells {
 
 // Solid fences come last, so that a board shows in front of bars.
 fn solids_at(space: World, pieces: [Piece], point: Point) -> List<Solid> {
-  ground = if point.nose is some((tip, _)) {
-    Area.square(tip.x, tip.y)
+  ground = if point.action is :stretch(_, nose) {
+    Area.square(nose.to_x, nose.to_y)
   } else {
     space.footprint(point.place)
   }
@@ -70,9 +83,9 @@ pub fn draw(
   draw_axes(edit picture, scale, points)
   draw_solids(edit picture, scale, space, pieces, points)
   draw_trail(edit picture, scale, points[..points.size - scale.craning])
-  draw_craning(edit picture, scale, points, ("│", "▲", "→", "↓"), route_color)
+  draw_craning(edit picture, scale, points, route_look)
   done = points[..rabbit + 1]
-  draw_craning(edit picture, scale, done, ("R", "R", "═", "║"), rabbit_color)
+  draw_craning(edit picture, scale, done, rabbit_look)
   last = points.size - 1
   end = scale.cells(last, 0, 0)
   row = scale.row(points[last].tip().z)
@@ -134,12 +147,12 @@ fn draw_trail(edit picture: Sheet, scale: Scale, points: [Point]) {
     }
 
     for at in column..scale.cells(index, 0, 0).right {
-      picture.mark(at, row, if point.is_in_air { "*" } else { "•" }, style)
+      picture.mark(at, row, if point.action is :fly | :leap(_) { "*" } else { "•" }, style)
     }
   }
 
   for index, point in points {
-    if point.landing is some(number) {
+    if point.jump() is some(number) {
       picture.mark(scale.column(index), scale.row(point.place.z), "{number}", Style {
         ..style,
         reverse: true,
@@ -150,36 +163,28 @@ fn draw_trail(edit picture: Sheet, scale: Scale, points: [Point]) {
 
 // The point where his body is once he has got to the last of them, since it stays as he stretches.
 fn body_at(points: [Point]) -> Size {
-  points.find_last_where(point => point.nose is none) else panic("a trail has a start")
+  points.find_last_where(point => point.action is not :stretch(_, _))
+    else panic("a trail has a start")
 }
 
-// How he stands and stretches at the last of the points. `glyphs` are for his body, his head,
-// and his nose as it goes across and down.
-fn draw_craning(
-  edit picture: Sheet,
-  scale: Scale,
-  points: [Point],
-  glyphs: (Str, Str, Str, Str),
-  color: Color,
-) {
-  style = Style { color, bold: true }
+// How he cranes at the last of the points.
+fn draw_craning(edit picture: Sheet, scale: Scale, points: [Point], look: CraningLook) {
+  style = Style { color: look.color, bold: true }
   point = points[points.size - 1]
-  (column, feet, level) = (
-    scale.column(body_at(points)),
-    scale.row(point.place.z),
-    scale.row(point.tip().z + point.lowered_by),
-  )
-  for row in level..feet { picture.mark(column, row, glyphs.0, style) }
-  if point.head is some(head) {
-    for row in scale.row(head)..=feet { picture.mark(column, row, glyphs.0, style) }
-    picture.mark(column, scale.row(head), glyphs.1, style)
+  (column, feet) = (scale.column(body_at(points)), scale.row(point.place.z))
+  if point.head() is some(head) {
+    for row in scale.row(head)..=feet { picture.mark(column, row, look.body, style) }
+    picture.mark(column, scale.row(head), look.head, style)
+  } else if point.action is :stretch(_, nose) {
+    for row in scale.row(nose.z)..feet { picture.mark(column, row, look.body, style) }
   }
 
-  if point.nose is none { return }
-  (end, tip) = (scale.column(points.size) - 1, scale.row(point.tip().z))
-  for at in column + 1..=end { picture.mark(at, level, glyphs.2, style) }
-  for row in level..tip { picture.mark(end, row, glyphs.3, style) }
+  :stretch(_, nose) = point.action else return
+  (level, tip) = (scale.row(nose.z), scale.row(point.tip().z))
+  end = scale.column(points.size) - 1
+  for at in column + 1..=end { picture.mark(at, level, look.across, style) }
+  for row in level..tip { picture.mark(end, row, look.down, style) }
 
   // Less than a row down is shown just before the hazard.
-  if point.lowered_by > 0 and tip == level { picture.mark(end - 1, level, glyphs.3, style) }
+  if nose.lowered_by > 0 and tip == level { picture.mark(end - 1, level, look.down, style) }
 }

@@ -149,14 +149,15 @@ test "in random rooms, the screen says of each hazard what the slow model does" 
         }
       }) == numbers
 
-      expect user.state.chosen_trail().filter_map(point => point.landing) == numbers
+      expect user.state.chosen_trail().filter_map(point => point.jump()) == numbers
 
       // A stretch gives its distance, and its trail ends on the hazard.
       way = slow.best_way(hazard, reached)
       cm = way?.stretch_cm else 0
       expect rows.filter_map(row => (try row.strip_prefix("· Stretches ")).cut(' ').0.to_int())
         == if cm > 0 { [cm] } else { [] }
-      if user.state.chosen_trail().last()?.nose is some((tip, _)) {
+      if user.state.chosen_trail().last() is some(end) and end.action is :stretch(_, _) {
+        tip = end.tip()
         expect hazard.area().contains(area.Area.square(tip.x, tip.y)) and tip.z <= hazard.high
       }
 
