@@ -65,11 +65,18 @@ pub fn Pose.jumps(self) -> Int {
 
 pub fn Finish.jumps(self) -> Int { @pose.jumps() }
 
-// Of two routes with equally few jumps, he takes the one whose finish has less of this. Lowering
-// his nose counts for more than any stretch.
-pub fn Finish.strain(self) -> (Bool, Int) {
-  if @nose is some(nose) { return (nose.lowered_by > 0, 1 + nose.squares()) }
-  (false, if @pose is :stand(_) { 1 } else { 0 })
+// Of two routes with equally few jumps, he takes the one whose finish is less of a strain. The
+// fields are compared in order, so he minds lowering his nose most, and standing up least.
+pub data Strain { lowers_nose: Bool = false, stretch_squares: Int = 0, only_stands: Bool = false }
+
+pub Strain is Ordered
+
+// If he stretches, he doesn't mind which pose that takes.
+pub fn Finish.strain(self) -> Strain {
+  match @nose {
+    some(nose) => Strain { lowers_nose: nose.lowered_by > 0, stretch_squares: nose.squares() }
+    none => Strain { only_stands: @pose is :stand(_) }
+  }
 }
 
 // How high the top of his head gets.
