@@ -140,18 +140,8 @@ pub fn App.undo(edit self) {
 
 pub fn App.submit(edit self, answers: Form) {
   var rested = resting(@study.plan)
-  for index in 0..rested.size {
-    if answers.has_typed_height_of(index) { rested[index] = false }
-  }
-
-  // A new piece's size may have been typed, which changes what's under it.
-  var drawn = answers.filled_in()
-  added = @study.plan.pieces.size
-  if added < drawn.pieces.size and not answers.has_typed_height_of(added) {
-    drawn.pieces[added] = sketch.at_usual_height(@study.plan, drawn.pieces[added], @shows_floor)
-  }
-
-  @change_to(drawn, rested)
+  if answers.piece_with_typed_height() is some(index) { rested[index] = false }
+  @change_to(answers.filled_in(), rested)
   @mode = :browsing
 }
 
@@ -163,10 +153,8 @@ pub fn App.place_rabbit(edit self) {
 
 // Nothing is added until the form that this opens is submitted.
 pub fn App.finish_drawing(edit self, kind: Kind, anchor: Area) {
-  var draft = copy @study.plan
   part = sketch.span(kind, anchor, @cursor_square())
-  draft.pieces.push(sketch.new_piece(draft, kind, part, @shows_floor))
-  @mode = :filling(Form.for_piece(draft, draft.pieces.size - 1))
+  @mode = :filling(Form.for_new_piece(@study.plan, kind, part, @shows_floor))
 }
 
 // The positions of the pieces at the cursor. The smallest is first, since it's the hardest to hit.

@@ -1,6 +1,9 @@
 // Forms for typing in measurements. Everything is typed in centimetres.
-import ./area { square_cm }
-import ./plan { Fencing, Invalid, Kind, Plan, max_cm, max_squares, max_standing_cm, max_stretch_cm }
+import ./area { Area, square_cm }
+import ./plan {
+  Fencing, Invalid, Kind, Piece, Plan, Rabbit, Room, max_cm, max_squares, max_standing_cm,
+  max_stretch_cm,
+}
 import ./sketch
 
 // What a measurement sets. It's a multiple of `unit`, from `least` to `most` of those.
@@ -38,15 +41,18 @@ pub fn Field.hint(self) -> Str {
   }
 }
 
+// What a form is for.
+type Subject = rabbit | room | piece(index: Size) | new_piece(offered: Piece, is_on_floor: Bool)
+
 pub type Form {
   pub readonly title: Text,
   pub readonly fields: List<Field>,
   pub readonly current: Size = 0,
   // Typing replaces a field's text, until it has been edited.
   pub readonly is_fresh: Bool = true,
-  // The plan that the answers go into, and which of its pieces they're about.
+  subject: Subject,
+  // The plan that the answers go into.
   draft: Plan,
-  piece: Size = 0,
 }
 
 fn field(slot: Slot, label: Str, value: Int) -> Field {
@@ -61,8 +67,7 @@ table height_labels(kind: Kind) -> (Str?, Str?) {
   :cable or :plant    => ("Lowest point", "Highest point")
 }
 
-pub fn Form.for_piece(draft: Plan, index: Size) -> Form {
-  piece = draft.pieces[index]
+fn piece_fields(piece: Piece) -> List<Field> {
   var fields: List<Field> = [Field { question: :name, label: "Name", text: piece.name }]
   (low, high) = height_labels(piece.kind)
   if low is some(label) { fields.push(field(:low, label, piece.low)) }
@@ -73,7 +78,18 @@ pub fn Form.for_piece(draft: Plan, index: Size) -> Form {
     fields.push(Field { question: :fencing, label: "Bars or solid", text: piece.fencing.name })
   }
 
-  Form { title: piece.kind.title, fields, draft, piece: index }
+  fields
+}
+
+pub fn Form.for_piece(draft: Plan, index: Size) -> Form {
+  piece = draft.pieces[index]
+  Form { title: piece.kind.title, fields: piece_fields(piece), subject: :piece(index), draft }
+}
+
+pub fn Form.for_new_piece(draft: Plan, kind: Kind, part: Area, is_on_floor: Bool) -> Form {
+  offered = sketch.new_piece(draft, kind, part, is_on_floor)
+  fields = piece_fields(offered)
+  Form { title: kind.title, fields, subject: :new_piece(offered, is_on_floor), draft }
 }
 
 pub fn Form.for_rabbit(draft: Plan) -> Form {
@@ -84,7 +100,7 @@ pub fn Form.for_rabbit(draft: Plan) -> Form {
     field(:standing_height, "How tall he stands", draft.rabbit.standing_height),
     field(:stretch_length, "How far he stretches", draft.rabbit.stretch_length),
   ]
-  Form { title: "Rabbit", fields, draft }
+  Form { title: "Rabbit", fields, subject: :rabbit, draft }
 }
 
 pub fn Form.for_room(draft: Plan) -> Form {
@@ -94,7 +110,7 @@ pub fn Form.for_room(draft: Plan) -> Form {
     field(:ceiling, "Height of the ceiling", draft.room.ceiling),
     field(:panel_width, "Width of a fence panel", draft.panel_width),
   ]
-  Form { title: "Room", fields, draft }
+  Form { title: "Room", fields, subject: :room, draft }
 }
 
 pub fn Form.go_to_next(edit self, direction: Int) {
@@ -116,10 +132,14 @@ pub fn Form.erase_char(edit self) {
   @is_fresh = false
 }
 
-// Whether a height of the piece at `index` was typed, even if it's the one that was offered.
-pub fn Form.has_typed_height_of(self, index: Size) -> Bool {
-  index == @piece
-    and @fields.any(entry => entry.is_typed and entry.question is :measurement(:low | :high))
+// A height that's typed counts even if it's the one that was offered.
+fn Form.has_typed_height(self) -> Bool {
+  @fields.any(entry => entry.is_typed and entry.question is :measurement(:low | :high))
+}
+
+// The position of the piece that's being edited, if one of its heights was typed.
+pub fn Form.piece_with_typed_height(self) -> Size? {
+  if @subject is :piece(index) and @has_typed_height() { index } else { none }
 }
 
 fn measurement(entry: Field, slot: Slot) -> Int {
@@ -139,36 +159,69 @@ fn fencing(entry: Field) -> Fencing {
     else fail Invalid { message: "\"{entry.label}\" has to be bars or solid." }
 }
 
-// The draft with the answers in it. It still has to pass `Plan.check`.
-pub fn Form.filled_in(self) -> Plan {
-  var drawn = @draft
-  for entry in @fields {
-    :measurement(slot) = entry.question else {
-      if entry.question is :name { drawn.pieces[@piece].name = entry.text.trim() }
-      if entry.question is :fencing { drawn.pieces[@piece].fencing = fencing(entry) }
-      continue
-    }
+// This has only what the form asked for.
+data Answers { name: Text? = none, fencing: Fencing? = none, measurements: Map<Slot, Int> = Map() }
 
-    value = measurement(entry, slot)
-    match slot {
-      :width => drawn.pieces[@piece].width = value
-      :depth => drawn.pieces[@piece].depth = value
-      :low => drawn.pieces[@piece].low = value
-      :high => drawn.pieces[@piece].high = value
-      :jump_height => drawn.rabbit.jump_height = value
-      :jump_length => drawn.rabbit.jump_length = value
-      :smallest_gap => drawn.rabbit.smallest_gap = value
-      :standing_height => drawn.rabbit.standing_height = value
-      :stretch_length => drawn.rabbit.stretch_length = value
-      :room_width => drawn.room.width = value
-      :room_depth => drawn.room.depth = value
-      :ceiling => drawn.room.ceiling = value
-      :panel_width => drawn.panel_width = value
+// This fails at the first field that's wrong.
+fn Form.answers(self) -> Answers {
+  var answers = Answers {}
+  for entry in @fields {
+    match entry.question {
+      :name => answers.name = entry.text.trim()
+      :fencing => answers.fencing = fencing(entry)
+      :measurement(slot) => answers.measurements[slot] = measurement(entry, slot)
     }
   }
 
-  if @fields.any(entry => entry.question is :measurement(:width)) {
-    drawn.pieces[@piece] = sketch.open_lengthwise(drawn.pieces[@piece])
+  answers
+}
+
+fn Answers.applied_to(self, piece: Piece) -> Piece {
+  sketch.open_lengthwise(Piece {
+    ..piece,
+    name: @name else piece.name,
+    width: @measurements[:width],
+    depth: @measurements[:depth],
+    low: @measurements.get(:low) else piece.low,
+    high: @measurements.get(:high) else piece.high,
+    fencing: @fencing else piece.fencing,
+  })
+}
+
+// The draft with the answers in it. It still has to pass `Plan.check`.
+pub fn Form.filled_in(self) -> Plan {
+  answers = @answers()
+  measured = answers.measurements
+  var drawn = @draft
+  match @subject {
+    :rabbit => drawn.rabbit = Rabbit {
+      ..drawn.rabbit,
+      jump_height: measured[:jump_height],
+      jump_length: measured[:jump_length],
+      smallest_gap: measured[:smallest_gap],
+      standing_height: measured[:standing_height],
+      stretch_length: measured[:stretch_length],
+    }
+    :room => {
+      drawn.room = Room {
+        width: measured[:room_width],
+        depth: measured[:room_depth],
+        ceiling: measured[:ceiling],
+      }
+
+      drawn.panel_width = measured[:panel_width]
+    }
+    :piece(index) => drawn.pieces[index] = answers.applied_to(drawn.pieces[index])
+    :new_piece(offered, is_on_floor) => {
+      var piece = answers.applied_to(offered)
+
+      // The heights that were offered only suit the size that was drawn.
+      if piece.area() != offered.area() and not @has_typed_height() {
+        piece = sketch.at_usual_height(drawn, piece, is_on_floor)
+      }
+
+      drawn.pieces.push(piece)
+    }
   }
 
   drawn
