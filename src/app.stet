@@ -8,7 +8,6 @@ import ./plan { Invalid, Kind, Piece, Plan, Position }
 import ./sketch
 import ./survey { Survey, is_survey_of }
 import ./trail { Point, trail_of }
-import ./world { ring_around }
 
 // A plan with all that's worked out from it. They're only made together, so what's shown is never
 // about an earlier plan.
@@ -160,11 +159,10 @@ pub fn App.finish_drawing(edit self, kind: Kind, anchor: Area) {
 // The positions of the pieces at the cursor. The smallest is first, since it's the hardest to hit.
 pub fn App.pieces_at_cursor(self) -> List<Size> {
   pieces = @study.plan.pieces
+  square = @cursor_square()
   var found = List<Size>()
   for index, piece in pieces {
-    is_on_fence = piece.kind is :pen
-      and ring_around(piece.area()).any(strip => strip.contains(@cursor_square()))
-    if is_on_fence or piece.area().contains(@cursor_square()) { found.push(index) }
+    if piece.area().contains(square) or piece.has_fence_at(square) { found.push(index) }
   }
 
   found.sorted_by(index => pieces[index].width * pieces[index].depth)

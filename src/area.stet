@@ -136,6 +136,12 @@ pub fn Area.beside(self, side: Side, thickness: Int) -> Area {
   }
 }
 
+// The four strips of squares that lie just outside the area, which include the corners.
+pub fn Area.ring(self) -> List<Area> {
+  wide = Area { ..self, left: @left - 1, right: @right + 1 }
+  [wide.beside(:north, 1), wide.beside(:south, 1), @beside(:west, 1), @beside(:east, 1)]
+}
+
 expect not Area.square(0, 0).overlaps(Area.square(1, 0))
 expect Area.square(3, 1).joined(Area.square(0, 2)) == Area { left: 0, top: 1, right: 4, bottom: 3 }
 

@@ -7,7 +7,6 @@ import ./runs { Run }
 import ./sheet { Cells, Look, Sheet, faint_color, look_of, piece_look, rabbit_color, route_color }
 import ./sketch
 import ./survey { Survey }
-import ./world { ring_around }
 
 const sketch_look = Look { glyph: "+", color: :numbered(51), background: :numbered(24) }
 
@@ -162,12 +161,11 @@ fn draw_floor(edit picture: Sheet, camera: Camera, state: App) {
 fn draw_piece(edit picture: Sheet, camera: Camera, state: App, piece: Piece) {
   look = piece_look(piece)
   match piece.kind {
-    :pen => for strip in ring_around(piece.area()) {
-      if strip.overlaps(state.study.plan.room.area()) {
-        picture.fill(camera.cells(strip.within(state.study.plan.room.area())), look)
-      }
+    :pen | :fence => for strip in piece.fence_strips() {
+      floor = state.study.plan.room.area()
+      if strip.overlaps(floor) { picture.fill(camera.cells(strip.within(floor)), look) }
     }
-    :fence | :wall => picture.fill(camera.cells(piece.area()), look)
+    :wall => picture.fill(camera.cells(piece.area()), look)
     :furniture | :hideout | :tunnel => if state.shows_floor and piece.low > 0 {
       shade(edit picture, camera, state, piece.area(), 0, jumps => Look {
         ..ground_look(jumps),

@@ -148,7 +148,7 @@ fn cells_of(line: Str) -> List<Text> {
 // The pieces that have any part on some squares.
 fn pieces_on(drawn: Plan, squares: Area) -> List<Piece> {
   drawn.pieces.filter(part => {
-    areas: List<Area> = if part.kind is :pen { ring_around(part.area()) } else { [part.area()] }
+    areas: List<Area> = if part.kind is :pen { part.area().ring() } else { [part.area()] }
     areas.any(area => area.overlaps(squares))
   })
 }

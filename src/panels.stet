@@ -3,7 +3,6 @@ part proofs/panels
 
 import ./area { Area, square_cm }
 import ./plan { Cm, Fencing, Piece, Plan, PositiveCm }
-import ./world { ring_around }
 
 // A straight length of fence, which is built from whole panels.
 pub data Length { first: Post, cm: Size, panels: Size }
@@ -224,11 +223,7 @@ fn meets_fence(drawn: Plan, walls: [Area], post: Post) -> Bool {
   claim result == is_fenced(drawn, post.x(), post.y())
 
   square = post.square()
-  is_clear(drawn, walls, post) and drawn.pieces.any(piece => match piece.kind {
-    :pen => ring_around(piece.area()).any(strip => strip.contains(square))
-    :fence => piece.area().contains(square)
-    else => false
-  })
+  is_clear(drawn, walls, post) and drawn.pieces.any(piece => piece.has_fence_at(square))
 }
 
 // If a post is on a corner of a pen, this is the next one along, outside the pen.

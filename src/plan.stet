@@ -81,6 +81,19 @@ pub fn Piece.area(self) -> Area {
 
 pub fn Piece.is_solid_fence(self) -> Bool { @kind is :pen | :fence and @fencing is :solid }
 
+// The squares that a pen's or a fence's panels stand on. A pen's may be outside the room.
+pub fn Piece.fence_strips(self) -> List<Area> {
+  match @kind {
+    :pen => @area().ring()
+    :fence => [@area()]
+    else => []
+  }
+}
+
+pub fn Piece.has_fence_at(self, square: Area) -> Bool {
+  @fence_strips().any(strip => strip.contains(square))
+}
+
 fn Piece.problem(self, room: Room) -> Str? {
   if not room.area().contains(@area()) { return "would stick out of the room" }
   if @high > room.ceiling { return "would be higher than the ceiling" }

@@ -124,8 +124,7 @@ fn fence_solids(fence: Piece, index: Size, pieces: [Piece]) -> List<Solid> {
   proved require fence.kind is :pen | :fence
   claim are_left_of(result, fence, pieces)
 
-  strips = if fence.kind is :pen { ring_around(fence.area()) } else { [fence.area()] }
-  var parts = strips.map(area => Solid {
+  var parts = fence.fence_strips().map(area => Solid {
     area,
     low: 0,
     high: fence.high,
@@ -194,12 +193,6 @@ pub fn closed_sides(piece: Piece) -> List<Side> {
   Side.all.filter(side => {
     side != piece.opening and not (piece.kind is :tunnel and side == piece.opening.opposite())
   })
-}
-
-// The squares that a pen's fence stands on, including its corners.
-pub fn ring_around(inside: Area) -> List<Area> {
-  wide = Area { ..inside, left: inside.left - 1, right: inside.right + 1 }
-  [wide.beside(:north, 1), wide.beside(:south, 1), inside.beside(:west, 1), inside.beside(:east, 1)]
 }
 
 pub fn World.footprint(self, place: Place) -> Area {
