@@ -8,6 +8,7 @@ import ./sheet { Cells, Look, Sheet, faint_color, look_of, piece_look, rabbit_co
 import ./sketch
 import ./survey { Survey }
 
+const label_style = Style { color: :numbered(254) }
 const sketch_look = Look { glyph: "+", color: :numbered(51), background: :numbered(24) }
 
 // A cell is twice as tall as it's wide. So close up a square is two cells side by side, and from
@@ -60,36 +61,31 @@ fn camera_for(state: App, columns: Int, rows: Int) -> Camera {
   }
 }
 
+// Where pieces share a cell, the one with the greatest rank shows. The fields are compared in
+// order.
+data Rank { is_wall: Bool, is_brought_out: Bool, height: Int, is_solid_fence: Bool }
+
+Rank is Ordered
+
+// The floor's view brings out a board along the foot of a taller fence.
+fn rank_of(piece: Piece, shows_floor: Bool) -> Rank {
+  Rank {
+    is_wall: piece.kind is :wall,
+    is_brought_out: shows_floor and piece.is_solid_fence(),
+    height: piece.high,
+    is_solid_fence: piece.is_solid_fence(),
+  }
+}
+
+// Each layer is painted over those before it.
 pub fn draw(state: App, columns: Size, rows: Size) -> Frame {
   camera = camera_for(state, columns, rows)
-  drawn = state.study.plan
+  pieces = state.study.plan.pieces.sorted_by(piece => rank_of(piece, state.shows_floor))
   var picture = Sheet.new(columns, rows)
   draw_floor(edit picture, camera, state)
-
-  // Hazards come last, so that they show even under furniture. Otherwise a wall or else the tallest
-  // shows, except that the floor's view brings out a board along the foot of a fence.
-  stack = drawn.pieces.sorted_by(piece => {
-    is_board = piece.is_solid_fence()
-    (
-      piece.kind.is_hazard,
-      piece.kind is :wall,
-      is_board and state.shows_floor,
-      piece.high,
-      is_board,
-    )
-  })
-
-  for piece in stack { draw_piece(edit picture, camera, state, piece) }
-  for piece in stack {
-    if piece.kind is :furniture | :hideout | :tunnel { draw_name(edit picture, camera, piece) }
-  }
-
-  for piece in stack {
-    if piece.kind.is_hazard {
-      picture.fill(camera.cells(piece.area()), look_of(piece.kind))
-    }
-  }
-
+  draw_obstacles(edit picture, camera, state, pieces)
+  draw_labels(edit picture, camera, pieces)
+  draw_hazards(edit picture, camera, state, pieces)
   if state.study.survey is some(found) {
     if state.shows_runs {
       draw_run(edit picture, camera, found.longest_run)
@@ -158,6 +154,27 @@ fn draw_floor(edit picture: Sheet, camera: Camera, state: App) {
   shade(edit picture, camera, state, floor, 0, ground_look)
 }
 
+fn draw_obstacles(edit picture: Sheet, camera: Camera, state: App, pieces: [Piece]) {
+  for piece in pieces {
+    if not piece.kind.is_hazard { draw_piece(edit picture, camera, state, piece) }
+  }
+}
+
+// These go behind any wall or fence that shows.
+fn draw_labels(edit picture: Sheet, camera: Camera, pieces: [Piece]) {
+  for piece in pieces {
+    if piece.kind is :furniture | :hideout | :tunnel { draw_name(edit picture, camera, piece) }
+    if piece.kind is :hideout { draw_door(edit picture, camera, piece) }
+  }
+}
+
+// These have a layer of their own, so that they show even under furniture.
+fn draw_hazards(edit picture: Sheet, camera: Camera, state: App, pieces: [Piece]) {
+  for piece in pieces {
+    if piece.kind.is_hazard { draw_piece(edit picture, camera, state, piece) }
+  }
+}
+
 fn draw_piece(edit picture: Sheet, camera: Camera, state: App, piece: Piece) {
   look = piece_look(piece)
   match piece.kind {
@@ -165,7 +182,7 @@ fn draw_piece(edit picture: Sheet, camera: Camera, state: App, piece: Piece) {
       floor = state.study.plan.room.area()
       if strip.overlaps(floor) { picture.fill(camera.cells(strip.within(floor)), look) }
     }
-    :wall => picture.fill(camera.cells(piece.area()), look)
+    :wall | :cable | :plant => picture.fill(camera.cells(piece.area()), look)
     :furniture | :hideout | :tunnel => if state.shows_floor and piece.low > 0 {
       shade(edit picture, camera, state, piece.area(), 0, jumps => Look {
         ..ground_look(jumps),
@@ -180,30 +197,31 @@ fn draw_piece(edit picture: Sheet, camera: Camera, state: App, piece: Piece) {
         }
       })
     }
-    :cable | :plant => {}
   }
 }
 
-// The name and the height, on the piece's middle row. A door is shown by an arrow that points in.
+fn middle_row(cells: Cells) -> Int { (cells.top + cells.bottom - 1) / 2 }
+
+// The name, with the height if both fit.
 fn draw_name(edit picture: Sheet, camera: Camera, piece: Piece) {
   cells = camera.cells(piece.area())
   width = cells.right - cells.left
-  row = (cells.top + cells.bottom - 1) / 2
-  style = Style { color: :numbered(254) }
+  if width <= 2 { return }
   full = "{piece.name} {piece.high}"
   name = if tui.display_width(full) <= width { full } else { tui.truncate(piece.name, width) }
-  if width > 2 {
-    picture.label(cells.left + (width - tui.display_width(name)) / 2, row, name, style)
-  }
+  column = cells.left + (width - tui.display_width(name)) / 2
+  picture.label(column, middle_row(cells), name, label_style)
+}
 
-  if piece.kind is :hideout {
-    middle = (cells.left + cells.right) / 2
-    match piece.opening {
-      :north => picture.label(middle, cells.top - 1, "▾", style)
-      :east => picture.label(cells.right, row, "◂", style)
-      :south => picture.label(middle, cells.bottom, "▴", style)
-      :west => picture.label(cells.left - 1, row, "▸", style)
-    }
+// An arrow just outside the door, which points in.
+fn draw_door(edit picture: Sheet, camera: Camera, hideout: Piece) {
+  cells = camera.cells(hideout.area())
+  (column, row) = ((cells.left + cells.right) / 2, middle_row(cells))
+  match hideout.opening {
+    :north => picture.label(column, cells.top - 1, "▾", label_style)
+    :east => picture.label(cells.right, row, "◂", label_style)
+    :south => picture.label(column, cells.bottom, "▴", label_style)
+    :west => picture.label(cells.left - 1, row, "▸", label_style)
   }
 }
 
