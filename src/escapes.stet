@@ -2,10 +2,10 @@
 part proofs/escapes
 
 import ./finishes { Finish, finish_from, gets_at }
-import ./moves { Move, is_legal }
+import ./moves { Move }
 import ./plan { Piece }
 import ./search { Cost, Reach, is_path, jumps_in }
-import ./world { Place, Solid, World }
+import ./world { Place, World }
 
 // `path` leads from where he starts to `end`.
 pub data Route { path: List<Move>, end: Place, finish: Finish }
@@ -94,7 +94,9 @@ pub fn find_escapes(reach: Reach, pieces: [Piece]) -> List<Finding> {
   findings
 }
 
-// Each hazard is listed once, with the best answer, and nothing else is listed.
+// Each hazard is listed once, with the best answer, and nothing else is listed. This is about
+// solids, as the search is. agreement.stet needs it to prove the same of the drawn pieces, which is
+// `rules.are_right_findings`.
 pub spec fn are_right(space: World, start: Place, pieces: [Piece], findings: [Finding]) -> Bool {
   (every i in 0..pieces.size {
     findings.count(finding => finding.piece == i) == if pieces[i].kind.is_hazard { 1 } else { 0 }
@@ -102,25 +104,4 @@ pub spec fn are_right(space: World, start: Place, pieces: [Piece], findings: [Fi
     and every finding in findings {
       finding.piece < pieces.size and is_best(space, start, finding.route, pieces[finding.piece])
     }
-}
-
-// Nothing that lies on a sofa is within reach from under it, even with a leap.
-pub proof fn cannot_reach_through(
-  space: World,
-  place: Place,
-  finish: Finish,
-  sofa: Solid,
-  hazard: Piece,
-) {
-  require space.is_place(place), space.solids.has(sofa), sofa.low < sofa.high
-  require sofa.area.overlaps(space.footprint(place)), place.z < sofa.high <= hazard.low
-  claim not gets_at(space, place, finish, hazard)
-}
-
-// No move goes between the space under a sofa and anywhere above it.
-pub proof fn cannot_move_through(space: World, move: Move, sofa: Solid) {
-  require is_legal(space, move), space.solids.has(sofa), sofa.low < sofa.high
-  require sofa.area.overlaps(space.footprint(move.from)),
-    sofa.area.overlaps(space.footprint(move.to))
-  claim (move.from.z < sofa.high) == (move.to.z < sofa.high)
 }

@@ -1,7 +1,7 @@
 // All that the program works out about the rabbit in a plan.
 import ./agreement
 import ./area { Area }
-import ./escapes { Finding, are_right, find_escapes }
+import ./escapes { Finding, find_escapes }
 import ./moves { Move }
 import ./plan { Cm, Plan, Position }
 import ./rules { are_right_findings, may_start, may_take }
@@ -45,12 +45,6 @@ pub spec fn misses_no_place(drawn: Plan, start: Place, jumps: Map<Place, Size>) 
 // This is none if there's no place for him where he was put.
 pub fn Survey.of(drawn: Plan) -> Survey? {
   claim is_survey_of(result, drawn)
-  claim if result is some(found) { rules.is_grounded(drawn, found.start) }
-  claim if result is some(found) {
-    found.start.x == drawn.rabbit.x
-      and found.start.y == drawn.rabbit.y
-      and are_right(World.of(drawn), found.start, drawn.pieces, found.findings)
-  }
 
   space = World.of(drawn)
   prove every place: Place { space.is_place(place) == rules.may_rest(drawn, place) }
