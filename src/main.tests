@@ -1,46 +1,24 @@
-// These tests run the real main on a fake terminal. Time is simulated, so waiting takes no time.
+// These tests run the real main, by the helpers in main.fakes.
 import file_details
 import random
-import sockets { FakeSignals }
-import system { FakeDisk, FakeEnv, FakeLog, FakeStdin, FakeStdout }
-import tasks
-import unix { FakeTerminal }
-import extra/tui
 import ./driver { Driver, has_row }
 import ./helpers { piece, room_with, solid }
 
-with Env = FakeEnv { vars: Map(), arguments: ["room.json"] },
-  Fs, Disk, FileInfo, FileControl = FakeDisk.new(),
-  Log = FakeLog.new(),
-  Signals = FakeSignals.new(),
-  Stdin = FakeStdin { input: [], stays_open: true },
-  Stdout, Console = FakeStdout.new(),
-  Terminal = FakeTerminal.new()
-
-fn saved_names(path: Path = "room.json") -> List<Text> {
-  saved = PlanFile.open(path).saved else panic("nothing was saved")
-  saved.pieces.map(piece => piece.name)
-}
+with main
 
 test "q quits, the terminal is put back, and the next run carries on from the file" {
-  run_as_written()  // If the q were lost, the program would rightly keep running.
-  Stdin.after(1s, "c\rRouter\rq")
-  expect main() == 0 and Terminal.mode is :normal
-  Stdin.after(1s, "f\rSofa\rq")
-  expect main() == 0 and saved_names() == ["Router", "Sofa"]
+  expect Script { keys: [(1s, "c\rRouter\r")], end: 1s }.run() == 0 and Terminal.mode is :normal
+  expect Script { keys: [(1s, "f\rSofa\r")], end: 1s }.run() == 0
+  expect saved_names() == ["Router", "Sofa"]
 }
 
 test "Ctrl-C isn't a success, but the plan is saved" {
-  run_as_written()
-  Stdin.after(1100ms, "c\r\r\x03")
-  expect main() == 130 and saved_names() == ["Cable"]
+  script = Script { keys: [(1100ms, "c\r\r")], exit: :ctrl_c, end: 1100ms }
+  expect script.run() == 130 and saved_names() == ["Cable"]
 }
 
 test "after SIGTERM the terminal is put back and the plan is saved" {
-  run_as_written()  // If the signal were lost, the program would rightly keep running.
-  Stdin.after(1100ms, "c\r\r")
-  Signals.after(1200ms, :term)
-  _ = main()
+  _ = Script { keys: [(1100ms, "c\r\r")], exit: :sigterm, end: 1200ms }.run()
   expect Terminal.mode is :normal and Signals.exit_signal == :term and saved_names() == ["Cable"]
 }
 
@@ -51,10 +29,8 @@ test "it says so if there's no terminal, and makes no file" {
 }
 
 test "--example only starts a new file" {
-  run_as_written()
   Env.arguments.push("--example")
-  Stdin.after(1s, "c\rMine\rq")
-  expect main() == 0 and saved_names().has("Monstera")
+  expect Script { keys: [(1s, "c\rMine\r")], end: 1s }.run() == 0 and saved_names().has("Monstera")
   expect main() == 1 and saved_names().has("Mine")
 }
 
@@ -65,141 +41,73 @@ test "a file that isn't a plan is left alone" {
 }
 
 test "a plan that can't be saved or rescued is printed at the end" {
-  run_as_written()
   Fs.free_bytes = 0
-  Stdin.after(1s, "c\rRouter\r")
-  Stdin.after(3s, "q")
-  expect main() == 1
+  expect Script { keys: [(1s, "c\rRouter\r")], end: 3s }.run() == 1
   expect Stdout.out.contains("Not saved") and Stdout.out.contains(`"name": "Router"`)
 }
 
 test "changes are saved as it runs, and what someone else saves meanwhile isn't overwritten" {
-  run_as_written()
-  Stdin.after(1s, "c\rFirst\r")
-  Stdin.after(3s, "c\rSecond\rq")
-  (code, _) = tasks.all(
-    () => main(),
-    () => {
-      _ = tasks.sleep(2s)
-      expect saved_names() == ["First"]
-      var other = PlanFile.open("room.json")
-      other.save("room.json", example.living_room())
-    },
-  )
+  script = Script { keys: [(1s, "c\rFirst\r"), (3s, "c\rSecond\r")], end: 3s }
+  (code, _) = script.run_while(timer => {
+    timer.wait_until(2s)
+    expect saved_names() == ["First"]
+    var other = PlanFile.open("room.json")
+    other.save("room.json", example.living_room())
+  })
+
   expect code == 1 and saved_names().has("Monstera")
   expect saved_names("room.json.rescued") == ["First", "Second"]
 }
 
 test "after a save fails at any step, the next change is saved" {
-  run_as_written()
-  Fs.files["room.json"] = Plan.new().to_json().into_bytes()
+  put_plan(Plan.new())
   Fs.failing_changes = [each(0..8)]
-  Stdin.after(1s, "c\rFirst\r")
-  Stdin.after(3s, each("c\rSecond\rq", "uc\rSecond\rq"))
-  (code, _) = tasks.all(
-    () => main(),
-    () => {
-      _ = tasks.sleep(2900ms)
-      Fs.failing_changes = []  // The first save may have had fewer steps.
-    },
-  )
+  script = Script { keys: [(1s, "c\rFirst\r"), (3s, each("c\rSecond\r", "uc\rSecond\r"))], end: 3s }
+  (code, _) = script.run_while(timer => {
+    timer.wait_until(2900ms)
+    Fs.failing_changes = []  // The first save may have had fewer steps.
+  })
+
   expect code == 0 and saved_names().last() == "Second"
 }
 
 test "a file that can't be read is left alone, and isn't taken for a missing one" {
   run_as_written()
-  Fs.files["room.json"] = example.living_room().to_json().into_bytes()
+  put_plan(example.living_room())
   Fs.denied = ["room.json"]
   expect main() == 1 and Log.lines.any(line => line.contains("can't read the plan"))
   expect Fs.files["room.json"] == example.living_room().to_json()
 }
 
 test "the last change is saved if the terminal goes away" {
-  run_as_written()
-  Stdin.after(1100ms, "c\rRouter\r")
-  _ = tasks.all(
-    () => main(),
-    () => {
-      _ = tasks.sleep(1200ms)
-      close_terminal()
-    },
-  )
+  _ = Script { keys: [(1100ms, "c\rRouter\r")], exit: :closed_terminal, end: 1200ms }.run()
   expect saved_names() == ["Router"]
 }
 
-fn close_terminal() {
-  Terminal.attached = false
-  Stdout.lost = true
-  Signals.after(1ms, :hup)
-}
+fn typing(keys: Str, exit: Exit = :quit) -> Script { Script { keys: [(2s, keys)], exit, end: 4s } }
 
-test "if the file was replaced and the terminal is closed, the plan is rescued under a free name" {
-  run_as_written()
-  Fs.files["room.json"] = Plan.new().to_json().into_bytes()
-  Fs.files["room.json.rescued"] = copy "keep me".bytes
-  Stdin.after(2s, "c\r\r")
-  _ = tasks.all(
-    () => main(),
-    () => {
-      _ = tasks.sleep(1s)
-      io.save("room.json", "shopping")
-      _ = tasks.sleep(2s)
-      close_terminal()
-    },
-  )
-  expect Fs.files["room.json"] == "shopping" and Fs.files["room.json.rescued"] == "keep me"
-  expect saved_names("room.json.rescued-2") == ["Cable"] and Signals.exit_signal == :hup
-}
-
-type Mishap = deleted | emptied | shopping_list | other_plan | folder
-type Exit = quit | ctrl_c | end_of_input | sigterm | sigint | closed_terminal
-
-fn befall(mishap: Mishap) {
-  io.remove("room.json")
-  match mishap {
-    :deleted => {}
-    :emptied => io.save("room.json", "")
-    :shopping_list => io.save("room.json", "shopping")
-    :other_plan => io.save("room.json", example.living_room().to_json())
-    :folder => io.make_folders("room.json")
-  }
-}
-
-// Opens a room, types `keys` after 2 s, and ends after 4 s. `meddle` runs at `time`, which is
-// before the end. This returns the exit code, and the files as `meddle` left them.
-fn session(
-  keys: Str,
-  exit: Exit,
+// Opens a room and follows the script, with `meddle` run at `time`. This returns the exit code, and
+// the files as `meddle` left them.
+fn meddled(
+  script: Script,
   time: Duration,
   meddle: concurrent fn() fails io.Error,
   opened: Plan = Plan.new(),
 ) -> (u8, Map<Text, List<u8>>) {
-  Fs.files["room.json"] = opened.to_json().into_bytes()
-  Stdin.after(2s, keys)
-  match exit {
-    :quit => Stdin.after(4s, "q")
-    :ctrl_c => Stdin.after(4s, "\x03")
-    :end_of_input => {
-      Stdin.after(4s, "z")
-      Stdin.stays_open = false
-    }
-    :sigterm => Signals.after(4s, :term)
-    :sigint => Signals.after(4s, :int)
-    // The fake doesn't wake an idle program for a signal that's scheduled while it waits.
-    :closed_terminal => Signals.after(4001ms, :hup)
-  }
+  put_plan(opened)
+  script.run_while(timer => {
+    timer.wait_until(time)
+    meddle()
+    copy Fs.files
+  })
+}
 
-  tasks.all(
-    () => main(),
-    () => {
-      _ = tasks.sleep(time)
-      meddle()
-      left = copy Fs.files
-      _ = tasks.sleep(4s - time)
-      if exit is :closed_terminal { (Terminal.attached, Stdout.lost) = (false, true) }
-      left
-    },
-  )
+test "if the file was replaced and the terminal is closed, the plan is rescued under a free name" {
+  Fs.files["room.json.rescued"] = copy "keep me".bytes
+  script = Script { keys: [(2s, "c\r\r")], exit: :closed_terminal, end: 3s }
+  _ = meddled(script, 1s, () => io.save("room.json", "shopping"))
+  expect Fs.files["room.json"] == "shopping" and Fs.files["room.json.rescued"] == "keep me"
+  expect saved_names("room.json.rescued-2") == ["Cable"] and Signals.exit_signal == :hup
 }
 
 table signal_of(exit: Exit) -> unix.SignalKind? {
@@ -210,7 +118,6 @@ table signal_of(exit: Exit) -> unix.SignalKind? {
 }
 
 test "whatever befalls the file and however it ends, the plan is rescued and nothing else changes" {
-  run_as_written()
   (mishap, exit) = (each(Mishap.all), each(Exit.all))
   (taken, free) =
     each((0, "room.json.rescued"), (1, "room.json.rescued-2"), (2, "room.json.rescued-3"))
@@ -218,7 +125,7 @@ test "whatever befalls the file and however it ends, the plan is rescued and not
   if taken >= 2 { io.make_folders("room.json.rescued-2") }
 
   // That's before the cable is drawn, or after it's saved.
-  (code, left) = session("c\r\r", exit, each(1s, 3s), () => befall(mishap))
+  (code, left) = meddled(typing("c\r\r", exit), each(1s, 3s), () => befall(mishap))
   expect code == 1 and Signals.exit_signal == signal_of(exit)
   expect saved_names("./{free}") == ["Cable"]
   shown: Text = if taken == 0 { free } else { "./{free}" }  // That's how a numbered Path prints.
@@ -228,8 +135,7 @@ test "whatever befalls the file and however it ends, the plan is rescued and not
 }
 
 test "if the file is deleted after the last save, quitting rescues the plan and says so" {
-  run_as_written()
-  (code, _) = session("c\r\r", :quit, 3s, () => {
+  (code, _) = meddled(typing("c\r\r"), 3s, () => {
     expect saved_names() == ["Cable"]
     befall(:deleted)
   })
@@ -240,15 +146,9 @@ test "if the file is deleted after the last save, quitting rescues the plan and 
 }
 
 test "a plan that has never differed from the one that was opened isn't rescued" {
-  run_as_written()
   mishap = each(Mishap.all)
-  (code, left) = session(
-    each("z", "\x1b[C", "m\r", "e\r", "c\r\x1b"),
-    :quit,
-    3s,
-    () => befall(mishap),
-    with_desk(),
-  )
+  script = typing(each("z", "\x1b[C", "m\r", "e\r", "c\r\x1b"))
+  (code, left) = meddled(script, 3s, () => befall(mishap), with_desk())
   expect code == 0 and Fs.files == left
 }
 
@@ -258,30 +158,31 @@ fn with_desk() -> Plan {
 }
 
 test "a room whose file is deleted is rescued, though its only change is then undone" {
-  run_as_written()
-  Stdin.after(3500ms, "u")
-  (code, _) = session("c\r\r", each(:closed_terminal, :quit), 3s, () => {
+  script = Script {
+    keys: [(2s, "c\r\r"), (3500ms, "u")],
+    exit: each(:closed_terminal, :quit),
+    end: 4s,
+  }
+
+  (code, _) = meddled(script, 3s, () => {
     expect saved_names() == ["Furniture", "Cable"]
     befall(:deleted)
   }, with_desk())
 
-  expect Fs.files.keys() == ["room.json.rescued"]
-    and PlanFile.open("room.json.rescued").saved == with_desk()
+  expect Fs.files.keys() == ["room.json.rescued"] and saved_plan("room.json.rescued") == with_desk()
   expect code == 1 and Log.lines.any(line => line.contains("room.json.rescued"))
 }
 
 test "if the file is still there, an undone change leaves just that file" {
-  run_as_written()
-  Stdin.after(3900ms, "u")
-  (code, _) = session("c\r\r", :quit, 3s, () => { expect saved_names().has("Cable") }, with_desk())
+  script = Script { keys: [(2s, "c\r\r"), (3900ms, "u")], end: 4s }
+  (code, _) = meddled(script, 3s, () => { expect saved_names().has("Cable") }, with_desk())
   expect code == 0 and Fs.files.keys() == ["room.json"] and saved_names() == ["Furniture"]
 }
 
 test "a room is rescued after a move that was cancelled" {
-  run_as_written()
-  (code, _) = session("m\x1b[C\x1b", :quit, 3s, () => befall(:deleted), with_desk())
+  (code, _) = meddled(typing("m\x1b[C\x1b"), 3s, () => befall(:deleted), with_desk())
   expect code == 1 and Fs.files.keys() == ["room.json.rescued"]
-  expect PlanFile.open("room.json.rescued").saved == with_desk()
+  expect saved_plan("room.json.rescued") == with_desk()
 }
 
 test "after any keys, a room that has ever differed is rescued, and no other is" (
@@ -289,7 +190,6 @@ test "after any keys, a room that has ever differed is rescued, and no other is"
   mishap: Mishap,
   exit: Exit,
 ) {
-  run_as_written()
   actions =
     "→ ← z u m→⎋ m→←\r m→\r m⎋ x o r c\r\r f\r⎋ e\r a70\r a60\r s500\r s400\r".split(' ').list()
   var rng = random.new(seed), keys = ""
@@ -303,10 +203,14 @@ test "after any keys, a room that has ever differed is rescued, and no other is"
   }
 
   typed = keys.replace("→", "\x1b[C").replace("←", "\x1b[D").replace("⎋", "\x1b")
-  (code, left) =
-    session(typed, exit, if rng.below(2) == 0 { 1s } else { 3s }, () => befall(mishap), with_desk())
+  (code, left) = meddled(
+    typing(typed, exit),
+    if rng.below(2) == 0 { 1s } else { 3s },
+    () => befall(mishap),
+    with_desk(),
+  )
   if has_differed {
-    expect code == 1 and PlanFile.open("room.json.rescued").saved == user.state.study.plan
+    expect code == 1 and saved_plan("room.json.rescued") == user.state.study.plan
     _ = Fs.files.swap_remove("room.json.rescued")
   }
 
@@ -314,9 +218,8 @@ test "after any keys, a room that has ever differed is rescued, and no other is"
 }
 
 test "the plan is rescued if its file goes back to how it was opened, or can no longer be read" {
-  run_as_written()
   is_unreadable = each(false, true)
-  (code, left) = session("c\r\r", each(Exit.all), 3s, () => {
+  (code, left) = meddled(typing("c\r\r", each(Exit.all)), 3s, () => {
     if is_unreadable {
       Fs.denied = ["room.json"]
     } else {
@@ -329,18 +232,16 @@ test "the plan is rescued if its file goes back to how it was opened, or can no 
 }
 
 test "nothing is rescued if the file holds the plan, even if someone else wrote it there" {
-  run_as_written()
   var drawn = Plan.new()
   drawn.rabbit.jump_height = 70
   (code, left) =
-    session("a70\r", :quit, each(1s, 3s), () => io.save("room.json", " " + drawn.to_json()))
+    meddled(typing("a70\r"), each(1s, 3s), () => io.save("room.json", " " + drawn.to_json()))
   expect code == 0 and Fs.files == left
 }
 
 test "whichever step of a rescue fails, the plan is rescued or printed, and the message says which" {
-  run_as_written()
   step = each(0..12)
-  (code, _) = session("c\r\r", :quit, 3s, () => {
+  (code, _) = meddled(typing("c\r\r"), 3s, () => {
     befall(:shopping_list)
     Fs.failing_changes = [step]
   })
@@ -366,25 +267,18 @@ const older_plan = """
       "low": 0, "high": 0, "opening": "south"}]}
   """
 
-fn reopened() -> Driver {
-  Driver(PlanFile.open("room.json").saved else panic("nothing was saved"))
-}
-
 test "an older plan opens with 40 and 20 cm and bars, and is only rewritten once it's changed" {
-  run_as_written()
   Fs.files["room.json"] = copy older_plan.bytes
-  var user = reopened()
+  var user = Driver(saved_plan())
   expect has_row(user.press(""), "Cable", "no jumps") and user.press("").contains("high, barred")
   expect has_row(user.press("a"), "How tall he stands", "40 cm")
   expect has_row(user.press(""), "How far he stretches", "20 cm")
 
-  Stdin.after(1s, "a\re\r")
-  Stdin.after(3s, "q")
-  expect main() == 0 and Fs.files.keys() == ["room.json"] and Fs.files["room.json"] == older_plan
+  expect Script { keys: [(1s, "a\re\r")], end: 3s }.run() == 0
+  expect Fs.files.keys() == ["room.json"] and Fs.files["room.json"] == older_plan
 
-  Stdin.after(1s, "e\t\t\t\tsolid\rq")
-  expect main() == 0
-  user = reopened()
+  expect Script { keys: [(1s, "e\t\t\t\tsolid\r")], end: 1s }.run() == 0
+  user = Driver(saved_plan())
   expect has_row(user.press(""), "Cable", "safe")
 }
 
@@ -404,27 +298,16 @@ const narrow_list = """
 
   """
 
-fn screen_now() -> Text {
-  var pane = tui.Pane.new(80, 24, 0)
-  _ = pane.push(Stdout.out)
-  pane.frame(0).text()
-}
-
 // Types each group of keys at once, with a second between groups, and then quits, which has to give
 // exit code 0. This returns the screen as it was after each group.
 fn screens_after(groups: [Str]) -> List<Text> {
-  for index, keys in groups { Stdin.after(1s * (index + 1), keys) }
-  Stdin.after(1s * (groups.size + 1), "q")
-  (code, screens) = tasks.all(
-    () => main(),
-    () => {
-      _ = tasks.sleep(250ms)
-      groups.map(_ => {
-        _ = tasks.sleep(1s)
-        screen_now()
-      })
-    },
-  )
+  var script = Script { keys: [], end: 1s * (groups.size + 1) }
+  for index, keys in groups { script.keys.push((1s * (index + 1), keys)) }
+  (code, screens) = script.run_while(timer => script.keys.map(((time, _)) => {
+    timer.wait_until(time + 250ms)
+    screen_now()
+  }))
+
   expect code == 0
   screens
 }
@@ -432,7 +315,6 @@ fn screens_after(groups: [Str]) -> List<Text> {
 fn has_line(screen: Str, text: Str) -> Bool { screen.lines().any(line => line.trim_end() == text) }
 
 test "k writes the list from the map, the side view or the list, and says so until the next key" {
-  run_as_written()
   Env.arguments.push("--example")
   screens = screens_after([each("k", "vk", "bk", "kk"), "", each("z", "y", "\x1b[6~", "\x01")])
   expect has_line(screens[0], "Wrote the panel list to room.txt") and screens[1] == screens[0]
@@ -441,29 +323,25 @@ test "k writes the list from the map, the side view or the list, and says so unt
 }
 
 test "the list is for the room as it's shown at the key, and undo passes over it" {
-  run_as_written()
   Env.arguments.push("--example")
   _ = screens_after(["s\t\t\t50\rk", "u"])
   expect Fs.files.size == 2 and Fs.files["room.txt"] == narrow_list
-  expect PlanFile.open("room.json").saved == example.living_room()
+  expect saved_plan() == example.living_room()
 }
 
 test "each k in a burst of keys writes the list of its own moment, even just before the end" {
-  run_as_written()
   Env.arguments.push("--example")
-  (last, code) = each(("q", 0), ("\x03", 130))
-  Stdin.after(1s, "s\t\t\t50\rkuk{last}")
-  expect main() == code and Fs.files.size == 3
+  (exit, code) = each((Exit.quit, 0), (Exit.ctrl_c, 130))
+  script = Script { keys: [(1s, "s\t\t\t50\rkuk")], exit, end: 1s }
+  expect script.run() == code and Fs.files.size == 3
   expect Fs.files["room.txt"] == narrow_list and Fs.files["room-2.txt"] == example_list
 }
 
 test "the list goes beside the plan, and is named after it" {
-  run_as_written()
   (plan_name, list_name): (Text, Text) =
     each(("flats/berlin.v2.json", "flats/berlin.v2.txt"), ("room", "room.txt"))
   Env.arguments = [plan_name]
-  Fs.files[plan_name] =
-    room_with(9, 9, [solid(piece(:fence, (1, 1, 6, 1), 0, 80))]).to_json().into_bytes()
+  put_plan(room_with(9, 9, [solid(piece(:fence, (1, 1, 6, 1), 0, 80))]), plan_name)
   screens = screens_after(["b", "k"])
   expect screens[0].contains("for a side") and not screens[1].contains("for a side")
   expect has_line(screens[1], "Wrote the panel list to {list_name}")
@@ -472,9 +350,8 @@ test "the list goes beside the plan, and is named after it" {
 }
 
 test "a list that's longer than the screen is written whole" {
-  run_as_written()
   fences = List.filled_by(25, at => piece(:fence, (1, 1 + 2 * at, 6, 1), 0, 50 + at))
-  Fs.files["room.json"] = room_with(9, 52, fences).to_json().into_bytes()
+  put_plan(room_with(9, 52, fences))
   _ = screens_after([each("k", "bk")])
   text = io.read_text("room.txt")
   lines = text.lines()
@@ -486,16 +363,14 @@ test "a list that's longer than the screen is written whole" {
 }
 
 test "nothing is written if there's no fence, or only one that a wall stands on" {
-  run_as_written()
   walled = [piece(:fence, (1, 1, 6, 1), 0, 80), piece(:wall, (1, 1, 6, 1), 0, 0)]
-  Fs.files["room.json"] = room_with(9, 9, walled[..each(0, 2)]).to_json().into_bytes()
+  put_plan(room_with(9, 9, walled[..each(0, 2)]))
   screens = screens_after([each("k", "bk")])
   expect has_line(screens[0], "No panels are needed") and Fs.files.keys() == ["room.json"]
 }
 
 test "if the list can't be written it says why, and the rest goes on as usual" {
-  run_as_written()
-  Fs.files["room.json"] = example.living_room().to_json().into_bytes()
+  put_plan(example.living_room())
   is_full = each(false, true)
   if is_full { Fs.free_bytes = 20 } else { file_details.chmod(".", 0o555) }
   screens = screens_after(["k", "\x1b[C"])
@@ -506,7 +381,6 @@ test "if the list can't be written it says why, and the rest goes on as usual" {
 }
 
 test "k is a letter in a form, closes the help, and does nothing as a piece is drawn or moved" {
-  run_as_written()
   Env.arguments.push("--example")
   to_hideout = "\x1b[D".repeat(6) + "\x1b[A".repeat(6)
   screens = screens_after(["ck", "\rkiosk\r", "{to_hideout}m", "k", "\x1b", "?k"])
@@ -517,7 +391,6 @@ test "k is a letter in a form, closes the help, and does nothing as a piece is d
 }
 
 test "k overwrites neither another file nor the plan, and names the file that it did write" {
-  run_as_written()
   is_plan = each(false, true)
   Env.arguments = [if is_plan { "room.txt" } else { "room.json" }, "--example"]
   if not is_plan { Fs.files["room.txt"] = copy "hay".bytes }
@@ -527,10 +400,9 @@ test "k overwrites neither another file nor the plan, and names the file that it
 }
 
 test "a long path is named in full" {
-  run_as_written()
   folder = "flats/".repeat(30)
   Env.arguments = ["{folder}room.json"]
-  Fs.files["{folder}room.json"] = example.living_room().to_json().into_bytes()
+  put_plan(example.living_room(), "{folder}room.json")
   screen = screens_after(["k"])[0]
   expect screen.replace("\n", "").contains("{folder}room.txt") and screen.contains("q quit")
 }
@@ -542,33 +414,27 @@ fn expect_warning_until_saved(
   mend: concurrent fn() fails io.Error,
   path: Path = "room.json",
 ) {
-  Stdin.after(2s, "c\r\r")
-  Stdin.after(10s, "q")
-  (code, _) = tasks.all(
-    () => main(),
-    () => {
-      _ = tasks.sleep(1s)
-      spoil()
-      _ = tasks.sleep(3100ms)
-      expect screen_now().starts_with("Not saved")
-      mend()
-      _ = tasks.sleep(1s)
-      expect saved_names(path) == ["Cable"]
-      expect not screen_now().contains("Not saved")
-    },
-  )
+  (code, _) = Script { keys: [(2s, "c\r\r")], end: 10s }.run_while(timer => {
+    timer.wait_until(1s)
+    spoil()
+    timer.wait_until(4100ms)
+    expect screen_now().starts_with("Not saved")
+    mend()
+    timer.wait_until(5100ms)
+    expect saved_names(path) == ["Cable"]
+    expect not screen_now().contains("Not saved")
+  })
+
   expect code == 0
 }
 
 test "the warning goes with no key, once the plan's folder is made" {
-  run_as_written()
   Env.arguments = ["flats/room.json"]
   expect_warning_until_saved(() => {}, () => io.make_folders("flats"), "flats/room.json")
 }
 
 test "the warning goes with no key, once the plan's file is put back" {
-  run_as_written()
-  Fs.files["room.json"] = Plan.new().to_json().into_bytes()
+  put_plan(Plan.new())
   expect_warning_until_saved(
     () => io.rename("room.json", "away"),
     () => io.rename("away", "room.json"),
@@ -576,29 +442,28 @@ test "the warning goes with no key, once the plan's file is put back" {
 }
 
 test "whatever becomes of a save, the screen tells of it without waiting for a key" {
-  run_as_written()
   (mishap, is_mended) = (each(Mishap.all), each(false, true))
-  Fs.files["room.json"] = Plan.new().to_json().into_bytes()
-  Stdin.after(2s, "c\r\r")
-  Stdin.after(3s, each("z", "u", "m\x1b[C", "a", "v", "j"))
-  Stdin.after(7s, "\x01")  // Ctrl-A does nothing, but the screen is worked out again.
-  Stdin.after(8s, "\x03")
-  _ = tasks.all(
-    () => main(),
-    () => {
-      _ = tasks.sleep(1s)
-      befall(mishap)
-      _ = tasks.sleep(4800ms)
-      if is_mended {
-        io.remove("room.json")
-        io.save("room.json", Plan.new().to_json())
-      }
+  put_plan(Plan.new())
+  script = Script {
+    // Ctrl-A does nothing, but the screen is worked out again.
+    keys: [(2s, "c\r\r"), (3s, each("z", "u", "m\x1b[C", "a", "v", "j")), (7s, "\x01")],
+    exit: :ctrl_c,
+    end: 8s,
+  }
 
-      _ = tasks.sleep(1s)
-      unprompted = screen_now()
-      expect unprompted.starts_with("Not saved") != is_mended
-      _ = tasks.sleep(1s)
-      expect screen_now() == unprompted
-    },
-  )
+  _ = script.run_while(timer => {
+    timer.wait_until(1s)
+    befall(mishap)
+    timer.wait_until(5800ms)
+    if is_mended {
+      io.remove("room.json")
+      io.save("room.json", Plan.new().to_json())
+    }
+
+    timer.wait_until(6800ms)
+    unprompted = screen_now()
+    expect unprompted.starts_with("Not saved") != is_mended
+    timer.wait_until(7800ms)
+    expect screen_now() == unprompted
+  })
 }
