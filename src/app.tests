@@ -1,7 +1,7 @@
 import random
 import ./driver { Driver, has_row }
 import ./example
-import ./helpers { piece, room_with, usual_room }
+import ./helpers { cable_at, piece, room_with, usual_room }
 import ./model { Model }
 
 // The cursor is put on the example's hideout, which is inside the pen.
@@ -156,7 +156,7 @@ test "a plant falls onto the stool under the desk, and a basket goes on hanging"
 }
 
 test "a cable rests on a fence and falls when that's deleted, but a new one isn't laid on it" {
-  cable = piece(:cable, (10, 2, 1, 1), 100, 100)
+  cable = cable_at(10, 2, 100)
   on_floor = Piece { ..cable, low: 0, high: 0 }
   var user = Driver(usual_room([piece(:fence, (10, 0, 1, 10), 0, 100), cable]))
   expect has_row(user.press(""), "Cable", "safe") and not user.press("").contains("mid-air")

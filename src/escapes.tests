@@ -1,4 +1,4 @@
-import ./helpers { piece, room_with }
+import ./helpers { cable_at, piece, room_with }
 
 fn findings_in(pieces: [Piece]) -> List<Finding> {
   space = World.of(room_with(20, 5, pieces))
@@ -11,7 +11,7 @@ fn jumps_to_hazards(pieces: [Piece]) -> List<Int?> {
 }
 
 test "a cable under the sofa and a plant on its seat are reached separately" {
-  cable = piece(:cable, (6, 2, 1, 1), 0, 0)
+  cable = cable_at(6, 2)
   expect jumps_to_hazards([
     piece(:furniture, (5, 1, 3, 3), 10, 45),
     cable,
@@ -51,14 +51,14 @@ test "a long cable is listed once, by its end that takes fewest jumps" {
 }
 
 test "two hazards with one name in one place are both listed, even where he starts" {
-  cable = piece(:cable, (0, 0, 1, 1), 0, 0)
+  cable = cable_at(0, 0)
   expect jumps_to_hazards([cable, cable]) == [0, 0]
   expect findings_in([]).is_empty()
 }
 
 test "a tunnel takes him through a gap in the fence" {
   fences = [piece(:fence, (8, 0, 1, 2), 0, 99), piece(:fence, (8, 3, 1, 2), 0, 99)]
-  cable = piece(:cable, (19, 0, 1, 1), 0, 0)
+  cable = cable_at(19, 0)
   expect jumps_to_hazards(
     fences + [Piece { ..piece(:tunnel, (6, 2, 5, 1), 15, 99), opening: :east }, cable]
   ) == [0]

@@ -1,6 +1,6 @@
 import ./driver { Driver, has_row }
 import ./escapes
-import ./helpers { piece, solid, usual_room, without_craning }
+import ./helpers { cable_at, dividing_fence, piece, solid, usual_room, without_craning }
 import ./plan { Cm, Plan }
 import ./story
 import ./survey { Survey }
@@ -59,9 +59,6 @@ test "he stands up from a top, as far as the ceiling" {
   }
 }
 
-fn fence() -> Piece { piece(:fence, (10, 0, 1, 10), 0, 100) }
-fn cable_at(x: Position, height: Cm = 0) -> Piece { piece(:cable, (x, 4, 1, 1), height, height) }
-
 fn stretching(cm: plan.StretchCm, pieces: [Piece]) -> Plan {
   var drawn = usual_room(pieces)
   drawn.rabbit.stretch_length = cm
@@ -69,23 +66,23 @@ fn stretching(cm: plan.StretchCm, pieces: [Piece]) -> Plan {
 }
 
 test "he stretches through bars, as far as he can and no farther" {
-  drawn = usual_room([fence(), cable_at(11)])
+  drawn = usual_room([dividing_fence(), cable_at(11, 4)])
   expect verdict(drawn) == "no jumps"
   expect ending(drawn) == ["Stretches 20 cm through Fence to Cable"]
   expect Survey.of(drawn).map(found => (found.home_run.cm, found.longest_run.cm)) == (137, 137)
-  expect verdict(stretching(19, [fence(), cable_at(11)])) == "safe"
-  expect verdict(usual_room([fence(), cable_at(12)])) == "safe"
-  expect verdict(stretching(30, [fence(), cable_at(12)])) == "no jumps"
+  expect verdict(stretching(19, [dividing_fence(), cable_at(11, 4)])) == "safe"
+  expect verdict(usual_room([dividing_fence(), cable_at(12, 4)])) == "safe"
+  expect verdict(stretching(30, [dividing_fence(), cable_at(12, 4)])) == "no jumps"
 }
 
 test "his nose doesn't go through a solid fence or a wall" {
-  barrier = each(solid(fence()), Piece { ..fence(), kind: :wall })
-  expect verdict(stretching(each(20, 50), [barrier, cable_at(11)])) == "safe"
+  barrier = each(solid(dividing_fence()), Piece { ..dividing_fence(), kind: :wall })
+  expect verdict(stretching(each(20, 50), [barrier, cable_at(11, 4)])) == "safe"
 }
 
 test "he stands up or leaps to stretch over a board, but doesn't stretch down behind it" {
-  fences = [fence(), solid(Piece { ..fence(), high: 30 })]
-  expect verdict(usual_room(fences + [cable_at(11)])) == "safe"
+  fences = [dividing_fence(), solid(Piece { ..dividing_fence(), high: 30 })]
+  expect verdict(usual_room(fences + [cable_at(11, 4)])) == "safe"
   expect verdict(usual_room(fences + [piece(:plant, (11, 4, 1, 1), 0, 29)])) == "safe"
 
   var drawn = usual_room(fences + [piece(:plant, (11, 4, 1, 1), 0, 50)])
@@ -100,12 +97,12 @@ test "he stands up or leaps to stretch over a board, but doesn't stretch down be
 test "he stretches under a bench if his nose fits, and no farther than he has to" {
   bench = piece(:furniture, (10, 0, 10, 10), each(7, 3), 45)
   for (x, cm) in [(10, 10), (11, 20)] {
-    expect verdict(usual_room([bench, cable_at(x)])) == "no jumps"
-    expect ending(usual_room([bench, cable_at(x)])) == ["Stretches {cm} cm to Cable"]
+    expect verdict(usual_room([bench, cable_at(x, 4)])) == "no jumps"
+    expect ending(usual_room([bench, cable_at(x, 4)])) == ["Stretches {cm} cm to Cable"]
   }
 
-  expect verdict(usual_room([bench, cable_at(12)])) == "safe"
-  expect verdict(usual_room([Piece { ..bench, low: 2 }, cable_at(each(10, 11, 12))])) == "safe"
+  expect verdict(usual_room([bench, cable_at(12, 4)])) == "safe"
+  expect verdict(usual_room([Piece { ..bench, low: 2 }, cable_at(each(10, 11, 12), 4)])) == "safe"
 }
 
 fn plant_on_stand(height: Cm) -> Plan {
@@ -126,45 +123,52 @@ test "he gets a plant that fills its stand if his nose clears the top" {
 
 test "he gets a cable on a sofa from the floor beside it, but not from under it" {
   sofa = piece(:furniture, (10, 0, 10, 10), 12, 30)
-  expect verdict(usual_room([sofa, cable_at(11, 30)])) == "no jumps"
-  expect ending(usual_room([sofa, cable_at(11, 30)]), 2)
+  expect verdict(usual_room([sofa, cable_at(11, 4, 30)])) == "no jumps"
+  expect ending(usual_room([sofa, cable_at(11, 4, 30)]), 2)
     == ["Stands up 33 cm", "Stretches 20 cm to Cable"]
-  expect verdict(usual_room([sofa, cable_at(each(12, 15), 30)])) == "1 jump"
+  expect verdict(usual_room([sofa, cable_at(each(12, 15), 4, 30)])) == "1 jump"
 
-  var drawn = usual_room([sofa, cable_at(15, 30)])
+  var drawn = usual_room([sofa, cable_at(15, 4, 30)])
   drawn.rabbit.jump_height = 0
   expect verdict(drawn) == "safe"
 }
 
 test "his nose only gets into a hideout by its door" {
   hideout = Piece { ..piece(:hideout, (17, 3, 3, 3), 20, 22), opening: :east }
-  expect verdict(stretching(each(20, 50), [hideout, cable_at(17)])) == "safe"
-  expect ending(usual_room([Piece { ..hideout, low: 3, opening: :west }, cable_at(17)]))
+  expect verdict(stretching(each(20, 50), [hideout, cable_at(17, 4)])) == "safe"
+  expect ending(usual_room([Piece { ..hideout, low: 3, opening: :west }, cable_at(17, 4)]))
     == ["Stretches 10 cm to Cable"]
 }
 
 test "he stretches along a tunnel that's too low for him, and names only the bars that he passes" {
   tunnel = Piece { ..piece(:tunnel, (10, 4, 1, 1), 5, 7), opening: :east }
-  expect ending(usual_room([each(fence(), solid(fence())), tunnel, cable_at(11)]))
-    == ["Stretches 20 cm to Cable"]
-  expect ending(stretching(30, [piece(:pen, (0, 0, 9, 10), 0, 100), fence(), cable_at(11)]))
-    == ["Stretches 30 cm through Pen and Fence to Cable"]
+  expect ending(usual_room([
+    each(dividing_fence(), solid(dividing_fence())),
+    tunnel,
+    cable_at(11, 4),
+  ])) == ["Stretches 20 cm to Cable"]
+  expect ending(stretching(30, [
+    piece(:pen, (0, 0, 9, 10), 0, 100),
+    dividing_fence(),
+    cable_at(11, 4),
+  ])) == ["Stretches 30 cm through Pen and Fence to Cable"]
 }
 
 test "he doesn't stretch diagonally" {
   pen = piece(:pen, (0, 0, 5, 5), 0, 100)
-  expect verdict(stretching(50, [pen, piece(:cable, (6, 5, 1, 1), 0, 0)])) == "safe"
-  expect verdict(stretching(50, [pen, piece(:cable, (6, 4, 1, 1), 0, 0)])) == "no jumps"
+  expect verdict(stretching(50, [pen, cable_at(6, 5)])) == "safe"
+  expect verdict(stretching(50, [pen, cable_at(6, 4)])) == "no jumps"
 }
 
 test "a cable that's drawn among the bars is only called buried if his nose can't get it" {
-  expect ending(usual_room([fence(), cable_at(10)])) == ["Stretches 10 cm through Fence to Cable"]
-  expect verdict(stretching(9, [fence(), cable_at(10)])) == "buried?"
-  expect verdict(usual_room([solid(fence()), cable_at(10)])) == "buried?"
+  expect ending(usual_room([dividing_fence(), cable_at(10, 4)]))
+    == ["Stretches 10 cm through Fence to Cable"]
+  expect verdict(stretching(9, [dividing_fence(), cable_at(10, 4)])) == "buried?"
+  expect verdict(usual_room([solid(dividing_fence()), cable_at(10, 4)])) == "buried?"
 }
 
 test "a rabbit who's lower than his nose has to stand up or leap to stretch" {
-  var drawn = usual_room([fence(), cable_at(11)])
+  var drawn = usual_room([dividing_fence(), cable_at(11, 4)])
   (drawn.rabbit.smallest_gap, drawn.rabbit.standing_height) = (2, 3)
   expect ending(drawn, 2) == ["Stands up 3 cm", "Stretches 20 cm through Fence to Cable"]
   drawn.rabbit.standing_height = 2
@@ -175,44 +179,43 @@ test "a rabbit who's lower than his nose has to stand up or leap to stretch" {
 
 fn small_pen() -> Piece { piece(:pen, (0, 0, 6, 6), 0, 100) }
 fn mat(height: Cm = 1) -> Piece { piece(:furniture, (0, 0, 6, 6), 0, height) }
-fn floor_cable(x: Position = 7) -> Piece { piece(:cable, (x, 2, 1, 1), 0, 0) }
 
 test "from a mat in his pen, he gets a cable that's up to 10 cm below his feet" {
-  expect verdict(usual_room([small_pen(), mat(each(1, 10)), floor_cable()])) == "no jumps"
-  expect verdict(usual_room([small_pen(), mat(11), floor_cable()])) == "safe"
-  expect verdict(usual_room([solid(small_pen()), mat(), floor_cable()])) == "safe"
-  expect ending(usual_room([small_pen(), floor_cable()]))
+  expect verdict(usual_room([small_pen(), mat(each(1, 10)), cable_at(7, 2)])) == "no jumps"
+  expect verdict(usual_room([small_pen(), mat(11), cable_at(7, 2)])) == "safe"
+  expect verdict(usual_room([solid(small_pen()), mat(), cable_at(7, 2)])) == "safe"
+  expect ending(usual_room([small_pen(), cable_at(7, 2)]))
     == ["Stretches 20 cm through Pen to Cable"]
 }
 
 test "lowering his nose makes a stretch no longer and no shorter" {
-  expect verdict(stretching(19, [small_pen(), mat(), floor_cable()])) == "safe"
-  expect verdict(usual_room([small_pen(), mat(), floor_cable(8)])) == "safe"
-  expect verdict(stretching(30, [small_pen(), mat(), floor_cable(8)])) == "no jumps"
+  expect verdict(stretching(19, [small_pen(), mat(), cable_at(7, 2)])) == "safe"
+  expect verdict(usual_room([small_pen(), mat(), cable_at(8, 2)])) == "safe"
+  expect verdict(stretching(30, [small_pen(), mat(), cable_at(8, 2)])) == "no jumps"
 }
 
 test "his nose has to get under a bench before he lowers it" {
   for (gap, expected) in [(4, "no jumps"), (3, "safe")] {
     bench = piece(:furniture, (7, 0, 4, 6), Cm(gap), 45)
-    expect verdict(usual_room([small_pen(), mat(), bench, floor_cable()])) == expected
+    expect verdict(usual_room([small_pen(), mat(), bench, cable_at(7, 2)])) == expected
   }
 }
 
 test "he doesn't lower his nose into or through the top that he stands on" {
-  expect verdict(usual_room([small_pen(), Piece { ..mat(), width: 10 }, floor_cable()]))
+  expect verdict(usual_room([small_pen(), Piece { ..mat(), width: 10 }, cable_at(7, 2)]))
     == "buried?"
 
-  drawn = usual_room([piece(:furniture, (5, 0, 10, 10), 2, 8), floor_cable()])
+  drawn = usual_room([piece(:furniture, (5, 0, 10, 10), 2, 8), cable_at(7, 2)])
   expect verdict(drawn) == "safe"
   expect (Survey.of(drawn) else panic("he fits")).jumps_onto(7, 2, 8) == 1
 }
 
 test "the route says how far he lowers his nose, and names the bars that it passes" {
-  expect ending(usual_room([small_pen(), mat(), floor_cable()]), 2)
+  expect ending(usual_room([small_pen(), mat(), cable_at(7, 2)]), 2)
     == ["Stretches 20 cm through Pen", "Lowers his nose 1 cm to Cable"]
 
   edging = piece(:fence, (7, 0, 1, 6), 0, 5)
-  expect ending(usual_room([small_pen(), mat(9), edging, Piece { ..floor_cable(), high: 2 }]), 2)
+  expect ending(usual_room([small_pen(), mat(9), edging, Piece { ..cable_at(7, 2), high: 2 }]), 2)
     == ["Stretches 20 cm through Pen", "Lowers his nose 7 cm through Fence to Cable"]
 }
 
@@ -227,10 +230,10 @@ test "he lowers his nose to a plant that ends below his mat's top, but not to on
 
 test "he only lowers his nose if that saves a jump" {
   // Getting off the mat would be one.
-  expect ending(usual_room([mat(), floor_cable()])) == ["Lowers his nose 1 cm to Cable"]
+  expect ending(usual_room([mat(), cable_at(7, 2)])) == ["Lowers his nose 1 cm to Cable"]
 
   // One jump takes him to the cable, or to a second mat right beside it.
-  expect ending(usual_room([mat(), Piece { ..mat(), x: 7, width: 3 }, floor_cable(10)]))
+  expect ending(usual_room([mat(), Piece { ..mat(), x: 7, width: 3 }, cable_at(10, 2)]))
     == ["Chews Cable"]
 }
 
@@ -241,6 +244,6 @@ test "he gets the end of a cable that sticks out from under his mat" {
 
 test "he lowers his nose behind a board only if he rests as high as its top" {
   board = solid(Piece { ..small_pen(), high: 5 })
-  expect verdict(usual_room([small_pen(), board, mat(5), floor_cable()])) == "no jumps"
-  expect verdict(usual_room([small_pen(), board, mat(4), floor_cable()])) == "safe"
+  expect verdict(usual_room([small_pen(), board, mat(5), cable_at(7, 2)])) == "no jumps"
+  expect verdict(usual_room([small_pen(), board, mat(4), cable_at(7, 2)])) == "safe"
 }

@@ -35,15 +35,21 @@ test "the cursor stays in a room that shrinks, and r puts the rabbit there" {
   expect user.press("s90\r").contains("The rabbit would be outside the room.")
 }
 
-test "each answer goes to its own measurement" {
-  var answers = Form.for_piece(example.living_room(), 3)
-  for text in ["Öhr ", "11", "44", "150", "70"] {
+// The plan after these answers are typed into the first fields of a form.
+fn answered(take blank: Form, texts: [Text]) -> Plan {
+  var answers = blank
+  for text in texts {
     for char in text.chars { answers.type_char(char) }
     answers.go_to_next(1)
   }
 
+  answers.filled_in()
+}
+
+test "each answer goes to its own measurement" {
+  drawn = answered(Form.for_piece(example.living_room(), 3), ["Öhr ", "11", "44", "150", "70"])
   sofa = example.living_room().pieces[3]
-  expect answers.filled_in().pieces[3]
+  expect drawn.pieces[3]
     == plan.Piece { ..sofa, name: "Öhr", low: 11, high: 44, width: 15, depth: 7 }
 }
 
@@ -66,17 +72,6 @@ test "whatever abilities are typed in are the ones that are searched with and sh
     standing_height: tall,
     stretch_length: stretch,
   }
-}
-
-// The plan after these answers are typed into the first fields of a form.
-fn answered(take blank: Form, texts: [Text]) -> Plan {
-  var answers = blank
-  for text in texts {
-    for char in text.chars { answers.type_char(char) }
-    answers.go_to_next(1)
-  }
-
-  answers.filled_in()
 }
 
 test "every height and length is kept to the centimetre, and isn't changed by opening its form" {

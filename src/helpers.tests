@@ -35,6 +35,14 @@ pub fn usual_room(pieces: [Piece]) -> Plan {
   Plan { ..room_with(20, 10, pieces), rabbit: Rabbit { ..Plan.new().rabbit, x: 1, y: 1 } }
 }
 
+// This divides the usual room at 100 cm, and is too high for him to jump.
+pub fn dividing_fence() -> Piece { piece(:fence, (10, 0, 1, 10), 0, 100) }
+
+// A cable of one square.
+pub fn cable_at(x: Position, y: Position, height: Cm = 0) -> Piece {
+  piece(:cable, (x, y, 1, 1), height, height)
+}
+
 // The plan with a rabbit who only gets what he touches as he lies or leaps.
 pub fn without_craning(drawn: Plan) -> Plan {
   Plan { ..drawn, rabbit: Rabbit { ..drawn.rabbit, standing_height: 0, stretch_length: 0 } }

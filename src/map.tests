@@ -1,13 +1,13 @@
 import unicode
 import ./driver { Driver }
-import ./helpers { piece, room_with, solid }
+import ./helpers { cable_at, piece, room_with, solid }
 import ./plan { Plan }
 
 fn sofa_behind_fence() -> Plan {
   room_with(10, 2, [
     piece(:fence, (3, 0, 1, 2), 0, 40),
     piece(:furniture, (6, 1, 4, 1), 12, 55),
-    piece(:cable, (9, 1, 1, 1), 0, 0),
+    cable_at(9, 1),
   ])
 }
 

@@ -1,17 +1,29 @@
+import ./app { App }
 import ./driver { Driver }
 import ./example
-import ./helpers { piece, room_with, solid }
+import ./helpers { cable_at, piece, room_with, solid }
+import ./plan { Plan }
+
+// The side view of the route to the last piece, with him at the point `at` of its trail. Five rows
+// are above the floor, and the names are below it.
+fn whole_view(drawn: Plan, columns: Size, at: Size = 0) -> List<Text> {
+  points = App.new(drawn).chosen_trail()
+  hazard = drawn.pieces[drawn.pieces.size - 1]
+  frame = draw(World.of(drawn), drawn.pieces, hazard, points, at, columns, 7)
+  frame.text().lines().map(line => copy line.trim_end())
+}
+
+fn side_rows(drawn: Plan, columns: Size, at: Size = 0) -> List<Text> {
+  copy whole_view(drawn, columns, at)[..5]
+}
 
 test "the side view shows him going over a fence and under a sofa" {
   pieces = [
     piece(:fence, (2, 0, 1, 1), 0, 45),
     piece(:furniture, (5, 0, 3, 1), 15, 60),
-    piece(:cable, (7, 0, 1, 1), 0, 0),
+    cable_at(7, 0),
   ]
-  var user = Driver(room_with(8, 1, pieces))
-  space = World.of(user.state.study.plan)
-  frame = draw(space, pieces, pieces[2], user.state.chosen_trail(), 0, 26, 7)
-  expect frame.text().lines().map(line => copy line.trim_end()) == [
+  expect whole_view(room_with(8, 1, pieces), 26) == [
     "",
     " 45     *******    ░░░░░░░",
     "      ↑   ##   ↓   ░░░░░░░",
@@ -46,13 +58,9 @@ test "the side view shows a fence standing on the roof of a tunnel that goes thr
   pieces = [
     Piece { ..piece(:tunnel, (2, 0, 3, 1), 15, 30), opening: :east },
     piece(:fence, (3, 0, 1, 1), 0, 100),
-    piece(:cable, (7, 0, 1, 1), 0, 0),
+    cable_at(7, 0),
   ]
-  var user = Driver(room_with(8, 1, pieces))
-  expect not user.state.chosen_trail().is_empty()
-  space = World.of(user.state.study.plan)
-  frame = draw(space, pieces, pieces[2], user.state.chosen_trail(), 0, 28, 7)
-  expect frame.text().lines().map(line => copy line.trim_end()) == [
+  expect whole_view(room_with(8, 1, pieces), 28) == [
     "             ###",
     "             ###",
     "             ###",
@@ -68,16 +76,13 @@ test "the side view shows a solid board in front of the bars that it's on" {
     piece(:fence, (2, 0, 1, 1), 0, 45),
     solid(piece(:fence, (2, 0, 1, 1), 0, 15)),
   ]
-  pieces = each(fences, fences.reversed()) + [piece(:cable, (7, 0, 1, 1), 0, 0)]
-  var user = Driver(room_with(8, 1, pieces))
-  space = World.of(user.state.study.plan)
-  frame = draw(space, pieces, pieces[2], user.state.chosen_trail(), 0, 26, 7)
-  expect frame.text().lines()[1..5].map(line => copy line.trim_end())
+  pieces = each(fences, fences.reversed()) + [cable_at(7, 0)]
+  expect side_rows(room_with(8, 1, pieces), 26)[1..]
     == [" 45     *******", "      ↑   ##   ↓", "      ↑   ##   ↓", "  0 R•••  ▓▓   1•••••••••~"]
 }
 
 // He stands up, and stretches over a board and through the bars above it.
-fn at_board(squares: plan.Squares) -> Driver {
+fn at_board(squares: plan.Squares) -> Plan {
   fence = piece(:fence, (squares - 2, 0, 1, 1), 0, 100)
   var drawn = room_with(squares, 1, [
     fence,
@@ -86,39 +91,31 @@ fn at_board(squares: plan.Squares) -> Driver {
   ])
 
   (drawn.rabbit.standing_height, drawn.rabbit.stretch_length) = (40, 20)
-  Driver(drawn)
-}
-
-// The rows above the floor, when he's `to_go` points from the end of the route.
-fn side_rows(user: Driver, to_go: Size, columns: Size) -> List<Text> {
-  (drawn, points) = (user.state.study.plan, user.state.chosen_trail())
-  hazard = drawn.pieces[drawn.pieces.size - 1]
-  frame = draw(World.of(drawn), drawn.pieces, hazard, points, points.size - 1 - to_go, columns, 7)
-  frame.text().lines()[..5].map(line => copy line.trim_end())
+  drawn
 }
 
 test "the side view shows him standing up and stretching, a point at a time as he's watched" {
-  user = at_board(4)
-  expect side_rows(user, 4, 19) == [
+  drawn = at_board(4)
+  expect side_rows(drawn, 19) == [
     "             ###",
     " 33       ▲  ###",
     " 30       │→→→→→→→♣",
     "          │  ▓▓▓",
     "  0 R•••••│  ▓▓▓",
   ]
-  expect side_rows(user, 2, 19) == [
+  expect side_rows(drawn, 19, at: 2) == [
     "             ###",
     " 33       R  ###",
     " 30       R→→→→→→→♣",
     "          R  ▓▓▓",
     "  0 ••••••R  ▓▓▓",
   ]
-  expect side_rows(user, 1, 19)[2] == " 30       R═════→→♣"
-  expect side_rows(user, 0, 19)[2] == " 30       R═══════♣"
+  expect side_rows(drawn, 19, at: 3)[2] == " 30       R═════→→♣"
+  expect side_rows(drawn, 19, at: 4)[2] == " 30       R═══════♣"
 }
 
 test "standing and stretching still show at the end of a walk that's longer than the view is wide" {
-  expect side_rows(at_board(200), 200, 19) == [
+  expect side_rows(at_board(200), 19) == [
     "               ##",
     " 33          ▲ ##",
     " 30          │→→→→♣",
@@ -130,7 +127,7 @@ test "standing and stretching still show at the end of a walk that's longer than
 test "the side view shows him standing up with no stretch, and stretching from a leap" {
   var drawn = room_with(2, 1, [piece(:plant, (1, 0, 1, 1), 39, 90)])
   (drawn.rabbit.standing_height, drawn.rabbit.stretch_length) = (40, 20)
-  expect side_rows(Driver(drawn), 2, 13) == [
+  expect side_rows(drawn, 13) == [
     "",
     " 40       ▲ ♣",
     "          │",
@@ -139,7 +136,7 @@ test "the side view shows him standing up with no stretch, and stretching from a
   ]
 
   drawn.pieces = [piece(:furniture, (1, 0, 1, 1), 0, 57), piece(:plant, (1, 0, 1, 1), 57, 90)]
-  expect side_rows(Driver(drawn), 2, 13) == [
+  expect side_rows(drawn, 13) == [
     " 57    1→→→→♣",
     "    ↑     ░░░",
     "    ↑     ░░░",
@@ -149,7 +146,7 @@ test "the side view shows him standing up with no stretch, and stretching from a
 }
 
 test "watching him shows him stand up and then stretch, slowly enough to be seen" {
-  var user = at_board(4), beats = Map<Int, Int>()
+  var user = Driver(at_board(4)), beats = Map<Int, Int>()
   _ = user.press("←←{each("", "v")}j")  // The cursor would hide his nose on the map.
   for _ in 0..30 {
     at = user.state.replay else break
@@ -163,22 +160,21 @@ test "watching him shows him stand up and then stretch, slowly enough to be seen
 }
 
 // He stretches from a mat through bars, to a cable that's at `height`.
-fn on_mat(squares: plan.Squares, top: plan.Cm, height: plan.Cm) -> Driver {
+fn on_mat(squares: plan.Squares, top: plan.Cm, height: plan.Cm) -> Plan {
   var drawn = room_with(squares, 1, [
     piece(:furniture, (0, 0, squares - 2, 1), 0, top),
     piece(:fence, (squares - 2, 0, 1, 1), 0, 100),
-    piece(:cable, (squares - 1, 0, 1, 1), height, height),
+    cable_at(squares - 1, 0, height),
   ])
 
   drawn.rabbit.stretch_length = 20
-  Driver(drawn)
+  drawn
 }
 
 test "the side view shows him lowering his nose, however little and however long the walk" {
-  expect side_rows(on_mat(4, 1, 0), 4, 19)[3..] == ["  1 R•••→→→→→→→→→→↓", "  0 ░░░░░░###     ~"]
-  expect side_rows(on_mat(4, 1, 0), 1, 19)[3] == "  1 •••R════════→→↓"
-  expect side_rows(on_mat(4, 1, 0), 0, 19)[3] == "  1 •••R══════════║"
-  expect side_rows(on_mat(4, 10, 9), 4, 19)[3] == "  9 R•••→→→→→→→→→↓~"
-  expect side_rows(on_mat(200, 1, 0), 200, 19)[3..]
-    == ["  1 R••••••••→→→→→↓", "  0 ░░░░░░░░░##   ~"]
+  expect side_rows(on_mat(4, 1, 0), 19)[3..] == ["  1 R•••→→→→→→→→→→↓", "  0 ░░░░░░###     ~"]
+  expect side_rows(on_mat(4, 1, 0), 19, at: 3)[3] == "  1 •••R════════→→↓"
+  expect side_rows(on_mat(4, 1, 0), 19, at: 4)[3] == "  1 •••R══════════║"
+  expect side_rows(on_mat(4, 10, 9), 19)[3] == "  9 R•••→→→→→→→→→↓~"
+  expect side_rows(on_mat(200, 1, 0), 19)[3..] == ["  1 R••••••••→→→→→↓", "  0 ░░░░░░░░░##   ~"]
 }

@@ -1,7 +1,7 @@
 import random
 import ./area { Side }
 import ./driver { Driver, has_row }
-import ./helpers { piece, room_with }
+import ./helpers { cable_at, piece, room_with }
 import ./moves
 import ./world { Place, World }
 
@@ -42,7 +42,7 @@ test "he gets through a tunnel whose length was typed in" {
   var drawn = room_with(20, 10, [
     piece(:furniture, (10, 0, 6, 5), 0, 200),
     piece(:furniture, (10, 7, 6, 3), 0, 200),
-    piece(:cable, (19, 5, 1, 1), 0, 0),
+    cable_at(19, 5),
   ])
   drawn.rabbit.jump_height = 15
   var user = Driver(drawn)
@@ -52,7 +52,7 @@ test "he gets through a tunnel whose length was typed in" {
 
 test "a tunnel opens as its file says, until its form is submitted" {
   tunnel = Piece { ..piece(:tunnel, (8, 0, 12, 10), 18, 20), opening: :south }
-  saved = helpers.usual_room([tunnel, piece(:cable, (15, 8, 1, 1), 0, 0)]).to_json()
+  saved = helpers.usual_room([tunnel, cable_at(15, 8)]).to_json()
   var user = Driver(Plan.from_json(saved))
   expect has_row(user.press(""), "Cable", "safe")  // Both of its ends are against the room's walls.
 

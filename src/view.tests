@@ -1,7 +1,9 @@
 import ./area
 import ./driver { Driver, has_row }
 import ./example
-import ./helpers { matted_plan, piece, room_with, uneven_plan }
+import ./helpers {
+  cable_at, dividing_fence, matted_plan, piece, room_with, uneven_plan, usual_room,
+}
 import ./model { Model }
 import ./plan { Plan }
 
@@ -37,7 +39,7 @@ test "the run and the panels are shown" {
 }
 
 test "nothing is called safe if the rabbit or the hazard is inside something" {
-  cable = piece(:cable, (5, 5, 1, 1), 0, 0)
+  cable = cable_at(5, 5)
   var stuck = Driver(room_with(9, 9, [piece(:wall, (0, 0, 1, 1), 0, 0), cable]))
   expect stuck.press("").contains("doesn't fit") and not stuck.press("").contains("safe")
 
@@ -54,7 +56,7 @@ test "a cable that runs up inside a sofa and its backrest, or inside a wall, isn
   var in_wall = Driver(room_with(9, 9, [wall, piece(:cable, (5, 5, 1, 1), 0, 250)]))
   expect has_row(in_wall.press(""), "Cable", "buried?")
 
-  var overhead = Driver(room_with(9, 9, [piece(:cable, (5, 5, 1, 1), 250, 250)]))
+  var overhead = Driver(room_with(9, 9, [cable_at(5, 5, 250)]))
   expect has_row(overhead.press(""), "Cable", "safe")
 }
 
@@ -206,21 +208,19 @@ test "the count of panels covers every height, and the page keys reach the end o
   expect user.press("").contains("8 barred panels, 35 cm wide and 50 cm high")
 }
 
-fn fence_at_100() -> plan.Piece { piece(:fence, (10, 0, 1, 10), 0, 100) }
-
 fn tunnel_at(x: plan.Position) -> plan.Piece {
   plan.Piece { ..piece(:tunnel, (x, 4, 7, 2), 18, 20), opening: :east }
 }
 
-// A room of 200 by 100 cm, with a cable at its east end.
+// The usual room, with a cable at its east end.
 fn divided_room(pieces: [plan.Piece], smallest_gap: plan.PositiveCm = 9) -> Driver {
-  var drawn = room_with(20, 10, pieces + [piece(:cable, (18, 1, 1, 1), 0, 0)])
-  drawn.rabbit = plan.Rabbit { x: 1, y: 1, jump_height: 60, jump_length: 90, smallest_gap }
+  var drawn = usual_room(pieces + [cable_at(18, 1)])
+  drawn.rabbit.smallest_gap = smallest_gap
   Driver(drawn)
 }
 
 test "he walks through a tunnel that's drawn through a fence or a pen, in either order" {
-  barrier = each(fence_at_100(), piece(:pen, (0, 0, 10, 10), 0, 100))
+  barrier = each(dividing_fence(), piece(:pen, (0, 0, 10, 10), 0, 100))
   var user = divided_room(each([barrier, tunnel_at(7)], [tunnel_at(7), barrier]))
   screen = user.press("")
   expect has_row(screen, "Cable", "no jumps") and screen.contains("going in Tunnel")
@@ -231,20 +231,20 @@ test "he walks through a tunnel that's drawn through a fence or a pen, in either
 test "a tunnel has to reach through the fence and fit him, and opens no wall" {
   hideout = plan.Piece { ..tunnel_at(4), kind: :hideout, opening: :west }
   var shut = each(
-    divided_room([fence_at_100(), tunnel_at(7)], smallest_gap: 19),
-    divided_room([plan.Piece { ..fence_at_100(), kind: :wall }, tunnel_at(7)]),
-    divided_room([fence_at_100(), tunnel_at(3)]),
-    divided_room([fence_at_100(), hideout]),
+    divided_room([dividing_fence(), tunnel_at(7)], smallest_gap: 19),
+    divided_room([plan.Piece { ..dividing_fence(), kind: :wall }, tunnel_at(7)]),
+    divided_room([dividing_fence(), tunnel_at(3)]),
+    divided_room([dividing_fence(), hideout]),
   )
   expect has_row(shut.press(""), "Cable", "safe")
 
-  var just_through = divided_room([fence_at_100(), tunnel_at(4)])
+  var just_through = divided_room([dividing_fence(), tunnel_at(4)])
   expect has_row(just_through.press(""), "Cable", "no jumps")
 }
 
 test "the list gives a fence and the board along its foot apart, and names each kind" {
   var user =
-    divided_room([fence_at_100(), helpers.solid(plan.Piece { ..fence_at_100(), high: 30 })])
+    divided_room([dividing_fence(), helpers.solid(plan.Piece { ..dividing_fence(), high: 30 })])
   expect user.press("").contains("Fence panels: 4 ")
   screen = user.press("b")
   expect screen.contains("2 barred panels, 60 cm wide and 100 cm high")
