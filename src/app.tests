@@ -122,7 +122,7 @@ test "a charger that's moved off its desk falls to the floor, and one undo puts 
   expect user.last_piece() == charger(15, 10, 74) and user.state.history.is_empty()
 }
 
-test "it stays up if it's brought back before Enter, or if one square is still on the desk" {
+test "a charger stays up if it's brought back before Enter, or if one square is still on its desk" {
   var user = at_charger()
   _ = user.press("m↓↓↓↓↓↑↑↑↑↑\r")
   expect user.last_piece() == charger(15, 10, 74)
@@ -130,7 +130,7 @@ test "it stays up if it's brought back before Enter, or if one square is still o
   expect user.last_piece() == charger(21, 10, 74)
 }
 
-test "it falls where it is if the desk is deleted or moved away" {
+test "a charger falls where it is if its desk is deleted or moved away" {
   var user = at_desk([charger(15, 10, 74)])
   expect has_row(user.press(each("x", "m↓↓↓↓↓↓↓\r")), "Cable", "no jumps")
   expect user.last_piece() == charger(15, 10, 0)

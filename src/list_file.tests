@@ -88,7 +88,7 @@ test "a list that's longer than the screen is written whole" {
   }
 }
 
-test "nothing is written if there's no fence, or only one that a wall stands on" {
+test "no list is written if there's no fence, or only one that a wall stands on" {
   walled = [piece(:fence, (1, 1, 6, 1), 0, 80), piece(:wall, (1, 1, 6, 1), 0, 0)]
   put_plan(room_with(9, 9, walled[..each(0, 2)]))
   screens = screens_after([each("k", "bk")])
@@ -125,7 +125,7 @@ test "k overwrites neither another file nor the plan, and names the file that it
   expect Fs.files["room.txt"] == if is_plan { example.living_room().to_json() } else { "hay" }
 }
 
-test "a long path is named in full" {
+test "the message of k gives a long path in full" {
   folder = "flats/".repeat(30)
   Env.arguments = ["{folder}room.json"]
   put_plan(example.living_room(), "{folder}room.json")

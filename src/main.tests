@@ -18,7 +18,7 @@ test "after SIGTERM the terminal is put back and the plan is saved" {
   expect Terminal.mode is :normal and Signals.exit_signal == :term and saved_names() == ["Cable"]
 }
 
-test "it says so if there's no terminal, and makes no file" {
+test "with no terminal, the program says so and makes no file" {
   Terminal.attached = false
   expect main() == 1 and Log.lines.any(line => line.contains("can't use the terminal"))
   expect Fs.files.is_empty()

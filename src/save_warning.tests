@@ -26,12 +26,12 @@ fn expect_warning_until_saved(
   expect code == 0
 }
 
-test "the warning goes with no key, once the plan's folder is made" {
+test "the warning of a failed save goes with no key, once the plan's folder is made" {
   Env.arguments = ["flats/room.json"]
   expect_warning_until_saved(() => {}, () => io.make_folders("flats"), "flats/room.json")
 }
 
-test "the warning goes with no key, once the plan's file is put back" {
+test "the warning of a failed save goes with no key, once the plan's file is put back" {
   put_plan(Plan.new())
   expect_warning_until_saved(
     () => io.rename("room.json", "away"),

@@ -110,7 +110,7 @@ test "a cable that's drawn along two benches lies on the lower one" {
   expect_cable(bench(10, each(45, 120)), "c→→→→→\r\r", 45, "1 jump")
 }
 
-test "it's on the floor if there's floor between the benches, or with g on" {
+test "a new cable is on the floor if there's floor between the benches, or with g on" {
   expect_cable(bench(11), "c→→→→→\r\r", 0, "no jumps")
   expect_cable(bench(10), "gc→→→→→\r\r", 0, "safe")
 }
@@ -123,7 +123,7 @@ test "a new cable goes by the size that's typed, unless a height is typed too" {
   expect_cable(bench(10), "gc\r↓↓↓60\r", 0, "safe")
 }
 
-test "one that's moved off a bench and back doesn't rise" {
+test "a cable that's moved off a bench and back doesn't rise" {
   expect_cable(bench(10), "c\r\rm↓↓↓↓↓\rm↑↑↑↑↑\r", 0, "safe")
 }
 

@@ -72,22 +72,22 @@ fn expect_same_as_model(count: Size, most_jumps: Size, plan_from: fn(u64) -> Pla
   for jumps in 0..=most_jumps { expect answers.has(jumps) }
 }
 
-test "random rooms get the same answers as from the slow model" {
+test "the slow model agrees on random rooms" {
   set_time_limit(120s)
   expect_same_as_model(600, 4, random_plan)
 }
 
-test "so do rooms that are measured to the centimetre" {
+test "the slow model agrees on rooms that are measured to the centimetre" {
   set_time_limit(120s)
   expect_same_as_model(2000, 4, seed => uneven_plan(seed))
 }
 
-test "so do tall rooms, with a rabbit who jumps up to 142 cm" {
+test "the slow model agrees on tall rooms, with a rabbit who jumps up to 142 cm" {
   set_time_limit(120s)
   expect_same_as_model(600, 3, seed => uneven_plan(seed, scale: 4))
 }
 
-test "so do rooms in which most pieces are tunnels, fences and pens" {
+test "the slow model agrees on rooms in which most pieces are tunnels, fences and pens" {
   set_time_limit(120s)
   kinds = [plan.Kind.tunnel, :fence, :pen, :tunnel]
   expect_same_as_model(800, 3, seed => {
@@ -102,7 +102,7 @@ test "so do rooms in which most pieces are tunnels, fences and pens" {
   })
 }
 
-test "so do rooms with low furniture, a fence across them and many small hazards" {
+test "the slow model agrees on rooms with low furniture, a fence across them and many small hazards" {
   set_time_limit(120s)
   var finishes = Set<(Text, Bool)>()
   rooms = List.filled_by(400, seed => fenced_off(u64(seed)))
@@ -150,7 +150,7 @@ fn fenced_off(seed: u64) -> Plan {
   drawn
 }
 
-test "so do rooms with mats and low platforms, and hazards below their tops" {
+test "the slow model agrees on rooms with mats and low platforms, and hazards below their tops" {
   set_time_limit(120s)
   expect_same_as_model(600, 2, matted_plan)
 

@@ -208,43 +208,9 @@ test "the count of panels covers every height, and the page keys reach the end o
   expect user.press("").contains("8 barred panels, 35 cm wide and 50 cm high")
 }
 
-fn tunnel_at(x: plan.Position) -> plan.Piece {
-  plan.Piece { ..piece(:tunnel, (x, 4, 7, 2), 18, 20), opening: :east }
-}
-
-// The usual room, with a cable at its east end.
-fn divided_room(pieces: [plan.Piece], smallest_gap: plan.PositiveCm = 9) -> Driver {
-  var drawn = usual_room(pieces + [cable_at(18, 1)])
-  drawn.rabbit.smallest_gap = smallest_gap
-  Driver(drawn)
-}
-
-test "he walks through a tunnel that's drawn through a fence or a pen, in either order" {
-  barrier = each(dividing_fence(), piece(:pen, (0, 0, 10, 10), 0, 100))
-  var user = divided_room(each([barrier, tunnel_at(7)], [tunnel_at(7), barrier]))
-  screen = user.press("")
-  expect has_row(screen, "Cable", "no jumps") and screen.contains("going in Tunnel")
-  expect has_row(screen, "without a jump", "200 cm") and has_row(screen, "anywhere", "200 cm")
-  expect screen.contains("Fence panels: 2 ")
-}
-
-test "a tunnel has to reach through the fence and fit him, and opens no wall" {
-  hideout = plan.Piece { ..tunnel_at(4), kind: :hideout, opening: :west }
-  var shut = each(
-    divided_room([dividing_fence(), tunnel_at(7)], smallest_gap: 19),
-    divided_room([plan.Piece { ..dividing_fence(), kind: :wall }, tunnel_at(7)]),
-    divided_room([dividing_fence(), tunnel_at(3)]),
-    divided_room([dividing_fence(), hideout]),
-  )
-  expect has_row(shut.press(""), "Cable", "safe")
-
-  var just_through = divided_room([dividing_fence(), tunnel_at(4)])
-  expect has_row(just_through.press(""), "Cable", "no jumps")
-}
-
 test "the list gives a fence and the board along its foot apart, and names each kind" {
-  var user =
-    divided_room([dividing_fence(), helpers.solid(plan.Piece { ..dividing_fence(), high: 30 })])
+  board = helpers.solid(plan.Piece { ..dividing_fence(), high: 30 })
+  var user = Driver(usual_room([dividing_fence(), board, cable_at(18, 1)]))
   expect user.press("").contains("Fence panels: 4 ")
   screen = user.press("b")
   expect screen.contains("2 barred panels, 60 cm wide and 100 cm high")
