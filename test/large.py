@@ -1,16 +1,12 @@
 #!/usr/bin/env python3
 """Opens the largest room in the built program, $PROGRAM, on a pseudo-terminal, edits it and
 writes its panel list."""
-import fcntl
 import json
 import os
-import pty
-import select
-import struct
-import subprocess
 import sys
-import termios
 import time
+
+from terminal import Program
 
 # The rabbit's jump, in centimetres, can be given as an argument.
 jump = int(sys.argv[1]) if len(sys.argv) > 1 else 100
@@ -34,40 +30,27 @@ with open("hall.json", "w") as file:
     rabbit = dict(x=0, y=0, jump_height=jump, jump_length=jump, smallest_gap=9)
     json.dump(dict(room=room, rabbit=rabbit, panel_width=60, pieces=pieces), file)
 
-keyboard, terminal = pty.openpty()
-fcntl.ioctl(terminal, termios.TIOCSWINSZ, struct.pack("4H", 50, 160, 0, 0))
-program = subprocess.Popen([os.environ["PROGRAM"], "hall.json"], stdin=terminal, stdout=terminal)
-os.close(terminal)
 
-
-def wait_for(*texts):
-    started, output = time.monotonic(), b""
-    while not all(text.encode() in output for text in texts):
-        assert select.select([keyboard], [], [], 120)[0], f"it didn't show {texts}"
-        output += os.read(keyboard, 65536)
+def time_until_shown(program, *texts):
+    started = time.monotonic()
+    program.wait_for(*texts, seconds=120)
     print(f"{texts[0]}: {time.monotonic() - started:.2f} s")
 
 
-try:
-    wait_for("He reaches 1 of 2 hazards", "2 jumps", "safe")
-    os.write(keyboard, b"vc\rRouter\r")
-    wait_for("1 jump")
+with Program("hall.json", columns=160, rows=50) as program:
+    time_until_shown(program, "He reaches 1 of 2 hazards", "2 jumps", "safe")
+    program.type("vc\rRouter\r")
+    time_until_shown(program, "1 jump")
     # Craning as far as any rabbit may, he gets the cable on its table from the floor.
-    os.write(keyboard, b"a\t\t\t100\t50\r")
-    wait_for("Stretches")
+    program.type("a\t\t\t100\t50\r")
+    time_until_shown(program, "Stretches")
     # The list's first name is taken by a named pipe, which a read would never get to the end of.
     os.mkfifo("hall.txt")
-    os.write(keyboard, b"k")
-    wait_for("hall-2.txt")
-    os.write(keyboard, b"s\t\t\t25\rkq")
-    try:
-        while os.read(keyboard, 65536):
-            pass
-    except OSError:
-        pass  # On Linux, this is how a read says that the program has closed the terminal.
-    assert program.wait() == 0
-finally:
-    program.kill()
+    program.type("k")
+    time_until_shown(program, "hall-2.txt")
+    program.type("s\t\t\t25\rkq")
+    program.read_to_end()
+    assert program.wait_for_exit() == 0
 
 with open("hall.json") as file:
     assert json.load(file)["pieces"][-1]["name"] == "Router"
