@@ -242,6 +242,11 @@ test "he gets the end of a cable that sticks out from under his mat" {
     == ["Stretches 10 cm", "Lowers his nose 1 cm to Cable"]
 }
 
+test "he doesn't lower his nose during a leap, so a cable behind bars and a 5 cm board is safe" {
+  board = solid(Piece { ..small_pen(), high: 5 })
+  expect verdict(usual_room([small_pen(), board, cable_at(7, 2)])) == "safe"
+}
+
 test "he lowers his nose behind a board only if he rests as high as its top" {
   board = solid(Piece { ..small_pen(), high: 5 })
   expect verdict(usual_room([small_pen(), board, mat(5), cable_at(7, 2)])) == "no jumps"
