@@ -1,30 +1,60 @@
 # Rabbit-Proof Room Plan
 
-Draw a room on the terminal, with its pens, furniture and hideouts. Say how high and far your rabbit
-jumps, how small a gap he fits through, how tall he stands and how far he stretches, and see the
-chain of hops by which he could reach each cable or houseplant. It also measures his longest
-straight run and lists the fence panels you need, barred and solid apart.
+This terminal program helps you keep a pet rabbit away from your cables and houseplants, which it
+calls *hazards*. You draw your room, with its pens, furniture and hideouts. Then you say how high and
+far he jumps, how small a gap he fits through, how tall he stands and how far he stretches. For each
+hazard, the program shows the route by which he can reach it with the fewest jumps, or says that it's
+safe. It also measures his longest straight run, and lists the fence panels that you need.
+
+## Running it
+You need Stet, and a terminal of at least 80 by 24. In this folder, build the program and start it on
+a furnished room:
+
+    stet build
+    tmp/main tmp/example.json --example
+
+This is what you see:
 
 ```
+ Rabbit-Proof              He jumps 60 cm high and 90 cm far, fits through 9 cm
+                                            He reaches 3 of 5 hazards
 ██████████████████████████████████████████  Lamp cable                  2 jumps
 █··················#:::::░░Backrest 85░░░█  Charger                     4 jumps
 █··R●●●············#:::::░░░░Sofa 45░░░░░█  Monstera                    5 jumps
 █······●●··········#:::::░░░░░░░░░░░░░░░░█  TV cable                       safe
-█········●●········#:::::░░░░░░░░~~~~~~~~█  Ivy                            safe
-█··········*1●●e…··#:::::::::::::::::::::█  Route to Monstera
-█·Tunnel=···^^^●****2::::::::::::::::::::█   · Starts on the floor
-█··················#●●:::::::::::::::::::█   · Walks 105 cm
-█###################::●●:::::::::::::::::█   1 Jumps onto Hideout: 28 cm up, 10
+█········●●········#:::::░░░░░░░○○~~~~~~~█  Ivy                            safe
+█··········*1●●●****2●●●●●●●●●●●:::::::::█  Route to Lamp cable
+█·Tunnel=···^^^^^··#:::::::::::::::::::::█   · Starts on the floor             ┃
+█··················#:::::::::::::::::::::█   · Walks 105 cm                    ┃
+█###################:::::::::::::::::::::█   1 Jumps onto Hideout: 28 cm up, 10┃
+█::::::::::::::::::::▀:::::::::::::::::::█     cm across                       ┃
+█░░░░░:::::::::::::::::::::::::::::::::::█   · Walks 40 cm                     ┃
+█Books::::::::::::::::::::::::::Chair::::█   2 Jumps over Pen onto the floor:  ┃
+█░♣♣░░::::::::::::::::::::::::::░░░░░::::█     52 cm up, 40 cm across, 80 cm   ┃
+█░░░░░:::::::::::::::::::::::::::::::::::█     down                            ┃
+█:::::::::::::::::::::::::::░░░░░░░░░░░░░█   · Walks 138 cm, going under Sofa
+█TV bench 45::::::::Stand:::░░░Desk 74░░░█  ────────────────────────────────────
+█░░~~~~~~~░░::::::::░♣♣░░:::░░░░░░░░~~~~~█  Longest run without a jump: 180 cm
+██████████████████████████████████████████  Longest run anywhere: 405 cm
+                                            Fence panels: 6 (b lists them)
+200, 160 cm  the floor: 2 jumps
+Draw: f furniture  h hideout  t tunnel  p pen  n fence  w wall  c cable  l plant
+Tab next hazard  v side view  j watch  a abilities  s room  ? all keys  q quit
 ```
 
-## Running it
-    stet build
-    tmp/main example.json --example    # starts a new file with a furnished room
-    tmp/main room.json                 # opens a plan, or starts an empty one
+The rabbit, `R`, starts in a barred pen, `#`. He walks to his hideout, jumps onto it at `1`, clears the
+fence to land at `2`, and goes under the sofa to the lamp's cable, `~`. Press Tab for the next hazard,
+`j` to watch him take its route, and `v` to switch between the map and a view from the side.
 
-It needs a terminal of at least 80 by 24. The plan is saved as you go. In the example, press Tab for
-the next hazard, `v` to see its route from the side, and `j` to watch him take it. Then put the
-cursor on the hideout, press `m`, and move it away from the fence until everything is safe.
+The hideout is what lets him out, so move it away from the fence:
+
+1. Press Shift-Left and Shift-Up, which puts the cursor on the hideout.
+2. Press `m` to pick it up, and then Shift-Left, Shift-Up, Left and Up.
+3. Press Enter to put it down. The screen now says "He reaches 0 of 5 hazards".
+
+Press `q` to quit. The plan is saved as you go, so leave out `--example` to open it again. For a room of
+your own, run `tmp/main room.json`, which starts an empty one if there's no such file. Press `s` to enter
+its size and `a` to enter his abilities, and then draw its pieces.
 
 | Keys | What they do |
 |-|-|
@@ -65,7 +95,7 @@ cursor on the hideout, press `m`, and move it away from the fence until everythi
 "Safe" means safe from all of that. He doesn't dig, climb, push things or chew through bars here.
 
 ## Where cables and plants lie
-For a new one, take the highest top on each of its squares, or the floor where there's none. It lies
+For a new hazard, take the highest top on each of its squares, or the floor where there's none. It lies
 at the lowest of those heights. With `g` on, it's on the floor.
 
 One *rests* if the floor or something solid is right under its lowest point, on any of its squares.
@@ -123,80 +153,81 @@ cancelled.
 - Nothing is rescued if the program is killed outright, as by SIGKILL or a power cut. That includes
   still being busy, or stuck on a frozen terminal, five minutes after a signal.
 
-## What's proved and what's tested
-These are proved for every plan. They're about the rabbit that's described above, with the limits
-above, so a real one may do more. The rules of how he moves are written out for the proofs in
-src/shapes.stet and src/rules.stet, apart from the code that finds his routes.
+## What's proved
+The program makes four main promises, and each is proved for every plan.
 
-His routes:
-- Every route is an unbroken chain of moves within his abilities. It starts at the lowest place on
-  his square, and ends with him getting the hazard. No part of him passes through anything solid,
-  and only his nose goes between bars.
-- Each cable and plant is listed exactly once, with a route that has the fewest jumps. Its verdict
-  is that number of jumps, counting a last leap. It's "safe" or "buried?" only if there's no route.
-  There are no verdicts only if he doesn't fit where he starts.
-- The search finds every place that he can get to, and never counts more jumps to one than it takes.
-- He can't reach through a wall, furniture, a closed side of a hideout or a tunnel, or a solid fence
-  where no tunnel opens it. He may still find a way over or round.
-- From under a sofa he can't get at what's on it, nor from its seat at what's under it. No single
-  move takes him between the two.
-- He gets nothing that's more than 10 cm below his feet, and never lowers his nose through a top,
-  not even the one that he stands on. He may get the end of a cable that sticks out from under it.
-- He can go through a fence inside a tunnel, but not beside the tunnel or above its roof.
-- Standing taller or stretching farther never makes a hazard safe or adds a jump, and doesn't change
-  where he can go. With both at 0, he only gets what he touches as he lies or leaps.
+1. **Every route is real.** It's an unbroken chain of moves within his abilities, which starts at the
+   lowest place on his square and ends with him getting the hazard. No part of him passes through
+   anything solid, and only his nose goes between bars.
+2. **No route is missed.** Each hazard is listed exactly once, with a route that has the fewest jumps,
+   counting a last leap. It's called "safe" or "buried?" only if there's no route. The one time that
+   there are no verdicts is when he doesn't fit where he starts.
+3. **The space under a sofa and its seat are separate places.** No single move takes him between
+   them, and from one he can't get at what lies in the other.
+4. **The panels are enough.** They're counted by straight *lengths* of fence. All the fence that you
+   drew is in a length that's of its kind and tall enough. Each length's panels cover it, and one fewer
+   wouldn't. That leaves out what's outside the room or on a wall, and a pen's corner unless more
+   fence goes straight on from it.
 
-The panels, and changes to the room:
-- All the fence that you drew is counted, in lengths that are of its kind and tall enough. That
-  leaves out what's outside the room or on a wall, and a pen's corner unless more fence goes
-  straight on from it. Nothing is counted where you drew no fence of that height and kind.
-- Each length's panels cover it, and one fewer wouldn't.
-- The routes and the panels are always those of the current plan, never of an earlier one.
-- Which hazards rest is worked out rightly. One that falls goes straight down to the first height
-  where it rests, and nothing else changes. Which ones an edit makes fall is only tested.
+The proofs are about the rabbit that's described above, with the limits above, so a real one may do
+more. His rules are written out for them in src/shapes.stet and src/rules.stet, apart from the code that
+finds his routes. They stop short of the keyboard and the screen, and they don't rule out a panic, or
+work that never finishes.
 
-Your files:
-- A file is only written to save the plan, to rescue it or to list the panels. Only a save replaces
-  a file, and only one that held a plan when the program last read or wrote it.
-- The panel list's text is made from the room that's shown, and writing it changes neither the room
-  nor what undo does. It's only reported as written once all of that text has been saved in the
-  file, or found there. That the text has every length and the right numbers is only tested.
-- The last save of a changed plan is checked by reading the file back. If that fails, the plan is
-  rescued, and it's only printed if the rescue fails too. Any key that changes the plan marks it as
-  changed, and no key takes that back, not even undo. That every way of ending gets to this last save
-  with that mark is only tested.
+**More is proved about the rabbit.** The search finds every place that he can reach, and never counts
+more jumps to one than it takes. He can go through a fence inside a tunnel, but not beside the tunnel
+or above its roof. He gets nothing through a wall, furniture, a closed side of a hideout or a tunnel,
+or a solid fence where no tunnel opens it, though he may find a way over or round. He gets nothing
+that's more than 10 cm below his feet, and never lowers his nose through a top, not even the one that
+he stands on. Standing taller or stretching farther never makes a hazard safe, adds a jump or changes
+which places he can reach. With both at 0 he doesn't crane, and only gets what he touches as he lies
+or leaps.
 
-The proofs stop short of the keyboard and the screen. What else each key does, how the answers are shown,
-the names of the files that are written and the exit code are only tested. Nor do the proofs rule out
-a panic, or work that never finishes.
+**More is proved about the room.** The routes and the panels are always those of the current plan, and
+no panel is counted where you drew no fence of that height and kind. The program is right about which
+hazards rest. One that falls goes straight down to the first height where it rests, and its fall
+changes nothing else.
 
-Checked as it runs:
-- A plan that's loaded or typed in has to fit its room and have measurements that make sense.
-- Just before each save, the file has to be as the program last saw it. An editor that writes in the
-  instant after that check can still lose its change.
+**More is proved about your files.** A file is only written to save the plan, to rescue it or to list the
+panels. Only a save replaces a file, and only one that held a plan when the program last read or wrote
+it. Any key that changes the plan marks it as changed, and not even undo takes that back. The last save
+of a changed plan is checked by reading the file back. If that fails, the plan is rescued, and it's only
+printed if the rescue fails too. The panel list is made from the room that's shown, and is only reported
+as written once all of it has been saved in the file, or found there. Writing it changes neither the
+room nor what undo does.
 
-Only tested:
-- The longest runs, and that a place isn't said to take fewer jumps than it does. These and all the
-  findings are compared with a separate slow model on 5,000 random rooms, most of them measured to
-  the centimetre, and each both with craning and without it.
-- Which of the routes with the fewest jumps is shown. In those rooms, he only stands up, stretches
-  or lowers his nose if it saves a jump, and his stretch is the shortest that the model finds.
-- The screen: putting each verdict beside its hazard, choosing between "safe" and "buried?", the
-  route's words and numbers, and the pictures. The verdicts and numbers are compared with the model.
-- That the map shows a wall over other pieces and names, and a fence over names, in 400 random rooms.
-- That no length of fence is bought twice, that lengths which continue each other share panels, and
-  the totals. The list is compared with a slow model on 3,000 random plans, and the file's lines
-  with those that `b` shows.
-- The height of a new cable or plant, in 300 random rooms.
-- Which hazards fall after each kind of edit, and the words about mid-air. Both are compared with
-  the model, the first on 1,200 random changes.
-- That what's typed goes into the plan, that a tunnel opens at its ends, editing, undo, and that a
-  saved plan reads back, as does one from before he could stand or stretch.
-- Saving through a power cut or a failure at each step, with several copies at once, and when the
-  program is stopped. Rescuing, after each way of losing the file and each way of ending. That "Not
-  saved" comes and goes with no key pressed.
-- Writing the panel list through a power cut or a failure at each step, with several copies at once,
-  and when its name is taken or is the plan's own.
-- That the search ends, and its speed. After a change, the largest room (30 by 30 m) takes about a
-  second, or ten if he jumps 5 m. It takes longer with hundreds of pieces, or if he's wide and a
-  very large hazard lies just under the top that he's on.
+## What's only tested
+**The longest runs and the choice of route** are compared with a separate, slow model in 5,000 random
+rooms, each with craning and without it. That shows that he only cranes if it saves a jump, that his
+stretch is the shortest, and that no place is said to take fewer jumps than it does.
+
+**The screen** is only tested. That covers the words and numbers of a route, the pictures, putting each
+verdict beside its hazard, choosing between "safe" and "buried?", and saying that a hazard hangs in
+mid-air. The verdicts and jumps on it are compared with the model. In 400 random rooms, no piece or name
+hides a wall on the map, and no name hides a fence.
+
+**What the keys do** is only tested, including that what you type goes into the plan, that a tunnel opens
+at its ends, and that undo takes a change back. The height of a new hazard is tested in 300 random
+rooms, and which hazards an edit makes fall is compared with the model on 1,200 random changes.
+
+**The panel totals** are compared with a slow model on 3,000 random plans, which shows that no fence is
+bought twice, and that fences which continue each other share panels. The written list is compared
+with the one that `b` shows.
+
+**Saving and writing the list** are tested through a power cut or a failure at each step, and with several
+copies running at once. Rescuing is tested after each way of losing the file and each way of ending,
+since it isn't proved that every ending gets to the last save. Tests also cover the files' names, the
+exit code, the "Not saved" warning, and that a saved plan reads back, even one from an earlier version.
+
+**That the search ends, and its speed,** are only tested. After a change, the largest room (30 by 30 m)
+takes about a second, or ten if he jumps 5 m. It takes longer with hundreds of pieces, or if he's wide
+and a very large hazard lies just under the top that he's on.
+
+Two more things are checked as the program runs. A plan that's loaded or typed in has to fit its room
+and have measurements that make sense. And just before each save, the file has to be as the program
+last saw it, though an editor that writes in the instant after that check can still lose its change.
+
+To run the proofs and the tests yourself:
+
+    stet prove --thorough
+    stet test --thorough --scripts
